@@ -1,0 +1,44 @@
+// These tests run the real server on a simulated network, disk and clock. Each starts on Monday
+// 2027-03-01, just after 09:00 UTC.
+import server/scenarios { TestClient, anonymous, as_user }
+
+with scenarios
+
+const operator_settings: List<Text> = ["OPERATOR_NAME=city", "OPERATOR_PASSWORD=city password"]
+
+const usual_tariff = `{"fares":[{"name":"single","price_cents":300,"included_minutes":30}],`
+  + `"passes":[{"name":"day","price_cents":800,"included_minutes":60,"valid_minutes":1440}],`
+  + `"extra_minute_cents":10}`
+
+fn with_server(scenario: fn()) { scenarios.run(main, settings: operator_settings, scenario) }
+
+fn sign_up(name: Str) -> TestClient {
+  as_user(name).with_login(anonymous().post("/join", "name={name}&password={name}+password", :form))
+}
+
+fn log_in(name: Str) -> TestClient {
+  as_user(name)
+    .with_login(anonymous().post("/login", "name={name}&password={name}+password", :form))
+}
+
+test "only the operator sets prices" {
+  with_server(() => {
+    expect anonymous().put("/tariffs/2027-03", usual_tariff).status() == 401
+    expect sign_up("ann").put("/tariffs/2027-03", usual_tariff).status() == 403
+    expect log_in("city").put("/tariffs/2027-03", usual_tariff).body == usual_tariff
+  })
+}
+
+test "a tariff that makes no sense is refused" {
+  (good, bad) = each(
+    (`"price_cents":300`, `"price_cents":-1`),
+    (`"price_cents":300`, `"price_cents":2.5`),
+    (`"valid_minutes":1440`, `"valid_minutes":0`),
+    (`"name":"day"`, `"name":"single"`),
+    (`{"name":"single","price_cents":300,"included_minutes":30}`, ""),
+  )
+
+  with_server(() => {
+    expect log_in("city").put("/tariffs/2027-03", usual_tariff.replace(good, bad)).status() == 400
+  })
+}
