@@ -8,10 +8,11 @@ import server/auth
 import server/config
 import server/http
 import server/members
+import server/rules
 import server/saved_state
 import ./accounts
 import ./prices
-import ./state { database, operator_role }
+import ./state { database, operator_role, ZoneName }
 
 fn add_routes(edit router: http.Router<Text>) {
   accounts.add_routes(edit router)
@@ -23,10 +24,27 @@ fn sign_in(request: http.SignInRequest) -> auth.SignIn<Text> {
   members.identify_caller(request, database.members())
 }
 
+fn zone_from_settings() -> ZoneName? {
+  name = try Env.get("TIME_ZONE")
+  ZoneName.of(copy Str(name))
+    else fail settings.invalid("TIME_ZONE", "must be a name such as Europe/Paris")
+}
+
+fn set_time_zone(zone: ZoneName) {
+  database.change(rules.no_caller(), (state, _) => {
+    if state.time_zone != zone and state.tariffs.size() > 0 {
+      fail settings.invalid("TIME_ZONE", "can't change once there is a tariff")
+    }
+
+    state.time_zone = zone
+  })
+}
+
 fn main() {
   system.private_file_modes()  // so that this machine's other users can't read what it saves
   host = settings.host("HOST") else "127.0.0.1"
   port = settings.port("PORT") else 8080
+  time_zone = zone_from_settings()
   http_config = http.Config {
     max_body: 65_536,
     staff_role: operator_role,
@@ -36,6 +54,7 @@ fn main() {
   // Check the settings first, since opening the data may upgrade it, and that can't be undone.
   http_config.validate(host)
   with saved_state.Store = database.open() {
+    if time_zone is some(zone) { set_time_zone(zone) }
     members.add_admin_from_env("OPERATOR_NAME", "OPERATOR_PASSWORD", database, operator_role)
     cores.each(config.core_count(port), _ => {
       http.serve(

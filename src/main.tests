@@ -1,6 +1,6 @@
 // These tests run the real server on a simulated network, disk and clock. Each starts on Monday
 // 2027-03-01, just after 09:00 UTC.
-import server/scenarios { TestClient, anonymous, as_user }
+import server/scenarios { TestClient, anonymous, as_user, day, wait }
 
 with scenarios
 
@@ -40,5 +40,45 @@ test "a tariff that makes no sense is refused" {
 
   with_server(() => {
     expect log_in("city").put("/tariffs/2027-03", usual_tariff.replace(good, bad)).status() == 400
+  })
+}
+
+const dearer_tariff = usual_tariff.replace("300", "350")
+
+fn single_fare_in(month: Str) -> Int {
+  anonymous().get("/tariffs/{month}").int_at("fares.0.price_cents")
+}
+
+test "a tariff is in force until the next one" {
+  with_server(() => {
+    city = log_in("city")
+    expect city.put("/tariffs/2027-03", usual_tariff).status() == 200
+    expect city.put("/tariffs/2027-05", dearer_tariff).status() == 200
+    expect anonymous().get("/tariffs/2027-02").status() == 404
+    expect single_fare_in("2027-04") == 300 and single_fare_in("2028-01") == 350
+  })
+}
+
+test "prices can change until their month begins" {
+  with_server(() => {
+    city = log_in("city")
+    expect city.put("/tariffs/2027-02", usual_tariff).status() == 200
+    expect city.put("/tariffs/2027-02", dearer_tariff).status() == 409
+    expect city.put("/tariffs/2027-03", dearer_tariff).status() == 409
+    expect city.put("/tariffs/2027-04", usual_tariff).status() == 200
+    expect city.put("/tariffs/2027-04", dearer_tariff).status() == 200
+
+    wait(31 * day)
+    expect log_in("city").put("/tariffs/2027-04", usual_tariff).status() == 409
+    expect single_fare_in("2027-03") == 300 and single_fare_in("2027-04") == 350
+  })
+}
+
+test "a month begins by the city's clocks" {
+  scenarios.run(main, settings: operator_settings + ["TIME_ZONE=Asia/Tokyo"], () => {
+    expect log_in("city").put("/tariffs/2027-03", usual_tariff).status() == 200
+
+    wait(30 * day + 7h)  // It's 16:00 on March 31 in UTC, and 01:00 on April 1 in Tokyo.
+    expect log_in("city").put("/tariffs/2027-04", dearer_tariff).status() == 409
   })
 }

@@ -1,15 +1,23 @@
 // The routes for setting and reading the tariff.
+import error
 import time { YearMonth }
-import server/http { Request, Response, Staff }
+import server/http { Anyone, Request, Response, Staff }
 import server/verbs { Verbs }
 import ./state { database }
 import ./tariff { Tariff }
 
 pub fn add_routes(edit router: http.Router<Text>) {
+  router.read("GET /tariffs/:month", show_tariff)
+
   // allow(mass-assignment): the operator sets every field of a tariff.
   router.write("PUT /tariffs/:month", set_tariff)
 }
 
+fn show_tariff(_: Anyone, request: Request, month: YearMonth) -> Tariff {
+  error.found(database.read(request, state => state.tariff_for(month)))
+}
+
+// `State.rules` refuses this if the month's prices are fixed.
 fn set_tariff(
   operator: Staff<Text>,
   request: Request,

@@ -1,13 +1,19 @@
 // The stored data, and the rules that it follows. Rows are kept in memory, and each change is
 // synced to a log on disk before its response is sent.
 import time { YearMonth }
+import tzdata
 import server/saved_state { Tx }
 import server/store
 import ./tariff { Tariff }
 
 pub const operator_role = 1
 
+pub type ZoneName = Text where tzdata.load(it) is not none
+
 pub type State {
+  // It's saved, and not just a setting, because it decides which month each ride is in.
+  pub time_zone: ZoneName = "UTC",
+
   // Each is in force from the month that is its key, until the next one's.
   pub tariffs: store.Table<YearMonth, Tariff> = store.Table(),
 }
@@ -16,15 +22,44 @@ pub State is store.Tables
 
 pub const database = saved_state.Database<State>.new()
 
+// Returns the month that the city's calendar shows at `moment`.
+pub fn State.month_of(self, moment: Moment) -> YearMonth {
+  city = tzdata.load(@time_zone) else panic("a ZoneName is the name of a zone")
+  city.to_local(moment).date.year_month()
+}
+
+pub fn State.tariff_for(self, month: YearMonth) -> Tariff? {
+  @tariffs.all().through(month).reversed().limit(1).values().first()
+}
+
+// Once a month has both begun and been priced, a late ride has to find the prices that it would
+// have found on time.
+pub fn State.has_fixed_prices(self, month: YearMonth, now: Moment) -> Bool {
+  month <= @month_of(now) and @tariff_for(month) is not none
+}
+
 pub State is saved_state.Stored {
   keeps_members = true
 
   // This runs after every change, whichever route made it. If a rule is broken, nothing is saved.
   fn rules(before: State, after: State, edit tx: Tx) {
     // A new table won't compile until it's listed here.
-    State { tariffs } = after
+    State { time_zone, tariffs } = after
 
     by_operator = tariffs.all_changes(before.tariffs, (_, _, _) => tx.role >= operator_role)
     tx.guard_rule("only the operator sets prices", by_operator)
+
+    prices_kept = tariffs.all_changes(before.tariffs, (month, _, _) => {
+      not before.has_fixed_prices(month, tx.now)
+    })
+
+    tx.guard_rule(
+      "a month's prices never change once it has begun",
+      prices_kept,
+      message: "That month has begun, so its prices can't change.",
+    )
+
+    zone_kept = time_zone == before.time_zone or before.tariffs.size() == 0
+    tx.guard_rule("the time zone never changes once there are prices", zone_kept)
   }
 }
