@@ -14,7 +14,9 @@ pub fn Ride.minutes(self) -> Minutes { (@ended_at - @started_at).micros().ceil_d
 
 pub data HeldPass { pass: Pass, valid_from: Moment }
 
-pub fn HeldPass.valid_for(self) -> Duration { Duration.from_seconds(@pass.valid_minutes * 60) }
+fn HeldPass.valid_for(self) -> Duration { Duration.from_seconds(@pass.valid_minutes * 60) }
+
+pub fn HeldPass.valid_until(self) -> Moment { @valid_from + @valid_for() }
 
 pub fn HeldPass.covers(self, ride: Ride) -> Bool {
   0s <= ride.started_at - @valid_from < @valid_for()

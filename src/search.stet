@@ -1,0 +1,148 @@
+// Finds the cheapest cover of some rides.
+//
+// It isn't enough to cut the month into stretches with one pass each. If a day pass includes more
+// minutes than a week pass, it can pay to hold both at once. But passes only have to nest one way:
+// inside a stretch on one pass there are only stretches on passes that include more minutes.
+//
+// So the search prices every run of consecutive rides that one pass can span, starting with the
+// pass that includes the most minutes. Each pass builds on the prices of the runs before it, and
+// single fares come last, with the whole month as their only run.
+//
+// With n rides, of which a pass spans up to w, each kind of pass takes at most n * w * w steps.
+import ./cover { HeldPass, Ride }
+import ./tariff { Pass, Tariff }
+
+// The prices for someone who already holds `pass`, and may buy the passes of earlier layers.
+// - `costs[i]` is what ride i costs with no other pass.
+// - `runs[i][n]` is the least that n rides from ride i cost, for each n that the pass can span.
+data Layer { pass: Pass, costs: List<Int>, runs: List<List<Int>> }
+
+const unpriced = Int.max_value()
+
+// Returns the passes to buy, in the order that they start. `rides` has to be in that order too.
+pub fn cheapest_passes(tariff: Tariff, rides: [Ride]) -> List<HeldPass> {
+  fares = rides.map(ride => cover.payment_for(tariff, [], ride).cents)
+
+  // `offers[i][n]` is the least that n rides from ride i cost if one pass is bought to span them.
+  var layers = List<Layer>(), offers = List.filled(rides.size, List<Int>())
+  for pass in tariff.passes.sorted_by(pass => -pass.included_minutes) {
+    layer = layer_for(tariff, rides, fares, offers, pass)
+    add_offers(edit offers, layer)
+    layers.push(layer)
+  }
+
+  month = price_runs(fares, offers, 0, rides.size)
+  var passes = List<HeldPass>()
+  retrace(rides, layers, fares, month, 0, edit passes)
+  without_overlaps(passes, rides)
+}
+
+fn layer_for(
+  tariff: Tariff,
+  rides: [Ride],
+  fares: [Int],
+  offers: [List<Int>],
+  pass: Pass,
+) -> Layer {
+  var costs = List<Int>(), runs = List<List<Int>>()
+  for at, ride in rides {
+    costs.push(min(fares[at], cover.extra_cents(tariff, ride, pass.included_minutes)))
+  }
+
+  for first in 0..rides.size {
+    runs.push(price_runs(costs, offers, first, span(rides, pass, first)))
+  }
+
+  Layer { pass, costs, runs }
+}
+
+// Returns how many rides a pass covers from ride `first` on, if it starts with that ride.
+fn span(rides: [Ride], pass: Pass, first: Size) -> Size {
+  held = HeldPass { pass, valid_from: rides[first].started_at }
+  var end = first
+  while end < rides.size and held.covers(rides[end]) { end += 1 }
+  end - first
+}
+
+// Returns the least that the n rides from ride `first` cost, for each n up to `count`. Each ride is
+// either paid for by itself or is part of an offer.
+fn price_runs(costs: [Int], offers: [List<Int>], first: Size, count: Size) -> List<Int> {
+  var best = List.filled(count + 1, unpriced)
+  best[0] = 0
+  for done in 0..count {
+    so_far = best[done]
+    best[done + 1] = min(best[done + 1], so_far + costs[first + done])
+    keep_cheaper(edit best, done, offers[first + done], so_far)
+  }
+
+  best
+}
+
+fn add_offers(edit offers: List<List<Int>>, layer: Layer) {
+  for first, run in layer.runs {
+    offers[first].grow_to(run.size, unpriced)
+    keep_cheaper(edit offers[first], 0, run, layer.pass.price_cents)
+  }
+}
+
+// Lowers each `best[done + n]` to `base + run[n]`, if that's less. Nearly all of the time goes
+// here.
+fn keep_cheaper(edit best: List<Int>, done: Size, run: [Int], base: Int) {
+  for n in 1..min(run.size, best.size - done) {
+    best[done + n] = min(best[done + n], base + run[n])
+  }
+}
+
+// Adds the passes that give a run its price. The run starts at ride `first`, and `prices` is what
+// `price_runs` returned for it, cut off at its end.
+fn retrace(
+  rides: [Ride],
+  layers: [Layer],
+  costs: [Int],
+  prices: [Int],
+  first: Size,
+  edit passes: List<HeldPass>,
+) {
+  var left = prices.size - 1
+  while left > 0 {
+    if prices[left] == prices[left - 1] + costs[first + left - 1] {
+      left -= 1
+      continue
+    }
+
+    (level, before) = last_pass(layers, prices[..=left], first)
+    (layer, start) = (layers[level], first + before)
+    passes.push(HeldPass { pass: layer.pass, valid_from: rides[start].started_at })
+    inner = layer.runs[start][..=left - before]
+    retrace(rides, layers[..level], layer.costs, inner, start, edit passes)
+    left = before
+  }
+}
+
+// Returns the layer of the pass that a run ends with, and how many of its rides come before that.
+fn last_pass(layers: [Layer], prices: [Int], first: Size) -> (Size, Size) {
+  count = prices.size - 1
+  for before in reverse 0..count {
+    for level, layer in layers {
+      inner = layer.runs[first + before].get(count - before) else continue
+      if prices[before] + layer.pass.price_cents + inner == prices[count] { return (level, before) }
+    }
+  }
+
+  panic("a run's price comes from its last ride or its last pass")
+}
+
+// Where covers tie, a pass may begin while another like it is still valid. This puts it off until
+// the first ride that needs it, or drops it if none does, and sorts the passes.
+fn without_overlaps(passes: [HeldPass], rides: [Ride]) -> List<HeldPass> {
+  var kept = List<HeldPass>()
+  for held in passes.sorted_by(held => held.valid_from) {
+    previous = kept.last_where(other => other.pass == held.pass)
+    free_from = previous.map(other => other.valid_until()) else held.valid_from
+    ride =
+      rides.first_where(ride => held.covers(ride) and ride.started_at >= free_from) else continue
+    kept.push(HeldPass { pass: held.pass, valid_from: ride.started_at })
+  }
+
+  kept.sorted_by(held => held.valid_from)
+}

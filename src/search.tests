@@ -1,0 +1,50 @@
+import random
+import ./model
+import ./samples { at, city_tariff, day_pass, ride, week_pass }
+
+fn held(pass: Pass, from: Duration) -> HeldPass { HeldPass { pass, valid_from: at(from) } }
+
+test "a pass is only bought once it saves money" {
+  expect cheapest_passes(city_tariff, []) == []
+  expect cheapest_passes(city_tariff, [ride(1h, 10), ride(2h, 10)]) == []
+  expect cheapest_passes(city_tariff, [ride(1h, 10), ride(2h, 10), ride(3h, 10)])
+    == [held(day_pass, 1h)]
+}
+
+test "a pass starts with the ride that makes the most of it" {
+  rides = [ride(0h, 10), ride(23h, 10), ride(30h, 10), ride(40h, 10), ride(46h, 10)]
+  expect cheapest_passes(city_tariff, rides) == [held(day_pass, 23h)]
+}
+
+test "a day pass is bought inside a week pass, for its longer rides" {
+  commutes = List.filled_by(14, i => ride(i * 12h, 20))
+  outings = List.filled_by(6, i => ride(73h + i * 90m, 60))
+  rides = (commutes + outings).sorted_by(each_ride => each_ride.started_at)
+  passes = cheapest_passes(city_tariff, rides)
+  expect passes.map(bought => bought.pass) == [week_pass, day_pass]
+  expect cover.total_cents(city_tariff, passes, rides) == 2800
+}
+
+test "a free pass isn't handed out again while it's still valid" {
+  free = Pass { ..day_pass, price_cents: 0 }
+  rides = [ride(0h, 10), ride(1h, 10), ride(30h, 10), ride(31h, 10)]
+  expect cheapest_passes(Tariff { ..city_tariff, passes: [free] }, rides)
+    == [held(free, 0h), held(free, 30h)]
+}
+
+test "no way of paying is cheaper" (seed: u32) {
+  var rng = random.new(seed)
+  for _ in 0..10 {
+    tariff = model.any_tariff(edit rng)
+    rides = model.any_rides(edit rng).sorted_by(each_ride => each_ride.started_at)
+    passes = cheapest_passes(tariff, rides)
+    expect cover.total_cents(tariff, passes, rides) == model.least_total(tariff, rides)
+
+    // A rider would wonder why they had been sold a pass that they already held.
+    for i, later in passes {
+      expect passes[..i].all(earlier => {
+        earlier.pass != later.pass or earlier.valid_until() <= later.valid_from
+      })
+    }
+  }
+}
