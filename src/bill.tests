@@ -1,0 +1,61 @@
+import random
+import ./model
+import ./samples { city_tariff, ride }
+
+fn bill_of(tariff: Tariff, rides: [Ride]) -> Bill {
+  var bill = Bill(tariff)
+  for reported in rides { bill = bill.with_ride(reported) }
+  bill
+}
+
+fn charges_for(rides: [Ride]) -> List<Int> {
+  bill_of(city_tariff, rides).charges.map(charge => charge.cents)
+}
+
+test "rides are charged until they add up to a day pass" {
+  expect charges_for(List.filled_by(5, i => ride(i * 1h, 10))) == [300, 300, 200, 0, 0]
+}
+
+test "extra minutes that a pass would have included count toward it" {
+  expect charges_for([ride(0h, 60), ride(1h, 60), ride(2h, 70)]) == [600, 200, 100]
+}
+
+test "a late ride can complete an earlier day's pass" {
+  expect charges_for([ride(1h, 10), ride(2h, 10), ride(200h, 10), ride(0h, 10)])
+    == [300, 300, 300, 200]
+}
+
+test "another ride can't use a ride's id" {
+  first = ride(0h, 10)
+  expect bill_of(city_tariff, [first, Ride { ..ride(0h, 11), id: first.id }]) fails :id_in_use
+}
+
+test "a full bill refuses a new ride, but not a repeat" {
+  charges = List.filled_by(max_rides, i => Charge { ride: ride(i * 1m, 1), cents: 0 })
+  full = Bill { tariff: city_tariff, charges, passes: [] }
+  expect full.with_ride(ride(0m, 2)) fails :too_many_rides
+  expect full.with_ride(ride(0m, 1)) == full
+}
+
+test "after each ride, the charges add up to the least that the rides could cost" (seed: u32) {
+  var rng = random.new(seed)
+  (tariff, rides) = (model.any_tariff(edit rng), model.any_rides(edit rng))
+  var bill = Bill(tariff)
+  for done, reported in rides {
+    bill = bill.with_ride(reported)
+    expect bill.total_cents() == model.least_total(tariff, rides[..=done])
+    expect 0
+      <= bill.charges[done].cents
+      <= model.least_total(Tariff { ..tariff, passes: [] }, [reported])
+  }
+}
+
+test "late and repeated reports lead to the same total and passes" (seed: u32) {
+  var rng = random.new(seed)
+  (tariff, rides) = (model.any_tariff(edit rng), model.any_rides(edit rng))
+  var reports = rides + rides
+  rng.shuffle(edit reports)
+  (on_time, muddled) = (bill_of(tariff, in_order(rides)), bill_of(tariff, reports))
+  expect muddled.total_cents() == on_time.total_cents() and muddled.passes == on_time.passes
+  expect muddled.charges.size == rides.size
+}
