@@ -11,11 +11,13 @@ import server/members
 import server/rules
 import server/saved_state
 import ./accounts
+import ./docks
 import ./prices
 import ./state { database, operator_role, ZoneName }
 
 fn add_routes(edit router: http.Router<Text>) {
   accounts.add_routes(edit router)
+  docks.add_routes(edit router)
   prices.add_routes(edit router)
   router.health("/healthz", () => true)
 }
@@ -48,7 +50,7 @@ fn main() {
   http_config = http.Config {
     max_body: 65_536,
     staff_role: operator_role,
-    logged_params: ["month"],
+    logged_params: ["month", "dock"],
   }
 
   // Check the settings first, since opening the data may upgrade it, and that can't be undone.

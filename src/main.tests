@@ -82,3 +82,18 @@ test "a month begins by the city's clocks" {
     expect log_in("city").put("/tariffs/2027-04", dearer_tariff).status() == 409
   })
 }
+
+fn new_dock(name: Str) -> TestClient {
+  as_user(name).with_login(log_in("city").post("/docks/{name}/key", ""), token_at: "key")
+}
+
+test "only the operator manages docks' keys, and a key can't set prices" {
+  with_server(() => {
+    // A key doesn't sign in at all on a route that isn't for docks.
+    for (client, status) in [(sign_up("ann"), 403), (new_dock("pier"), 401)] {
+      expect client.post("/docks/pier/key", "").status() == status
+      expect client.delete("/docks/pier/key").status() == status
+      expect client.put("/tariffs/2027-03", usual_tariff).status() == status
+    }
+  })
+}
