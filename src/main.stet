@@ -13,12 +13,14 @@ import server/saved_state
 import ./accounts
 import ./docks
 import ./prices
+import ./rides
 import ./state { database, operator_role, ZoneName }
 
 fn add_routes(edit router: http.Router<Text>) {
   accounts.add_routes(edit router)
   docks.add_routes(edit router)
   prices.add_routes(edit router)
+  rides.add_routes(edit router)
   router.health("/healthz", () => true)
 }
 

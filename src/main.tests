@@ -1,6 +1,8 @@
 // These tests run the real server on a simulated network, disk and clock. Each starts on Monday
 // 2027-03-01, just after 09:00 UTC.
-import server/scenarios { TestClient, anonymous, as_user, day, wait }
+import json
+import time
+import server/scenarios { Reply, TestClient, anonymous, as_user, day, wait }
 
 with scenarios
 
@@ -95,5 +97,98 @@ test "only the operator manages docks' keys, and a key can't set prices" {
       expect client.delete("/docks/pier/key").status() == status
       expect client.put("/tariffs/2027-03", usual_tariff).status() == status
     }
+  })
+}
+
+data Rider { id: Text, client: TestClient }
+
+fn new_rider(name: Str) -> Rider {
+  joined = anonymous().post("/join", "name={name}&password={name}+password", :form)
+  Rider { id: joined.text_at("id"), client: as_user(name).with_login(joined) }
+}
+
+// Runs a scenario with one dock and one rider, and prices since January.
+fn with_scheme(scenario: fn(TestClient, Rider)) {
+  with_server(() => {
+    expect log_in("city").put("/tariffs/2027-01", usual_tariff).status() == 200
+    scenario(new_dock("pier"), new_rider("ann"))
+  })
+}
+
+fn report(dock: TestClient, id: Str, rider: Str, start: Str, length: Duration = 10m) -> Reply {
+  started_at = time.parse(start) else panic("that isn't a time")
+  body = json.object().put("id", id).put("rider", rider).put("started_at", started_at)
+  dock.post("/rides", body.put("ended_at", started_at + length).finish())
+}
+
+// Reports a short ride on February 10, whose id depends on the hour when it starts.
+fn report_at(dock: TestClient, rider: Rider, hour: Int) -> Reply {
+  report(dock, "{rider.id}-{hour}", rider.id, "2027-02-10T{hour.zero_pad(2)}:00:00Z")
+}
+
+fn expect_refusal(reply: Reply, status: Int, code: Str) {
+  expect reply.status() == status and reply.text_at("error") == code
+}
+
+test "each ride is charged only the increase, and each rider has their own cap" {
+  with_scheme((dock, ann) => {
+    expect List.filled_by(4, hour => report_at(dock, ann, hour).int_at("charged_cents"))
+      == [300, 300, 200, 0]
+    expect report_at(dock, new_rider("bo"), 5).int_at("charged_cents") == 300
+  })
+}
+
+test "a repeated report gets the first receipt, from any dock" {
+  with_scheme((dock, ann) => {
+    first = report_at(dock, ann, 1)
+    again = report_at(new_dock("park"), ann, 1)
+    expect first.status() == 201 and again.status() == 200 and again.body == first.body
+    expect report_at(dock, ann, 2).int_at("charged_cents") == 300
+  })
+}
+
+test "an id can't be used for another rider, month or length" {
+  with_scheme((dock, ann) => {
+    when = "2027-02-10T08:00:00Z"
+    expect report(dock, "r", ann.id, when).status() == 201
+    expect_refusal(report(dock, "r", new_rider("bo").id, when), 409, "id_in_use")
+    expect_refusal(report(dock, "r", ann.id, "2027-01-10T08:00:00Z"), 409, "id_in_use")
+    expect_refusal(report(dock, "r", ann.id, when, 11m), 409, "id_in_use")
+    expect report(dock, "r", ann.id, "2027-02-10T09:00:00+01:00").status() == 200
+  })
+}
+
+test "a ride that can't be priced is refused, and can be reported again" {
+  with_scheme((dock, ann) => {
+    expect_refusal(report(dock, "r", "nobody", "2027-02-10T08:00:00Z"), 422, "unknown_rider")
+    expect_refusal(report(dock, "r", ann.id, "2027-02-10T08:00:00Z", -1s), 400, "bad_length")
+    expect_refusal(report(dock, "r", ann.id, "2026-01-01T08:00:00Z", 367 * day), 400, "bad_length")
+    expect_refusal(report(dock, "r", ann.id, "2027-03-01T09:02:00Z", 1m), 422, "in_future")
+    expect_refusal(report(dock, "r", ann.id, "2027-03-01T08:00:00Z", 70m), 422, "in_future")
+    expect_refusal(report(dock, "r", ann.id, "9999-12-31T08:00:00Z"), 422, "in_future")
+    expect_refusal(report(dock, "r", ann.id, "0000-01-01T00:00:00Z"), 409, "no_tariff")
+    expect report(dock, "r", ann.id, "2027-03-01T08:00:00Z", 63m).status() == 201
+  })
+}
+
+test "a late ride is priced by its own month's tariff" {
+  with_scheme((dock, ann) => {
+    expect log_in("city").put("/tariffs/2027-04", dearer_tariff).status() == 200
+    wait(40 * day)
+    expect report(dock, "a", ann.id, "2027-03-31T23:59:00Z").int_at("charged_cents") == 300
+    expect report(dock, "b", ann.id, "2027-04-01T00:00:00Z").int_at("charged_cents") == 350
+  })
+}
+
+test "only a dock's current key can report a ride" {
+  with_scheme((dock, ann) => {
+    replacement = new_dock("pier")
+    for client in [anonymous(), ann.client, log_in("city"), dock] {
+      expect report_at(client, ann, 1).status() == 401
+    }
+
+    expect report_at(replacement, ann, 1).status() == 201
+    expect log_in("city").delete("/docks/pier/key").status() == 204
+    expect report_at(replacement, ann, 2).status() == 401
   })
 }

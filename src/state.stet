@@ -4,11 +4,15 @@ import time { YearMonth }
 import tzdata
 import server/saved_state { Tx }
 import server/store
+import ./bill { Bill }
 import ./tariff { Tariff }
 
 pub const operator_role = 1
 
 pub type ZoneName = Text where tzdata.load(it) is not none
+
+pub data BillKey { month: YearMonth, rider: Text }
+pub BillKey is Ordered
 
 pub type State {
   // It's saved, and not just a setting, because it decides which month each ride is in.
@@ -16,6 +20,11 @@ pub type State {
 
   // Each is in force from the month that is its key, until the next one's.
   pub tariffs: store.Table<YearMonth, Tariff> = store.Table(),
+
+  pub bills: store.Table<BillKey, Bill> = store.Table(),
+
+  // Which bill each ride is on, by the ride's id.
+  pub billed_rides: store.Table<Text, BillKey> = store.Table(),
 }
 
 pub State is store.Tables
@@ -32,6 +41,11 @@ pub fn State.tariff_for(self, month: YearMonth) -> Tariff? {
   @tariffs.all().through(month).reversed().limit(1).values().first()
 }
 
+// Returns an empty bill if there have been no rides, and none if the month has no prices.
+pub fn State.bill(self, key: BillKey) -> Bill? {
+  @bills.get(key) else Bill(try @tariff_for(key.month))
+}
+
 // Once a month has both begun and been priced, a late ride has to find the prices that it would
 // have found on time.
 pub fn State.has_fixed_prices(self, month: YearMonth, now: Moment) -> Bool {
@@ -44,7 +58,7 @@ pub State is saved_state.Stored {
   // This runs after every change, whichever route made it. If a rule is broken, nothing is saved.
   fn rules(before: State, after: State, edit tx: Tx) {
     // A new table won't compile until it's listed here.
-    State { time_zone, tariffs } = after
+    State { time_zone, tariffs, bills: _, billed_rides: _ } = after
 
     by_operator = tariffs.all_changes(before.tariffs, (_, _, _) => tx.role >= operator_role)
     tx.guard_rule("only the operator sets prices", by_operator)

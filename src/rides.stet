@@ -1,0 +1,72 @@
+// The route by which docks report finished rides.
+import error
+import json { Json }
+import time { YearMonth }
+import server/http { Request, Response, SignedIn }
+import server/verbs { Verbs }
+import ./bill { Bill, Refusal }
+import ./cover { longest_ride, Ride, RideId }
+import ./state { database, BillKey, State }
+
+// How far ahead of the server's clock a dock's may be.
+const clock_tolerance = 5m
+
+pub fn add_routes(edit router: http.Router<Text>) {
+  // Only docks have team keys, and no other caller can sign in here.
+  router.with(http.Options { caller_kinds: ["team_key"] }, group => {
+    group.write("POST /rides", report_ride)
+  })
+}
+
+data Report is Json { id: RideId, rider: Text, started_at: Moment, ended_at: Moment }
+
+fn Report.ride(self, now: Moment) -> Ride {
+  if not 0s <= @ended_at - @started_at <= longest_ride {
+    fail error.bad_request("a ride lasts from 0 seconds to 366 days", code: "bad_length")
+  }
+
+  // The start gets no tolerance, since the prices of a month that hasn't begun may still change.
+  if @started_at > now or @ended_at > now + clock_tolerance {
+    fail error.new(422, "that ride is in the future", code: "in_future")
+  }
+
+  Ride { id: @id, started_at: @started_at, ended_at: @ended_at }
+}
+
+data Receipt is Json { id: Text, month: YearMonth, charged_cents: Int }
+
+fn report_ride(dock: SignedIn<Text>, request: Request, report: Report) -> Response {
+  database.write(request, dock, (state, tx) => {
+    ride = report.ride(tx.now)
+    if tx.members.get(report.rider) is none {
+      fail error.new(422, "there is no such rider", code: "unknown_rider")
+    }
+
+    key = BillKey { month: state.month_of(ride.started_at), rider: report.rider }
+    bill = bill_with(state, key, ride)
+    is_new = not state.billed_rides.has(ride.id)
+    if is_new {
+      state.bills.put(key, bill)
+      state.billed_rides.insert(ride.id, key)
+    }
+
+    charge = bill.charge_for(ride.id) else panic("the ride is on the bill")
+    receipt = Receipt { id: ride.id, month: key.month, charged_cents: charge.cents }
+    http.json_of(if is_new { 201 } else { 200 }, receipt)
+  })
+}
+
+// Returns the bill under `key` as it is once it has `ride`.
+fn bill_with(state: State, key: BillKey, ride: Ride) -> Bill {
+  if state.billed_rides.get(ride.id) is some(billed) and billed != key { fail refused(:id_in_use) }
+
+  bill = state.bill(key) else fail error.conflict("that month has no prices", code: "no_tariff")
+  bill.with_ride(ride) catch refusal { fail refused(refusal) }
+}
+
+fn refused(refusal: Refusal) -> error.Error {
+  match refusal {
+    :id_in_use => error.conflict("a different ride has that id", code: "id_in_use")
+    :too_many_rides => error.conflict("the rider's month is full", code: "too_many_rides")
+  }
+}
