@@ -15,12 +15,14 @@ import ./docks
 import ./prices
 import ./rides
 import ./state { database, operator_role, ZoneName }
+import ./statements
 
 fn add_routes(edit router: http.Router<Text>) {
   accounts.add_routes(edit router)
   docks.add_routes(edit router)
   prices.add_routes(edit router)
   rides.add_routes(edit router)
+  statements.add_routes(edit router)
   router.health("/healthz", () => true)
 }
 

@@ -192,3 +192,68 @@ test "only a dock's current key can report a ride" {
     expect report_at(replacement, ann, 2).status() == 401
   })
 }
+
+test "a rider sees the passes that they earned" {
+  with_scheme((dock, ann) => {
+    _ = report(dock, "c", ann.id, "2027-02-20T08:00:00Z")
+    _ = report(dock, "b", ann.id, "2027-02-10T17:00:00Z", 65m)
+    _ = report(dock, "a", ann.id, "2027-02-10T08:00:00Z")
+
+    bill = ann.client.get("/me/bills/2027-02")
+    expect bill.int_at("total_cents") == 1150 and bill.int_at("saved_cents") == 100
+    expect bill.json_at("passes")
+      == `[{"name":"day","valid_from":"2027-02-10T08:00:00.000Z",`
+        + `"valid_until":"2027-02-11T08:00:00.000Z","price_cents":800}]`
+    expect bill.json_at("rides.1")
+      == `{"id":"b","started_at":"2027-02-10T17:00:00.000Z",`
+        + `"ended_at":"2027-02-10T18:05:00.000Z","minutes":65,"pass":"day","cost_cents":50,`
+        + `"charged_cents":650}`
+    expect bill.text_at("rides.2.fare") == "single" and bill.int_at("rides.2.cost_cents") == 300
+    expect log_in("city").get("/bills/2027-02/{ann.id}").body == bill.body
+  })
+}
+
+test "a month with no rides has an empty bill, unless it has no prices" {
+  with_scheme((_, ann) => {
+    expect ann.client.get("/me/bills/2027-02").body
+      == `{"month":"2027-02","total_cents":0,"saved_cents":0,"passes":[],"rides":[]}`
+    expect ann.client.get("/me/bills/2026-12").status() == 404
+    expect log_in("city").get("/bills/2027-02/nobody").status() == 404
+  })
+}
+
+test "a ride is in the month when it started, by the city's clocks" {
+  scenarios.run(main, settings: operator_settings + ["TIME_ZONE=Asia/Tokyo"], () => {
+    _ = log_in("city").put("/tariffs/2027-01", usual_tariff)
+    (dock, ann) = (new_dock("pier"), new_rider("ann"))
+    expect report(dock, "a", ann.id, "2027-01-31T14:55:00Z").text_at("month") == "2027-01"
+    expect report(dock, "b", ann.id, "2027-01-31T15:00:00Z").text_at("month") == "2027-02"
+    expect ann.client.get("/me/bills/2027-02").int_at("rides.size") == 1
+  })
+}
+
+test "the operator lists a month's totals a page at a time" {
+  with_scheme((dock, ann) => {
+    (bo, city) = (new_rider("bo"), log_in("city"))
+    for rider in [ann, bo] { _ = report_at(dock, rider, 1) }
+    _ = report(dock, "january", ann.id, "2027-01-10T08:00:00Z")
+
+    first = city.get("/bills/2027-02?limit=1")
+    second = city.get("/bills/2027-02?limit=1&from={first.text_at("next")}")
+    expect [first, second].map(page => page.text_at("bills.0.rider")).sorted()
+      == [ann.id, bo.id].sorted()
+    expect first.int_at("bills.0.total_cents") == 300 and second.json_at("next") == "null"
+  })
+}
+
+test "nobody else sees a rider's bill" {
+  with_scheme((dock, ann) => {
+    _ = report_at(dock, ann, 1)
+    bo = sign_up("bo")
+    expect bo.get("/me/bills/2027-02").int_at("rides.size") == 0
+    for (client, status) in [(bo, 403), (dock, 401), (anonymous(), 401)] {
+      expect client.get("/bills/2027-02").status() == status
+      expect client.get("/bills/2027-02/{ann.id}").status() == status
+    }
+  })
+}

@@ -42,7 +42,8 @@ fn report_ride(dock: SignedIn<Text>, request: Request, report: Report) -> Respon
       fail error.new(422, "there is no such rider", code: "unknown_rider")
     }
 
-    key = BillKey { month: state.month_of(ride.started_at), rider: report.rider }
+    month = state.month_of(ride.started_at)
+    key: BillKey = (month, report.rider)
     bill = bill_with(state, key, ride)
     is_new = not state.billed_rides.has(ride.id)
     if is_new {
@@ -51,7 +52,7 @@ fn report_ride(dock: SignedIn<Text>, request: Request, report: Report) -> Respon
     }
 
     charge = bill.charge_for(ride.id) else panic("the ride is on the bill")
-    receipt = Receipt { id: ride.id, month: key.month, charged_cents: charge.cents }
+    receipt = Receipt { id: ride.id, month, charged_cents: charge.cents }
     http.json_of(if is_new { 201 } else { 200 }, receipt)
   })
 }

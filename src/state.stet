@@ -11,8 +11,7 @@ pub const operator_role = 1
 
 pub type ZoneName = Text where tzdata.load(it) is not none
 
-pub data BillKey { month: YearMonth, rider: Text }
-pub BillKey is Ordered
+pub type BillKey = (YearMonth, Text)  // a month and a rider's id
 
 pub type State {
   // It's saved, and not just a setting, because it decides which month each ride is in.
@@ -42,9 +41,7 @@ pub fn State.tariff_for(self, month: YearMonth) -> Tariff? {
 }
 
 // Returns an empty bill if there have been no rides, and none if the month has no prices.
-pub fn State.bill(self, key: BillKey) -> Bill? {
-  @bills.get(key) else Bill(try @tariff_for(key.month))
-}
+pub fn State.bill(self, key: BillKey) -> Bill? { @bills.get(key) else Bill(try @tariff_for(key.0)) }
 
 // Once a month has both begun and been priced, a late ride has to find the prices that it would
 // have found on time.
