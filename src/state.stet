@@ -4,7 +4,7 @@ import time { YearMonth }
 import tzdata
 import server/saved_state { Tx }
 import server/store
-import ./bill { Bill }
+import ./bill { Bill, Charge }
 import ./tariff { Tariff }
 
 pub const operator_role = 1
@@ -55,7 +55,7 @@ pub State is saved_state.Stored {
   // This runs after every change, whichever route made it. If a rule is broken, nothing is saved.
   fn rules(before: State, after: State, edit tx: Tx) {
     // A new table won't compile until it's listed here.
-    State { time_zone, tariffs, bills: _, billed_rides: _ } = after
+    State { time_zone, tariffs, bills, billed_rides } = after
 
     by_operator = tariffs.all_changes(before.tariffs, (_, _, _) => tx.role >= operator_role)
     tx.guard_rule("only the operator sets prices", by_operator)
@@ -72,5 +72,29 @@ pub State is saved_state.Stored {
 
     zone_kept = time_zone == before.time_zone or before.tariffs.size() == 0
     tx.guard_rule("the time zone never changes once there are prices", zone_kept)
+
+    // Only docks have keys.
+    by_dock = bills.all_changes(before.bills, (_, _, _) => tx.caller_id.starts_with("key:"))
+    tx.guard_rule("only a dock changes a bill", by_dock)
+
+    charges_kept = bills.all_changes(before.bills, (_, was, now) => {
+      old_bill = was else return true
+      now is some(new_bill) and starts_with(new_bill.charges, old_bill.charges)
+    })
+
+    tx.guard_rule("a charge never changes once it's made", charges_kept)
+
+    // A bill can't have an id twice, so this only has to keep other bills from having it too.
+    on_one_bill = bills.all_changes(before.bills, (key, _, now) => {
+      new_bill = now else return true
+      new_bill.charges.all(charge => billed_rides.get(charge.ride.id) == key)
+    })
+
+    ids_kept = billed_rides.all_old_rows(before.billed_rides, _ => false)
+    tx.guard_rule("a ride is on one bill only", on_one_bill and ids_kept)
   }
+}
+
+fn starts_with(charges: [Charge], first: [Charge]) -> Bool {
+  first.size <= charges.size and charges[..first.size] == first
 }

@@ -1,6 +1,8 @@
 // These tests break each rule in `State.rules` on purpose. Most routes never do, so nothing else
 // would notice if a rule were weakened or removed.
+import ./samples
 import ./tariff { Fare }
+import ./cover
 
 const march = YearMonth { year: 2027, month: 3 }
 const april = YearMonth { year: 2027, month: 4 }
@@ -39,4 +41,45 @@ test "a month's prices never change once it has begun" {
 test "the time zone never changes once there are prices" {
   expect is_allowed(State {}, 0, state => state.time_zone = "Asia/Tokyo")
   expect not is_allowed(priced_state(), 0, state => state.time_zone = "Asia/Tokyo")
+}
+
+const anns_ride = samples.ride(0h, 10)
+const next_ride = samples.ride(1h, 10)
+
+fn put_bill(edit state: State, rider: Str, rides: [cover.Ride]) {
+  var bill = Bill(flat_tariff(300))
+  for ride in rides {
+    bill = bill.with_ride(ride)
+    if not state.billed_rides.has(ride.id) { state.billed_rides.put(ride.id, (march, rider)) }
+  }
+
+  state.bills.put((march, rider), bill)
+}
+
+// Returns whether the rules let `caller` make this edit, once Ann has been charged for a ride.
+fn may_edit_bills(caller: Str, make_edit: fn(edit State)) -> Bool {
+  var before = priced_state()
+  put_bill(edit before, "ann", [anns_ride])
+  var after = copy before, tx = saved_state.fake_tx(caller, now)
+  make_edit(edit after)
+  saved_state.run_rules(before, after, edit tx)
+  tx.broken_rule is none
+}
+
+test "only a dock changes a bill" {
+  caller = each("key:pier", "ann", "")
+  expect may_edit_bills(caller, state => put_bill(edit state, "ann", [anns_ride, next_ride]))
+    == (caller == "key:pier")
+}
+
+test "a charge never changes once it's made" {
+  expect not may_edit_bills("key:pier", state => state.bills.remove((march, "ann")))
+  expect not may_edit_bills("key:pier", state => put_bill(edit state, "ann", [next_ride]))
+  expect not may_edit_bills("key:pier", state => put_bill(edit state, "ann", []))
+}
+
+test "a ride is on one bill only" {
+  expect may_edit_bills("key:pier", state => put_bill(edit state, "bo", [next_ride]))
+  expect not may_edit_bills("key:pier", state => put_bill(edit state, "bo", [anns_ride]))
+  expect not may_edit_bills("key:pier", state => state.billed_rides.remove(anns_ride.id))
 }
