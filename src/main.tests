@@ -1,7 +1,10 @@
 // These tests run the real server on a simulated network, disk and clock. Each starts on Monday
 // 2027-03-01, just after 09:00 UTC.
 import json
+import tasks
 import time
+import server/access_test { Customer }
+import server/request_search
 import server/scenarios { Reply, TestClient, anonymous, as_user, day, wait }
 
 with scenarios
@@ -107,12 +110,16 @@ fn new_rider(name: Str) -> Rider {
   Rider { id: joined.text_at("id"), client: as_user(name).with_login(joined) }
 }
 
-// Runs a scenario with one dock and one rider, and prices since January.
-fn with_scheme(scenario: fn(TestClient, Rider)) {
+fn with_prices(scenario: fn()) {
   with_server(() => {
     expect log_in("city").put("/tariffs/2027-01", usual_tariff).status() == 200
-    scenario(new_dock("pier"), new_rider("ann"))
+    scenario()
   })
+}
+
+// Runs a scenario with prices, one dock and one rider.
+fn with_scheme(scenario: fn(TestClient, Rider)) {
+  with_prices(() => scenario(new_dock("pier"), new_rider("ann")))
 }
 
 fn report(dock: TestClient, id: Str, rider: Str, start: Str, length: Duration = 10m) -> Reply {
@@ -255,5 +262,83 @@ test "nobody else sees a rider's bill" {
       expect client.get("/bills/2027-02").status() == status
       expect client.get("/bills/2027-02/{ann.id}").status() == status
     }
+  })
+}
+
+fn february_of(rider: Rider) -> Reply { rider.client.get("/me/bills/2027-02") }
+
+// With `only: []` there are no faults, and just the order of the server's tasks changes.
+test "rides and repeats that arrive together are each charged once" {
+  with_scheme((dock, ann) => {
+    replies = simulate(only: [], () => tasks.map_index(8, i => report_at(dock, ann, i % 4)))
+    charged = replies.filter(reply => reply.status() == 201)
+    expect charged.size == 4 and replies.count(reply => reply.status() == 200) == 4
+    expect charged.map(reply => reply.int_at("charged_cents")).sorted() == [0, 200, 300, 300]
+    expect february_of(ann).int_at("total_cents") == 800
+  })
+}
+
+test "when two riders' reports race for one id, only one is charged" {
+  with_scheme((dock, ann) => {
+    riders = [ann, new_rider("bo")]
+    statuses = simulate(only: [], () => {
+      tasks.map_index(2, i => report(dock, "r", riders[i].id, "2027-02-10T08:00:00Z").status())
+    })
+
+    expect statuses.sorted() == [201, 409]
+    expect riders.sum(rider => february_of(rider).int_at("total_cents")) == 300
+  })
+}
+
+// This runs many times, each with a different fault inside `simulate`: a crash, a power loss, a
+// full disk or a failed sync, at each write and sync in turn.
+test "whatever fails, an acknowledged charge is kept and a retry doesn't charge twice" {
+  with_scheme((dock, ann) => {
+    replies = simulate(() => tasks.map_index(3, hour => report_at(dock, ann, hour)))
+
+    // A dock that got no reply can't tell whether its ride was saved, so it reports it again.
+    for hour, reply in replies {
+      retry = report_at(dock, ann, hour)
+      if reply.end is :status(201) { expect retry.status() == 200 and retry.body == reply.body }
+    }
+
+    bill = february_of(ann)
+    expect bill.int_at("rides.size") == 3 and bill.int_at("total_cents") == 800
+  })
+}
+
+// The next two tests find each route by themselves, including any that's added later.
+fn set_up_customer(name: Str) -> Customer {
+  (rider, spare, city) = (new_rider(name), log_in(name), log_in("city"))
+  _ = report(new_dock("dock-{name}"), "ride of {name}", rider.id, "2027-02-10T08:00:00Z")
+  _ = february_of(rider)
+  _ = city.get("/bills/2027-02/{rider.id}")
+  _ = city.put("/tariffs/2027-06", dearer_tariff)
+  Customer {
+    people: [rider.client],
+    leavers: [(spare, spare.new_request("POST", "/logout", ""))],
+    staff: [city],
+    staff_only: ["/bills/*", "/docks/*", "PUT /tariffs/:month"],
+  }
+}
+
+test "each route keeps riders apart" {
+  set_time_limit(5m)
+
+  // Prices are public.
+  access_test.run(with_prices, set_up_customer, [
+    :shared("GET /tariffs/:month"),  // Prices are public.
+    :untested("POST /rides"),        // Only docks may send it, which a scenario above tests.
+  ])
+}
+
+// This fails if a generated request breaks a rule in state.stet, causes a panic or gets a 500.
+test "no sequence of requests breaks a rule" (seed: request_search.Seed) {
+  request_search.run(with_prices, seed, name => {
+    var customer = set_up_customer(name)
+    dock = new_dock("other-dock-{name}")
+    _ = report_at(dock, new_rider("other-{name}"), 1)
+    customer.people.push(dock)
+    customer
   })
 }
