@@ -1,0 +1,84 @@
+// Fills one rider's month on the built server, out of order and from several docks at once, and
+// checks that the bill outlasts a kill.
+import exec
+import json { Json }
+import settings
+import tasks
+import time
+import web
+
+data Session is Json { id: Text = "", token: Text }
+data DockKey is Json { key: Text }
+data Report is Json { id: Text, rider: Text, started_at: Moment, ended_at: Moment }
+data Receipt is Json { charged_cents: Int }
+data Line is Json { name: Text }
+data Statement is Json { total_cents: Int, passes: List<Line>, rides: List<Receipt> }
+
+const max_rides = 1000
+const docks = 4
+
+// The shorter passes include more minutes, so they have to nest inside the longer ones.
+const tariff = `{"fares":[{"name":"single","price_cents":300,"included_minutes":30}],"passes":[`
+  + `{"name":"day","price_cents":800,"included_minutes":180,"valid_minutes":1440},`
+  + `{"name":"week","price_cents":2000,"included_minutes":60,"valid_minutes":10080},`
+  + `{"name":"month","price_cents":4000,"included_minutes":45,"valid_minutes":44640}],`
+  + `"extra_minute_cents":10}`
+
+// Starts the server, and waits until it says that it's ready.
+fn start() -> exec.Child {
+  program = settings.program("PROGRAM") else panic("PROGRAM isn't set")
+  options = exec.Start {
+    output: :pipe,
+    error: :discard,
+    overrides: exec.any_environment(),
+    settings: [
+      exec.EnvVar { name: "OPERATOR_NAME", value: "city" },
+      exec.EnvVar { name: "OPERATOR_PASSWORD", value: "the city's password" },
+    ],
+  }
+
+  :started(server) = exec.start(program, options) else panic("the server didn't start")
+  if Exec.stream(server, :output)?.next() is none { panic("the server didn't start") }
+  server
+}
+
+fn signed_in(url: Url, token: Str) -> web.Client {
+  web.Client { site: web.site(url), auth: web.bearer_from_secret(copy token, url) }
+}
+
+// Rides start 44 minutes apart. Ride 500 is long enough to be worth a day pass.
+fn report(rider: Str, number: Int) -> Text {
+  month = time.parse("2026-01-01T00:00:00Z") else panic("that's a time")
+  started_at = month + number * 44m
+  ended_at = started_at + if number == 500 { 170m } else { 20m }
+  json.encode(Report { id: "{number}".pad_start(100, '0'), rider, started_at, ended_at })
+}
+
+fn main() {
+  url = settings.url("URL") else panic("URL isn't set")
+  var server = start()
+  guest = web.Client { site: web.site(url) }
+  operator = guest.post_json<Session>("/login", `{"name":"city","password":"the city's password"}`)
+  city = signed_in(url, operator.token)
+  _ = city.request("/tariffs/2026-01", web.Request { method: "PUT", body: :json(tariff) })
+  dock = signed_in(url, city.post_json<DockKey>("/docks/pier/key", `{}`).key)
+  ann = guest.post_json<Session>("/join", `{"name":"ann","password":"a long password"}`)
+
+  charged = tasks.map_index(docks, first => {
+    var cents = 0
+    for turn in first..max_rides by docks {
+      cents += dock.post_json<Receipt>("/rides", report(ann.id, turn * 7 % max_rides)).charged_cents
+    }
+
+    cents
+  })
+
+  if charged.sum() != 4800 { panic("the charges add up to {charged.sum()}") }
+
+  _ = exec.stop(server, :kill, 0s)
+  server = start()
+  bill = signed_in(url, ann.token).get_json<Statement>("/me/bills/2026-01")
+  if bill.total_cents != 4800 or bill.rides.size != max_rides { panic("a charge is lost") }
+  if bill.passes.map(pass => pass.name) != ["month", "day"] { panic("the passes are wrong") }
+  if exec.stop(server, :term, 10s) is not :exited(0) { panic("the server didn't stop cleanly") }
+}
