@@ -10,6 +10,7 @@ import server/http
 import server/members
 import server/rules
 import server/saved_state
+import server/slots
 import ./accounts
 import ./docks
 import ./prices
@@ -59,7 +60,7 @@ fn main() {
 
   // Check the settings first, since opening the data may upgrade it, and that can't be undone.
   http_config.validate(host)
-  with saved_state.Store = database.open() {
+  with saved_state.Store = database.open(), slots.Slots = slots.SlotTable.new() {
     if time_zone is some(zone) { set_time_zone(zone) }
     members.add_admin_from_env("OPERATOR_NAME", "OPERATOR_PASSWORD", database, operator_role)
     cores.each(config.core_count(port), _ => {

@@ -3,6 +3,7 @@ import error
 import json { Json }
 import time { YearMonth }
 import server/http { Request, Response, SignedIn }
+import server/slots
 import server/verbs { Verbs }
 import ./bill { Bill, Refusal }
 import ./cover { longest_ride, Ride, RideId }
@@ -36,32 +37,43 @@ fn Report.ride(self, now: Moment) -> Ride {
 data Receipt is Json { id: Text, month: YearMonth, charged_cents: Int }
 
 fn report_ride(dock: SignedIn<Text>, request: Request, report: Report) -> Response {
-  database.write(request, dock, (state, tx) => {
-    ride = report.ride(tx.now)
-    if tx.members.get(report.rider) is none {
-      fail error.new(422, "there is no such rider", code: "unknown_rider")
-    }
+  ride = report.ride(Clock.now())
+  if database.members().get(report.rider) is none {
+    fail error.new(422, "there is no such rider", code: "unknown_rider")
+  }
 
-    month = state.month_of(ride.started_at)
-    key: BillKey = (month, report.rider)
-    bill = bill_with(state, key, ride)
+  // A rider's reports take turns, so that one isn't priced on a bill that another is changing.
+  key: BillKey = (database.state().month_of(ride.started_at), report.rider)
+  slots.run_when_free("rider {report.rider}", () => 1, 20s, () => charge(dock, request, key, ride))
+    else fail error.unavailable("the rider's other rides are still being priced", code: "busy")
+}
+
+// A busy month takes a while to price, and all other writers would have to wait if that were done
+// inside the change. So it's done first, and only done again if the bill is no longer the same.
+fn charge(dock: SignedIn<Text>, request: Request, key: BillKey, ride: Ride) -> Response {
+  expected = bill_to_charge(database.state(), key, ride)
+  priced = request.compute(() => with_ride(expected, ride))
+  database.write(request, dock, (state, _) => {
+    current = bill_to_charge(state, key, ride)
+    bill = if current == expected { priced } else { with_ride(current, ride) }
     is_new = not state.billed_rides.has(ride.id)
     if is_new {
       state.bills.put(key, bill)
       state.billed_rides.insert(ride.id, key)
     }
 
-    charge = bill.charge_for(ride.id) else panic("the ride is on the bill")
-    receipt = Receipt { id: ride.id, month, charged_cents: charge.cents }
+    made = bill.charge_for(ride.id) else panic("the ride is on the bill")
+    receipt = Receipt { id: ride.id, month: key.0, charged_cents: made.cents }
     http.json_of(if is_new { 201 } else { 200 }, receipt)
   })
 }
 
-// Returns the bill under `key` as it is once it has `ride`.
-fn bill_with(state: State, key: BillKey, ride: Ride) -> Bill {
+fn bill_to_charge(state: State, key: BillKey, ride: Ride) -> Bill {
   if state.billed_rides.get(ride.id) is some(billed) and billed != key { fail refused(:id_in_use) }
+  state.bill(key) else fail error.conflict("that month has no prices", code: "no_tariff")
+}
 
-  bill = state.bill(key) else fail error.conflict("that month has no prices", code: "no_tariff")
+fn with_ride(bill: Bill, ride: Ride) -> Bill {
   bill.with_ride(ride) catch refusal { fail refused(refusal) }
 }
 

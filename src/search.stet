@@ -12,19 +12,23 @@
 import ./cover { HeldPass, Ride }
 import ./tariff { Pass, Tariff }
 
+// This is far more than a month can cost, and two costs can still be added with no test for
+// overflow.
+const unpriced = 1 << 61
+
+type Cost = Int where 0 <= it <= unpriced  // in cents
+
 // The prices for someone who already holds `pass`, and may buy the passes of earlier layers.
 // - `costs[i]` is what ride i costs with no other pass.
 // - `runs[i][n]` is the least that n rides from ride i cost, for each n that the pass can span.
-data Layer { pass: Pass, costs: List<Int>, runs: List<List<Int>> }
-
-const unpriced = Int.max_value()
+data Layer { pass: Pass, costs: List<Cost>, runs: List<List<Cost>> }
 
 // Returns the passes to buy, in the order that they start. `rides` has to be in that order too.
 pub fn cheapest_passes(tariff: Tariff, rides: [Ride]) -> List<HeldPass> {
-  fares = rides.map(ride => cover.payment_for(tariff, [], ride).cents)
+  fares: List<Cost> = rides.map(ride => cover.payment_for(tariff, [], ride).cents)
 
   // `offers[i][n]` is the least that n rides from ride i cost if one pass is bought to span them.
-  var layers = List<Layer>(), offers = List.filled(rides.size, List<Int>())
+  var layers = List<Layer>(), offers = List.filled(rides.size, List<Cost>())
   for pass in tariff.passes.sorted_by(pass => -pass.included_minutes) {
     layer = layer_for(tariff, rides, fares, offers, pass)
     add_offers(edit offers, layer)
@@ -40,11 +44,11 @@ pub fn cheapest_passes(tariff: Tariff, rides: [Ride]) -> List<HeldPass> {
 fn layer_for(
   tariff: Tariff,
   rides: [Ride],
-  fares: [Int],
-  offers: [List<Int>],
+  fares: [Cost],
+  offers: [List<Cost>],
   pass: Pass,
 ) -> Layer {
-  var costs = List<Int>(), runs = List<List<Int>>()
+  var costs = List<Cost>(), runs = List<List<Cost>>()
   for at, ride in rides {
     costs.push(min(fares[at], cover.extra_cents(tariff, ride, pass.included_minutes)))
   }
@@ -66,8 +70,8 @@ fn span(rides: [Ride], pass: Pass, first: Size) -> Size {
 
 // Returns the least that the n rides from ride `first` cost, for each n up to `count`. Each ride is
 // either paid for by itself or is part of an offer.
-fn price_runs(costs: [Int], offers: [List<Int>], first: Size, count: Size) -> List<Int> {
-  var best = List.filled(count + 1, unpriced)
+fn price_runs(costs: [Cost], offers: [List<Cost>], first: Size, count: Size) -> List<Cost> {
+  var best: List<Cost> = List.filled(count + 1, unpriced)
   best[0] = 0
   for done in 0..count {
     so_far = best[done]
@@ -78,7 +82,7 @@ fn price_runs(costs: [Int], offers: [List<Int>], first: Size, count: Size) -> Li
   best
 }
 
-fn add_offers(edit offers: List<List<Int>>, layer: Layer) {
+fn add_offers(edit offers: List<List<Cost>>, layer: Layer) {
   for first, run in layer.runs {
     offers[first].grow_to(run.size, unpriced)
     keep_cheaper(edit offers[first], 0, run, layer.pass.price_cents)
@@ -87,7 +91,7 @@ fn add_offers(edit offers: List<List<Int>>, layer: Layer) {
 
 // Lowers each `best[done + n]` to `base + run[n]`, if that's less. Nearly all of the time goes
 // here.
-fn keep_cheaper(edit best: List<Int>, done: Size, run: [Int], base: Int) {
+fn keep_cheaper(edit best: List<Cost>, done: Size, run: [Cost], base: Cost) {
   for n in 1..min(run.size, best.size - done) {
     best[done + n] = min(best[done + n], base + run[n])
   }
@@ -98,8 +102,8 @@ fn keep_cheaper(edit best: List<Int>, done: Size, run: [Int], base: Int) {
 fn retrace(
   rides: [Ride],
   layers: [Layer],
-  costs: [Int],
-  prices: [Int],
+  costs: [Cost],
+  prices: [Cost],
   first: Size,
   edit passes: List<HeldPass>,
 ) {
@@ -120,7 +124,7 @@ fn retrace(
 }
 
 // Returns the layer of the pass that a run ends with, and how many of its rides come before that.
-fn last_pass(layers: [Layer], prices: [Int], first: Size) -> (Size, Size) {
+fn last_pass(layers: [Layer], prices: [Cost], first: Size) -> (Size, Size) {
   count = prices.size - 1
   for before in reverse 0..count {
     for level, layer in layers {
