@@ -1,5 +1,6 @@
 // What rides cost someone who holds a given set of passes. Such a set, with single fares for the
 // rest, is a cover of those rides.
+import ./promise
 import ./tariff { Minutes, Name, Pass, Tariff }
 
 pub const longest_ride = 366 * 24h
@@ -19,6 +20,8 @@ fn HeldPass.valid_for(self) -> Duration { Duration.from_seconds(@pass.valid_minu
 pub fn HeldPass.valid_until(self) -> Moment { @valid_from + @valid_for() }
 
 pub fn HeldPass.covers(self, ride: Ride) -> Bool {
+  claim result == promise.is_valid_for(self, ride)
+
   0s <= ride.started_at - @valid_from < @valid_for()
 }
 
@@ -26,11 +29,15 @@ pub fn HeldPass.covers(self, ride: Ride) -> Bool {
 pub data Payment { name: Name, is_pass: Bool, cents: Int }
 
 pub fn extra_cents(tariff: Tariff, ride: Ride, included: Minutes) -> Int {
+  claim result == promise.overage(tariff, ride, included)
+
   max(ride.minutes() - included, 0) * tariff.extra_minute_cents
 }
 
 // Returns the cheapest way to pay for a ride. A long one may be cheaper on a fare than on a pass.
 pub fn payment_for(tariff: Tariff, passes: [HeldPass], ride: Ride) -> Payment {
+  claim result.cents == promise.ride_cost(tariff, passes, ride)
+
   on_passes = passes.filter(held => held.covers(ride)).map(held => {
     cents = extra_cents(tariff, ride, held.pass.included_minutes)
     Payment { name: held.pass.name, is_pass: true, cents }
@@ -45,6 +52,8 @@ pub fn payment_for(tariff: Tariff, passes: [HeldPass], ride: Ride) -> Payment {
 }
 
 pub fn total_cents(tariff: Tariff, passes: [HeldPass], rides: [Ride]) -> Int {
+  claim result == promise.cover_cost(tariff, passes, rides)
+
   passes.sum(held => held.pass.price_cents)
     + rides.sum(ride => payment_for(tariff, passes, ride).cents)
 }

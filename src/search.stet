@@ -107,6 +107,8 @@ fn retrace(
   first: Size,
   edit passes: List<HeldPass>,
 ) {
+  decreases layers.size
+
   var left = prices.size - 1
   while left > 0 {
     if prices[left] == prices[left - 1] + costs[first + left - 1] {
