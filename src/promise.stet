@@ -78,3 +78,9 @@ pub spec fn is_cheapest(tariff: Tariff, passes: [HeldPass], rides: [Ride]) -> Bo
     }
   }
 }
+
+pub spec fn are_in_order(rides: [Ride]) -> Bool {
+  every later in 0..rides.size {
+    every earlier in 0..later { rides[earlier].started_at <= rides[later].started_at }
+  }
+}

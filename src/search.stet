@@ -10,7 +10,10 @@
 //
 // With n rides, of which a pass spans up to w, each kind of pass takes at most n * w * w steps.
 import ./cover { HeldPass, Ride }
+import ./promise
 import ./tariff { Pass, Tariff }
+
+part proofs/search
 
 // This is far more than a month can cost, and two costs can still be added with no test for
 // overflow.
@@ -23,22 +26,70 @@ type Cost = Int where 0 <= it <= unpriced  // in cents
 // - `runs[i][n]` is the least that n rides from ride i cost, for each n that the pass can span.
 data Layer { pass: Pass, costs: List<Cost>, runs: List<List<Cost>> }
 
-// Returns the passes to buy, in the order that they start. `rides` has to be in that order too.
+// Returns the passes to buy, in the order that they start.
 pub fn cheapest_passes(tariff: Tariff, rides: [Ride]) -> List<HeldPass> {
-  fares: List<Cost> = rides.map(ride => cover.payment_for(tariff, [], ride).cents)
+  proved require promise.are_in_order(rides)
+  claim promise.is_cheapest(tariff, result, rides)
 
-  // `offers[i][n]` is the least that n rides from ride i cost if one pass is bought to span them.
+  fares = single_fares(tariff, rides)
+  (layers, offers) = price_passes(tariff, rides, fares)
+  month = price_runs(fares, offers, 0, rides.size)
+  proof offers_stand_for_layers(month, offers, layers, 0)
+
+  var found = List<HeldPass>()
+  retrace(rides, layers, fares, month, 0, edit found)
+  passes = without_overlaps(found, rides)
+
+  // No cover costs less than the month's price, so one that costs just that is the cheapest. With
+  // this check, retracing needs no proof.
+  is_on_sale = passes.all(held => tariff.passes.has(held.pass))
+  if not is_on_sale or cover.total_cents(tariff, passes, rides) != month[rides.size] {
+    panic("the passes that were found don't come to the month's price")
+  }
+
+  prove every others: List<HeldPass> {
+    if promise.are_on_sale(tariff, others) {
+      month[rides.size] <= promise.cover_cost(tariff, others, rides)
+    }
+  } by {
+    month_is_cheapest(tariff, rides, layers, fares, month, others)
+  }
+
+  passes
+}
+
+fn single_fares(tariff: Tariff, rides: [Ride]) -> List<Cost> {
+  claim are_fares(tariff, rides, result)
+
+  rides.map(ride => cover.payment_for(tariff, [], ride).cents)
+}
+
+// Returns a layer for each kind of pass, and the offers. `offers[i][n]` is the least that n rides
+// from ride i cost if one pass is bought to span them.
+fn price_passes(tariff: Tariff, rides: [Ride], fares: [Cost]) -> (List<Layer>, List<List<Cost>>) {
+  proved require promise.are_in_order(rides), are_fares(tariff, rides, fares)
+  claim are_layers(tariff, rides, result.0)
+  claim every pass in tariff.passes {
+    any layer in result.0 { layer.pass == pass }
+  }
+
+  claim every layer in result.0 { offers_include(result.1, layer) }
+
+  passes = tariff.passes.sorted_by(pass => -pass.included_minutes)
   var layers = List<Layer>(), offers = List.filled(rides.size, List<Cost>())
-  for pass in tariff.passes.sorted_by(pass => -pass.included_minutes) {
+  for done, pass in passes {
+    invariant layers.size == done and offers.size == rides.size
+    invariant every level in 0..done { layers[level].pass == passes[level] }
+    invariant are_layers(tariff, rides, layers)
+    invariant every earlier in layers { offers_include(offers, earlier) }
+
     layer = layer_for(tariff, rides, fares, offers, pass)
+    proof next_layer(tariff, rides, layers, offers, layer)
     add_offers(edit offers, layer)
     layers.push(layer)
   }
 
-  month = price_runs(fares, offers, 0, rides.size)
-  var passes = List<HeldPass>()
-  retrace(rides, layers, fares, month, 0, edit passes)
-  without_overlaps(passes, rides)
+  (layers, offers)
 }
 
 fn layer_for(
@@ -48,12 +99,19 @@ fn layer_for(
   offers: [List<Cost>],
   pass: Pass,
 ) -> Layer {
+  proved require promise.are_in_order(rides), are_fares(tariff, rides, fares)
+  claim result.pass == pass and has_costs(tariff, rides, result) and has_every_run(rides, result)
+  claim follows_offers(result.runs, result.costs, offers)
+
   var costs = List<Cost>(), runs = List<List<Cost>>()
   for at, ride in rides {
     costs.push(min(fares[at], cover.extra_cents(tariff, ride, pass.included_minutes)))
   }
 
   for first in 0..rides.size {
+    invariant runs.size == first and follows_offers(runs, costs, offers)
+    invariant every i in 0..first { is_whole_span(rides, pass, i, runs[i].size - 1) }
+
     runs.push(price_runs(costs, offers, first, span(rides, pass, first)))
   }
 
@@ -62,6 +120,9 @@ fn layer_for(
 
 // Returns how many rides a pass covers from ride `first` on, if it starts with that ride.
 fn span(rides: [Ride], pass: Pass, first: Size) -> Size {
+  proved require promise.are_in_order(rides)
+  claim first + result <= rides.size and is_whole_span(rides, pass, first, result)
+
   held = HeldPass { pass, valid_from: rides[first].started_at }
   var end = first
   while end < rides.size and held.covers(rides[end]) { end += 1 }
@@ -71,9 +132,21 @@ fn span(rides: [Ride], pass: Pass, first: Size) -> Size {
 // Returns the least that the n rides from ride `first` cost, for each n up to `count`. Each ride is
 // either paid for by itself or is part of an offer.
 fn price_runs(costs: [Cost], offers: [List<Cost>], first: Size, count: Size) -> List<Cost> {
+  require first + count <= costs.size
+  claim result.size == count + 1
+  claim allows_rides(result, costs, first) and allows_runs(result, offers, 0, first)
+
   var best: List<Cost> = List.filled(count + 1, unpriced)
   best[0] = 0
   for done in 0..count {
+    invariant best.size == count + 1 and best[0] == 0
+    invariant every n in 1..done + 1 { best[n] <= best[n - 1] + costs[first + n - 1] }
+    invariant every n in 0..count + 1 {
+      every before in 0..min(n, done) {
+        best[n] <= best[before] + entry(offers, first + before, n - before)
+      }
+    }
+
     so_far = best[done]
     best[done + 1] = min(best[done + 1], so_far + costs[first + done])
     keep_cheaper(edit best, done, offers[first + done], so_far)
@@ -83,16 +156,48 @@ fn price_runs(costs: [Cost], offers: [List<Cost>], first: Size, count: Size) -> 
 }
 
 fn add_offers(edit offers: List<List<Cost>>, layer: Layer) {
+  claim offers.size == old offers.size and offers_include(offers, layer)
+  claim every other: Layer {
+    if offers_include(old offers, other) { offers_include(offers, other) }
+  }
+
   for first, run in layer.runs {
+    invariant offers.size == old offers.size and are_no_dearer(offers, old offers)
+    invariant every i in 0..first {
+      every n in 1..layer.runs[i].size {
+        entry(offers, i, n) <= layer.pass.price_cents + layer.runs[i][n]
+      }
+    }
+
     offers[first].grow_to(run.size, unpriced)
     keep_cheaper(edit offers[first], 0, run, layer.pass.price_cents)
   }
 }
 
-// Lowers each `best[done + n]` to `base + run[n]`, if that's less. Nearly all of the time goes
+// Lowers each `best[done + n]` to `base + run[n]`, if that's less. Nearly all of the time is spent
 // here.
 fn keep_cheaper(edit best: List<Cost>, done: Size, run: [Cost], base: Cost) {
+  claim best.size == old best.size
+  claim every i in 0..best.size {
+    best[i]
+      == if done < i < done + run.size {
+        min((old best)[i], base + run[i - done])
+      } else {
+        (old best)[i]
+      }
+  }
+
   for n in 1..min(run.size, best.size - done) {
+    invariant best.size == old best.size
+    invariant every i in 0..best.size {
+      best[i]
+        == if done < i < done + n {
+          min((old best)[i], base + run[i - done])
+        } else {
+          (old best)[i]
+        }
+    }
+
     best[done + n] = min(best[done + n], base + run[n])
   }
 }
@@ -120,6 +225,8 @@ fn retrace(
     (layer, start) = (layers[level], first + before)
     passes.push(HeldPass { pass: layer.pass, valid_from: rides[start].started_at })
     inner = layer.runs[start][..=left - before]
+
+    // allow(deep-input): each call has fewer layers, and a tariff has at most eight.
     retrace(rides, layers[..level], layer.costs, inner, start, edit passes)
     left = before
   }
