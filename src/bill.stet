@@ -1,8 +1,11 @@
 // One rider's charges for one month.
 import server/store
 import ./cover { HeldPass, Ride }
+import ./promise
 import ./search
 import ./tariff { Tariff }
+
+part proofs/bill
 
 // This is over 32 rides a day. It bounds the search, whose time can grow with its cube.
 pub const max_rides = 1000
@@ -21,7 +24,43 @@ pub Bill is Equal
 
 pub type Refusal = id_in_use | too_many_rides
 
-pub fn Bill.new(tariff: Tariff) -> Bill { Bill { tariff, charges: [], passes: [] } }
+spec fn Bill.reported(self) -> [Ride] { @charges.map(charge => charge.ride) }
+
+spec fn Bill.has_id(self, id: Str) -> Bool {
+  any charge in @charges { charge.ride.id == id }
+}
+
+// The charges add up to what the rides cost with these passes, and no others would cost less.
+spec fn Bill.is_exact(self) -> Bool {
+  promise.is_cheapest(@tariff, @passes, @reported())
+    and @charges.sum(charge => charge.cents) == promise.cover_cost(@tariff, @passes, @reported())
+}
+
+// No charge is negative or more than a single fare, and no two are for the same ride.
+spec fn Bill.is_fair(self) -> Bool {
+  every i, charge in @charges {
+    0 <= charge.cents <= promise.single_cost(@tariff, charge.ride)
+      and every earlier in 0..i { @charges[earlier].ride.id != charge.ride.id }
+  }
+}
+
+// This can't be a claim on Bill, since a saved type's claims are tested as it's read.
+pub spec fn Bill.is_right(self) -> Bool { @is_exact() and @is_fair() }
+
+// Bills for the same rides come to the same total, in whatever order the rides were reported.
+pub proof fn late_rides_cost_the_same(on_time: Bill, late: Bill) {
+  require on_time.is_right(), late.is_right(), on_time.tariff == late.tariff
+  require is_permutation(on_time.reported(), late.reported())
+  claim on_time.total_cents() == late.total_cents()
+
+  cheapest_in_any_order(on_time.tariff, on_time.passes, on_time.reported(), late.reported())
+}
+
+pub fn Bill.new(tariff: Tariff) -> Bill {
+  claim result.is_right()
+
+  Bill { tariff, charges: [], passes: [] }
+}
 
 pub fn Bill.total_cents(self) -> Int { @charges.sum(charge => charge.cents) }
 
@@ -37,6 +76,16 @@ pub fn Bill.charge_for(self, id: Str) -> Charge? {
 // Returns the bill once `ride` has been charged as much as it adds to the cheapest cover. If it has
 // been charged already, that's the same bill.
 pub fn Bill.with_ride(self, ride: Ride) -> Bill {
+  claim if succeeds and @is_right() { result.is_right() }
+  claim if @is_right() and @reported().has(ride) { succeeds and result == self }
+  claim if not @has_id(ride.id) and @charges.size < max_rides {
+    succeeds and result.reported() == @reported() + [ride]
+  }
+
+  claim if succeeds {
+    result.tariff == @tariff and @charges.is_prefix_of(result.charges)
+  }
+
   if @charge_for(ride.id) is some(earlier) {
     if earlier.ride != ride { fail Refusal.id_in_use }
     return self
@@ -47,5 +96,14 @@ pub fn Bill.with_ride(self, ride: Ride) -> Bill {
   rides = in_order(@charges.map(charge => charge.ride) + [ride])
   passes = search.cheapest_passes(@tariff, rides)
   cents = cover.total_cents(@tariff, passes, rides) - @total_cents()
-  Bill { tariff: @tariff, charges: @charges + [Charge { ride, cents }], passes }
+  bill = Bill { tariff: @tariff, charges: @charges + [Charge { ride, cents }], passes }
+
+  prove bill.reported() == @reported() + [ride]
+  proof cheapest_in_any_order(@tariff, bill.passes, rides, bill.reported())
+  prove bill.is_exact()
+  prove if @is_right() { 0 <= cents <= promise.single_cost(@tariff, ride) } by {
+    increase_is_fair(@tariff, @reported(), ride, @passes, bill.passes)
+  }
+
+  bill
 }
