@@ -47,6 +47,14 @@ spec fn Bill.is_fair(self) -> Bool {
 // This can't be a claim on Bill, since a saved type's claims are tested as it's read.
 pub spec fn Bill.is_right(self) -> Bool { @is_exact() and @is_fair() }
 
+// This bill has `ride`, and is otherwise the `earlier` one. It's right if that was.
+pub spec fn Bill.follows(self, earlier: Bill, ride: Ride) -> Bool {
+  @tariff == earlier.tariff
+    and earlier.charges.is_prefix_of(@charges)
+    and (@reported() == earlier.reported() + [ride] or (self == earlier and @reported().has(ride)))
+    and (@is_right() or not earlier.is_right())
+}
+
 // Bills for the same rides come to the same total, in whatever order the rides were reported.
 pub proof fn late_rides_cost_the_same(on_time: Bill, late: Bill) {
   require on_time.is_right(), late.is_right(), on_time.tariff == late.tariff
@@ -76,15 +84,9 @@ pub fn Bill.charge_for(self, id: Str) -> Charge? {
 // Returns the bill once `ride` has been charged as much as it adds to the cheapest cover. If it has
 // been charged already, that's the same bill.
 pub fn Bill.with_ride(self, ride: Ride) -> Bill {
-  claim if succeeds and @is_right() { result.is_right() }
+  claim if succeeds { result.follows(self, ride) }
   claim if @is_right() and @reported().has(ride) { succeeds and result == self }
-  claim if not @has_id(ride.id) and @charges.size < max_rides {
-    succeeds and result.reported() == @reported() + [ride]
-  }
-
-  claim if succeeds {
-    result.tariff == @tariff and @charges.is_prefix_of(result.charges)
-  }
+  claim if not @has_id(ride.id) and @charges.size < max_rides { succeeds }
 
   if @charge_for(ride.id) is some(earlier) {
     if earlier.ride != ride { fail Refusal.id_in_use }
@@ -106,4 +108,19 @@ pub fn Bill.with_ride(self, ride: Ride) -> Bill {
   }
 
   bill
+}
+
+// A ride that has been priced ahead of time, on the bill as it was then.
+pub type Quote { before: Bill, pub readonly ride: Ride, after: Bill }
+  claim @after.follows(@before, @ride)
+
+pub fn Bill.quote(self, ride: Ride) -> Quote {
+  Quote { before: self, ride, after: @with_ride(ride) }
+}
+
+// This is `with_ride`, but it only has to search again if the bill has changed since the quote.
+pub fn Bill.with_quote(self, quote: Quote) -> Bill {
+  claim if succeeds { result.follows(self, quote.ride) }
+
+  if self == quote.before { quote.after } else { @with_ride(quote.ride) }
 }

@@ -59,3 +59,10 @@ test "late and repeated reports lead to the same total and passes" (seed: u32) {
   expect muddled.total_cents() == on_time.total_cents() and muddled.passes == on_time.passes
   expect muddled.charges.size == rides.size
 }
+
+test "a quote that's out of date is priced again" {
+  (one, two, three) = (ride(1h, 10), ride(2h, 10), ride(3h, 10))
+  quote = bill_of(city_tariff, [one]).quote(three)
+  expect bill_of(city_tariff, [one]).with_quote(quote).total_cents() == 600
+  expect bill_of(city_tariff, [one, two]).with_quote(quote).total_cents() == 800
+}

@@ -4,6 +4,7 @@
 import cores
 import settings
 import system
+import tzdata
 import server/auth
 import server/config
 import server/http
@@ -15,7 +16,7 @@ import ./accounts
 import ./docks
 import ./prices
 import ./rides
-import ./state { database, operator_role, ZoneName }
+import ./state { database, operator_role }
 import ./statements
 
 fn add_routes(edit router: http.Router<Text>) {
@@ -31,13 +32,16 @@ fn sign_in(request: http.SignInRequest) -> auth.SignIn<Text> {
   members.identify_caller(request, database.members())
 }
 
-fn zone_from_settings() -> ZoneName? {
-  name = try Env.get("TIME_ZONE")
-  ZoneName.of(copy Str(name))
-    else fail settings.invalid("TIME_ZONE", "must be a name such as Europe/Paris")
+fn zone_from_settings() -> Text? {
+  name = "{try settings.text("TIME_ZONE")}"
+  if tzdata.load(name) is none {
+    fail settings.invalid("TIME_ZONE", "must be a name such as Europe/Paris")
+  }
+
+  name
 }
 
-fn set_time_zone(zone: ZoneName) {
+fn set_time_zone(zone: Str) {
   database.change(rules.no_caller(), (state, _) => {
     if state.time_zone != zone and state.tariffs.size() > 0 {
       fail settings.invalid("TIME_ZONE", "can't change once there is a tariff")

@@ -5,7 +5,7 @@ import time { YearMonth }
 import server/http { Request, Response, SignedIn }
 import server/slots
 import server/verbs { Verbs }
-import ./bill { Bill, Refusal }
+import ./bill { Bill, Quote, Refusal }
 import ./cover { longest_ride, Ride, RideId }
 import ./state { database, BillKey, State }
 
@@ -49,32 +49,33 @@ fn report_ride(dock: SignedIn<Text>, request: Request, report: Report) -> Respon
 }
 
 // A busy month takes a while to price, and all other writers would have to wait if that were done
-// inside the change. So it's done first, and only done again if the bill is no longer the same.
+// inside the change. So the ride is quoted first.
 fn charge(dock: SignedIn<Text>, request: Request, key: BillKey, ride: Ride) -> Response {
   expected = bill_to_charge(database.state(), key, ride)
-  priced = request.compute(() => with_ride(expected, ride))
-  database.write(request, dock, (state, _) => {
-    current = bill_to_charge(state, key, ride)
-    bill = if current == expected { priced } else { with_ride(current, ride) }
-    is_new = not state.billed_rides.has(ride.id)
-    if is_new {
-      state.bills.put(key, bill)
-      state.billed_rides.insert(ride.id, key)
-    }
+  quote = request.compute(() => expected.quote(ride) catch refusal { fail refused(refusal) })
+  database.write(request, dock, (state, _) => save_charge(edit state, key, quote))
+}
 
-    made = bill.charge_for(ride.id) else panic("the ride is on the bill")
-    receipt = Receipt { id: ride.id, month: key.0, charged_cents: made.cents }
-    http.json_of(if is_new { 201 } else { 200 }, receipt)
-  })
+fn save_charge(edit state: State, key: BillKey, quote: Quote) -> Response {
+  claim if succeeds and (old state).is_valid() { state.is_valid() }
+
+  ride = quote.ride
+  current = bill_to_charge(state, key, ride)
+  bill = current.with_quote(quote) catch refusal { fail refused(refusal) }
+  is_new = not state.billed_rides.has(ride.id)
+  if is_new {
+    state.bills.put(key, bill)
+    state.billed_rides.insert(ride.id, key)
+  }
+
+  made = bill.charge_for(ride.id) else panic("the ride is on the bill")
+  receipt = Receipt { id: ride.id, month: key.0, charged_cents: made.cents }
+  http.json_of(if is_new { 201 } else { 200 }, receipt)
 }
 
 fn bill_to_charge(state: State, key: BillKey, ride: Ride) -> Bill {
   if state.billed_rides.get(ride.id) is some(billed) and billed != key { fail refused(:id_in_use) }
   state.bill(key) else fail error.conflict("that month has no prices", code: "no_tariff")
-}
-
-fn with_ride(bill: Bill, ride: Ride) -> Bill {
-  bill.with_ride(ride) catch refusal { fail refused(refusal) }
 }
 
 fn refused(refusal: Refusal) -> error.Error {

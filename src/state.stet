@@ -9,13 +9,11 @@ import ./tariff { Tariff }
 
 pub const operator_role = 1
 
-pub type ZoneName = Text where tzdata.load(it) is not none
-
 pub type BillKey = (YearMonth, Text)  // a month and a rider's id
 
 pub type State {
   // It's saved, and not just a setting, because it decides which month each ride is in.
-  pub time_zone: ZoneName = "UTC",
+  pub time_zone: Text = "UTC",
 
   // Each is in force from the month that is its key, until the next one's.
   pub tariffs: store.Table<YearMonth, Tariff> = store.Table(),
@@ -32,7 +30,7 @@ pub const database = saved_state.Database<State>.new()
 
 // Returns the month that the city's calendar shows at `moment`.
 pub fn State.month_of(self, moment: Moment) -> YearMonth {
-  city = tzdata.load(@time_zone) else panic("a ZoneName is the name of a zone")
+  city = tzdata.load(@time_zone) else panic("the zone was found when it was set")
   city.to_local(moment).date.year_month()
 }
 
@@ -48,6 +46,17 @@ pub fn State.bill(self, key: BillKey) -> Bill? { @bills.get(key) else Bill(try @
 pub fn State.has_fixed_prices(self, month: YearMonth, now: Moment) -> Bool {
   month <= @month_of(now) and @tariff_for(month) is not none
 }
+
+// Every bill is exact and fair, and no ride is on two of them.
+pub spec fn State.is_valid(self) -> Bool {
+  every key: BillKey {
+    if @bills.row(key) is some(bill) {
+      bill.is_right() and every charge in bill.charges { @billed_rides.row(charge.ride.id) == key }
+    }
+  }
+}
+
+pub proof fn new_state_is_valid() { claim State {}.is_valid() }
 
 pub State is saved_state.Stored {
   keeps_members = true
@@ -82,7 +91,8 @@ pub State is saved_state.Stored {
       now is some(new_bill) and starts_with(new_bill.charges, old_bill.charges)
     })
 
-    tx.guard_rule("a charge never changes once it's made", charges_kept)
+    kept_charges = tx.keeps_rule("a charge never changes once it's made", charges_kept)
+    proved require kept_charges
 
     // A bill can't have an id twice, so this only has to keep other bills from having it too.
     on_one_bill = bills.all_changes(before.bills, (key, _, now) => {
@@ -92,6 +102,11 @@ pub State is saved_state.Stored {
 
     ids_kept = billed_rides.all_old_rows(before.billed_rides, _ => false)
     tx.guard_rule("a ride is on one bill only", on_one_bill and ids_kept)
+
+    // The `if` leaves out the tests that break a rule on purpose.
+    if not tx.skips_proof {
+      proved require if before.is_valid() { after.is_valid() }
+    }
   }
 }
 
