@@ -5,7 +5,7 @@ import tasks
 import time
 import server/access_test { Customer }
 import server/request_search
-import server/scenarios { Reply, TestClient, anonymous, as_user, day, wait }
+import server/scenarios { Reply, TestClient, anonymous, as_user, day, kill, start, wait }
 
 with scenarios
 
@@ -151,6 +151,15 @@ test "a repeated report gets the first receipt, from any dock" {
     again = report_at(new_dock("park"), ann, 1)
     expect first.status() == 201 and again.status() == 200 and again.body == first.body
     expect report_at(dock, ann, 2).int_at("charged_cents") == 300
+  })
+}
+
+test "a repeat is recognized after a restart, to the microsecond" {
+  with_scheme((dock, ann) => {
+    expect report(dock, "r", ann.id, "2027-02-10T08:00:00.000001Z").status() == 201
+    kill()
+    start([])
+    expect report(dock, "r", ann.id, "2027-02-10T08:00:00.000001Z").status() == 200
   })
 }
 

@@ -1,6 +1,7 @@
 import random
 import ./model
 import ./samples { at, city_tariff, day_pass, ride, week_pass }
+import ./tariff { Fare }
 
 fn held(pass: Pass, from: Duration) -> HeldPass { HeldPass { pass, valid_from: at(from) } }
 
@@ -47,4 +48,18 @@ test "no way of paying is cheaper" (seed: u32) {
       })
     }
   }
+}
+
+test "the highest prices and longest rides don't overflow" {
+  dearest = 100_000_000
+  tariff = Tariff {
+    fares: [Fare { name: "single", price_cents: dearest, included_minutes: 0 }],
+    passes: [Pass { name: "minute", price_cents: dearest, included_minutes: 1, valid_minutes: 1 }],
+    extra_minute_cents: dearest,
+  }
+
+  rides = List.filled_by(1000, i => ride(i * 1m, 366 * 1440))
+  passes = cheapest_passes(tariff, rides)
+  expect passes.size == 1000
+  expect cover.total_cents(tariff, passes, rides) == 1000 * 366 * 1440 * dearest
 }
