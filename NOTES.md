@@ -23,3 +23,24 @@ Nobody could be asked, so each of these has an answer for now.
 5. The passes and fares that I'm shown cover my rides, and add up to what I was charged.
 6. Only a dock can put a ride on my bill, only the operator can set prices, and no other rider can
    see my rides.
+
+## Other rules
+- A ride belongs to the month in which it started, and a pass covers it if it started while the pass
+  was valid. A day pass that starts at 08:00 doesn't cover a ride at 08:00 the next day.
+- A minute counts as soon as it has begun.
+- A ride that a pass covers still goes on a single fare if that's cheaper than its extra minutes.
+- The passes on a bill may be swapped for others as more rides come in. Where two covers cost the
+  same, which is shown doesn't depend on the order of the reports.
+- A ride can be reported however late, so no month's bill is ever closed.
+- A report is refused, and nothing is saved, if the month has no prices (`no_tariff`), the rider is
+  unknown (`unknown_rider`), or its id was used with another rider or other times (`id_in_use`). Ids
+  are shared by all docks.
+- A ride can't start in the future, or end more than five minutes in it (`in_future`). It lasts from
+  0 seconds to 366 days (`bad_length`).
+- A rider's month holds 1,000 rides. More are refused (`too_many_rides`), so past that limit the
+  order of the reports decides which are charged.
+- A month that has begun can be given prices only if it has none, not even an earlier month's.
+- A tariff has 1 to 8 fares and up to 8 passes, with different names. A price is at most 100,000,000
+  cents.
+- A dock has one key, and issuing another ends it.
+- An account can't be closed, and its password can't be changed.
