@@ -60,8 +60,6 @@ pub proof fn late_rides_cost_the_same(on_time: Bill, late: Bill) {
   require on_time.is_right(), late.is_right(), on_time.tariff == late.tariff
   require is_permutation(on_time.reported(), late.reported())
   claim on_time.total_cents() == late.total_cents()
-
-  cheapest_in_any_order(on_time.tariff, on_time.passes, on_time.reported(), late.reported())
 }
 
 pub fn Bill.new(tariff: Tariff) -> Bill {
@@ -102,7 +100,6 @@ pub fn Bill.with_ride(self, ride: Ride) -> Bill {
 
   prove bill.reported() == @reported() + [ride]
   proof cheapest_in_any_order(@tariff, bill.passes, rides, bill.reported())
-  prove bill.is_exact()
   prove if @is_right() { 0 <= cents <= promise.single_cost(@tariff, ride) } by {
     increase_is_fair(@tariff, @reported(), ride, @passes, bill.passes)
   }

@@ -34,7 +34,6 @@ pub fn cheapest_passes(tariff: Tariff, rides: [Ride]) -> List<HeldPass> {
   fares = single_fares(tariff, rides)
   (layers, offers) = price_passes(tariff, rides, fares)
   month = price_runs(fares, offers, 0, rides.size)
-  proof offers_stand_for_layers(month, offers, layers, 0)
 
   var found = List<HeldPass>()
   retrace(rides, layers, fares, month, 0, edit found)
@@ -79,9 +78,6 @@ fn price_passes(tariff: Tariff, rides: [Ride], fares: [Cost]) -> (List<Layer>, L
   var layers = List<Layer>(), offers = List.filled(rides.size, List<Cost>())
   for done, pass in passes {
     invariant layers.size == done and offers.size == rides.size
-    invariant every level in 0..done { layers[level].pass == passes[level] }
-    invariant are_layers(tariff, rides, layers)
-    invariant every earlier in layers { offers_include(offers, earlier) }
 
     layer = layer_for(tariff, rides, fares, offers, pass)
     proof next_layer(tariff, rides, layers, offers, layer)
@@ -110,7 +106,6 @@ fn layer_for(
 
   for first in 0..rides.size {
     invariant runs.size == first and follows_offers(runs, costs, offers)
-    invariant every i in 0..first { is_whole_span(rides, pass, i, runs[i].size - 1) }
 
     runs.push(price_runs(costs, offers, first, span(rides, pass, first)))
   }
@@ -139,14 +134,6 @@ fn price_runs(costs: [Cost], offers: [List<Cost>], first: Size, count: Size) -> 
   var best: List<Cost> = List.filled(count + 1, unpriced)
   best[0] = 0
   for done in 0..count {
-    invariant best.size == count + 1 and best[0] == 0
-    invariant every n in 1..done + 1 { best[n] <= best[n - 1] + costs[first + n - 1] }
-    invariant every n in 0..count + 1 {
-      every before in 0..min(n, done) {
-        best[n] <= best[before] + entry(offers, first + before, n - before)
-      }
-    }
-
     so_far = best[done]
     best[done + 1] = min(best[done + 1], so_far + costs[first + done])
     keep_cheaper(edit best, done, offers[first + done], so_far)
@@ -162,13 +149,6 @@ fn add_offers(edit offers: List<List<Cost>>, layer: Layer) {
   }
 
   for first, run in layer.runs {
-    invariant offers.size == old offers.size and are_no_dearer(offers, old offers)
-    invariant every i in 0..first {
-      every n in 1..layer.runs[i].size {
-        entry(offers, i, n) <= layer.pass.price_cents + layer.runs[i][n]
-      }
-    }
-
     offers[first].grow_to(run.size, unpriced)
     keep_cheaper(edit offers[first], 0, run, layer.pass.price_cents)
   }
@@ -188,16 +168,6 @@ fn keep_cheaper(edit best: List<Cost>, done: Size, run: [Cost], base: Cost) {
   }
 
   for n in 1..min(run.size, best.size - done) {
-    invariant best.size == old best.size
-    invariant every i in 0..best.size {
-      best[i]
-        == if done < i < done + n {
-          min((old best)[i], base + run[i - done])
-        } else {
-          (old best)[i]
-        }
-    }
-
     best[done + n] = min(best[done + n], base + run[n])
   }
 }

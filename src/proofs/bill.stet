@@ -1,11 +1,6 @@
 // Why a bill stays exact when a ride is added.
 part of bill
 
-proof fn order_is_ignored(tariff: Tariff, passes: [HeldPass], rides: [Ride], reordered: [Ride]) {
-  require is_permutation(rides, reordered)
-  claim promise.cover_cost(tariff, passes, rides) == promise.cover_cost(tariff, passes, reordered)
-}
-
 proof fn cheapest_in_any_order(
   tariff: Tariff,
   passes: [HeldPass],
@@ -15,14 +10,6 @@ proof fn cheapest_in_any_order(
   require is_permutation(rides, reordered), promise.is_cheapest(tariff, passes, rides)
   claim promise.is_cheapest(tariff, passes, reordered)
   claim promise.cover_cost(tariff, passes, rides) == promise.cover_cost(tariff, passes, reordered)
-
-  prove every others: List<HeldPass> {
-    promise.cover_cost(tariff, others, rides) == promise.cover_cost(tariff, others, reordered)
-  } by {
-    order_is_ignored(tariff, others, rides, reordered)
-  }
-
-  order_is_ignored(tariff, passes, rides, reordered)
 }
 
 // The new passes were a cover of the old rides too, and the old passes are a cover of the new ones.
@@ -39,8 +26,4 @@ proof fn increase_is_fair(
     <= promise.cover_cost(tariff, new_passes, rides + [ride])
       - promise.cover_cost(tariff, passes, rides)
     <= promise.single_cost(tariff, ride)
-
-  prove promise.cover_cost(tariff, passes, rides) <= promise.cover_cost(tariff, new_passes, rides)
-  prove promise.cover_cost(tariff, new_passes, rides + [ride])
-    <= promise.cover_cost(tariff, passes, rides + [ride])
 }

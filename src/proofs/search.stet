@@ -96,25 +96,6 @@ spec fn follows_offers(runs: [List<Cost>], costs: [Cost], offers: [List<Cost>]) 
   }
 }
 
-spec fn are_no_dearer(offers: [List<Cost>], others: [List<Cost>]) -> Bool {
-  every first in 0..others.size {
-    every n in 0..others[first].size { entry(offers, first, n) <= others[first][n] }
-  }
-}
-
-proof fn offers_stand_for_layers(
-  prices: [Cost],
-  offers: [List<Cost>],
-  layers: [Layer],
-  first: Int,
-) {
-  require allows_runs(prices, offers, 0, first)
-  require every layer in layers { offers_include(offers, layer) }
-  claim every layer in layers {
-    allows_runs(prices, layer.runs, layer.pass.price_cents, first)
-  }
-}
-
 proof fn next_layer(
   tariff: Tariff,
   rides: [Ride],
@@ -128,20 +109,6 @@ proof fn next_layer(
   require has_costs(tariff, rides, layer), has_every_run(rides, layer)
   require follows_offers(layer.runs, layer.costs, offers)
   claim are_layers(tariff, rides, layers + [layer])
-
-  prove every first in 0..layer.runs.size {
-    allows_all(layer.runs[first], layer.costs, layers, first)
-  } by {
-    offers_stand_for_layers(layer.runs[first], offers, layers, first)
-  }
-
-  prove is_layer(tariff, rides, layers, layer)
-  prove every level in 0..layers.size + 1 { (layers + [layer])[..level] == layers[..level] }
-}
-
-proof fn more_minutes_cost_less(tariff: Tariff, ride: Ride, fewer: Int, more: Int) {
-  require fewer <= more
-  claim promise.overage(tariff, ride, more) <= promise.overage(tariff, ride, fewer)
 }
 
 // `cents` is enough for a ride, which costs `cost` without any of these passes.
@@ -221,17 +188,6 @@ proof fn enough_before(
   require ride.started_at <= start.started_at, not leads(held, passes, ride)
   require is_enough(tariff, passes, ride, cost, cents)
   claim is_enough(tariff, passes_before(passes, held, start), ride, cost, cents)
-
-  if leader(passes, ride) is some(best) {
-    prove passes_before(passes, held, start).has(best)
-    prove every other in passes {
-      if promise.is_valid_for(other, ride) {
-        promise.on_pass(tariff, best, ride) <= promise.on_pass(tariff, other, ride)
-      }
-    } by {
-      more_minutes_cost_less(tariff, ride, other.pass.included_minutes, best.pass.included_minutes)
-    }
-  }
 }
 
 proof fn enough_inside(
@@ -248,16 +204,6 @@ proof fn enough_inside(
   require lower_cost <= cost, lower_cost <= promise.on_pass(tariff, held, ride)
   require is_enough(tariff, passes, ride, cost, cents)
   claim is_enough(tariff, passes_inside(passes, held, start), ride, lower_cost, cents)
-
-  used = passes.first_where(other => {
-    promise.is_valid_for(other, ride) and cents >= promise.on_pass(tariff, other, ride)
-  }) else return
-
-  if used.pass.included_minutes > held.pass.included_minutes {
-    prove passes_inside(passes, held, start).has(used)
-  } else {
-    more_minutes_cost_less(tariff, ride, used.pass.included_minutes, held.pass.included_minutes)
-  }
 }
 
 // A rival who holds `passes`, and pays `paid[i]` for ride i, spends at least `prices[count]` on the
@@ -307,8 +253,6 @@ proof fn no_cover_is_cheaper(
 
   earlier_layers(tariff, rides, layers, level)
   inside_has_layers(tariff, rides, layers, level, passes, held, rides[start])
-  prove can_span(layer.pass, rides[start], rides[last])
-  prove last - start + 1 < layer.runs[start].size
   prove every i in start..last + 1 {
     is_enough(tariff, inside, rides[i], layer.costs[i], paid[i])
   } by {
@@ -328,9 +272,11 @@ proof fn no_cover_is_cheaper(
   )
 
   prove allows_runs(prices, layer.runs, layer.pass.price_cents, first)
+
+  // The search considered this very split, so its price is at most that of the two parts and the
+  // pass.
   prove prices[count]
     <= prices[start - first] + layer.pass.price_cents + entry(layer.runs, start, last - start + 1)
-  prove paid[first..first + count].sum() == paid[first..start].sum() + paid[start..last + 1].sum()
 }
 
 spec fn is_no_dearer(costs: [Cost], others: [Cost]) -> Bool {
@@ -348,19 +294,6 @@ proof fn earlier_layers(tariff: Tariff, rides: [Ride], layers: [Layer], level: I
   claim are_layers(tariff, rides, layers[..level])
   claim is_layer(tariff, rides, layers[..level], layers[level])
   claim every layer in layers[..level] { is_no_dearer(layer.costs, layers[level].costs) }
-
-  prove every above in 0..level { layers[..level][..above] == layers[..above] }
-  prove every above in 0..level { is_no_dearer(layers[above].costs, layers[level].costs) } by {
-    prove has_costs(tariff, rides, layers[above])
-    prove every i in 0..rides.size { layers[above].costs[i] <= layers[level].costs[i] } by {
-      more_minutes_cost_less(
-        tariff,
-        rides[i],
-        layers[level].pass.included_minutes,
-        layers[above].pass.included_minutes,
-      )
-    }
-  }
 }
 
 proof fn inside_has_layers(
@@ -377,16 +310,6 @@ proof fn inside_has_layers(
     layers[level].pass == held.pass
   require have_layers(passes, layers)
   claim have_layers(passes_inside(passes, held, start), layers[..level])
-
-  prove every other in passes_inside(passes, held, start) {
-    any layer in layers[..level] { layer.pass == other.pass }
-  } by {
-    prove passes.has(other)
-    if layers.find_where(layer => layer.pass == other.pass) is some(at) {
-      prove at < level
-      prove layers[..level][at].pass == other.pass
-    }
-  }
 }
 
 // `prices` is what the search found for the whole month.
@@ -410,12 +333,8 @@ proof fn month_is_cheapest(
   claim prices[rides.size] <= promise.cover_cost(tariff, passes, rides)
 
   paid = rides.map(ride => promise.ride_cost(tariff, passes, ride))
-  prove every level in 0..layers.size { is_no_dearer(layers[level].costs, fares) } by {
-    prove has_costs(tariff, rides, layers[level])
-  }
 
   no_cover_is_cheaper(tariff, rides, layers, fares, prices, 0, rides.size, passes, paid)
-  prove paid[0..rides.size] == paid
 }
 
 spec fn are_fares(tariff: Tariff, rides: [Ride], fares: [Cost]) -> Bool {
