@@ -5,7 +5,9 @@ import tasks
 import time
 import server/access_test { Customer }
 import server/request_search
-import server/scenarios { Reply, TestClient, anonymous, as_user, day, kill, start, wait }
+import server/scenarios {
+  Reply, TestClient, anonymous, as_user, checkpoint, day, kill, move_clock, start, wait,
+}
 
 with scenarios
 
@@ -16,6 +18,10 @@ const usual_tariff = `{"fares":[{"name":"single","price_cents":300,"included_min
   + `"extra_minute_cents":10}`
 
 fn with_server(scenario: fn()) { scenarios.run(main, settings: operator_settings, scenario) }
+
+fn with_zone(zone: Str, scenario: fn()) {
+  scenarios.run(main, settings: operator_settings + ["TIME_ZONE={zone}"], scenario)
+}
 
 fn sign_up(name: Str) -> TestClient {
   as_user(name).with_login(anonymous().post("/join", "name={name}&password={name}+password", :form))
@@ -80,7 +86,7 @@ test "prices can change until their month begins" {
 }
 
 test "a month begins by the city's clocks" {
-  scenarios.run(main, settings: operator_settings + ["TIME_ZONE=Asia/Tokyo"], () => {
+  with_zone("Asia/Tokyo", () => {
     expect log_in("city").put("/tariffs/2027-03", usual_tariff).status() == 200
 
     wait(30 * day + 7h)  // It's 16:00 on March 31 in UTC, and 01:00 on April 1 in Tokyo.
@@ -239,12 +245,87 @@ test "a month with no rides has an empty bill, unless it has no prices" {
 }
 
 test "a ride is in the month when it started, by the city's clocks" {
-  scenarios.run(main, settings: operator_settings + ["TIME_ZONE=Asia/Tokyo"], () => {
+  with_zone("Asia/Tokyo", () => {
     _ = log_in("city").put("/tariffs/2027-01", usual_tariff)
     (dock, ann) = (new_dock("pier"), new_rider("ann"))
     expect report(dock, "a", ann.id, "2027-01-31T14:55:00Z").text_at("month") == "2027-01"
     expect report(dock, "b", ann.id, "2027-01-31T15:00:00Z").text_at("month") == "2027-02"
     expect ann.client.get("/me/bills/2027-02").int_at("rides.size") == 1
+  })
+}
+
+// Reports a ride whose id is its start, and returns the month that it was charged to.
+fn month_charged(dock: TestClient, rider: Rider, start: Str) -> Text {
+  report(dock, start, rider.id, start).text_at("month")
+}
+
+test "a month begins at the city's midnight, in summer time too" {
+  (zone, month_before, month, midnight) = each(
+    ("Europe/Paris", "2026-02", "2026-03", "2026-02-28T23:00:00Z"),
+    ("Europe/Paris", "2026-03", "2026-04", "2026-03-31T22:00:00Z"),
+    ("Australia/Sydney", "2026-12", "2027-01", "2026-12-31T13:00:00Z"),
+    // The clocks go back that night.
+    ("America/New_York", "2026-10", "2026-11", "2026-11-01T04:00:00Z"),
+    // They skip its first hour.
+    ("America/Asuncion", "2023-09", "2023-10", "2023-10-01T04:00:00Z"),
+  )
+
+  with_zone(zone, () => {
+    expect log_in("city").put("/tariffs/2023-01", usual_tariff).status() == 200
+    (dock, ann) = (new_dock("pier"), new_rider("ann"))
+    just_before = time.format((time.parse(midnight) else panic("that's a time")) - 1ms)
+    expect month_charged(dock, ann, just_before) == month_before
+    expect month_charged(dock, ann, midnight) == month
+  })
+}
+
+test "prices are fixed at midnight in summer time" {
+  with_zone("Europe/Paris", () => {
+    expect log_in("city").put("/tariffs/2027-03", usual_tariff).status() == 200
+
+    move_clock(30 * day + 12h + 55m)  // It's 21:55 on March 31 in UTC, and 23:55 in Paris.
+    expect log_in("city").put("/tariffs/2027-04", dearer_tariff).status() == 200
+    move_clock(5m)
+    expect log_in("city").put("/tariffs/2027-04", usual_tariff).status() == 409
+  })
+}
+
+const february_in_tokyo = "2027-01-31T15:00:00Z"
+
+test "a restart with the same time zone, or with none, keeps the saved one" {
+  setting = each("TIME_ZONE=Asia/Tokyo", "TIME_ZONE=")  // An empty variable isn't set.
+  with_zone("Asia/Tokyo", () => {
+    expect log_in("city").put("/tariffs/2027-01", usual_tariff).status() == 200
+    (dock, ann) = (new_dock("pier"), new_rider("ann"))
+    first = report(dock, "r", ann.id, february_in_tokyo)
+
+    kill()
+    start([setting])
+    expect report(dock, "r", ann.id, february_in_tokyo).body == first.body
+    expect month_charged(dock, ann, february_in_tokyo) == "2027-02"
+  })
+}
+
+test "the server won't start in another time zone once there are prices" {
+  zone = each("UTC", "Europe/Paris", "Mars/Olympus")
+  with_zone("Asia/Tokyo", () => {
+    expect log_in("city").put("/tariffs/2027-01", usual_tariff).status() == 200
+    kill()
+    since = checkpoint()
+    start(["TIME_ZONE={zone}"])
+    expect since.exit_codes() == [2] and since.was_logged("TIME_ZONE")
+
+    start(["TIME_ZONE="])
+    expect month_charged(new_dock("pier"), new_rider("ann"), february_in_tokyo) == "2027-02"
+  })
+}
+
+test "the time zone can be corrected until there are prices" {
+  with_zone("Europe/Paris", () => {
+    kill()
+    start(["TIME_ZONE=Asia/Tokyo"])
+    expect log_in("city").put("/tariffs/2027-01", usual_tariff).status() == 200
+    expect month_charged(new_dock("pier"), new_rider("ann"), february_in_tokyo) == "2027-02"
   })
 }
 
