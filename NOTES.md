@@ -39,7 +39,8 @@ Nobody could be asked, so each of these has an answer for now.
   0 seconds to 366 days (`bad_length`).
 - A rider's month holds 1,000 rides. More are refused (`too_many_rides`), so past that limit the
   order of the reports decides which are charged.
-- A month that has begun can be given prices only if it has none, not even an earlier month's.
+- A month that has begun can be given prices only if it has none, not even an earlier month's. Once a
+  ride in it or in a later month has been charged, it counts as begun even if the clock is set back.
 - The time zone is saved, so a restart without `TIME_ZONE` keeps it. Once there is a tariff, the server
   won't start with another.
 - A tariff has 1 to 8 fares and up to 8 passes, with different names. A price is at most 100,000,000

@@ -202,6 +202,22 @@ test "a late ride is priced by its own month's tariff" {
   })
 }
 
+test "setting the clock back doesn't reopen the prices that a ride was charged by" {
+  month = each("2027-04", "2027-05")
+  with_scheme((dock, ann) => {
+    move_clock(62 * day)
+    expect report(dock, "a", ann.id, "2027-05-01T08:00:00Z").int_at("charged_cents") == 300
+
+    move_clock(-62 * day)
+    expect log_in("city").put("/tariffs/{month}", dearer_tariff).status() == 409
+    expect log_in("city").put("/tariffs/2027-06", dearer_tariff).status() == 200
+
+    move_clock(62 * day)
+    bo = new_rider("bo")
+    expect report(dock, "b", bo.id, "2027-05-01T08:00:00Z").int_at("charged_cents") == 300
+  })
+}
+
 test "only a dock's current key can report a ride" {
   with_scheme((dock, ann) => {
     replacement = new_dock("pier")

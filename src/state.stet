@@ -41,10 +41,15 @@ pub fn State.tariff_for(self, month: YearMonth) -> Tariff? {
 // Returns an empty bill if there have been no rides, and none if the month has no prices.
 pub fn State.bill(self, key: BillKey) -> Bill? { @bills.get(key) else Bill(try @tariff_for(key.0)) }
 
+// The clock can be set back, so a charge in this month or a later one also shows that it has begun.
+fn State.has_begun(self, month: YearMonth, now: Moment) -> Bool {
+  month <= @month_of(now) or @bills.all().from(month).count() > 0
+}
+
 // Once a month has both begun and been priced, a late ride has to find the prices that it would
 // have found on time.
 pub fn State.has_fixed_prices(self, month: YearMonth, now: Moment) -> Bool {
-  month <= @month_of(now) and @tariff_for(month) is not none
+  @has_begun(month, now) and @tariff_for(month) is not none
 }
 
 // Every bill is exact and fair, and no ride is on two of them.
