@@ -74,7 +74,8 @@ test "prices can change until their month begins" {
   with_server(() => {
     city = log_in("city")
     expect city.put("/tariffs/2027-02", usual_tariff).status() == 200
-    expect city.put("/tariffs/2027-02", dearer_tariff).status() == 409
+    expect city.put("/tariffs/2027-02", usual_tariff).status() == 200
+    expect_refusal(city.put("/tariffs/2027-02", dearer_tariff), 409, "conflict")
     expect city.put("/tariffs/2027-03", dearer_tariff).status() == 409
     expect city.put("/tariffs/2027-04", usual_tariff).status() == 200
     expect city.put("/tariffs/2027-04", dearer_tariff).status() == 200

@@ -17,15 +17,14 @@ fn show_tariff(_: Anyone, request: Request, month: YearMonth) -> Tariff {
   error.found(database.read(request, state => state.tariff_for(month)))
 }
 
-// `State.rules` refuses this if the month's prices are fixed.
 fn set_tariff(
   operator: Staff<Text>,
   request: Request,
   month: YearMonth,
   tariff: Tariff,
 ) -> Response {
-  database.write(request, operator, (state, _) => {
-    state.tariffs.put(month, tariff)
+  database.write(request, operator, (state, tx) => {
+    state.set_tariff(month, tariff, tx.now)
     http.json_of(200, tariff)
   })
 }

@@ -43,24 +43,24 @@ fn report_ride(dock: SignedIn<Text>, request: Request, report: Report) -> Respon
   }
 
   // A rider's reports take turns, so that one isn't priced on a bill that another is changing.
-  key: BillKey = (database.state().month_of(ride.started_at), report.rider)
-  slots.run_when_free("rider {report.rider}", () => 1, 20s, () => charge(dock, request, key, ride))
+  rider = report.rider
+  slots.run_when_free("rider {rider}", () => 1, 20s, () => charge(dock, request, rider, ride))
     else fail error.unavailable("the rider's other rides are still being priced", code: "busy")
 }
 
 // A busy month takes a while to price, and all other writers would have to wait if that were done
 // inside the change. So the ride is quoted first.
-fn charge(dock: SignedIn<Text>, request: Request, key: BillKey, ride: Ride) -> Response {
-  expected = bill_to_charge(database.state(), key, ride)
+fn charge(dock: SignedIn<Text>, request: Request, rider: Str, ride: Ride) -> Response {
+  (_, expected) = bill_to_charge(database.state(), rider, ride)
   quote = request.compute(() => expected.quote(ride) catch refusal { fail refused(refusal) })
-  database.write(request, dock, (state, _) => save_charge(edit state, key, quote))
+  database.write(request, dock, (state, _) => save_charge(edit state, rider, quote))
 }
 
-fn save_charge(edit state: State, key: BillKey, quote: Quote) -> Response {
+fn save_charge(edit state: State, rider: Str, quote: Quote) -> Response {
   claim if succeeds and (old state).is_valid() { state.is_valid() }
 
   ride = quote.ride
-  current = bill_to_charge(state, key, ride)
+  (key, current) = bill_to_charge(state, rider, ride)
   bill = current.with_quote(quote) catch refusal { fail refused(refusal) }
   is_new = not state.billed_rides.has(ride.id)
   if is_new {
@@ -73,9 +73,11 @@ fn save_charge(edit state: State, key: BillKey, quote: Quote) -> Response {
   http.json_of(if is_new { 201 } else { 200 }, receipt)
 }
 
-fn bill_to_charge(state: State, key: BillKey, ride: Ride) -> Bill {
+fn bill_to_charge(state: State, rider: Str, ride: Ride) -> (BillKey, Bill) {
+  key: BillKey = (state.month_of(ride.started_at), rider)
   if state.billed_rides.get(ride.id) is some(billed) and billed != key { fail refused(:id_in_use) }
-  state.bill(key) else fail error.conflict("that month has no prices", code: "no_tariff")
+  bill = state.bill(key) else fail error.conflict("that month has no prices", code: "no_tariff")
+  (key, bill)
 }
 
 fn refused(refusal: Refusal) -> error.Error {

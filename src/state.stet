@@ -1,5 +1,6 @@
 // The stored data, and the rules that it follows. Rows are kept in memory, and each change is
 // synced to a log on disk before its response is sent.
+import error
 import time { YearMonth }
 import tzdata
 import server/saved_state { Tx }
@@ -29,13 +30,46 @@ pub State is store.Tables
 pub const database = saved_state.Database<State>.new()
 
 // Returns the month that the city's calendar shows at `moment`.
-pub fn State.month_of(self, moment: Moment) -> YearMonth {
-  city = tzdata.load(@time_zone) else panic("the zone was found when it was set")
+pub fn State.month_of(self, moment: Moment) -> YearMonth { month_in(@time_zone, moment) }
+
+fn month_in(zone: Str, moment: Moment) -> YearMonth {
+  city = tzdata.load(zone) else panic("the zone was found when it was set")
   city.to_local(moment).date.year_month()
 }
 
+// `returns` only leaves out an unknown zone, for which `month_in` panics and nothing is charged.
+spec fn is_in_month(zone: Str, moment: Moment, month: YearMonth) -> Bool {
+  if month_in(zone, moment) returns found { found == month }
+}
+
+// The tariff that was set for `from` is the latest to have been set for `month` or before it.
+spec fn State.is_latest(self, from: YearMonth, month: YearMonth) -> Bool {
+  from <= month and @tariffs.row(from) is not none and every later: YearMonth {
+    if from < later <= month { @tariffs.row(later) is none }
+  }
+}
+
+pub spec fn State.is_in_force(self, tariff: Tariff, month: YearMonth) -> Bool {
+  any from: YearMonth { @is_latest(from, month) and @tariffs.row(from) == tariff }
+}
+
+// So all of a month's bills have the same tariff, which `bill.late_rides_cost_the_same` requires.
+pub proof fn a_month_has_one_tariff(state: State, month: YearMonth, one: Tariff, other: Tariff) {
+  require state.is_in_force(one, month), state.is_in_force(other, month)
+  claim one == other
+}
+
 pub fn State.tariff_for(self, month: YearMonth) -> Tariff? {
-  @tariffs.all().through(month).reversed().limit(1).values().first()
+  claim if result is some(tariff) { @is_in_force(tariff, month) }
+  claim if result is none {
+    every from: YearMonth {
+      if from <= month { @tariffs.row(from) is none }
+    }
+  }
+
+  from = try @tariffs.all().through(month).reversed().limit(1).keys().first()
+  prove @is_latest(from, month)
+  @tariffs.get(from)
 }
 
 // Returns an empty bill if there have been no rides, and none if the month has no prices.
@@ -43,20 +77,55 @@ pub fn State.bill(self, key: BillKey) -> Bill? { @bills.get(key) else Bill(try @
 
 // The clock can be set back, so a charge in this month or a later one also shows that it has begun.
 fn State.has_begun(self, month: YearMonth, now: Moment) -> Bool {
-  month <= @month_of(now) or @bills.all().from(month).count() > 0
+  claim every key: BillKey {
+    if month <= key.0 and @bills.row(key) is not none { result }
+  }
+
+  last_billed = @bills.all().reversed().limit(1).keys().first()
+  month <= @month_of(now) or (last_billed is some(key) and month <= key.0)
 }
 
 // Once a month has both begun and been priced, a late ride has to find the prices that it would
 // have found on time.
-pub fn State.has_fixed_prices(self, month: YearMonth, now: Moment) -> Bool {
+fn State.has_fixed_prices(self, month: YearMonth, now: Moment) -> Bool {
   @has_begun(month, now) and @tariff_for(month) is not none
 }
 
-// Every bill is exact and fair, and no ride is on two of them.
+// Sending a month's tariff again changes nothing, so that's allowed even once the month has begun.
+pub fn State.set_tariff(edit self, month: YearMonth, tariff: Tariff, now: Moment) {
+  claim if succeeds { @is_in_force(tariff, month) }
+  claim if (old self).is_valid() { @is_valid() }
+
+  if @tariffs.get(month) == tariff { return }
+  if @has_fixed_prices(month, now) {
+    fail error.conflict("That month has begun, so its prices can't change.")
+  }
+
+  @tariffs.put(month, tariff)
+}
+
+// Each month that has begun by `now`, and had prices, still has the same ones.
+spec fn State.keeps_prices_of(self, earlier: State, now: Moment) -> Bool {
+  if month_in(earlier.time_zone, now) returns this_month {
+    every month: YearMonth {
+      every tariff: Tariff {
+        if month <= this_month and earlier.is_in_force(tariff, month) {
+          @is_in_force(tariff, month)
+        }
+      }
+    }
+  }
+}
+
+// Every bill is exact and fair by its month's tariff, and has only rides that started in that
+// month. No ride is on two of them.
 pub spec fn State.is_valid(self) -> Bool {
   every key: BillKey {
     if @bills.row(key) is some(bill) {
-      bill.is_right() and every charge in bill.charges { @billed_rides.row(charge.ride.id) == key }
+      bill.is_right() and @is_in_force(bill.tariff, key.0) and every charge in bill.charges {
+        is_in_month(@time_zone, charge.ride.started_at, key.0)
+          and @billed_rides.row(charge.ride.id) == key
+      }
     }
   }
 }
@@ -78,11 +147,7 @@ pub State is saved_state.Stored {
       not before.has_fixed_prices(month, tx.now)
     })
 
-    tx.guard_rule(
-      "a month's prices never change once it has begun",
-      prices_kept,
-      message: "That month has begun, so its prices can't change.",
-    )
+    tx.guard_rule("a month's prices never change once it has begun", prices_kept)
 
     zone_kept = time_zone == before.time_zone or before.tariffs.size() == 0
     tx.guard_rule("the time zone never changes once there are prices", zone_kept)
@@ -111,6 +176,7 @@ pub State is saved_state.Stored {
     // The `if` leaves out the tests that break a rule on purpose.
     if not tx.skips_proof {
       proved require if before.is_valid() { after.is_valid() }
+      proved require after.keeps_prices_of(before, tx.now)
     }
   }
 }
