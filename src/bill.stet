@@ -24,9 +24,9 @@ pub Bill is Equal
 
 pub type Refusal = id_in_use | too_many_rides
 
-spec fn Bill.reported(self) -> [Ride] { @charges.map(charge => charge.ride) }
+pub spec fn Bill.reported(self) -> [Ride] { @charges.map(charge => charge.ride) }
 
-spec fn Bill.has_id(self, id: Str) -> Bool {
+pub spec fn Bill.has_id(self, id: Str) -> Bool {
   any charge in @charges { charge.ride.id == id }
 }
 
@@ -53,6 +53,11 @@ pub spec fn Bill.follows(self, earlier: Bill, ride: Ride) -> Bool {
     and earlier.charges.is_prefix_of(@charges)
     and (@reported() == earlier.reported() + [ride] or (self == earlier and @reported().has(ride)))
     and (@is_right() or not earlier.is_right())
+}
+
+// The ride is a repeat, or it's new and there's room for it.
+pub spec fn Bill.accepts(self, ride: Ride) -> Bool {
+  (@is_right() and @reported().has(ride)) or (not @has_id(ride.id) and @charges.size < max_rides)
 }
 
 // Bills for the same rides come to the same total, in whatever order the rides were reported.
@@ -112,12 +117,16 @@ pub type Quote { before: Bill, pub readonly ride: Ride, after: Bill }
   claim @after.follows(@before, @ride)
 
 pub fn Bill.quote(self, ride: Ride) -> Quote {
+  claim if succeeds { result.ride == ride }
+  claim if @accepts(ride) { succeeds }
+
   Quote { before: self, ride, after: @with_ride(ride) }
 }
 
 // This is `with_ride`, but it only has to search again if the bill has changed since the quote.
 pub fn Bill.with_quote(self, quote: Quote) -> Bill {
   claim if succeeds { result.follows(self, quote.ride) }
+  claim if @accepts(quote.ride) { succeeds }
 
   if self == quote.before { quote.after } else { @with_ride(quote.ride) }
 }

@@ -5,9 +5,10 @@ import time { YearMonth }
 import server/http { Request, Response, SignedIn }
 import server/slots
 import server/verbs { Verbs }
-import ./bill { Bill, Quote, Refusal }
+import ./bill { max_rides, Bill, Quote, Refusal }
 import ./cover { longest_ride, Ride, RideId }
 import ./state { database, BillKey, State }
+import ./tariff { Tariff }
 
 // How far ahead of the server's clock a dock's may be.
 const clock_tolerance = 5m
@@ -20,6 +21,10 @@ pub fn add_routes(edit router: http.Router<Text>) {
 }
 
 data Report is Json { id: RideId, rider: Text, started_at: Moment, ended_at: Moment }
+
+spec fn Report.is_of(self, ride: Ride) -> Bool {
+  ride.id == @id and ride.started_at == @started_at and ride.ended_at == @ended_at
+}
 
 fn Report.ride(self, now: Moment) -> Ride {
   if not 0s <= @ended_at - @started_at <= longest_ride {
@@ -37,6 +42,9 @@ fn Report.ride(self, now: Moment) -> Ride {
 data Receipt is Json { id: Text, month: YearMonth, charged_cents: Int }
 
 fn report_ride(dock: SignedIn<Text>, request: Request, report: Report) -> Response {
+  // What's charged is what was reported.
+  claim before save_charge(_, rider, quote) { rider == report.rider and report.is_of(quote.ride) }
+
   ride = report.ride(Clock.now())
   if database.members().get(report.rider) is none {
     fail error.new(422, "there is no such rider", code: "unknown_rider")
@@ -50,14 +58,53 @@ fn report_ride(dock: SignedIn<Text>, request: Request, report: Report) -> Respon
 
 // A busy month takes a while to price, and all other writers would have to wait if that were done
 // inside the change. So the ride is quoted first.
-fn charge(dock: SignedIn<Text>, request: Request, rider: Str, ride: Ride) -> Response {
+fn charge(dock: SignedIn<Text>, request: Request, rider: Text, ride: Ride) -> Response {
   (_, expected) = bill_to_charge(database.state(), rider, ride)
   quote = request.compute(() => expected.quote(ride) catch refusal { fail refused(refusal) })
-  database.write(request, dock, (state, _) => save_charge(edit state, rider, quote))
+  database.write(request, dock, (state, _) => {
+    claim before http.json_of<Receipt>(_, sent) {
+      last save_charge returned saved and saved.1 == sent
+    }
+
+    (is_new, receipt) = save_charge(edit state, rider, quote)
+    http.json_of(if is_new { 201 } else { 200 }, receipt)
+  })
 }
 
-fn save_charge(edit state: State, rider: Str, quote: Quote) -> Response {
-  claim if succeeds and (old state).is_valid() { state.is_valid() }
+// The ride is on the rider's stored bill for the receipt's month, for the receipt's amount.
+spec fn Receipt.is_honored(self, state: State, rider: Str, ride: Ride) -> Bool {
+  @id == ride.id
+    and state.bills.row((@month, rider)) is some(bill)
+    and any charge in bill.charges { charge.ride == ride and charge.cents == @charged_cents }
+}
+
+spec fn rides_on(state: State, key: BillKey) -> [Ride] {
+  if state.bills.row(key) is some(bill) { bill.reported() } else { [] }
+}
+
+// The ride's month has prices, and either it's a repeat, or its id is free and there's room for it.
+spec fn is_chargeable(state: State, rider: Text, ride: Ride) -> Bool {
+  if state.month_of(ride.started_at) returns month {
+    rides = rides_on(state, (month, rider))
+    (any tariff: Tariff { state.is_in_force(tariff, month) })
+      and (rides.has(ride) or (state.billed_rides.row(ride.id) is none and rides.size < max_rides))
+  }
+}
+
+// Returns whether the ride is new, and its receipt.
+fn save_charge(edit state: State, rider: Text, quote: Quote) -> (Bool, Receipt) {
+  spec was = old state
+  claim if was.is_valid() and is_chargeable(was, rider, quote.ride) { succeeds }
+  claim if was.is_valid() and succeeds { state.is_valid() }
+  claim if was.is_valid() and succeeds { result.1.is_honored(state, rider, quote.ride) }
+
+  // A repeat changes nothing. A new ride is all that's added, to this bill or to any other.
+  claim if succeeds and not result.0 { identical(state, was) }
+  claim if was.is_valid() and succeeds and result.0 {
+    key = (result.1.month, rider)
+    rides_on(state, key) == rides_on(was, key) + [quote.ride]
+      and state.bills.differs_only_at(was.bills, key)
+  }
 
   ride = quote.ride
   (key, current) = bill_to_charge(state, rider, ride)
@@ -69,8 +116,7 @@ fn save_charge(edit state: State, rider: Str, quote: Quote) -> Response {
   }
 
   made = bill.charge_for(ride.id) else panic("the ride is on the bill")
-  receipt = Receipt { id: ride.id, month: key.0, charged_cents: made.cents }
-  http.json_of(if is_new { 201 } else { 200 }, receipt)
+  (is_new, Receipt { id: ride.id, month: key.0, charged_cents: made.cents })
 }
 
 fn bill_to_charge(state: State, rider: Str, ride: Ride) -> (BillKey, Bill) {

@@ -118,17 +118,30 @@ spec fn State.keeps_prices_of(self, earlier: State, now: Moment) -> Bool {
 }
 
 // Every bill is exact and fair by its month's tariff, and has only rides that started in that
-// month. No ride is on two of them.
-pub spec fn State.is_valid(self) -> Bool {
+// month.
+spec fn State.has_right_bills(self) -> Bool {
   every key: BillKey {
     if @bills.row(key) is some(bill) {
-      bill.is_right() and @is_in_force(bill.tariff, key.0) and every charge in bill.charges {
-        is_in_month(@time_zone, charge.ride.started_at, key.0)
-          and @billed_rides.row(charge.ride.id) == key
-      }
+      bill.is_right()
+        and @is_in_force(bill.tariff, key.0)
+        and every charge in bill.charges { is_in_month(@time_zone, charge.ride.started_at, key.0) }
     }
   }
 }
+
+// `billed_rides` has each ride that's on a bill, so that none is on two, and it has no others.
+spec fn State.lists_billed_rides(self) -> Bool {
+  (every key: BillKey {
+    if @bills.row(key) is some(bill) {
+      every charge in bill.charges { @billed_rides.row(charge.ride.id) == key }
+    }
+  })
+    and every id: Text {
+      if @billed_rides.row(id) is some(key) { @bills.row(key) is some(bill) and bill.has_id(id) }
+    }
+}
+
+pub spec fn State.is_valid(self) -> Bool { @has_right_bills() and @lists_billed_rides() }
 
 pub proof fn new_state_is_valid() { claim State {}.is_valid() }
 
