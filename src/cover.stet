@@ -37,6 +37,17 @@ pub fn extra_cents(tariff: Tariff, ride: Ride, included: Minutes) -> Int {
 // Returns the cheapest way to pay for a ride. A long one may be cheaper on a fare than on a pass.
 pub fn payment_for(tariff: Tariff, passes: [HeldPass], ride: Ride) -> Payment {
   claim result.cents == promise.ride_cost(tariff, passes, ride)
+  claim if result.is_pass {
+    any held in passes {
+      held.pass.name == result.name
+        and promise.is_valid_for(held, ride)
+        and result.cents == promise.on_pass(tariff, held, ride)
+    }
+  } else {
+    any fare in tariff.fares {
+      fare.name == result.name and result.cents == promise.on_fare(tariff, fare, ride)
+    }
+  }
 
   on_passes = passes.filter(held => held.covers(ride)).map(held => {
     cents = extra_cents(tariff, ride, held.pass.included_minutes)

@@ -3,7 +3,7 @@ import random
 import ./cover { Ride }
 import ./tariff { Fare, Pass, Tariff }
 
-fn extra(tariff: Tariff, ride: Ride, included: Int) -> Int {
+pub fn extra(tariff: Tariff, ride: Ride, included: Int) -> Int {
   var cents = 0, paid_until = ride.started_at + included * 1m
   while paid_until < ride.ended_at {
     cents += tariff.extra_minute_cents

@@ -4,8 +4,9 @@ import json { Json }
 import time { YearMonth }
 import server/http { Request, SignedIn, Staff }
 import server/verbs { Verbs }
-import ./bill { Bill }
-import ./cover
+import ./bill { Bill, Charge }
+import ./cover { HeldPass, Ride }
+import ./promise
 import ./state { database }
 
 pub fn add_routes(edit router: http.Router<Text>) {
@@ -38,7 +39,59 @@ data Statement is Json {
   rides: List<RideLine>,
 }
 
+spec fn PassLine.shows(self, held: HeldPass) -> Bool {
+  @name == held.pass.name
+    and @price_cents == held.pass.price_cents
+    and @valid_from == held.valid_from
+    and @valid_until == held.valid_from + held.pass.valid_minutes * 1m
+}
+
+spec fn RideLine.shows(self, charge: Charge) -> Bool {
+  @id == charge.ride.id
+    and @started_at == charge.ride.started_at
+    and @ended_at == charge.ride.ended_at
+    and @charged_cents == charge.cents
+}
+
+// The line names either one of the bill's passes that's valid for the ride, or one of its tariff's
+// fares, and has what the ride costs on that.
+spec fn RideLine.pays_for(self, ride: Ride, bill: Bill) -> Bool {
+  match (@pass, @fare) {
+    (some(name), none) => any held in bill.passes {
+      held.pass.name == name
+        and promise.is_valid_for(held, ride)
+        and @cost_cents == promise.on_pass(bill.tariff, held, ride)
+    }
+    (none, some(name)) => any fare in bill.tariff.fares {
+      fare.name == name and @cost_cents == promise.on_fare(bill.tariff, fare, ride)
+    }
+    else => false
+  }
+}
+
+spec fn are_lines_of(lines: [RideLine], bill: Bill) -> Bool {
+  lines.size == bill.charges.size and every charge in bill.charges {
+    any line in lines { line.shows(charge) and line.pays_for(charge.ride, bill) }
+  }
+}
+
 fn statement_of(month: YearMonth, bill: Bill) -> Statement {
+  // It shows just the bill's passes and rides, and how each ride is paid for.
+  claim result.passes.size == bill.passes.size
+    and every i, held in bill.passes { result.passes[i].shows(held) }
+  claim are_lines_of(result.rides, bill)
+
+  // The total is what was charged, and it's also what the passes and rides that are shown cost.
+  claim result.total_cents == result.rides.sum(line => line.charged_cents)
+  claim if bill.is_right() {
+    result.total_cents
+      == result.passes.sum(line => line.price_cents) + result.rides.sum(line => line.cost_cents)
+  }
+
+  claim if bill.is_right() { result.saved_cents >= 0 }
+  claim result.total_cents + result.saved_cents
+    == bill.reported().sum(ride => promise.single_cost(bill.tariff, ride))
+
   passes = bill.passes.map(held => PassLine {
     name: held.pass.name,
     valid_from: held.valid_from,
@@ -46,24 +99,54 @@ fn statement_of(month: YearMonth, bill: Bill) -> Statement {
     price_cents: held.pass.price_cents,
   })
 
-  rides = bill.charges.sorted_by(charge => charge.ride.started_at).map(charge => {
-    ride = charge.ride
-    payment = cover.payment_for(bill.tariff, bill.passes, ride)
-    RideLine {
-      id: ride.id,
-      started_at: ride.started_at,
-      ended_at: ride.ended_at,
-      minutes: ride.minutes(),
-      pass: if payment.is_pass { payment.name } else { none },
-      fare: if payment.is_pass { none } else { payment.name },
-      cost_cents: payment.cents,
-      charged_cents: charge.cents,
-    }
-  })
+  prove passes.sum(line => line.price_cents) == promise.price_of(bill.passes)
 
   total_cents = bill.total_cents()
-  saved_cents = cover.total_cents(bill.tariff, [], bill.rides()) - total_cents
-  Statement { month, total_cents, saved_cents, passes, rides }
+  saved_cents = on_single_fares(bill) - total_cents
+  Statement { month, total_cents, saved_cents, passes, rides: ride_lines(bill) }
+}
+
+fn on_single_fares(bill: Bill) -> Int {
+  claim result == bill.reported().sum(ride => promise.single_cost(bill.tariff, ride))
+  claim if bill.is_right() { result >= bill.charges.sum(charge => charge.cents) }
+
+  rides = bill.rides()
+  prove is_permutation(rides, bill.reported())
+  cents = cover.total_cents(bill.tariff, [], rides)
+  prove cents == promise.cover_cost(bill.tariff, List<HeldPass>(), bill.reported())
+  cents
+}
+
+fn ride_lines(bill: Bill) -> List<RideLine> {
+  claim are_lines_of(result, bill)
+  claim result.sum(line => line.charged_cents) == bill.charges.sum(charge => charge.cents)
+  claim result.sum(line => line.cost_cents)
+    == bill.reported().sum(ride => promise.ride_cost(bill.tariff, bill.passes, ride))
+
+  charges = bill.charges.sorted_by(charge => charge.ride.started_at)
+  lines = charges.map(charge => ride_line(bill, charge))
+  prove lines.sum(line => line.charged_cents) == charges.sum(charge => charge.cents)
+  prove lines.sum(line => line.cost_cents)
+    == charges.sum(charge => promise.ride_cost(bill.tariff, bill.passes, charge.ride))
+  lines
+}
+
+fn ride_line(bill: Bill, charge: Charge) -> RideLine {
+  claim result.shows(charge) and result.pays_for(charge.ride, bill)
+  claim result.cost_cents == promise.ride_cost(bill.tariff, bill.passes, charge.ride)
+
+  ride = charge.ride
+  payment = cover.payment_for(bill.tariff, bill.passes, ride)
+  RideLine {
+    id: ride.id,
+    started_at: ride.started_at,
+    ended_at: ride.ended_at,
+    minutes: ride.minutes(),
+    pass: if payment.is_pass { payment.name } else { none },
+    fare: if payment.is_pass { none } else { payment.name },
+    cost_cents: payment.cents,
+    charged_cents: charge.cents,
+  }
 }
 
 fn show_bill(request: Request, month: YearMonth, rider: Str) -> Statement {
