@@ -42,6 +42,50 @@ pub fn least_total(tariff: Tariff, rides: [Ride]) -> Int {
   least_from(tariff, rides.sorted_by(ride => ride.started_at), expiries)
 }
 
+// Tries the same choices as `least_total`, but where two ways of paying leave the rider with the
+// same passes, it only goes on with the cheaper. So it can price a few dozen rides.
+pub fn least_total_of_many(tariff: Tariff, rides: [Ride]) -> Int {
+  // Each key says when the last pass of each kind runs out.
+  var totals = Map<List<Moment?>, Int>()
+  totals[List.filled(tariff.passes.size, none)] = 0
+  for ride in rides.sorted_by(ride => ride.started_at) {
+    var next = Map<List<Moment?>, Int>()
+    for expiries, total in totals {
+      held = expiries.map(expiry => if expiry is some(at) and ride.started_at < at {
+        expiry
+      } else {
+        none
+      })
+
+      for fare in tariff.fares {
+        keep_least(
+          edit next,
+          held,
+          total + fare.price_cents + extra(tariff, ride, fare.included_minutes),
+        )
+      }
+
+      for kind, pass in tariff.passes {
+        var renewed = copy held, cents = extra(tariff, ride, pass.included_minutes)
+        if held[kind] is none {
+          renewed[kind] = ride.started_at + pass.valid_minutes * 1m
+          cents += pass.price_cents
+        }
+
+        keep_least(edit next, renewed, total + cents)
+      }
+    }
+
+    totals = next
+  }
+
+  totals.values().min() else panic("a tariff has a fare")
+}
+
+fn keep_least(edit totals: Map<List<Moment?>, Int>, expiries: List<Moment?>, total: Int) {
+  totals[expiries] = min(total, totals.get(expiries) else total)
+}
+
 // Makes up a tariff with small numbers, so that passes often nest, overlap and tie.
 pub fn any_tariff(edit rng: random.Rng) -> Tariff {
   fares = List.filled_by(1 + rng.below(2), i => {
@@ -62,6 +106,31 @@ pub fn any_tariff(edit rng: random.Rng) -> Tariff {
 pub fn any_rides(edit rng: random.Rng) -> List<Ride> {
   List.filled_by(rng.below(10), i => {
     started_at = Moment.epoch() + rng.below(32) * 30s
+    Ride { id: "ride {i}", started_at, ended_at: started_at + rng.below(22) * 30s }
+  })
+}
+
+// Makes up a tariff with all eight kinds of pass. A longer one tends to cost more and to include
+// fewer minutes, so several kinds are often worth holding at once.
+pub fn any_full_tariff(edit rng: random.Rng, longest_minutes: Int) -> Tariff {
+  passes = List.filled_by(8, i => {
+    valid_minutes = 1 + rng.below(1 + longest_minutes * i / 8)
+    Pass {
+      name: "pass {i}",
+      price_cents: rng.below(4 + valid_minutes),
+      included_minutes: 8 - i + rng.below(3),
+      valid_minutes,
+    }
+  })
+
+  Tariff { ..any_tariff(edit rng), passes }
+}
+
+// Makes up `count` rides in order, which start about two minutes apart and sometimes together.
+pub fn many_rides(edit rng: random.Rng, count: Size) -> List<Ride> {
+  var started_at = Moment.epoch()
+  List.filled_by(count, i => {
+    started_at += rng.below(9) * 30s
     Ride { id: "ride {i}", started_at, ended_at: started_at + rng.below(22) * 30s }
   })
 }

@@ -40,14 +40,55 @@ test "no way of paying is cheaper" (seed: u32) {
     rides = model.any_rides(edit rng).sorted_by(each_ride => each_ride.started_at)
     passes = cheapest_passes(tariff, rides)
     expect cover.total_cents(tariff, passes, rides) == model.least_total(tariff, rides)
-
-    // A rider would wonder why they had been sold a pass that they already held.
-    for i, later in passes {
-      expect passes[..i].all(earlier => {
-        earlier.pass != later.pass or earlier.valid_until() <= later.valid_from
-      })
-    }
+    expect model.least_total_of_many(tariff, rides) == model.least_total(tariff, rides)
+    expect_no_overlaps(passes)
   }
+}
+
+// A rider would wonder why they had been sold a pass that they already held.
+fn expect_no_overlaps(passes: [HeldPass]) {
+  for i, later in passes {
+    expect passes[..i].all(earlier => {
+      earlier.pass != later.pass or earlier.valid_until() <= later.valid_from
+    })
+  }
+}
+
+test "no way of paying for 30 rides with eight kinds of pass is cheaper" (seed: u32) {
+  set_time_limit(120s)
+  var rng = random.new(seed)
+  (tariff, rides) = (model.any_full_tariff(edit rng, 14), model.many_rides(edit rng, 30))
+  passes = cheapest_passes(tariff, rides)
+  expect cover.total_cents(tariff, passes, rides) == model.least_total_of_many(tariff, rides)
+  expect_no_overlaps(passes)
+}
+
+// No model can price these, but the search panics unless its passes come to its own lower bound.
+test "passes are found for 200 rides, when one may span dozens of them" (seed: u32) {
+  set_time_limit(120s)
+  var rng = random.new(seed)
+  (tariff, rides) = (model.any_full_tariff(edit rng, 150), model.many_rides(edit rng, 200))
+  passes = cheapest_passes(tariff, rides)
+  expect passes.map(bought => bought.valid_from).is_sorted()
+  expect_no_overlaps(passes)
+}
+
+// Each kind lasts about four times as long as the one before, and includes a minute less. It can
+// just span a pair of rides, on either side of the shorter kinds' pairs.
+test "all eight kinds of pass can be held at once" {
+  kinds = List.filled_by(8, i => Pass {
+    name: "pass {i}",
+    price_cents: 10,
+    included_minutes: 8 - i,
+    valid_minutes: 2 * 4.pow(i) + 1,
+  })
+
+  fares = [Fare { name: "single", price_cents: 1000, included_minutes: 0 }]
+  tariff = Tariff { fares, passes: kinds, extra_minute_cents: 1000 }
+  before = List.filled_by(8, i => ride(4.pow(i) * -1m, 8 - i))
+  after = List.filled_by(8, i => ride(4.pow(i) * 1m, 8 - i))
+  expect cheapest_passes(tariff, before.reversed() + after)
+    == List.filled_by(8, i => held(kinds[i], 4.pow(i) * -1m)).reversed()
 }
 
 test "the highest prices and longest rides don't overflow" {
