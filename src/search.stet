@@ -13,7 +13,7 @@ import ./cover { HeldPass, Ride }
 import ./promise
 import ./tariff { Pass, Tariff }
 
-part proofs/search
+part proofs/search, proofs/sources
 
 // This is far more than a month can cost, and two costs can still be added with no test for
 // overflow.
@@ -34,6 +34,7 @@ pub fn cheapest_passes(tariff: Tariff, rides: [Ride]) -> List<HeldPass> {
   fares = single_fares(tariff, rides)
   (layers, offers) = price_passes(tariff, rides, fares)
   month = price_runs(fares, offers, 0, rides.size)
+  proof traceable_by_offers(month, fares, offers, layers, 0)
 
   var found = List<HeldPass>()
   retrace(rides, layers, fares, month, 0, edit found)
@@ -73,15 +74,21 @@ fn price_passes(tariff: Tariff, rides: [Ride], fares: [Cost]) -> (List<Layer>, L
   }
 
   claim every layer in result.0 { offers_include(result.1, layer) }
+  claim are_traceable(tariff, rides, result.0)
+  claim result.1.size == rides.size and offers_come_from(result.1, result.0)
 
   passes = tariff.passes.sorted_by(pass => -pass.included_minutes)
   var layers = List<Layer>(), offers = List.filled(rides.size, List<Cost>())
   for done, pass in passes {
     invariant layers.size == done and offers.size == rides.size
+    invariant are_traceable(tariff, rides, layers) and offers_come_from(offers, layers)
 
     layer = layer_for(tariff, rides, fares, offers, pass)
     proof next_layer(tariff, rides, layers, offers, layer)
+    proof next_traceable_layer(tariff, rides, layers, offers, layer)
+    spec earlier = offers
     add_offers(edit offers, layer)
+    proof next_offers(offers, earlier, layers, layer)
     layers.push(layer)
   }
 
@@ -97,7 +104,7 @@ fn layer_for(
 ) -> Layer {
   proved require promise.are_in_order(rides), are_fares(tariff, rides, fares)
   claim result.pass == pass and has_costs(tariff, rides, result) and has_every_run(rides, result)
-  claim follows_offers(result.runs, result.costs, offers)
+  claim follows_offers(result.runs, result.costs, offers) and is_made_from(result, rides, offers)
 
   var costs = List<Cost>(), runs = List<List<Cost>>()
   for at, ride in rides {
@@ -106,6 +113,7 @@ fn layer_for(
 
   for first in 0..rides.size {
     invariant runs.size == first and follows_offers(runs, costs, offers)
+    invariant is_made_from(Layer { pass, costs, runs }, rides, offers)
 
     runs.push(price_runs(costs, offers, first, span(rides, pass, first)))
   }
@@ -117,6 +125,7 @@ fn layer_for(
 fn span(rides: [Ride], pass: Pass, first: Size) -> Size {
   proved require promise.are_in_order(rides)
   claim first + result <= rides.size and is_whole_span(rides, pass, first, result)
+  claim is_spanned(rides, pass, first, result)
 
   held = HeldPass { pass, valid_from: rides[first].started_at }
   var end = first
@@ -130,10 +139,13 @@ fn price_runs(costs: [Cost], offers: [List<Cost>], first: Size, count: Size) -> 
   require first + count <= costs.size
   claim result.size == count + 1
   claim allows_rides(result, costs, first) and allows_runs(result, offers, 0, first)
+  claim come_from_offers(result, costs, offers, first, count)
 
   var best: List<Cost> = List.filled(count + 1, unpriced)
   best[0] = 0
   for done in 0..count {
+    invariant come_from_offers(best, costs, offers, first, done)
+
     so_far = best[done]
     best[done + 1] = min(best[done + 1], so_far + costs[first + done])
     keep_cheaper(edit best, done, offers[first + done], so_far)
@@ -144,6 +156,7 @@ fn price_runs(costs: [Cost], offers: [List<Cost>], first: Size, count: Size) -> 
 
 fn add_offers(edit offers: List<List<Cost>>, layer: Layer) {
   claim offers.size == old offers.size and offers_include(offers, layer)
+  claim only_adds(offers, old offers, layer)
   claim every other: Layer {
     if offers_include(old offers, other) { offers_include(offers, other) }
   }
