@@ -13,11 +13,14 @@ import ./cover { HeldPass, Ride }
 import ./promise
 import ./tariff { Pass, Tariff }
 
-part proofs/search, proofs/sources
+part proofs/search, proofs/sources, proofs/retrace
 
 // This is far more than a month can cost, and two costs can still be added with no test for
 // overflow.
 const unpriced = 1 << 61
+
+// This many rides can't cost as much as `unpriced`.
+const max_rides = 30_000
 
 type Cost = Int where 0 <= it <= unpriced  // in cents
 
@@ -28,16 +31,17 @@ data Layer { pass: Pass, costs: List<Cost>, runs: List<List<Cost>> }
 
 // Returns the passes to buy, in the order that they start.
 pub fn cheapest_passes(tariff: Tariff, rides: [Ride]) -> List<HeldPass> {
-  proved require promise.are_in_order(rides)
+  proved require promise.are_in_order(rides), rides.size <= max_rides
   claim promise.is_cheapest(tariff, result, rides)
 
   fares = single_fares(tariff, rides)
   (layers, offers) = price_passes(tariff, rides, fares)
   month = price_runs(fares, offers, 0, rides.size)
   proof traceable_by_offers(month, fares, offers, layers, 0)
+  proof month_is_priced(tariff, rides, fares, month, rides.size)
 
   var found = List<HeldPass>()
-  retrace(rides, layers, fares, month, 0, edit found)
+  retrace(proof_only(tariff), rides, layers, fares, month, 0, edit found)
   passes = without_overlaps(found, rides)
 
   // No cover costs less than the month's price, so one that costs just that is the cheapest. With
@@ -188,6 +192,7 @@ fn keep_cheaper(edit best: List<Cost>, done: Size, run: [Cost], base: Cost) {
 // Adds the passes that give a run its price. The run starts at ride `first`, and `prices` is what
 // `price_runs` returned for it, cut off at its end.
 fn retrace(
+  tariff: ProofOnly<Tariff>,
   rides: [Ride],
   layers: [Layer],
   costs: [Cost],
@@ -195,31 +200,71 @@ fn retrace(
   first: Size,
   edit passes: List<HeldPass>,
 ) {
+  spec end = first + prices.size - 1
+  proved require are_traceable(tariff, rides, layers), is_traceable(prices, costs, layers, first)
+  proved require prices[prices.size - 1] < unpriced
+  proved require promise.are_on_sale(tariff, passes),
+    cost_at_most(tariff, passes, rides, costs, first, end)
+  claim (old passes).is_prefix_of(passes) and promise.are_on_sale(tariff, passes)
+  claim promise.price_of(passes) + run_cost(tariff, passes, rides, first, end)
+    <= promise.price_of(old passes) + prices[prices.size - 1]
   decreases layers.size
 
   var left = prices.size - 1
   while left > 0 {
+    invariant 0 <= left < prices.size and prices[left] < unpriced
+    invariant (old passes).is_prefix_of(passes) and promise.are_on_sale(tariff, passes)
+    invariant promise.price_of(passes)
+        + prices[left]
+        + run_cost(tariff, passes, rides, first + left, end)
+      <= promise.price_of(old passes) + prices[prices.size - 1]
+
     if prices[left] == prices[left - 1] + costs[first + left - 1] {
+      proof still_at_most(tariff, old passes, passes, rides, costs, first, end)
+      proof split_run(tariff, passes, rides, first + left - 1, first + left, end)
       left -= 1
       continue
     }
 
+    proof shorter_run(prices, costs, layers, first, left)
     (level, before) = last_pass(layers, prices[..=left], first)
     (layer, start) = (layers[level], first + before)
+    spec earlier = passes
     passes.push(HeldPass { pass: layer.pass, valid_from: rides[start].started_at })
     inner = layer.runs[start][..=left - before]
+    proof inside_pass(tariff, rides, layers, level, start, left - before, passes)
 
     // allow(deep-input): each call has fewer layers, and a tariff has at most eight.
-    retrace(rides, layers[..level], layer.costs, inner, start, edit passes)
+    retrace(tariff, rides, layers[..level], layer.costs, inner, start, edit passes)
+    proof more_passes_for_run(tariff, earlier, passes, rides, first + left, end)
+    proof split_run(tariff, passes, rides, start, first + left, end)
     left = before
   }
 }
 
 // Returns the layer of the pass that a run ends with, and how many of its rides come before that.
 fn last_pass(layers: [Layer], prices: [Cost], first: Size) -> (Size, Size) {
+  spec last = prices.size - 1
+  proved require ends_with_pass(prices, layers, first, last), prices[last] < unpriced
+  proved require every layer in layers { first + last <= layer.runs.size }
+  claim never panics
+  claim result.0 < layers.size
+    and ends_with_run(
+      prices,
+      layers[result.0].runs,
+      layers[result.0].pass.price_cents,
+      first,
+      result.1,
+      last,
+    )
+
   count = prices.size - 1
   for before in reverse 0..count {
+    invariant any earlier in 0..before { ends_with_layer(prices, layers, first, earlier, count) }
+
     for level, layer in layers {
+      invariant not ends_with_layer(prices, layers[..level], first, before, count)
+
       inner = layer.runs[first + before].get(count - before) else continue
       if prices[before] + layer.pass.price_cents + inner == prices[count] { return (level, before) }
     }

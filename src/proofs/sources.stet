@@ -21,12 +21,14 @@ spec fn ends_with_ride(prices: [Cost], costs: [Cost], first: Int, n: Int) -> Boo
     and prices[n] == prices[n - 1] + costs[first + n - 1]
 }
 
-spec fn ends_with_pass(prices: [Cost], layers: [Layer], first: Int, n: Int) -> Bool {
-  any before in 0..n {
-    any layer in layers {
-      ends_with_run(prices, layer.runs, layer.pass.price_cents, first, before, n)
-    }
+spec fn ends_with_layer(prices: [Cost], layers: [Layer], first: Int, before: Int, n: Int) -> Bool {
+  any layer in layers {
+    ends_with_run(prices, layer.runs, layer.pass.price_cents, first, before, n)
   }
+}
+
+spec fn ends_with_pass(prices: [Cost], layers: [Layer], first: Int, n: Int) -> Bool {
+  any before in 0..n { ends_with_layer(prices, layers, first, before, n) }
 }
 
 // Each price comes from one of the first `done` rides, or from an offer that starts with one.
