@@ -112,6 +112,17 @@ pub fn Bill.with_ride(self, ride: Ride) -> Bill {
   bill
 }
 
+// Nothing calls this. It proves that pricing a valid ride always comes to an end, with a charge.
+pub fn every_ride_can_be_charged(bill: Bill, ride: Ride) -> Bool {
+  proved require bill.is_right(), bill.accepts(ride)
+  claim succeeds and result
+  claim never panics except ["deep recursion"]
+  claim terminates
+
+  prove every charge in bill.charges { 0 <= charge.cents <= promise.dearest_ride }
+  bill.with_ride(ride).charge_for(ride.id)?.ride == ride
+}
+
 // A ride that has been priced ahead of time, on the bill as it was then.
 pub type Quote { before: Bill, pub readonly ride: Ride, after: Bill }
   claim @after.follows(@before, @ride)

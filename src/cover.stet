@@ -5,6 +5,9 @@ import ./tariff { Minutes, Name, Pass, Tariff }
 
 pub const longest_ride = 366 * 24h
 
+// The cost of this many rides can't overflow. A bill has far fewer.
+pub const max_priced_rides = 30_000
+
 pub type RideId = Text where 1 <= it.size <= 100
 
 pub data Ride { id: RideId, started_at: Moment, ended_at: Moment }
@@ -63,7 +66,14 @@ pub fn payment_for(tariff: Tariff, passes: [HeldPass], ride: Ride) -> Payment {
 }
 
 pub fn total_cents(tariff: Tariff, passes: [HeldPass], rides: [Ride]) -> Int {
+  proved require promise.cover_cost(tariff, passes, rides) <= Int.max_value(),
+    rides.size <= max_priced_rides
   claim result == promise.cover_cost(tariff, passes, rides)
+  claim never panics
+
+  prove every ride in rides {
+    0 <= promise.ride_cost(tariff, passes, ride) <= promise.dearest_ride
+  }
 
   passes.sum(held => held.pass.price_cents)
     + rides.sum(ride => payment_for(tariff, passes, ride).cents)

@@ -5,6 +5,9 @@ import ./tariff { Fare, Tariff }
 
 const minute = 60_000_000  // in microseconds
 
+// No ride costs more cents than this, even if it lasts a year at the highest prices.
+pub const dearest_ride = 1 << 46
+
 // Each minute that's begun after the included ones is charged.
 pub spec fn overage(tariff: Tariff, ride: Ride, included: Int) -> Int {
   claim result >= 0
@@ -37,7 +40,7 @@ spec fn best_fare(tariff: Tariff, count: Int, ride: Ride) -> Int {
 
 // What a ride costs someone who holds no pass.
 pub spec fn single_cost(tariff: Tariff, ride: Ride) -> Int {
-  claim result >= 0
+  claim 0 <= result <= dearest_ride
   claim every fare in tariff.fares { result <= on_fare(tariff, fare, ride) }
   claim any fare in tariff.fares { result == on_fare(tariff, fare, ride) }
 

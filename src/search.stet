@@ -13,14 +13,11 @@ import ./cover { HeldPass, Ride }
 import ./promise
 import ./tariff { Pass, Tariff }
 
-part proofs/search, proofs/sources, proofs/retrace
+part proofs/search, proofs/sources, proofs/retrace, proofs/overlaps
 
 // This is far more than a month can cost, and two costs can still be added with no test for
 // overflow.
 const unpriced = 1 << 61
-
-// This many rides can't cost as much as `unpriced`.
-const max_rides = 30_000
 
 type Cost = Int where 0 <= it <= unpriced  // in cents
 
@@ -31,8 +28,11 @@ data Layer { pass: Pass, costs: List<Cost>, runs: List<List<Cost>> }
 
 // Returns the passes to buy, in the order that they start.
 pub fn cheapest_passes(tariff: Tariff, rides: [Ride]) -> List<HeldPass> {
-  proved require promise.are_in_order(rides), rides.size <= max_rides
+  proved require promise.are_in_order(rides), rides.size <= cover.max_priced_rides
   claim promise.is_cheapest(tariff, result, rides)
+  claim promise.cover_cost(tariff, result, rides) < unpriced
+  claim never panics except ["deep recursion"]
+  claim terminates
 
   fares = single_fares(tariff, rides)
   (layers, offers) = price_passes(tariff, rides, fares)
@@ -43,9 +43,13 @@ pub fn cheapest_passes(tariff: Tariff, rides: [Ride]) -> List<HeldPass> {
   var found = List<HeldPass>()
   retrace(proof_only(tariff), rides, layers, fares, month, 0, edit found)
   passes = without_overlaps(found, rides)
+  proof costs_no_more(tariff, passes, found, rides)
+  prove promise.are_on_sale(tariff, passes)
+  proof month_is_cheapest(tariff, rides, layers, fares, month, passes)
+  prove promise.cover_cost(tariff, passes, rides) == month[rides.size]
 
-  // No cover costs less than the month's price, so one that costs just that is the cheapest. With
-  // this check, retracing needs no proof.
+  // No cover costs less than the month's price, so one that costs just that is the cheapest. This
+  // check is proved to pass, and the tests of large months rely on it.
   is_on_sale = passes.all(held => tariff.passes.has(held.pass))
   if not is_on_sale or cover.total_cents(tariff, passes, rides) != month[rides.size] {
     panic("the passes that were found don't come to the month's price")
@@ -107,6 +111,7 @@ fn layer_for(
   pass: Pass,
 ) -> Layer {
   proved require promise.are_in_order(rides), are_fares(tariff, rides, fares)
+  proved require offers.size == rides.size
   claim result.pass == pass and has_costs(tariff, rides, result) and has_every_run(rides, result)
   claim follows_offers(result.runs, result.costs, offers) and is_made_from(result, rides, offers)
 
@@ -127,7 +132,7 @@ fn layer_for(
 
 // Returns how many rides a pass covers from ride `first` on, if it starts with that ride.
 fn span(rides: [Ride], pass: Pass, first: Size) -> Size {
-  proved require promise.are_in_order(rides)
+  proved require promise.are_in_order(rides), first < rides.size
   claim first + result <= rides.size and is_whole_span(rides, pass, first, result)
   claim is_spanned(rides, pass, first, result)
 
@@ -141,6 +146,7 @@ fn span(rides: [Ride], pass: Pass, first: Size) -> Size {
 // either paid for by itself or is part of an offer.
 fn price_runs(costs: [Cost], offers: [List<Cost>], first: Size, count: Size) -> List<Cost> {
   require first + count <= costs.size
+  proved require offers.size == costs.size
   claim result.size == count + 1
   claim allows_rides(result, costs, first) and allows_runs(result, offers, 0, first)
   claim come_from_offers(result, costs, offers, first, count)
@@ -159,6 +165,7 @@ fn price_runs(costs: [Cost], offers: [List<Cost>], first: Size, count: Size) -> 
 }
 
 fn add_offers(edit offers: List<List<Cost>>, layer: Layer) {
+  proved require offers.size == layer.runs.size
   claim offers.size == old offers.size and offers_include(offers, layer)
   claim only_adds(offers, old offers, layer)
   claim every other: Layer {
@@ -276,10 +283,28 @@ fn last_pass(layers: [Layer], prices: [Cost], first: Size) -> (Size, Size) {
 // Where covers tie, a pass may begin while another like it is still valid. This puts it off until
 // the first ride that needs it, or drops it if none does, and sorts the passes.
 fn without_overlaps(passes: [HeldPass], rides: [Ride]) -> List<HeldPass> {
+  proved require promise.are_in_order(rides)
+  claim covers_as_much(result, passes, rides) and are_put_off(result, passes)
+  claim promise.price_of(result) <= promise.price_of(passes)
+
   var kept = List<HeldPass>()
-  for held in passes.sorted_by(held => held.valid_from) {
+  in_order = passes.sorted_by(held => held.valid_from)
+  for done, held in in_order {
+    invariant covers_as_much(kept, in_order[..done], rides) and are_put_off(kept, in_order[..done])
+    invariant promise.price_of(kept) <= promise.price_of(in_order[..done])
+
     previous = kept.last_where(other => other.pass == held.pass)
     free_from = previous.map(other => other.valid_until()) else held.valid_from
+    prove every earlier in rides {
+      if promise.is_valid_for(held, earlier) and earlier.started_at < free_from {
+        is_covered(kept, held.pass, earlier)
+      }
+    } by {
+      if previous is some(other) {
+        covered_until_free(kept, in_order[..done], rides, other, earlier)
+      }
+    }
+
     ride =
       rides.first_where(ride => held.covers(ride) and ride.started_at >= free_from) else continue
     kept.push(HeldPass { pass: held.pass, valid_from: ride.started_at })

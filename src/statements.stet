@@ -110,9 +110,8 @@ fn on_single_fares(bill: Bill) -> Int {
   claim result == bill.reported().sum(ride => promise.single_cost(bill.tariff, ride))
   claim if bill.is_right() { result >= bill.charges.sum(charge => charge.cents) }
 
-  rides = bill.rides()
-  prove is_permutation(rides, bill.reported())
-  cents = cover.total_cents(bill.tariff, [], rides)
+  cents = bill.rides().sum(ride => cover.payment_for(bill.tariff, [], ride).cents)
+  prove is_permutation(bill.rides(), bill.reported())
   prove cents == promise.cover_cost(bill.tariff, List<HeldPass>(), bill.reported())
   cents
 }

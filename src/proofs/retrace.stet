@@ -116,18 +116,9 @@ proof fn shorter_run(prices: [Cost], costs: [Cost], layers: [Layer], first: Int,
 // The month's price is a real one, since single fares alone come to far less than `unpriced`.
 proof fn month_is_priced(tariff: Tariff, rides: [Ride], fares: [Cost], prices: [Cost], count: Int) {
   require are_fares(tariff, rides, fares), allows_rides(prices, fares, 0), 0 <= count < prices.size
-  claim prices[count] <= count * dearest_ride
+  claim prices[count] <= count * promise.dearest_ride
   decreases count
 
   if count == 0 { return }
   month_is_priced(tariff, rides, fares, prices, count - 1)
-  no_ride_is_dearer(tariff, rides[count - 1])
-}
-
-const dearest_ride = 1 << 46  // in cents
-
-proof fn no_ride_is_dearer(tariff: Tariff, ride: Ride) {
-  claim promise.single_cost(tariff, ride) <= dearest_ride
-
-  prove promise.single_cost(tariff, ride) <= promise.on_fare(tariff, tariff.fares[0], ride)
 }
