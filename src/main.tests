@@ -5,6 +5,7 @@ import tasks
 import time
 import server/access_test { Customer }
 import server/request_search
+import server/two_worlds
 import server/scenarios {
   Reply, TestClient, anonymous, as_user, checkpoint, day, kill, move_clock, start, wait,
 }
@@ -369,6 +370,25 @@ test "nobody else sees a rider's bill" {
       expect client.get("/bills/2027-02").status() == status
       expect client.get("/bills/2027-02/{ann.id}").status() == status
     }
+  })
+}
+
+test "nobody else can tell whether a rider has ridden" {
+  set_time_limit(120s)
+  two_worlds.run(with_prices, worlds => {
+    (dock, ann, bo) = (new_dock("pier"), new_rider("ann"), new_rider("bo"))
+    _ = report_at(dock, bo, 1)
+    _ = worlds.secretly(
+      owner: ann.client,
+      outsiders: [bo.client, anonymous()],
+      () => report_at(dock, ann, 2),
+    )
+    worlds.also_get([
+      "/me/bills/2027-02",
+      "/bills/2027-02",
+      "/bills/2027-02/{ann.id}",
+      "/tariffs/2027-02",
+    ])
   })
 }
 

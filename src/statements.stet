@@ -7,7 +7,9 @@ import server/verbs { Verbs }
 import ./bill { Bill, Charge }
 import ./cover { HeldPass, Ride }
 import ./promise
-import ./state { database }
+import ./state { database, BillKey, State }
+
+part proofs/privacy
 
 pub fn add_routes(edit router: http.Router<Text>) {
   router.read("GET /me/bills/:month", show_own_bill)
@@ -148,11 +150,18 @@ fn ride_line(bill: Bill, charge: Charge) -> RideLine {
   }
 }
 
+// proofs/privacy.stet covers this function, so put any new logic here and not in the handlers.
+fn statement_for(state: State, month: YearMonth, rider: Str) -> Statement {
+  statement_of(month, error.found(state.bill((month, rider))))
+}
+
 fn show_bill(request: Request, month: YearMonth, rider: Str) -> Statement {
-  database.read(request, state => statement_of(month, error.found(state.bill((month, rider)))))
+  database.read(request, state => statement_for(state, month, rider))
 }
 
 fn show_own_bill(caller: SignedIn<Text>, request: Request, month: YearMonth) -> Statement {
+  claim before statement_for(_, shown_month, rider) { shown_month == month and rider == caller.id }
+
   show_bill(request, month, caller.id)
 }
 
