@@ -7,8 +7,11 @@ import server/access_test { Customer }
 import server/request_search
 import server/two_worlds
 import server/scenarios {
-  Reply, TestClient, anonymous, as_user, checkpoint, day, kill, move_clock, start, wait,
+  Reply, TestClient, anonymous, as_user, checkpoint, day, kill, move_clock, power_loss, start, wait,
 }
+import ./cover { Ride }
+import ./model
+import ./tariff { Tariff }
 
 with scenarios
 
@@ -431,6 +434,82 @@ test "whatever fails, an acknowledged charge is kept and a retry doesn't charge 
 
     bill = february_of(ann)
     expect bill.int_at("rides.size") == 3 and bill.int_at("total_cents") == 800
+  })
+}
+
+// With so few of each, drawn reports often repeat an id or share a pass. In Paris, January 2027
+// ends at 23:00 UTC, so `late` and `early` are a minute apart but in different months.
+table Start | time: Str              | month: Str {
+  noon      | "2027-01-31T11:00:00Z" | "2027-01"
+  late      | "2027-01-31T22:59:00Z" | "2027-01"
+  early     | "2027-01-31T23:00:00Z" | "2027-02"
+  morning   | "2027-02-01T08:00:00Z" | "2027-02"
+}
+
+data DrawnReport { id: Int where 0 <= it < 8, is_anns: Bool, start: Start, is_long: Bool }
+type Action = send(DrawnReport) | send_again(u8) | restart
+type Actions = List<Action> where it.size <= 16
+
+fn DrawnReport.ride(self) -> Ride {
+  started_at = time.parse(@start.time) else panic("that's a time")
+  Ride { id: "{@id}", started_at, ended_at: started_at + if @is_long { 55m } else { 10m } }
+}
+
+// What the spec says that a rider owes for a month, given the reports that have been accepted.
+fn owed(accepted: [DrawnReport], is_anns: Bool, month: Str) -> Int {
+  prices = json.decode<Tariff>(if month == "2027-01" { usual_tariff } else { dearer_tariff })
+  theirs = accepted.filter(drawn => drawn.is_anns == is_anns and drawn.start.month == month)
+  model.least_total(prices, theirs.map(drawn => drawn.ride()))
+}
+
+test "receipts and bills agree with a plain list of reports" (actions: Actions) {
+  set_time_limit(120s)
+  with_zone("Europe/Paris", () => {
+    city = log_in("city")
+    expect city.put("/tariffs/2027-02", dearer_tariff).status() == 200
+    expect city.put("/tariffs/2027-01", usual_tariff).status() == 200
+    (dock, ann, bo) = (new_dock("pier"), new_rider("ann"), new_rider("bo"))
+
+    var accepted = List<DrawnReport>(), receipts = List<Text>()
+    for action in actions {
+      drawn = match action {
+        :send(drawn) => drawn
+        :send_again(which) => accepted.get(Int(which) % max(accepted.size, 1)) else continue
+        :restart => {
+          power_loss()
+          start([])
+          continue
+        }
+      }
+
+      (ride, month) = (drawn.ride(), drawn.start.month)
+      rider = if drawn.is_anns { ann } else { bo }
+      reply = report(dock, ride.id, rider.id, drawn.start.time, ride.ended_at - ride.started_at)
+      match accepted.find_where(earlier => earlier.id == drawn.id) {
+        some(at) if accepted[at] == drawn =>
+          expect reply.status() == 200 and reply.body == receipts[at]
+        some(_) => expect_refusal(reply, 409, "id_in_use")
+        none => {
+          owed_before = owed(accepted, drawn.is_anns, month)
+          accepted.push(drawn)
+          receipts.push(reply.body)
+          expect reply.status() == 201 and reply.text_at("month") == month
+          expect reply.int_at("charged_cents") == owed(accepted, drawn.is_anns, month) - owed_before
+        }
+      }
+    }
+
+    for month in ["2027-01", "2027-02"] {
+      for (rider, is_anns) in [(ann, true), (bo, false)] {
+        expect rider.client.get("/me/bills/{month}").int_at("total_cents")
+          == owed(accepted, is_anns, month)
+      }
+
+      listed = city.get("/bills/{month}")
+      totals =
+        List.filled_by(listed.int_at("bills.size"), i => listed.int_at("bills.{i}.total_cents"))
+      expect totals.sum() == owed(accepted, true, month) + owed(accepted, false, month)
+    }
   })
 }
 
