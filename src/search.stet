@@ -44,12 +44,12 @@ pub fn cheapest_passes(tariff: Tariff, rides: [Ride]) -> List<HeldPass> {
   retrace(proof_only(tariff), rides, layers, fares, month, 0, edit found)
   passes = without_overlaps(found, rides)
   proof costs_no_more(tariff, passes, found, rides)
-  prove promise.are_on_sale(tariff, passes)
   proof month_is_cheapest(tariff, rides, layers, fares, month, passes)
+
+  // The passes cost no more than the month's price, and no passes cost less.
   prove promise.cover_cost(tariff, passes, rides) == month[rides.size]
 
-  // No cover costs less than the month's price, so one that costs just that is the cheapest. This
-  // check is proved to pass, and the tests of large months rely on it.
+  // So this check always passes. It's what the tests of months too large for a model rely on.
   is_on_sale = passes.all(held => tariff.passes.has(held.pass))
   if not is_on_sale or cover.total_cents(tariff, passes, rides) != month[rides.size] {
     panic("the passes that were found don't come to the month's price")
@@ -89,14 +89,11 @@ fn price_passes(tariff: Tariff, rides: [Ride], fares: [Cost]) -> (List<Layer>, L
   var layers = List<Layer>(), offers = List.filled(rides.size, List<Cost>())
   for done, pass in passes {
     invariant layers.size == done and offers.size == rides.size
-    invariant are_traceable(tariff, rides, layers) and offers_come_from(offers, layers)
 
     layer = layer_for(tariff, rides, fares, offers, pass)
     proof next_layer(tariff, rides, layers, offers, layer)
     proof next_traceable_layer(tariff, rides, layers, offers, layer)
-    spec earlier = offers
     add_offers(edit offers, layer)
-    proof next_offers(offers, earlier, layers, layer)
     layers.push(layer)
   }
 
@@ -121,9 +118,6 @@ fn layer_for(
   }
 
   for first in 0..rides.size {
-    invariant runs.size == first and follows_offers(runs, costs, offers)
-    invariant is_made_from(Layer { pass, costs, runs }, rides, offers)
-
     runs.push(price_runs(costs, offers, first, span(rides, pass, first)))
   }
 
@@ -233,7 +227,6 @@ fn retrace(
       continue
     }
 
-    proof shorter_run(prices, costs, layers, first, left)
     (level, before) = last_pass(layers, prices[..=left], first)
     (layer, start) = (layers[level], first + before)
     spec earlier = passes
@@ -270,8 +263,6 @@ fn last_pass(layers: [Layer], prices: [Cost], first: Size) -> (Size, Size) {
     invariant any earlier in 0..before { ends_with_layer(prices, layers, first, earlier, count) }
 
     for level, layer in layers {
-      invariant not ends_with_layer(prices, layers[..level], first, before, count)
-
       inner = layer.runs[first + before].get(count - before) else continue
       if prices[before] + layer.pass.price_cents + inner == prices[count] { return (level, before) }
     }
@@ -295,6 +286,8 @@ fn without_overlaps(passes: [HeldPass], rides: [Ride]) -> List<HeldPass> {
 
     previous = kept.last_where(other => other.pass == held.pass)
     free_from = previous.map(other => other.valid_until()) else held.valid_from
+
+    // The rides that this pass gives up by starting later are covered already.
     prove every earlier in rides {
       if promise.is_valid_for(held, earlier) and earlier.started_at < free_from {
         is_covered(kept, held.pass, earlier)

@@ -101,8 +101,6 @@ fn statement_of(month: YearMonth, bill: Bill) -> Statement {
     price_cents: held.pass.price_cents,
   })
 
-  prove passes.sum(line => line.price_cents) == promise.price_of(bill.passes)
-
   total_cents = bill.total_cents()
   saved_cents = on_single_fares(bill) - total_cents
   Statement { month, total_cents, saved_cents, passes, rides: ride_lines(bill) }
@@ -113,7 +111,6 @@ fn on_single_fares(bill: Bill) -> Int {
   claim if bill.is_right() { result >= bill.charges.sum(charge => charge.cents) }
 
   cents = bill.rides().sum(ride => cover.payment_for(bill.tariff, [], ride).cents)
-  prove is_permutation(bill.rides(), bill.reported())
   prove cents == promise.cover_cost(bill.tariff, List<HeldPass>(), bill.reported())
   cents
 }

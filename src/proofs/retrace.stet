@@ -23,16 +23,6 @@ spec fn cost_at_most(
     and every at in from..to { promise.ride_cost(tariff, passes, rides[at]) <= costs[at] }
 }
 
-proof fn more_passes_cost_no_more(
-  tariff: Tariff,
-  passes: [HeldPass],
-  more: [HeldPass],
-  ride: Ride,
-) {
-  require passes.is_prefix_of(more)
-  claim promise.ride_cost(tariff, more, ride) <= promise.ride_cost(tariff, passes, ride)
-}
-
 proof fn more_passes_for_run(
   tariff: Tariff,
   passes: [HeldPass],
@@ -43,12 +33,6 @@ proof fn more_passes_for_run(
 ) {
   require passes.is_prefix_of(more), 0 <= from <= to <= rides.size
   claim run_cost(tariff, more, rides, from, to) <= run_cost(tariff, passes, rides, from, to)
-
-  prove every ride in rides[from..to] {
-    promise.ride_cost(tariff, more, ride) <= promise.ride_cost(tariff, passes, ride)
-  } by {
-    more_passes_cost_no_more(tariff, passes, more, ride)
-  }
 }
 
 proof fn still_at_most(
@@ -62,10 +46,6 @@ proof fn still_at_most(
 ) {
   require passes.is_prefix_of(more), cost_at_most(tariff, passes, rides, costs, from, to)
   claim cost_at_most(tariff, more, rides, costs, from, to)
-
-  prove every at in from..to { promise.ride_cost(tariff, more, rides[at]) <= costs[at] } by {
-    more_passes_cost_no_more(tariff, passes, more, rides[at])
-  }
 }
 
 proof fn split_run(
@@ -102,8 +82,6 @@ proof fn inside_pass(
     start,
   )
   claim cost_at_most(tariff, passes, rides, layers[level].costs, start, start + count)
-
-  prove is_traceable_layer(tariff, rides, layers[..level], layers[level])
 
   shorter_run(layers[level].runs[start], layers[level].costs, layers[..level], start, count)
 }

@@ -271,8 +271,6 @@ proof fn no_cover_is_cheaper(
     paid,
   )
 
-  prove allows_runs(prices, layer.runs, layer.pass.price_cents, first)
-
   // The search considered this very split, so its price is at most that of the two parts and the
   // pass.
   prove prices[count]

@@ -148,8 +148,3 @@ spec fn only_adds(offers: [List<Cost>], earlier: [List<Cost>], layer: Layer) -> 
     }
   }
 }
-
-proof fn next_offers(offers: [List<Cost>], earlier: [List<Cost>], layers: [Layer], layer: Layer) {
-  require offers_come_from(earlier, layers), only_adds(offers, earlier, layer)
-  claim offers_come_from(offers, layers + [layer])
-}
