@@ -27,6 +27,8 @@ spec fn Report.is_of(self, ride: Ride) -> Bool {
 }
 
 fn Report.ride(self, now: Moment) -> Ride {
+  claim if succeeds { @is_of(result) }
+
   if not 0s <= @ended_at - @started_at <= longest_ride {
     fail error.bad_request("a ride lasts from 0 seconds to 366 days", code: "bad_length")
   }

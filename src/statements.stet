@@ -149,6 +149,10 @@ fn ride_line(bill: Bill, charge: Charge) -> RideLine {
 
 // proofs/privacy.stet covers this function, so put any new logic here and not in the handlers.
 fn statement_for(state: State, month: YearMonth, rider: Str) -> Statement {
+  claim if state.bills.row((month, rider)) is some(stored) {
+    succeeds and result == statement_of(month, stored)
+  }
+
   statement_of(month, error.found(state.bill((month, rider))))
 }
 
