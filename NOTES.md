@@ -41,6 +41,7 @@ Nobody could be asked, so each of these has an answer for now.
   order of the reports decides which are charged.
 - A month that has begun can be given prices only if it has none, not even an earlier month's. Once a
   ride in it or in a later month has been charged, it counts as begun even if the clock is set back.
+  Sending the tariff that was set for it again is accepted, and changes nothing.
 - The time zone is saved, so a restart without `TIME_ZONE` keeps it. Once there is a tariff, the server
   won't start with another.
 - A tariff has 1 to 8 fares and up to 8 passes, with different names. A price is at most 100,000,000

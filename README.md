@@ -14,7 +14,7 @@ than a week pass, a rider may earn both. [NOTES.md](NOTES.md) has the finer rule
 
 It listens on `HOST` and `PORT` (127.0.0.1:8080), and saves its data in the folder `DATA` (data/).
 All of the data is also held in memory. `TIME_ZONE` (UTC) says when a month begins. Set it before the
-first tariff, since it can't change after that.
+first tariff, since it can't change after that. It's saved, so later starts needn't set it.
 
 In another shell, the operator sets prices and gives a dock its key, and a rider joins:
 
@@ -57,24 +57,57 @@ A refusal looks like `{"error": "id_in_use", "message": "…"}`. A dock that get
 
 ## What's proved, and what isn't
 
-[src/promise.stet](src/promise.stet) defines "cheapest". These are **proved** of every stored bill,
-whichever routes are called, assuming that the store's library works:
-- Its charges add up to what its rides cost with its passes, and no other choice of its tariff's
-  passes, starting at any times, would cost less.
-- Two bills with the same tariff and rides have the same total, whatever order the rides came in.
-- No ride's id is charged twice, on one bill or on two.
-- No charge is negative or more than the ride would cost on a single fare, and none is ever changed.
+[src/promise.stet](src/promise.stet) defines "cheapest". The numbers in brackets are the rules in
+[NOTES.md](NOTES.md).
 
-The first rests on one step that's **checked on every call**. The search's price is proved to be no
-more than that of any cover, and the passes that it picks are then checked to cost exactly that. If
-they didn't, the report would get 500 and nothing would be charged. That they always do is tested,
-against a model that tries every way of paying.
+**Proved of the stored data,** whichever routes are called:
+- A bill's charges add up to what its rides cost with its passes, and no other choice of passes,
+  starting at any times, would cost less. [1]
+- A bill is priced by the tariff that's in force in its month, and each ride on it started in that
+  month. No change alters the prices of a month that has begun and has some. [1, 2]
+- Two bills with the same tariff and rides have the same total, whatever order the rides came in. [2]
+- No ride's id is charged twice, on one bill or on two. [3]
+- No charge is negative or more than the ride would cost on a single fare, and none is ever changed. [4]
 
-**Checked on every change,** and tested: only the operator sets prices, a month's prices stay as they
-are once it has begun, and only a dock changes a bill.
+**Proved of a report:**
+- If it gets a receipt, its ride is on the reported rider's bill, for the receipt's month and amount.
+  A new ride is all that's added to any bill, and a repeat changes nothing. [1, 3]
+- The search always ends and finds the cheapest passes, so a new ride can be priced whenever its bill
+  has room. Saving it isn't refused if its month has prices and its id is free. [1]
 
-**Only tested:** that a report reaches the right rider's bill, month and tariff; what receipts and
-statements show; that riders can't see each other's bills; and that charges outlast crashes and disk
-failures. test/busiest_month.stet sends the built server a month of 1,000 rides. slow/hardest_month.py
-does that with the tariff that's hardest to search, where the last rides take about half a second
-each and don't hold up other riders. It takes two minutes, so run it by hand, with `PROGRAM=tmp/main`.
+**Proved of a statement:**
+- It shows just the stored bill's passes and rides. Each ride names one of those passes that's valid
+  for it, or a fare, with what it costs on that. [5]
+- Its total is the sum of its charges, and also of its passes and its rides' costs. Its savings are
+  what single fares would have cost beyond that, and are never negative. [5]
+- `GET /me/bills/:month` asks for the signed-in rider's statement, and neither that nor its refusal
+  depends on anyone else's bill. [6]
+
+**Where the proofs stop:**
+- They assume that the server's libraries work, including the store and sign-in. They say nothing of
+  running out of time, memory or stack.
+- They start from an empty store, and nothing checks older rows. Before prices were tied to charges,
+  a clock that was set back could have left a bill with a tariff that was then replaced.
+- They take the code's word for which month a moment is in. That's only tested, in summer time too.
+  It comes from the time zone data that's built into the program, so a build with newer data could
+  move a ride near midnight. A repeat of that ride would get `id_in_use`, and not be charged again.
+- They end at a receipt's or a statement's fields. That those are what's sent, as JSON, is only tested,
+  and so are a receipt's status and a ride's `minutes`.
+
+**Checked on every change,** and tested: only the operator sets prices, only a dock changes a bill,
+and the time zone stays as it is once there are prices. [6]
+
+**Only tested:**
+- That a valid report gets past the route's earlier checks, and that the others are refused. Drawn
+  reports, repeats and power failures are compared with a plain list.
+- That the operator's list of totals is right, and that only the operator can read it or another
+  rider's bill. No route's reply tells another rider or a stranger that someone has ridden, though
+  how long it takes isn't compared.
+- That charges outlast crashes and disk failures, and that a restart keeps the time zone.
+- That the passes shown don't depend on the order of the reports, and that two of a kind don't overlap.
+
+The search is also tested against a model that tries every way of paying, for up to 30 rides and eight
+kinds of pass. test/busiest_month.stet sends the built server a month of 1,000 rides.
+slow/hardest_month.py does that with the tariff that's hardest to search, where the last rides take
+about half a second each and don't hold up other riders. It takes two minutes, so run it by hand, with
+`PROGRAM=tmp/main`.
