@@ -7,7 +7,8 @@ import server/access_test { Customer }
 import server/request_search
 import server/two_worlds
 import server/scenarios {
-  Reply, TestClient, anonymous, as_user, checkpoint, day, kill, move_clock, power_loss, start, wait,
+  Reply, TestClient, anonymous, as_user, checkpoint, day, kill, move_clock, power_loss,
+  set_disk_fault, start, wait,
 }
 import ./cover { Ride }
 import ./model
@@ -324,6 +325,20 @@ test "a restart with the same time zone, or with none, keeps the saved one" {
     start([setting])
     expect report(dock, "r", ann.id, february_in_tokyo).body == first.body
     expect month_charged(dock, ann, february_in_tokyo) == "2027-02"
+  })
+}
+
+test "a restart on a full disk still shows riders their bills" {
+  with_zone("Europe/Paris", () => {
+    expect log_in("city").put("/tariffs/2027-01", usual_tariff).status() == 200
+    (dock, ann) = (new_dock("pier"), new_rider("ann"))
+    expect report_at(dock, ann, 1).status() == 201
+
+    set_disk_fault(:full)
+    expect report_at(dock, ann, 2).status() == 507
+    kill()
+    start([])
+    expect february_of(ann).int_at("total_cents") == 300
   })
 }
 
