@@ -7,8 +7,8 @@ import server/access_test { Customer }
 import server/request_search
 import server/two_worlds
 import server/scenarios {
-  Reply, TestClient, anonymous, as_user, checkpoint, day, kill, move_clock, power_loss,
-  set_disk_fault, start, wait,
+  Reply, TestClient, anonymous, as_user, becomes_true, checkpoint, day, kill, move_clock,
+  power_loss, set_disk_fault, start, wait,
 }
 import ./cover { Ride }
 import ./model
@@ -328,17 +328,31 @@ test "a restart with the same time zone, or with none, keeps the saved one" {
   })
 }
 
-test "a restart on a full disk still shows riders their bills" {
+// So nothing that `main` does on a later start may depend on being able to save.
+test "a restart on a full disk serves what was saved, and charges again once there's room" {
+  setting = each(
+    "TIME_ZONE=Europe/Paris",
+    "TIME_ZONE=",
+    "OPERATOR_NAME=town",
+    "OPERATOR_PASSWORD=another password",
+  )
+
   with_zone("Europe/Paris", () => {
-    expect log_in("city").put("/tariffs/2027-01", usual_tariff).status() == 200
-    (dock, ann) = (new_dock("pier"), new_rider("ann"))
+    (city, dock, ann) = (log_in("city"), new_dock("pier"), new_rider("ann"))
+    expect city.put("/tariffs/2027-01", usual_tariff).status() == 200
     expect report_at(dock, ann, 1).status() == 201
 
     set_disk_fault(:full)
     expect report_at(dock, ann, 2).status() == 507
-    kill()
-    start([])
+    if each(true, false) { kill() } else { power_loss() }
+    start([setting])
     expect february_of(ann).int_at("total_cents") == 300
+    expect city.get("/bills/2027-02").int_at("bills.0.total_cents") == 300
+    expect single_fare_in("2027-02") == 300
+
+    set_disk_fault(:ok)
+    expect becomes_true(5m, () => report_at(dock, ann, 2).status() == 201)
+    expect february_of(ann).int_at("total_cents") == 600
   })
 }
 
