@@ -42,8 +42,11 @@ fn zone_from_settings() -> Text? {
 }
 
 fn set_time_zone(zone: Str) {
+  // A full disk can refuse even an empty change, and that mustn't keep the server from starting.
+  if database.state().time_zone == zone { return }
+
   database.change(rules.no_caller(), (state, _) => {
-    if state.time_zone != zone and state.tariffs.size() > 0 {
+    if state.tariffs.size() > 0 {
       fail settings.invalid("TIME_ZONE", "can't change once there is a tariff")
     }
 
