@@ -175,6 +175,16 @@ test "a repeat is recognized after a restart, to the microsecond" {
   })
 }
 
+test "a repeat gets its receipt after the clock is set back" {
+  with_scheme((dock, ann) => {
+    first = report(dock, "r", ann.id, "2027-03-01T08:45:00Z")
+    move_clock(-20m)
+    again = report(dock, "r", ann.id, "2027-03-01T08:45:00Z")
+    expect again.status() == 200 and again.body == first.body
+    expect_refusal(report(dock, "new", ann.id, "2027-03-01T08:45:00Z"), 422, "in_future")
+  })
+}
+
 test "an id can't be used for another rider, month or length" {
   with_scheme((dock, ann) => {
     when = "2027-02-10T08:00:00Z"
