@@ -486,7 +486,7 @@ table Start | time: Str              | month: Str {
 }
 
 data DrawnReport { id: Int where 0 <= it < 8, is_anns: Bool, start: Start, is_long: Bool }
-type Action = send(DrawnReport) | send_again(u8) | restart
+type Action = send(DrawnReport) | send_again(u8) | send_again_with_clock_back(u8) | restart
 type Actions = List<Action> where it.size <= 16
 
 fn DrawnReport.ride(self) -> Ride {
@@ -513,7 +513,8 @@ test "receipts and bills agree with a plain list of reports" (actions: Actions) 
     for action in actions {
       drawn = match action {
         :send(drawn) => drawn
-        :send_again(which) => accepted.get(Int(which) % max(accepted.size, 1)) else continue
+        :send_again(which) | :send_again_with_clock_back(which) =>
+          accepted.get(Int(which) % max(accepted.size, 1)) else continue
         :restart => {
           power_loss()
           start([])
@@ -523,7 +524,13 @@ test "receipts and bills agree with a plain list of reports" (actions: Actions) 
 
       (ride, month) = (drawn.ride(), drawn.start.month)
       rider = if drawn.is_anns { ann } else { bo }
+
+      // That's far enough for each of the rides to be in the future.
+      set_back = if action is :send_again_with_clock_back(_) { 30 * day } else { 0s }
+      move_clock(-set_back)
       reply = report(dock, ride.id, rider.id, drawn.start.time, ride.ended_at - ride.started_at)
+      move_clock(set_back)
+
       match accepted.find_where(earlier => earlier.id == drawn.id) {
         some(at) if accepted[at] == drawn =>
           expect reply.status() == 200 and reply.body == receipts[at]

@@ -98,11 +98,18 @@ fn save_charge(edit state: State, rider: Text, quote: Quote) -> (Bool, Receipt) 
   spec was = old state
   claim if was.is_valid() and is_chargeable(was, rider, quote.ride) { succeeds }
   claim if was.is_valid() and succeeds { state.is_valid() }
-  claim if was.is_valid() and succeeds { result.1.is_honored(state, rider, quote.ride) }
+  claim if was.is_sound() and succeeds { result.1.is_honored(state, rider, quote.ride) }
+
+  // A ride that's on one of the rider's bills is a repeat, whichever month it would be put in now.
+  claim every month: YearMonth {
+    if was.is_sound() and rides_on(was, (month, rider)).has(quote.ride) {
+      succeeds and not result.0 and result.1.month == month
+    }
+  }
 
   // A repeat changes nothing. A new ride is all that's added, to this bill or to any other.
   claim if succeeds and not result.0 { identical(state, was) }
-  claim if was.is_valid() and succeeds and result.0 {
+  claim if was.is_sound() and succeeds and result.0 {
     key = (result.1.month, rider)
     rides_on(state, key) == rides_on(was, key) + [quote.ride]
       and state.bills.differs_only_at(was.bills, key)

@@ -117,13 +117,18 @@ spec fn State.keeps_prices_of(self, earlier: State, now: Moment) -> Bool {
   }
 }
 
-// Every bill is exact and fair by its month's tariff, and has only rides that started in that
-// month.
+// Every bill is exact and fair by the tariff that it has.
 spec fn State.has_right_bills(self) -> Bool {
   every key: BillKey {
+    if @bills.row(key) is some(bill) { bill.is_right() }
+  }
+}
+
+// Every bill has its month's tariff, and only rides that started in that month.
+spec fn State.has_bills_in_their_months(self) -> Bool {
+  every key: BillKey {
     if @bills.row(key) is some(bill) {
-      bill.is_right()
-        and @is_in_force(bill.tariff, key.0)
+      @is_in_force(bill.tariff, key.0)
         and every charge in bill.charges { is_in_month(@time_zone, charge.ride.started_at, key.0) }
     }
   }
@@ -141,7 +146,10 @@ spec fn State.lists_billed_rides(self) -> Bool {
     }
 }
 
-pub spec fn State.is_valid(self) -> Bool { @has_right_bills() and @lists_billed_rides() }
+// This much stays true even if a build with newer time zone data moves some rides to other months.
+pub spec fn State.is_sound(self) -> Bool { @has_right_bills() and @lists_billed_rides() }
+
+pub spec fn State.is_valid(self) -> Bool { @is_sound() and @has_bills_in_their_months() }
 
 pub proof fn new_state_is_valid() { claim State {}.is_valid() }
 
