@@ -26,19 +26,19 @@ spec fn Report.is_of(self, ride: Ride) -> Bool {
   ride.id == @id and ride.started_at == @started_at and ride.ended_at == @ended_at
 }
 
-fn Report.ride(self, now: Moment) -> Ride {
+fn Report.ride(self) -> Ride {
   claim if succeeds { @is_of(result) }
 
   if not 0s <= @ended_at - @started_at <= longest_ride {
     fail error.bad_request("a ride lasts from 0 seconds to 366 days", code: "bad_length")
   }
 
-  // The start gets no tolerance, since the prices of a month that hasn't begun may still change.
-  if @started_at > now or @ended_at > now + clock_tolerance {
-    fail error.new(422, "that ride is in the future", code: "in_future")
-  }
-
   Ride { id: @id, started_at: @started_at, ended_at: @ended_at }
+}
+
+// The start gets no tolerance, since the prices of a month that hasn't begun may still change.
+fn is_in_future(ride: Ride, now: Moment) -> Bool {
+  ride.started_at > now or ride.ended_at > now + clock_tolerance
 }
 
 data Receipt is Json { id: Text, month: YearMonth, charged_cents: Int }
@@ -47,7 +47,12 @@ fn report_ride(dock: SignedIn<Text>, request: Request, report: Report) -> Respon
   // What's charged is what was reported.
   claim before save_charge(_, rider, quote) { rider == report.rider and report.is_of(quote.ride) }
 
-  ride = report.ride(Clock.now())
+  // A repeat gets its receipt even if the clock has been set back since.
+  ride = report.ride()
+  if is_in_future(ride, Clock.now()) and not database.state().billed_rides.has(ride.id) {
+    fail error.new(422, "that ride is in the future", code: "in_future")
+  }
+
   if database.members().get(report.rider) is none {
     fail error.new(422, "there is no such rider", code: "unknown_rider")
   }
@@ -84,19 +89,21 @@ spec fn rides_on(state: State, key: BillKey) -> [Ride] {
   if state.bills.row(key) is some(bill) { bill.reported() } else { [] }
 }
 
-// The ride's month has prices, and either it's a repeat, or its id is free and there's room for it.
-spec fn is_chargeable(state: State, rider: Text, ride: Ride) -> Bool {
-  if state.month_of(ride.started_at) returns month {
-    rides = rides_on(state, (month, rider))
-    (any tariff: Tariff { state.is_in_force(tariff, month) })
-      and (rides.has(ride) or (state.billed_rides.row(ride.id) is none and rides.size < max_rides))
-  }
+// The month has prices, the ride's id is free, and there's room for it.
+spec fn is_chargeable(state: State, month: YearMonth, rider: Text, ride: Ride) -> Bool {
+  (any tariff: Tariff { state.is_in_force(tariff, month) })
+    and state.billed_rides.row(ride.id) is none
+    and rides_on(state, (month, rider)).size < max_rides
 }
 
 // Returns whether the ride is new, and its receipt.
 fn save_charge(edit state: State, rider: Text, quote: Quote) -> (Bool, Receipt) {
   spec was = old state
-  claim if was.is_valid() and is_chargeable(was, rider, quote.ride) { succeeds }
+  claim if was.month_of(quote.ride.started_at) returns month {
+    if was.is_sound() and is_chargeable(was, month, rider, quote.ride) { succeeds }
+  }
+
+  claim if was.is_sound() and succeeds { state.is_sound() }
   claim if was.is_valid() and succeeds { state.is_valid() }
   claim if was.is_sound() and succeeds { result.1.is_honored(state, rider, quote.ride) }
 
@@ -128,9 +135,10 @@ fn save_charge(edit state: State, rider: Text, quote: Quote) -> (Bool, Receipt) 
   (is_new, Receipt { id: ride.id, month: key.0, charged_cents: made.cents })
 }
 
+// A repeat stays in the month that it was charged to, even if newer time zone data would move it.
 fn bill_to_charge(state: State, rider: Str, ride: Ride) -> (BillKey, Bill) {
-  key: BillKey = (state.month_of(ride.started_at), rider)
-  if state.billed_rides.get(ride.id) is some(billed) and billed != key { fail refused(:id_in_use) }
+  key: BillKey = state.billed_rides.get(ride.id) else (state.month_of(ride.started_at), rider)
+  if key.1 != rider { fail refused(:id_in_use) }
   bill = state.bill(key) else fail error.conflict("that month has no prices", code: "no_tariff")
   (key, bill)
 }
