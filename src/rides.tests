@@ -16,3 +16,17 @@ test "a repeat gets its receipt once new time zone data has moved it to another 
   state.time_zone = "Etc/GMT-5"
   expect save_charge(edit state, "ann", quote) == (false, receipt)
 }
+
+// An early build let a month be repriced while the clock was set back, and its rows may remain.
+test "a bill whose tariff was replaced goes on being capped by the one that it began with" {
+  var state = State {}
+  state.tariffs.put(YearMonth { year: 1970, month: 1 }, city_tariff)
+  var charged = List<Int>()
+  for hour in 0..4 {
+    quote = Bill(city_tariff).quote(samples.ride(hour * 1h, 10))
+    charged.push(save_charge(edit state, "ann", quote).1.charged_cents)
+    state.tariffs.put(YearMonth { year: 1970, month: 1 }, Tariff { ..city_tariff, passes: [] })
+  }
+
+  expect charged == [300, 300, 200, 0]
+}

@@ -94,6 +94,7 @@ fn State.has_fixed_prices(self, month: YearMonth, now: Moment) -> Bool {
 // Sending a month's tariff again changes nothing, so that's allowed even once the month has begun.
 pub fn State.set_tariff(edit self, month: YearMonth, tariff: Tariff, now: Moment) {
   claim if succeeds { @is_in_force(tariff, month) }
+  claim if (old self).is_sound() { @is_sound() }
   claim if (old self).is_valid() { @is_valid() }
 
   if @tariffs.get(month) == tariff { return }
@@ -146,7 +147,7 @@ spec fn State.lists_billed_rides(self) -> Bool {
     }
 }
 
-// This much stays true even if a build with newer time zone data moves some rides to other months.
+// This much is kept even where `is_valid` isn't, as when newer time zone data has moved a ride.
 pub spec fn State.is_sound(self) -> Bool { @has_right_bills() and @lists_billed_rides() }
 
 pub spec fn State.is_valid(self) -> Bool { @is_sound() and @has_bills_in_their_months() }
@@ -196,6 +197,7 @@ pub State is saved_state.Stored {
 
     // The `if` leaves out the tests that break a rule on purpose.
     if not tx.skips_proof {
+      proved require if before.is_sound() { after.is_sound() }
       proved require if before.is_valid() { after.is_valid() }
       proved require after.keeps_prices_of(before, tx.now)
     }
