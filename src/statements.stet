@@ -78,6 +78,8 @@ spec fn are_lines_of(lines: [RideLine], bill: Bill) -> Bool {
 }
 
 fn statement_of(month: YearMonth, bill: Bill) -> Statement {
+  claim result.month == month
+
   // It shows just the bill's passes and rides, and how each ride is paid for.
   claim result.passes.size == bill.passes.size
     and every i, held in bill.passes { result.passes[i].shows(held) }
@@ -153,6 +155,11 @@ fn statement_for(state: State, month: YearMonth, rider: Str) -> Statement {
     succeeds and result == statement_of(month, stored)
   }
 
+  // A rider who has no bill is shown nothing to pay.
+  claim if succeeds and state.bills.row((month, rider)) is none {
+    result.total_cents == 0 and result.passes.is_empty() and result.rides.is_empty()
+  }
+
   statement_of(month, error.found(state.bill((month, rider))))
 }
 
@@ -162,6 +169,7 @@ fn show_bill(request: Request, month: YearMonth, rider: Str) -> Statement {
 
 fn show_own_bill(caller: SignedIn<Text>, request: Request, month: YearMonth) -> Statement {
   claim before statement_for(_, shown_month, rider) { shown_month == month and rider == caller.id }
+  claim if succeeds { statement_for returned result }
 
   show_bill(request, month, caller.id)
 }
