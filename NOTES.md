@@ -11,7 +11,22 @@ Nobody could be asked, so each of these has an answer for now.
 - **Can prices change in the middle of a month?** No, or a late ride could cost something else than
   one that was reported on time. A mistake in the current month's prices can't be corrected.
 - **What makes two reports the same ride?** The id that the dock gives it. The same journey under a
-  new id is a second ride, since one rider may take out two bikes.
+  new id is a second ride, since one rider may take out two bikes. So a ride is charged twice if both
+  of its docks report it under their own ids, and one isn't charged if another dock has used its id.
+  The alternative is to know a ride by its rider and times, or by a bike's number.
+- **May a rider's month have a limit?** It holds 1,000 rides, since the search's time can grow with the
+  cube of their number. More are refused (`too_many_rides`), so past that limit rules 1 and 2 don't
+  hold: the order of the reports decides which are charged. The alternative is a higher limit, with
+  slower reports near it.
+- **How is a wrong ride taken back?** It can't be. A bike that's badly docked for a week is charged for
+  every minute, and a stolen dock key's rides stay on the bills. The alternative is a credit that the
+  operator enters, or a most that one ride can cost.
+- **How does an operator lose access?** They can't. An account can't be closed or its password changed,
+  a new `OPERATOR_PASSWORD` is ignored, and a new `OPERATOR_NAME` adds a second operator. So a leaked
+  password can issue dock keys for good. The alternative is routes to change a password and to disable
+  an account.
+- **How long are bills kept?** For good, and in memory, where a gigabyte holds about four million rides
+  before new ones are refused. The alternative is to keep them on disk, or to close old months.
 
 ## Rules that must always hold
 1. What I'm charged for a month is exactly what the cheapest mix of passes and fares would have cost
@@ -32,13 +47,14 @@ Nobody could be asked, so each of these has an answer for now.
 - The passes on a bill may be swapped for others as more rides come in. Where two covers cost the
   same, which is shown doesn't depend on the order of the reports.
 - A ride can be reported however late, so no month's bill is ever closed.
+- A free pass may be shown on a bill even though no ride needs it.
+- A repeat gets its first receipt even if the clock has been set back, or newer time zone data would
+  put the ride in another month.
 - A report is refused, and nothing is saved, if the month has no prices (`no_tariff`), the rider is
   unknown (`unknown_rider`), or its id was used with another rider or other times (`id_in_use`). Ids
   are shared by all docks.
-- A ride can't start in the future, or end more than five minutes in it (`in_future`). It lasts from
-  0 seconds to 366 days (`bad_length`).
-- A rider's month holds 1,000 rides. More are refused (`too_many_rides`), so past that limit the
-  order of the reports decides which are charged.
+- A new ride can't start in the future, or end more than five minutes in it (`in_future`). It lasts
+  from 0 seconds to 366 days (`bad_length`).
 - A month that has begun can be given prices only if it has none, not even an earlier month's. Once a
   ride in it or in a later month has been charged, it counts as begun even if the clock is set back.
   Sending the tariff that was set for it again is accepted, and changes nothing.
@@ -46,5 +62,6 @@ Nobody could be asked, so each of these has an answer for now.
   won't start with another.
 - A tariff has 1 to 8 fares and up to 8 passes, with different names. A price is at most 100,000,000
   cents.
-- A dock has one key, and issuing another ends it.
-- An account can't be closed, and its password can't be changed.
+- A dock has one key, and issuing another ends it. Names are case-sensitive, and revoking the key of a
+  dock that has none succeeds.
+- A `from` that isn't the `next` of one of that month's pages starts the list of totals again.

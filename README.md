@@ -13,8 +13,9 @@ than a week pass, a rider may earn both. [NOTES.md](NOTES.md) has the finer rule
     OPERATOR_NAME=city OPERATOR_PASSWORD='a long password' TIME_ZONE=Europe/Paris tmp/main
 
 It listens on `HOST` and `PORT` (127.0.0.1:8080), and saves its data in the folder `DATA` (data/).
-All of the data is also held in memory. `TIME_ZONE` (UTC) says when a month begins. Set it before the
-first tariff, since it can't change after that. It's saved, so later starts needn't set it.
+All of the data is also held in memory, at about 200 bytes a ride, and new rides get 507 once it fills
+three quarters of `STET_MEMORY` (the machine's memory). `TIME_ZONE` (UTC) says when a month begins. Set
+it before the first tariff, since it can't change after that. It's saved, so later starts needn't set it.
 
 In another shell, the operator sets prices and gives a dock its key, and a rider joins:
 
@@ -53,7 +54,8 @@ Her four rides are charged 300, 300, 200 and 0 cents, and her bill shows a day p
 | `GET /healthz` | Anyone | Whether the server is ready |
 
 A refusal looks like `{"error": "id_in_use", "message": "…"}`. A dock that gets no reply, a 5xx or
-`in_future` should send the same report again later.
+`in_future` should send the same report again later. A ride's `id` has to be unique across all docks,
+and the same each time that it's reported, so start it with the dock's name.
 
 ## What's proved, and what isn't
 
@@ -64,23 +66,25 @@ A refusal looks like `{"error": "id_in_use", "message": "…"}`. A dock that get
 - A bill's charges add up to what its rides cost with its passes, and no other choice of passes,
   starting at any times, would cost less. [1]
 - A bill is priced by the tariff that's in force in its month, and each ride on it started in that
-  month. No change alters the prices of a month that has begun and has some. [1, 2]
+  month. No change alters the prices of a month that has some, and has begun by the server's clock. [1, 2]
 - Two bills with the same tariff and rides have the same total, whatever order the rides came in. [2]
 - No ride's id is charged twice, on one bill or on two. [3]
 - No charge is negative or more than the ride would cost on a single fare, and none is ever changed. [4]
 
 **Proved of a report:**
-- If it gets a receipt, its ride is on the reported rider's bill, for the receipt's month and amount.
-  A new ride is all that's added to any bill, and a repeat changes nothing. [1, 3]
-- The search always ends and finds the cheapest passes, so a new ride can be priced whenever its bill
-  has room. Saving it isn't refused if its month has prices and its id is free. [1]
+- The change that saves it leaves its ride on the reported rider's bill, for the month and amount on
+  the receipt that it makes. A new ride is all that's added to any bill. [1, 3]
+- That change treats a ride that's on any of the rider's bills as a repeat, whichever month the ride
+  would be put in today. It makes a receipt for that bill's charge, and alters nothing. [3]
+- The search always ends and finds the cheapest passes, so a new ride is priced and added if its month
+  has prices, its id is free and its bill has room. [1]
 
 **Proved of a statement:**
-- It shows just the stored bill's passes and rides. Each ride names one of those passes that's valid
-  for it, or a fare, with what it costs on that. [5]
+- It shows just the stored bill's month, passes and rides, or nothing to pay if there's no bill. Each
+  ride names one of those passes that's valid for it, or a fare, with what it costs on that. [5]
 - Its total is the sum of its charges, and also of its passes and its rides' costs. Its savings are
   what single fares would have cost beyond that, and are never negative. [5]
-- `GET /me/bills/:month` asks for the signed-in rider's statement, and neither that nor its refusal
+- `GET /me/bills/:month` returns the signed-in rider's statement, and neither that nor its refusal
   depends on anyone else's bill. [6]
 
 **Where the proofs stop:**
@@ -90,7 +94,9 @@ A refusal looks like `{"error": "id_in_use", "message": "…"}`. A dock that get
   a clock that was set back could have left a bill with a tariff that was then replaced.
 - They take the code's word for which month a moment is in. That's only tested, in summer time too.
   It comes from the time zone data that's built into the program, so a build with newer data could
-  move a ride near midnight. A repeat of that ride would get `id_in_use`, and not be charged again.
+  move a ride near midnight, which then stays on the bill that it was charged to.
+- In a store where either of those has happened, it's no longer proved that bills have their month's
+  tariff and rides. It's still proved that each is exact by its own tariff, and no id is charged twice.
 - They end at a receipt's or a statement's fields. That those are what's sent, as JSON, is only tested,
   and so are a receipt's status and a ride's `minutes`.
 
@@ -98,12 +104,14 @@ A refusal looks like `{"error": "id_in_use", "message": "…"}`. A dock that get
 and the time zone stays as it is once there are prices. [6]
 
 **Only tested:**
-- That a valid report gets past the route's earlier checks, and that the others are refused. Drawn
-  reports, repeats and power failures are compared with a plain list.
+- That a valid report gets past the route's earlier checks and those on every change, that the others
+  are refused, and that the route sends no receipt but the change's. Drawn reports, repeats, a clock
+  that's set back and power failures are compared with a plain list.
 - That the operator's list of totals is right, and that only the operator can read it or another
   rider's bill. No route's reply tells another rider or a stranger that someone has ridden, though
   how long it takes isn't compared.
-- That charges outlast crashes and disk failures, and that a restart keeps the time zone.
+- That charges outlast crashes and disk failures, that a restart keeps the time zone, and that one on a
+  full disk still serves bills.
 - That the passes shown don't depend on the order of the reports, and that two of a kind don't overlap.
 
 The search is also tested against a model that tries every way of paying, for up to 30 rides and eight
