@@ -221,7 +221,6 @@ fn retrace(
       <= promise.price_of(old passes) + prices[prices.size - 1]
 
     if prices[left] == prices[left - 1] + costs[first + left - 1] {
-      proof still_at_most(tariff, old passes, passes, rides, costs, first, end)
       proof split_run(tariff, passes, rides, first + left - 1, first + left, end)
       left -= 1
       continue

@@ -113,6 +113,8 @@ fn on_single_fares(bill: Bill) -> Int {
   claim if bill.is_right() { result >= bill.charges.sum(charge => charge.cents) }
 
   cents = bill.rides().sum(ride => cover.payment_for(bill.tariff, [], ride).cents)
+
+  // Holding no passes is a cover too, so the cheapest costs no more than this.
   prove cents == promise.cover_cost(bill.tariff, List<HeldPass>(), bill.reported())
   cents
 }

@@ -35,19 +35,6 @@ proof fn more_passes_for_run(
   claim run_cost(tariff, more, rides, from, to) <= run_cost(tariff, passes, rides, from, to)
 }
 
-proof fn still_at_most(
-  tariff: Tariff,
-  passes: [HeldPass],
-  more: [HeldPass],
-  rides: [Ride],
-  costs: [Cost],
-  from: Int,
-  to: Int,
-) {
-  require passes.is_prefix_of(more), cost_at_most(tariff, passes, rides, costs, from, to)
-  claim cost_at_most(tariff, more, rides, costs, from, to)
-}
-
 proof fn split_run(
   tariff: Tariff,
   passes: [HeldPass],
