@@ -1,34 +1,11 @@
 # Notes
 
 ## Open questions about the spec
-Nobody could be asked, so each of these has an answer for now.
-- **How is the money collected?** The spec names no payment provider. A charge is an entry in the
-  rider's bill for the month, and the operator reads the bills to collect them.
-- **Does a pass run on into the next month?** No. The spec prices "that month's rides", so each month
-  is covered by itself. A weekend that straddles two months can cost two passes.
-- **What do minutes past the included ones cost?** One price per minute for the whole tariff,
-  whichever fare or pass the ride is on.
-- **Can prices change in the middle of a month?** No, or a late ride could cost something else than
-  one that was reported on time. A mistake in the current month's prices can't be corrected.
-- **What makes two reports the same ride?** The id that the dock gives it. The same journey under a
-  new id is a second ride, since one rider may take out two bikes. So a ride is charged twice if both
-  of its docks report it under their own ids, and one isn't charged if another dock has used its id.
-  The alternative is to know a ride by its rider and times, or by a bike's number.
-- **May a rider's month have a limit?** It holds 1,000 rides, since the search's time can grow with the
-  cube of their number. More are refused (`too_many_rides`), so past that limit rules 1 and 2 don't
-  hold: the order of the reports decides which are charged. The alternative is a higher limit, with
-  slower reports near it.
-- **How is a wrong ride taken back?** It can't be. A bike that's badly docked for a week is charged for
-  every minute, and a stolen dock key's rides stay on the bills. The alternative is a credit that the
-  operator enters, or a most that one ride can cost.
-- **How does an operator lose access?** They can't. An account can't be closed or its password changed,
-  a new `OPERATOR_PASSWORD` is ignored, and a new `OPERATOR_NAME` adds a second operator. So a leaked
-  password can issue dock keys for good. The alternative is routes to change a password and to disable
-  an account.
-- **How long are bills kept?** For good, and in memory, where a gigabyte holds about four million rides
-  before new ones are refused. The alternative is to keep them on disk, or to close old months.
+None.
 
 ## Rules that must always hold
+A rider's:
+
 1. What I'm charged for a month is exactly what the cheapest mix of passes and fares would have cost
    me, to the cent.
 2. My total doesn't depend on when my rides were reported, or in which order.
@@ -39,7 +16,25 @@ Nobody could be asked, so each of these has an answer for now.
 6. Only a dock can put a ride on my bill, only the operator can set prices, and no other rider can
    see my rides.
 
+The operator's:
+
+7. Once I've changed a password or replaced an operator, the old password and tokens can do nothing,
+   even after a crash or a restart.
+8. Every key that's been issued since there was a list of docks is in it for as long as it works, and
+   no longer.
+9. Following the pages of a month's totals never shows me a rider twice.
+
 ## Other rules
+- A charge is an entry in the rider's bill for the month. No money moves here.
+- A pass ends with its month, so a weekend that straddles two months can cost two passes.
+- A tariff has one price for extra minutes, whichever fare or pass the ride is on.
+- A month's prices are fixed once it has begun, even if they're a mistake.
+- The dock's id alone says whether two reports are one ride. So the same journey under a new id is a
+  second ride, and one isn't charged if another dock has used its id.
+- A rider's month holds 1,000 rides, and more are refused (`too_many_rides`). Rules 1 and 2 are about
+  the rides that it holds.
+- Bills are kept for good, in memory.
+- A wrong ride can't be taken back, even one that a stolen key reported.
 - A ride belongs to the month in which it started, and a pass covers it if it started while the pass
   was valid. A day pass that starts at 08:00 doesn't cover a ride at 08:00 the next day.
 - A minute counts as soon as it has begun.

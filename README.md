@@ -2,10 +2,12 @@
 
 An HTTP service that charges pay-as-you-go bike riders what the cheapest mix of passes and single
 fares would have cost them in hindsight. Docks report finished rides. After each one, the service
-finds the cheapest way to cover that rider's month, and charges only the increase.
+finds the cheapest way to cover that rider's month, and charges only the increase. That holds for up
+to 1,000 rides in a rider's month. Any more are refused, so which of them are charged then depends on
+the order of the reports.
 
 A pass can start at any moment, and passes can overlap: if a day pass includes more minutes per ride
-than a week pass, a rider may earn both. [NOTES.md](NOTES.md) has the finer rules and open questions.
+than a week pass, a rider may earn both. [NOTES.md](NOTES.md) has the finer rules.
 
 ## Running it
 
