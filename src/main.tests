@@ -403,6 +403,25 @@ test "the operator lists a month's totals a page at a time" {
   })
 }
 
+test "a `from` that's cut short, made up or from another month is refused" {
+  with_scheme((dock, ann) => {
+    city = log_in("city")
+    for rider in [ann, new_rider("bo")] {
+      _ = report_at(dock, rider, 1)
+      _ = report(dock, "{rider.id}-january", rider.id, "2027-01-10T08:00:00Z")
+    }
+
+    next = city.get("/bills/2027-02?limit=1").text_at("next")
+    januarys = city.get("/bills/2027-01?limit=1").text_at("next")
+    for from in [next[..next.size - 1], "nonsense", januarys[..]] {
+      expect_refusal(city.get("/bills/2027-02?limit=1&from={from}"), 400, "bad_from")
+    }
+
+    expect_refusal(city.get("/bills/2027-03?from={next}"), 400, "bad_from")  // It has no bills.
+    expect city.get("/bills/2027-02?limit=1&from=").text_at("next") == next
+  })
+}
+
 test "nobody else sees a rider's bill" {
   with_scheme((dock, ann) => {
     _ = report_at(dock, ann, 1)
