@@ -422,6 +422,85 @@ test "a `from` that's cut short, made up or from another month is refused" {
   })
 }
 
+// A `next` has only letters, digits, - and _.
+const cursor_letters = "ABCDEFGHIJKLMNOPQRSTUVWXYZabcdefghijklmnopqrstuvwxyz0123456789-_"
+
+type Slip = cut_short(u8) | mistyped(at: u8, letter: u8) | added_to(u8) | made_up(Text) | januarys
+type Limit = Int where 1 <= it <= 3
+type ListStep = turn_page(Limit) | send_slip(Slip) | ride(u8) | restart
+type ListSteps = List<ListStep> where it.size <= 16
+
+fn cursor_letter(which: u8) -> Str {
+  at = Int(which) % cursor_letters.size
+  cursor_letters[at..at + 1]
+}
+
+fn Slip.applied_to(self, next: Str, januarys: Str) -> Text {
+  match self {
+    :cut_short(lost) => next[..max(next.size - Int(lost), 0)]
+    :mistyped(which, letter) => {
+      at = Int(which) % max(next.size, 1)
+      "{next[..at]}{cursor_letter(letter)}{next.last_bytes(max(next.size - at - 1, 0))}"
+    }
+    :added_to(letter) => "{next}{cursor_letter(letter)}"
+    :made_up(text) => text
+    :januarys => januarys
+  }
+}
+
+// Returns a field of each item in the reply's `list`.
+fn column(reply: Reply, list: Str, field: Str) -> List<Text> {
+  List.filled_by(reply.int_at("{list}.size"), i => reply.text_at("{list}.{i}.{field}"))
+}
+
+test "each page of totals goes on from the last, and any other `from` is refused" (
+  steps: ListSteps,
+) {
+  set_time_limit(120s)
+  with_prices(() => {
+    (city, dock) = (log_in("city"), new_dock("pier"))
+    riders = List.filled_by(6, i => new_rider("rider{i}"))
+    var billed = Set<Text>()
+    for rider in [riders[1], riders[3], riders[4]] {
+      _ = report_at(dock, rider, 1)
+      _ = report(dock, "{rider.id}-january", rider.id, "2027-01-10T08:00:00Z")
+      billed.add(rider.id)
+    }
+
+    januarys = city.get("/bills/2027-01?limit=1").text_at("next")
+    first = city.get("/bills/2027-02?limit=1")
+    var next = first.text_at("next"), last_shown = first.text_at("bills.0.rider")
+    for step in steps {
+      match step {
+        :turn_page(limit) => {
+          page = city.get("/bills/2027-02?limit={limit}&from={next}")
+          left = billed.keys().filter(id => id > last_shown).sorted()
+          expect column(page, "bills", "rider") == left.first_items(limit)
+          expect (page.json_at("next") == "null") == (left.size <= limit)
+
+          // After the last page, the operator begins again.
+          next = if left.size <= limit { "" } else { page.text_at("next") }
+          last_shown = if left.size <= limit { "" } else { left[limit - 1] }
+        }
+        :send_slip(slip) => {
+          from = slip.applied_to(next, januarys)
+          if from == next or from == "" { continue }
+          expect_refusal(city.get("/bills/2027-02?from={from.percent_encode()}"), 400, "bad_from")
+        }
+        :ride(which) => {
+          rider = riders[Int(which) % riders.size]
+          _ = report_at(dock, rider, 2)
+          billed.add(rider.id)
+        }
+        :restart => {
+          power_loss()
+          start([])
+        }
+      }
+    }
+  })
+}
+
 test "nobody else sees a rider's bill" {
   with_scheme((dock, ann) => {
     _ = report_at(dock, ann, 1)
