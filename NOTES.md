@@ -59,4 +59,6 @@ The operator's:
   cents.
 - A dock has one key, and issuing another ends it. Names are case-sensitive, and revoking the key of a
   dock that has none succeeds.
-- A `from` that isn't the `next` of one of that month's pages starts the list of totals again.
+- A `from` that isn't the `next` of one of that month's pages of totals is refused (`bad_from`). An
+  empty one means the first page. A `next` still works after more rides or a restart, but a rider
+  whose first ride of the month comes in meanwhile may belong on a page that's already been read.

@@ -413,7 +413,11 @@ test "a `from` that's cut short, made up or from another month is refused" {
 
     next = city.get("/bills/2027-02?limit=1").text_at("next")
     januarys = city.get("/bills/2027-01?limit=1").text_at("next")
-    for from in [next[..next.size - 1], "nonsense", januarys[..]] {
+    cut_short = next[..next.size - 1]
+
+    // The store would read this as `next`, since it ignores the last letter's spare bits.
+    mistyped = "{cut_short}{Char(next[next.size - 1] + 1)}"
+    for from in [cut_short, mistyped[..], "nonsense", januarys[..]] {
       expect_refusal(city.get("/bills/2027-02?limit=1&from={from}"), 400, "bad_from")
     }
 
@@ -660,8 +664,11 @@ test "receipts and bills agree with a plain list of reports" (actions: Actions) 
 // The next two tests find each route by themselves, including any that's added later.
 fn set_up_customer(name: Str) -> Customer {
   (rider, spare, city) = (new_rider(name), log_in(name), log_in("city"))
-  _ = report(new_dock("dock-{name}"), "ride of {name}", rider.id, "2027-02-10T08:00:00Z")
+  dock = new_dock("dock-{name}")
+  _ = report(dock, "ride of {name}", rider.id, "2027-02-10T08:00:00Z")
+  _ = report_at(dock, new_rider("friend-of-{name}"), 1)
   _ = february_of(rider)
+  _ = city.get("/bills/2027-02?from={city.get("/bills/2027-02?limit=1").text_at("next")}")
   _ = city.get("/bills/2027-02/{rider.id}")
   _ = city.put("/tariffs/2027-06", dearer_tariff)
   Customer {

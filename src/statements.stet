@@ -195,6 +195,23 @@ fn list_bills(_: Staff<Text>, request: Request, month: YearMonth, wanted: Wanted
       some(Total { rider, rides: bill.charges.size, total_cents: bill.total_cents() })
     })
 
+    if wanted.from != "" and cursor_that_leads_to(state, month, page.items) != wanted.from {
+      fail error.bad_request(
+        "`from` isn't the `next` of one of this month's pages",
+        code: "bad_from",
+      )
+    }
+
     Totals { bills: page.items, next: page.next }
   })
+}
+
+// Returns the `next` of a page that ends just before these totals, if there can be one. The store
+// takes any text as a cursor, and starts again if it can't read it, so this is how to know a real
+// one. The bill that a real one follows is still there, since no bill is ever removed.
+fn cursor_that_leads_to(state: State, month: YearMonth, totals: [Total]) -> Text? {
+  first = try totals.first()
+  earlier = state.bills.all().under(month).before((month, first.rider))
+  previous = try earlier.reversed().limit(1).keys().first()
+  state.bills.all().under(month).from(previous).page("", 1, (key, _) => some(key)).next
 }
