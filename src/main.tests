@@ -247,6 +247,16 @@ test "only a dock's current key can report a ride" {
   })
 }
 
+test "revoking the key of a dock that has none is refused" {
+  with_scheme((dock, ann) => {
+    city = log_in("city")
+    expect_refusal(city.delete("/docks/Pier/key"), 404, "no_key")
+    expect report_at(dock, ann, 1).status() == 201
+    expect city.delete("/docks/pier/key").status() == 204
+    expect_refusal(city.delete("/docks/pier/key"), 404, "no_key")
+  })
+}
+
 test "a rider sees the passes that they earned" {
   with_scheme((dock, ann) => {
     _ = report(dock, "c", ann.id, "2027-02-20T08:00:00Z")
