@@ -257,6 +257,63 @@ test "revoking the key of a dock that has none is refused" {
   })
 }
 
+// These are easily mistaken for each other. They're in order of name.
+table DrawnDock | spelling: Str {
+  capitalized   | "Pier"
+  prefix        | "pie"
+  pier          | "pier"
+  spaced        | "pier "
+  accented      | "piér"
+}
+
+type KeyStep = issue(DrawnDock) | revoke(DrawnDock) | restart
+type KeySteps = List<KeyStep> where it.size <= 12
+
+data IssuedKey { dock: DrawnDock, client: TestClient, works: Bool = true }
+
+// Returns whether the dock had a key that worked.
+fn end_keys(edit keys: List<IssuedKey>, dock: DrawnDock) -> Bool {
+  had_key = keys.any(key => key.dock == dock and key.works)
+  for edit key in keys {
+    if key.dock == dock { key.works = false }
+  }
+
+  had_key
+}
+
+test "what the operator is told of docks' keys agrees with which of them work" (steps: KeySteps) {
+  set_time_limit(120s)
+  with_prices(() => {
+    (city, ann) = (log_in("city"), new_rider("ann"))
+    var keys = List<IssuedKey>()
+    for step in steps {
+      match step {
+        :issue(dock) => {
+          _ = end_keys(edit keys, dock)
+          keys.push(IssuedKey { dock, client: new_dock(dock.spelling.percent_encode()) })
+        }
+        :revoke(dock) => {
+          reply = city.delete("/docks/{dock.spelling.percent_encode()}/key")
+          if end_keys(edit keys, dock) {
+            expect reply.status() == 204
+          } else {
+            expect_refusal(reply, 404, "no_key")
+          }
+        }
+        :restart => {
+          power_loss()
+          start([])
+        }
+      }
+
+      for key in keys {
+        status = report_at(key.client, ann, 1).status()
+        expect if key.works { status is 200 | 201 } else { status == 401 }
+      }
+    }
+  })
+}
+
 test "a rider sees the passes that they earned" {
   with_scheme((dock, ann) => {
     _ = report(dock, "c", ann.id, "2027-02-20T08:00:00Z")
