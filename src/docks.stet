@@ -1,4 +1,5 @@
 // The keys that docks sign in with. The operator gives each dock one.
+import error
 import json
 import server/api_keys
 import server/auth
@@ -25,6 +26,10 @@ fn issue_key(operator: Staff<Text>, request: Request, dock: DockName) -> Respons
 
 fn revoke_key(operator: Staff<Text>, request: Request, dock: DockName) -> Response {
   database.write(request, operator, (_, tx) => {
+    if api_keys.list(tx.members, :team(dock)).is_empty() {
+      fail error.new(404, "that dock has no key", code: "no_key")
+    }
+
     api_keys.revoke_team_keys(edit tx, dock)
     http.empty(204)
   })
