@@ -58,7 +58,8 @@ The operator's:
 - A tariff has 1 to 8 fares and up to 8 passes, with different names. A price is at most 100,000,000
   cents.
 - A dock has one key, and issuing another ends it. Names are case-sensitive, and revoking the key of a
-  dock that has none is refused (`no_key`).
+  dock that has none is refused (`no_key`). The list of docks is in the order of their names' bytes,
+  so capitals come first.
 - A `from` that isn't the `next` of one of that month's pages of totals is refused (`bad_from`). An
   empty one means the first page. A `next` still works after more rides or a restart, but a rider
   whose first ride of the month comes in meanwhile may belong on a page that's already been read.

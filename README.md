@@ -48,6 +48,7 @@ Her four rides are charged 300, 300, 200 and 0 cents, and her bill shows a day p
 | `POST /join`, `/login`, `/logout` | Anyone | Accounts. Joining returns the rider's `id`, which docks use |
 | `GET /tariffs/:month` | Anyone | The prices in force that month |
 | `PUT /tariffs/:month` | Operator | Sets the prices from that month on |
+| `GET /docks` | Operator | Each dock that has a working key, and when that was issued |
 | `POST`, `DELETE /docks/:dock/key` | Operator | Issues or revokes a dock's key |
 | `POST /rides` | Dock | Charges a ride: 201, or 200 with the same receipt for a repeat |
 | `GET /me/bills/:month` | Rider | Their total, savings, passes and rides |
@@ -58,6 +59,9 @@ Her four rides are charged 300, 300, 200 and 0 cents, and her bill shows a day p
 A refusal looks like `{"error": "id_in_use", "message": "…"}`. A dock that gets no reply, a 5xx or
 `in_future` should send the same report again later. A ride's `id` has to be unique across all docks,
 and the same each time that it's reported, so start it with the dock's name.
+
+**Keys that were issued before `GET /docks` was added can't be listed.** They still work, and can be
+revoked by the dock's name. To get such a dock listed, issue it a new key.
 
 ## What's proved, and what isn't
 

@@ -6,4 +6,6 @@ limits src/main.stet
   may read $BACKUP_SENT
   // `including` lets an operator link a subfolder to another disk, which they name in MORE_DATA.
   may edit ($DATA or data) including $MORE_DATA
+  // That module keeps the operator's list of docks in step with their keys.
+  only src/docks may use server/api_keys except api_keys.list
   nobody may use saved_state.Tx.skip_proof

@@ -4,12 +4,14 @@ import json
 import tasks
 import time
 import server/access_test { Customer }
+import server/api_keys
 import server/request_search
 import server/two_worlds
 import server/scenarios {
   Reply, TestClient, anonymous, as_user, becomes_true, checkpoint, day, kill, move_clock,
   power_loss, set_disk_fault, start, wait,
 }
+import server/verbs { Verbs }
 import ./cover { Ride }
 import ./model
 import ./tariff { Tariff }
@@ -108,6 +110,7 @@ test "only the operator manages docks' keys, and a key can't set prices" {
   with_server(() => {
     // A key doesn't sign in at all on a route that isn't for docks.
     for (client, status) in [(sign_up("ann"), 403), (new_dock("pier"), 401)] {
+      expect client.get("/docks").status() == status
       expect client.post("/docks/pier/key", "").status() == status
       expect client.delete("/docks/pier/key").status() == status
       expect client.put("/tariffs/2027-03", usual_tariff).status() == status
@@ -257,6 +260,22 @@ test "revoking the key of a dock that has none is refused" {
   })
 }
 
+test "the operator's list has each dock and its key's time, and not the key" {
+  with_server(() => {
+    city = log_in("city")
+    expect city.get("/docks").body == `{"docks":[]}`
+    expect anonymous().get("/docks").status() == 401
+
+    _ = new_dock("pier")
+    listed = city.get("/docks")
+    expect listed.is_time_near("docks.0.issued_at", 0s)
+    expect listed.body == `{"docks":[{"dock":"pier","issued_at":"TIME"}]}`.replace(
+      "TIME",
+      listed.text_at("docks.0.issued_at"),
+    )
+  })
+}
+
 // These are easily mistaken for each other. They're in order of name.
 table DrawnDock | spelling: Str {
   capitalized   | "Pier"
@@ -269,7 +288,7 @@ table DrawnDock | spelling: Str {
 type KeyStep = issue(DrawnDock) | revoke(DrawnDock) | restart
 type KeySteps = List<KeyStep> where it.size <= 12
 
-data IssuedKey { dock: DrawnDock, client: TestClient, works: Bool = true }
+data IssuedKey { dock: DrawnDock, client: TestClient, issued_at: Moment, works: Bool = true }
 
 // Returns whether the dock had a key that worked.
 fn end_keys(edit keys: List<IssuedKey>, dock: DrawnDock) -> Bool {
@@ -290,7 +309,9 @@ test "what the operator is told of docks' keys agrees with which of them work" (
       match step {
         :issue(dock) => {
           _ = end_keys(edit keys, dock)
-          keys.push(IssuedKey { dock, client: new_dock(dock.spelling.percent_encode()) })
+          move_clock(1h)
+          client = new_dock(dock.spelling.percent_encode())
+          keys.push(IssuedKey { dock, client, issued_at: Moment.from_ms(checkpoint().at) })
         }
         :revoke(dock) => {
           reply = city.delete("/docks/{dock.spelling.percent_encode()}/key")
@@ -310,7 +331,100 @@ test "what the operator is told of docks' keys agrees with which of them work" (
         status = report_at(key.client, ann, 1).status()
         expect if key.works { status is 200 | 201 } else { status == 401 }
       }
+
+      listed = city.get("/docks")
+      working = keys.filter(key => key.works).sorted_by(key => Int(key.dock))
+      expect column(listed, "docks", "dock") == working.map(key => "{key.dock.spelling}")
+      for i, issued_at in column(listed, "docks", "issued_at") {
+        expect time.parse(issued_at) is some(at) and 0s <= working[i].issued_at - at < 1s
+      }
     }
+  })
+}
+
+test "whatever fails, a dock is listed just while its key works" {
+  with_scheme((pier, ann) => {
+    city = log_in("city")
+    _ = simulate(() => tasks.map_index(2, i => {
+      if i == 0 { city.delete("/docks/pier/key") } else { city.post("/docks/park/key", "") }
+    }))
+
+    listed = column(city.get("/docks"), "docks", "dock")
+    expect listed.has("pier") == (report_at(pier, ann, 1).status() == 201)
+    expect listed.has("park") == (city.delete("/docks/park/key").status() == 204)
+  })
+}
+
+test "when keys are issued and revoked together, a dock is listed if one of them works" {
+  with_scheme((_, ann) => {
+    city = log_in("city")
+    replies = simulate(only: [], () => tasks.map_index(3, i => {
+      if i == 1 { city.delete("/docks/pier/key") } else { city.post("/docks/pier/key", "") }
+    }))
+
+    keys = [0, 2].map(i => as_user("pier").with_login(replies[i], token_at: "key"))
+    expect keys.count(key => report_at(key, ann, 1).status() != 401)
+      == city.get("/docks").int_at("docks.size")
+  })
+}
+
+// Stands in for a build from before there was a list of docks. It only issues keys.
+fn earlier_build() {
+  with saved_state.Store = database.open(), slots.Slots = slots.SlotTable.new() {
+    members.add_admin_from_env("OPERATOR_NAME", "OPERATOR_PASSWORD", database, operator_role)
+    http_config = http.Config { staff_role: operator_role }
+    http.serve(
+      "127.0.0.1",
+      8090,
+      http_config,
+      sign_in,
+      http.coded_errors,
+      add_earlier_routes,
+      store: database.upkeep(),
+    )
+  }
+}
+
+fn add_earlier_routes(edit router: http.Router<Text>) {
+  accounts.add_routes(edit router)
+  router.write("POST /docks/:dock/key", issue_unlisted_key)
+}
+
+fn issue_unlisted_key(
+  operator: http.Staff<Text>,
+  request: http.Request,
+  dock: Str,
+) -> http.Response {
+  token = auth.new_token()
+  database.write(request, operator, (_, tx) => {
+    _ = api_keys.add(edit tx, http.caller_of_staff(operator), dock, token, rights: :team(dock))
+    http.json(201, json.object().put("dock", dock).finish()).with_token("key", token)
+  })
+}
+
+fn either_build() -> u8 {
+  if Env.get("BUILD") != "earlier" { return main() }
+  earlier_build() catch _ { return 1 }
+  0
+}
+
+// The scenario upgrades with `start(["BUILD="])`.
+fn with_earlier_build(scenario: fn()) {
+  scenarios.run(either_build, settings: operator_settings + ["BUILD=earlier"], scenario)
+}
+
+test "a key that's older than the list works, and can be revoked or replaced" {
+  with_earlier_build(() => {
+    (pier, park, ann, city) = (new_dock("pier"), new_dock("park"), new_rider("ann"), log_in("city"))
+    start(["BUILD="])
+    expect city.put("/tariffs/2027-01", usual_tariff).status() == 200
+    expect report_at(pier, ann, 1).status() == 201 and report_at(park, ann, 2).status() == 201
+    expect city.get("/docks").int_at("docks.size") == 0
+
+    expect city.delete("/docks/pier/key").status() == 204
+    _ = new_dock("park")
+    expect report_at(pier, ann, 3).status() == 401 and report_at(park, ann, 3).status() == 401
+    expect column(city.get("/docks"), "docks", "dock") == ["park"]
   })
 }
 

@@ -3,6 +3,7 @@
 import error
 import time { YearMonth }
 import tzdata
+import server/api_keys
 import server/saved_state { Tx }
 import server/store
 import ./bill { Bill, Charge }
@@ -23,6 +24,10 @@ pub type State {
 
   // Which bill each ride is on, by the ride's id.
   pub billed_rides: store.Table<Text, BillKey> = store.Table(),
+
+  // When each dock's working key was issued, by the dock's name. server/api_keys has the keys, but
+  // can't say which docks have one. So a key that's older than this table isn't in it.
+  pub docks: store.Table<Text, Moment> = store.Table(),
 }
 
 pub State is store.Tables
@@ -160,7 +165,7 @@ pub State is saved_state.Stored {
   // This runs after every change, whichever route made it. If a rule is broken, nothing is saved.
   fn rules(before: State, after: State, edit tx: Tx) {
     // A new table won't compile until it's listed here.
-    State { time_zone, tariffs, bills, billed_rides } = after
+    State { time_zone, tariffs, bills, billed_rides, docks } = after
 
     by_operator = tariffs.all_changes(before.tariffs, (_, _, _) => tx.role >= operator_role)
     tx.guard_rule("only the operator sets prices", by_operator)
@@ -194,6 +199,13 @@ pub State is saved_state.Stored {
 
     ids_kept = billed_rides.all_old_rows(before.billed_rides, _ => false)
     tx.guard_rule("a ride is on one bill only", on_one_bill and ids_kept)
+
+    // This can't see a key that changes without the list, so package.stet keeps keys to one module.
+    listed_with_keys = docks.all_changes(before.docks, (dock, _, issued_at) => {
+      api_keys.list(tx.members, :team(dock)).last()?.created_at == issued_at
+    })
+
+    tx.guard_rule("the list of docks follows their keys", listed_with_keys)
 
     // The `if` leaves out the tests that break a rule on purpose.
     if not tx.skips_proof {

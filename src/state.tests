@@ -83,3 +83,7 @@ test "a ride is on one bill only" {
   expect not may_edit_bills("key:pier", state => put_bill(edit state, "bo", [anns_ride]))
   expect not may_edit_bills("key:pier", state => state.billed_rides.remove(anns_ride.id))
 }
+
+test "the list of docks follows their keys" {
+  expect not is_allowed(State {}, operator_role, state => state.docks.put("pier", now))
+}
