@@ -842,6 +842,48 @@ test "receipts and bills agree with a plain list of reports" (actions: Actions) 
   })
 }
 
+fn try_login(name: Str, password: Str) -> Reply {
+  anonymous().post("/login", json.object().put("name", name).put("password", password).finish())
+}
+
+fn change_password(client: TestClient, password: Str, new_password: Str) -> Reply {
+  body = json.object().put("password", password).put("new_password", new_password)
+  client.post("/password", body.finish())
+}
+
+fn start_as(name: Str, password: Str) {
+  start(["OPERATOR_NAME={name}", "OPERATOR_PASSWORD={password}"])
+}
+
+test "a new password ends the old one and its tokens, for good" {
+  with_server(() => {
+    (city, thief) = (log_in("city"), log_in("city"))
+    changed = change_password(city, "city password", "a brand new password")
+    expect changed.status() == 200
+
+    for _ in 0..2 {
+      expect as_user("city").with_login(changed).get("/docks").status() == 200
+      expect [city, thief].all(client => client.post("/docks/thief/key", "").status() == 401)
+      expect try_login("city", "city password").status() == 401
+      expect try_login("city", "a brand new password").status() == 200
+      power_loss()
+      start([])
+    }
+  })
+}
+
+test "a start with a new operator ends the old one's password and tokens, but no dock's key" {
+  with_scheme((dock, ann) => {
+    thief = log_in("city")
+    start_as("town", "town password")
+    expect thief.post("/docks/thief/key", "").status() == 401
+    expect try_login("city", "city password").status() == 401
+    expect column(log_in("town").get("/docks"), "docks", "dock") == ["pier"]
+    expect report_at(dock, ann, 1).status() == 201
+    expect february_of(ann).int_at("total_cents") == 300
+  })
+}
+
 // The next two tests find each route by themselves, including any that's added later.
 fn set_up_customer(name: Str) -> Customer {
   (rider, spare, city) = (new_rider(name), log_in(name), log_in("city"))
