@@ -884,6 +884,112 @@ test "a start with a new operator ends the old one's password and tokens, but no
   })
 }
 
+// `account` is whose name it is, since names that differ only in case are the same.
+table DrawnName | spelling: Str      | account: Str {
+  city          | "city"             | "city"
+  town          | "town"             | "town"
+  capitalized   | "Town"             | "town"
+  address       | "ops@city.example" | "ops@city.example"
+  ann           | "ann"              | "ann"
+}
+
+type AccessStep =
+  | join(DrawnName)
+  | change_password(token: u8, knows_old: Bool, is_long_enough: Bool)
+  | restart(name: DrawnName?, is_long_enough: Bool)
+
+type AccessSteps = List<AccessStep> where it.size <= 8
+
+// Someone who may know a password, and the token that they got with it, if it ever worked.
+data Credential {
+  account: Text,
+  password: Text,
+  client: TestClient?,
+  is_operator: Bool = false,
+  works: Bool = false,
+}
+
+fn working_credential(login: Reply, account: Str, password: Str, is_operator: Bool) -> Credential {
+  Credential {
+    account,
+    password,
+    client: as_user(account).with_login(login),
+    is_operator,
+    works: true,
+  }
+}
+
+test "just the passwords and tokens that haven't been replaced work" (steps: AccessSteps) {
+  set_time_limit(120s)
+  with_server(() => {
+    first_login = try_login("city", "city password")
+    var known: List<Credential> = [working_credential(first_login, "city", "city password", true)]
+    for turn, step in steps {
+      match step {
+        :join(name) => {
+          password = "password number {turn}"
+          body = json.object().put("name", name.spelling).put("password", password)
+          reply = anonymous().post("/join", body.finish())
+          if known.any(it => it.account == name.account and it.client is not none) {
+            expect_refusal(reply, 409, "taken")
+          } else {
+            known.push(working_credential(reply, name.account, password, false))
+          }
+        }
+        :change_password(token, knows_old, is_long_enough) => {
+          by = copy known[Int(token) % known.size]
+          password = if is_long_enough { "password number {turn}" } else { "short" }
+          old_password = if knows_old { by.password[..] } else { "a wrong password" }
+          reply = change_password(by.client else continue, old_password, password)
+          if by.works and knows_old and is_long_enough {
+            for edit other in known {
+              if other.account == by.account { other.works = false }
+            }
+
+            known.push(working_credential(reply, by.account, password, by.is_operator))
+          } else {
+            expect reply.status()
+              == if not by.works { 401 } else if is_long_enough { 403 } else { 400 }
+            known.push(Credential { account: by.account, password, client: none })
+          }
+        }
+        :restart(drawn, is_long_enough) => {
+          password = if is_long_enough { "password number {turn}" } else { "short" }
+          power_loss()
+          start_as(drawn?.spelling else "", password)
+          name = drawn else continue
+
+          theirs = known.filter(it => it.account == name.account and it.client is not none)
+          is_added = theirs.is_empty() and is_long_enough
+          if is_added or theirs.any(it => it.is_operator and it.works) {
+            for edit other in known {
+              if other.is_operator and other.account != name.account { other.works = false }
+            }
+          }
+
+          known.push(
+            if is_added {
+              working_credential(try_login(name.spelling, password), name.account, password, true)
+            } else {
+              Credential { account: name.account, password, client: none }
+            }
+          )
+        }
+      }
+
+      for it in known {
+        client = it.client else continue
+        expect client.get("/docks").status()
+          == if not it.works { 401 } else if it.is_operator { 200 } else { 403 }
+      }
+    }
+
+    for it in known {
+      expect try_login(it.account, it.password).status() == if it.works { 200 } else { 401 }
+    }
+  })
+}
+
 // The next two tests find each route by themselves, including any that's added later.
 fn set_up_customer(name: Str) -> Customer {
   (rider, spare, city) = (new_rider(name), log_in(name), log_in("city"))
