@@ -63,3 +63,5 @@ The operator's:
 - A `from` that isn't the `next` of one of that month's pages of totals is refused (`bad_from`). An
   empty one means the first page. A `next` still works after more rides or a restart, but a rider
   whose first ride of the month comes in meanwhile may belong on a page that's already been read.
+- A password change is refused (`bad_password`) with 403 if the old one is wrong, and with 400 if the
+  new one is the same, or is one that joining would refuse. Any two that contain a NUL count as the same.

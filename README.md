@@ -46,6 +46,7 @@ Her four rides are charged 300, 300, 200 and 0 cents, and her bill shows a day p
 | Route | Who | What it does |
 |-|-|-|
 | `POST /join`, `/login`, `/logout` | Anyone | Accounts. Joining returns the rider's `id`, which docks use |
+| `POST /password` | Rider or operator | Takes `password` and `new_password`, ends all of the account's tokens, and returns a new one |
 | `GET /tariffs/:month` | Anyone | The prices in force that month |
 | `PUT /tariffs/:month` | Operator | Sets the prices from that month on |
 | `GET /docks` | Operator | Each dock that has a working key, and when that was issued |

@@ -703,6 +703,7 @@ test "nobody else can tell whether a rider has ridden" {
   two_worlds.run(with_prices, worlds => {
     (dock, ann, bo) = (new_dock("pier"), new_rider("ann"), new_rider("bo"))
     _ = report_at(dock, bo, 1)
+    _ = change_password(bo.client, "ann password", "another password")
     _ = worlds.secretly(
       owner: ann.client,
       outsiders: [bo.client, anonymous()],
@@ -872,6 +873,79 @@ test "a new password ends the old one and its tokens, for good" {
   })
 }
 
+fn try_joining(name: Str, password: Str) -> Reply {
+  anonymous().post("/join", json.object().put("name", name).put("password", password).finish())
+}
+
+test "a new password that joining would refuse is refused, and changes nothing" {
+  (name, too_long) = ("émilie.straße", "long ".repeat(1000))
+  password = each("", "short", "iloveyou", too_long[..], name, " E\u{301}MILIE.STRASSE")
+  with_server(() => {
+    expect_refusal(try_joining(name, password), 400, "bad_password")
+
+    rider = as_user("emilie").with_login(try_joining(name, "the first password"))
+    expect_refusal(change_password(rider, "the first password", password), 400, "bad_password")
+    expect rider.post("/logout", "").status() == 204
+    expect try_login(name, "the first password").status() == 200
+  })
+}
+
+test "any password that joining accepts can be changed to and from, but not to itself" {
+  (password, respelled) =
+    each(("café password", "cafe\u{301} password"), ("a NUL \u{0} in it", "a NUL \u{0} in it"))
+
+  with_server(() => {
+    var ann = as_user("ann").with_login(try_joining("ann", password))
+    expect_refusal(change_password(ann, password, respelled), 400, "bad_password")
+    ann = as_user("ann").with_login(change_password(ann, respelled, "another password"))
+    expect change_password(ann, "another password", password).status() == 200
+  })
+}
+
+test "a dock or a stranger has no password to change" {
+  with_server(() => {
+    for client in [new_dock("pier"), anonymous()] {
+      expect change_password(client, "city password", "a brand new password").status() == 401
+    }
+  })
+}
+
+test "a thief who logs in or changes the password at the same time keeps nothing" {
+  with_server(() => {
+    clients = [log_in("city"), log_in("city")]
+    replies = simulate(only: [], () => tasks.map_index(3, i => {
+      if i == 2 { return try_login("city", "city password") }
+      change_password(clients[i], "city password", "new password {i}")
+    }))
+
+    // Only one change can win, and its caller is then the only one with access.
+    expect replies[..2].count(reply => reply.status() == 200) == 1
+    for i, reply in replies {
+      if reply.status() != 200 { continue }
+      expect as_user("city").with_login(reply).get("/docks").status()
+        == if i == 2 { 401 } else { 200 }
+    }
+
+    for i in 0..2 {
+      expect (try_login("city", "new password {i}").status() == 200) == (replies[i].status() == 200)
+    }
+  })
+}
+
+test "whatever fails, a password and its tokens end together, and do if that was acknowledged" {
+  with_server(() => {
+    (city, thief) = (log_in("city"), log_in("city"))
+    reply = simulate(() => change_password(city, "city password", "a brand new password"))
+    power_loss()
+    start([])
+
+    is_changed = try_login("city", "a brand new password").status() == 200
+    if reply.end is :status(200) { expect is_changed }
+    expect try_login("city", "city password").status() == if is_changed { 401 } else { 200 }
+    expect thief.get("/docks").status() == if is_changed { 401 } else { 200 }
+  })
+}
+
 test "a start with a new operator ends the old one's password and tokens, but no dock's key" {
   with_scheme((dock, ann) => {
     thief = log_in("city")
@@ -928,8 +1002,7 @@ test "just the passwords and tokens that haven't been replaced work" (steps: Acc
       match step {
         :join(name) => {
           password = "password number {turn}"
-          body = json.object().put("name", name.spelling).put("password", password)
-          reply = anonymous().post("/join", body.finish())
+          reply = try_joining(name.spelling, password)
           if known.any(it => it.account == name.account and it.client is not none) {
             expect_refusal(reply, 409, "taken")
           } else {
@@ -992,7 +1065,11 @@ test "just the passwords and tokens that haven't been replaced work" (steps: Acc
 
 // The next two tests find each route by themselves, including any that's added later.
 fn set_up_customer(name: Str) -> Customer {
-  (rider, spare, city) = (new_rider(name), log_in(name), log_in("city"))
+  // The password is changed and then changed back, so that a copy of the first request works.
+  away = change_password(sign_up(name), "{name} password", "another password")
+  back = change_password(as_user(name).with_login(away), "another password", "{name} password")
+  rider = Rider { id: back.text_at("id"), client: as_user(name).with_login(back) }
+  (spare, city) = (log_in(name), log_in("city"))
   dock = new_dock("dock-{name}")
   _ = report(dock, "ride of {name}", rider.id, "2027-02-10T08:00:00Z")
   _ = report_at(dock, new_rider("friend-of-{name}"), 1)
