@@ -65,3 +65,11 @@ The operator's:
   whose first ride of the month comes in meanwhile may belong on a page that's already been read.
 - A password change is refused (`bad_password`) with 403 if the old one is wrong, and with 400 if the
   new one is the same, or is one that joining would refuse. Any two that contain a NUL count as the same.
+- `OPERATOR_PASSWORD` is only an account's first password. A start whose `OPERATOR_NAME` is a new name,
+  or a working operator's, makes that account the only operator. Case doesn't matter in a name.
+- A start that names no working operator and can't add one changes nobody's access, and logs a warning
+  if the name is set. That includes a new name when the disk is full.
+- If an earlier build left several operators, a start that names one of them fails unless it can save
+  the end of the others' access.
+- A former operator's name stays taken, and a login with it is refused as a wrong password is.
+- A dock's key outlasts any change of password or operator.

@@ -8,4 +8,7 @@ limits src/main.stet
   may edit ($DATA or data) including $MORE_DATA
   // That module keeps the operator's list of docks in step with their keys.
   only src/docks may use server/api_keys except api_keys.list
+  // So no route can give anyone a role, or let a former operator back in.
+  only src/operator may use members.allowed_by_app, members.add_admin_from_env_with
+  nobody may use members.add_admin_from_env, members.set_role, members.enable
   nobody may use saved_state.Tx.skip_proof

@@ -14,6 +14,7 @@ import server/saved_state
 import server/slots
 import ./accounts
 import ./docks
+import ./operator
 import ./prices
 import ./rides
 import ./state { database, operator_role }
@@ -69,7 +70,7 @@ fn main() {
   http_config.validate(host)
   with saved_state.Store = database.open(), slots.Slots = slots.SlotTable.new() {
     if time_zone is some(zone) { set_time_zone(zone) }
-    members.add_admin_from_env("OPERATOR_NAME", "OPERATOR_PASSWORD", database, operator_role)
+    operator.appoint_from_settings()
     cores.each(config.core_count(port), _ => {
       http.serve(
         host,

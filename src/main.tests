@@ -368,7 +368,7 @@ test "when keys are issued and revoked together, a dock is listed if one of them
   })
 }
 
-// Stands in for a build from before there was a list of docks. It only issues keys.
+// Stands in for an earlier build, which kept every operator and had no list of docks.
 fn earlier_build() {
   with saved_state.Store = database.open(), slots.Slots = slots.SlotTable.new() {
     members.add_admin_from_env("OPERATOR_NAME", "OPERATOR_PASSWORD", database, operator_role)
@@ -955,6 +955,75 @@ test "a start with a new operator ends the old one's password and tokens, but no
     expect column(log_in("town").get("/docks"), "docks", "dock") == ["pier"]
     expect report_at(dock, ann, 1).status() == 201
     expect february_of(ann).int_at("total_cents") == 300
+  })
+}
+
+test "a start that names no working operator and can't add one says so, and changes nothing" {
+  (name, password) = each(
+    ("city", "city password"),
+    ("ann", "ann password"),
+    ("village", "short"),
+    ("village", ""),
+    ("no/such name", "a long password"),
+  )
+
+  with_server(() => {
+    ann = sign_up("ann")
+    start_as("town", "town password")
+    town = log_in("town")
+
+    since = checkpoint()
+    start_as(name, password)
+    expect since.was_logged("nobody's access has changed")
+    expect town.get("/docks").status() == 200 and ann.get("/docks").status() == 403
+    expect try_login("city", "city password").status() == 401
+  })
+}
+
+test "whatever fails during the start, there's one operator afterward" {
+  with_server(() => {
+    city = log_in("city")
+    simulate(() => start_as("town", "town password"))
+    power_loss()
+    start_as("", "")
+    expect (try_login("town", "town password").status() == 200)
+      == (city.get("/docks").status() == 401)
+  })
+}
+
+// Runs a scenario on data in which an earlier build has left `city` and `town` as operators.
+fn with_two_operators(scenario: fn(TestClient, TestClient)) {
+  with_earlier_build(() => {
+    start_as("town", "town password")
+    scenario(log_in("city"), log_in("town"))
+  })
+}
+
+test "naming one of an earlier build's operators ends the other's access, for good" {
+  with_two_operators((city, town) => {
+    start(["BUILD=", "OPERATOR_NAME="])
+    expect city.get("/docks").status() == 200 and town.get("/docks").status() == 200
+
+    for name in ["City", "town"] {
+      start_as(name, "short")  // The password isn't needed.
+      expect city.get("/docks").status() == 200 and town.get("/docks").status() == 401
+      expect try_login("city", "city password").status() == 200
+      expect try_login("town", "town password").status() == 401
+    }
+  })
+}
+
+test "the server won't start if it can't save the end of another operator's access" {
+  with_two_operators((city, town) => {
+    kill()
+    set_disk_fault(:full)
+    since = checkpoint()
+    start(["BUILD="])
+    expect since.exit_codes() == [1]
+
+    set_disk_fault(:ok)
+    start([])
+    expect city.get("/docks").status() == 401 and town.get("/docks").status() == 200
   })
 }
 
