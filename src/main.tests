@@ -1132,6 +1132,119 @@ test "just the passwords and tokens that haven't been replaced work" (steps: Acc
   })
 }
 
+fn ride_on(date: Str, dock: TestClient, rider: Rider) -> Reply {
+  report(dock, "{rider.id}-{date}", rider.id, "{date}T10:00:00Z", 20m)
+}
+
+fn listed_docks(operator: TestClient) -> List<Text> {
+  column(operator.get("/docks"), "docks", "dock")
+}
+
+test "the operator recovers from a leak, and then collects December's bills" {
+  with_server(() => {
+    expect log_in("city").put("/tariffs/2026-11", usual_tariff).status() == 200
+    (pier, market) = (new_dock("pier"), new_dock("market"))
+    (ann, bo, cy) = (new_rider("ann"), new_rider("bo"), new_rider("cy"))
+    for rider in [ann, bo, cy] {
+      expect ride_on("2026-11-05", market, rider).int_at("charged_cents") == 300
+      expect ride_on("2026-12-05", pier, rider).int_at("charged_cents") == 300
+    }
+
+    // The operator changes their password.
+    earlier = [log_in("city"), log_in("city")]
+    expect_refusal(
+      change_password(earlier[0], "wrong", "a brand new password"),
+      403,
+      "bad_password",
+    )
+    expect_refusal(change_password(earlier[0], "city password", "short"), 400, "bad_password")
+    expect earlier.all(client => client.get("/docks").status() == 200)
+    city = as_user("city")
+      .with_login(change_password(earlier[0], "city password", "a brand new password"))
+    for is_restarted in [false, true] {
+      if is_restarted {
+        kill()
+        start([])
+      }
+
+      expect city.get("/docks").status() == 200
+      expect earlier.all(client => client.get("/docks").status() == 401)
+      expect try_login("city", "city password").status() == 401
+      expect try_login("city", "a brand new password").status() == 200
+    }
+
+    // So does Ann, with a form.
+    changed =
+      ann.client.post("/password", "password=ann+password&new_password=her+new+password", :form)
+    new_ann = as_user("ann").with_login(changed)
+    expect changed.text_at("id") == ann.id
+    expect ann.client.get("/me/bills/2026-12").status() == 401
+    expect new_ann.get("/me/bills/2026-12").int_at("total_cents") == 300
+    expect bo.client.get("/me/bills/2026-12").status() == 200
+    for client in [pier, anonymous()] {
+      expect change_password(client, "her new password", "another password").status() == 401
+    }
+
+    // A thief makes a key, and the operator is replaced.
+    thief = as_user("thief").with_login(city.post("/docks/thief/key", ""), token_at: "key")
+    start_as("town", "town password")
+    town = log_in("town")
+    expect try_login("city", "a brand new password").status() == 401
+    expect city.get("/bills/2026-12").status() == 401
+      and city.post("/docks/x/key", "").status() == 401
+    late = ride_on("2026-12-09", pier, bo)
+    expect late.status() == 201 and late.int_at("charged_cents") == 300
+
+    // The new operator finds the thief's key, and revokes it.
+    expect listed_docks(town) == ["market", "pier", "thief"]
+    expect new_ann.get("/docks").status() == 403 and pier.get("/docks").status() == 401
+    expect_refusal(town.delete("/docks/Thief/key"), 404, "no_key")
+    expect listed_docks(town) == ["market", "pier", "thief"]
+    expect town.delete("/docks/thief/key").status() == 204
+    expect ride_on("2026-12-10", thief, ann).status() == 401
+    expect listed_docks(town) == ["market", "pier"]
+    expect_refusal(town.delete("/docks/thief/key"), 404, "no_key")
+    move_clock(1h)
+    expect town.post("/docks/pier/key", "").status() == 201
+    expect listed_docks(town) == ["market", "pier"]
+    expect town.get("/docks").is_time_near("docks.1.issued_at", 0s)
+
+    // None of these starts changes anyone's access.
+    for (name, password) in [
+      ("city", "city password"),
+      ("ann", "city password"),
+      ("village", "short"),
+      ("", ""),
+    ] {
+      start_as(name, password)
+      expect log_in("town").get("/docks").status() == 200
+      expect try_login("city", "city password").status() == 401
+      expect try_login("city", "a brand new password").status() == 401
+      expect new_ann.get("/docks").status() == 403
+    }
+
+    // The operator reads each total once.
+    var page = town.get("/bills/2026-12?limit=1")
+    next = page.text_at("next")
+    novembers = town.get("/bills/2026-11?limit=1").text_at("next")
+    for from in [next[..next.size - 1], "nonsense", novembers[..]] {
+      expect_refusal(town.get("/bills/2026-12?limit=1&from={from}"), 400, "bad_from")
+    }
+
+    start([])
+    for i, (rider, cents) in [(ann, 300), (bo, 600), (cy, 300)] {
+      if i > 0 {
+        page = town.get("/bills/2026-12?limit=1&from={page.text_at("next")}")
+      }
+
+      expect column(page, "bills", "rider") == [rider.id]
+        and page.int_at("bills.0.total_cents") == cents
+    }
+
+    expect page.json_at("next") == "null"
+  })
+}
+
 // The next two tests find each route by themselves, including any that's added later.
 fn set_up_customer(name: Str) -> Customer {
   // The password is changed and then changed back, so that a copy of the first request works.
