@@ -64,7 +64,8 @@ The operator's:
   empty one means the first page. A `next` still works after more rides or a restart, but a rider
   whose first ride of the month comes in meanwhile may belong on a page that's already been read.
 - A password change is refused (`bad_password`) with 403 if the old one is wrong, and with 400 if the
-  new one is the same, or is one that joining would refuse. Any two that contain a NUL count as the same.
+  new one is the same, or is one that joining would refuse. Any two that contain a NUL count as the
+  same.
 - `OPERATOR_PASSWORD` is only an account's first password. A start whose `OPERATOR_NAME` is a new name,
   or a working operator's, makes that account the only operator. Case doesn't matter in a name.
 - A start that names no working operator and can't add one changes nobody's access, and logs a warning

@@ -18,6 +18,7 @@ It listens on `HOST` and `PORT` (127.0.0.1:8080), and saves its data in the fold
 All of the data is also held in memory, at about 200 bytes a ride, and new rides get 507 once it fills
 three quarters of `STET_MEMORY` (the machine's memory). `TIME_ZONE` (UTC) says when a month begins. Set
 it before the first tariff, since it can't change after that. It's saved, so later starts needn't set it.
+`OPERATOR_PASSWORD` is only the account's first password, so setting another changes nothing.
 
 In another shell, the operator sets prices and gives a dock its key, and a rider joins:
 
@@ -50,11 +51,11 @@ Her four rides are charged 300, 300, 200 and 0 cents, and her bill shows a day p
 | `GET /tariffs/:month` | Anyone | The prices in force that month |
 | `PUT /tariffs/:month` | Operator | Sets the prices from that month on |
 | `GET /docks` | Operator | Each dock that has a working key, and when that was issued |
-| `POST`, `DELETE /docks/:dock/key` | Operator | Issues or revokes a dock's key |
+| `POST`, `DELETE /docks/:dock/key` | Operator | Issues or revokes a dock's key. Revoking gets 404 `no_key` if there's none |
 | `POST /rides` | Dock | Charges a ride: 201, or 200 with the same receipt for a repeat |
 | `GET /me/bills/:month` | Rider | Their total, savings, passes and rides |
 | `GET /bills/:month/:rider` | Operator | The same, for any rider |
-| `GET /bills/:month?from=&limit=` | Operator | Each rider's total. Pass a page's `next` as `from` |
+| `GET /bills/:month?from=&limit=` | Operator | Each rider's total. Pass a page's `next` as `from`. Any other gets 400 `bad_from` |
 | `GET /healthz` | Anyone | Whether the server is ready |
 
 A refusal looks like `{"error": "id_in_use", "message": "…"}`. A dock that gets no reply, a 5xx or
@@ -63,6 +64,26 @@ and the same each time that it's reported, so start it with the dock's name.
 
 **Keys that were issued before `GET /docks` was added can't be listed.** They still work, and can be
 revoked by the dock's name. To get such a dock listed, issue it a new key.
+
+## After a leak
+
+1. **Change the password.** That ends the old one, and every token that the account had:
+
+       city=$(curl -s $api/password --oauth2-bearer $city \
+         --json '{"password": "a long password", "new_password": "a brand new password"}' | field token)
+
+2. **If the thief changed it first, replace the operator.** Restart with an `OPERATOR_NAME` that no
+   account has had, and a new `OPERATOR_PASSWORD`. Every other operator loses access for good. Then log
+   in with the new name. If you can't, nobody's access has changed, and the log has a warning: the name
+   may be a rider's or a former operator's, the password may have been refused, or the disk may be full.
+3. **Go through `GET /docks`,** since docks' keys outlast both of those steps. Revoke the key of each
+   dock that you don't know. If one of yours has an `issued_at` that you can't account for, or its key
+   may have been seen, issue it a new key, and do the same for any of yours that's missing. If a thief
+   has made so many keys that the list gets 503, restart with a higher `STET_MEMORY`.
+4. **If the leak may be older than that list,** look for `POST /docks/:dock/key` in the log's `audit`
+   lines, which name each dock that was given a key.
+5. **Check the prices** of the coming months, which the thief could have set, and the bills before you
+   collect them. A ride that a stolen key reported can't be taken back.
 
 ## What's proved, and what isn't
 
@@ -108,7 +129,8 @@ revoked by the dock's name. To get such a dock listed, issue it a new key.
   and so are a receipt's status and a ride's `minutes`.
 
 **Checked on every change,** and tested: only the operator sets prices, only a dock changes a bill,
-and the time zone stays as it is once there are prices. [6]
+and the time zone stays as it is once there are prices. [6] A dock's entry in the list is only added,
+altered or removed to match its key. [8]
 
 **Only tested:**
 - That a valid report gets past the route's earlier checks and those on every change, that the others
@@ -117,6 +139,12 @@ and the time zone stays as it is once there are prices. [6]
 - That the operator's list of totals is right, and that only the operator can read it or another
   rider's bill. No route's reply tells another rider or a stranger that someone has ridden, though
   how long it takes isn't compared.
+- That a replaced password or operator, and their tokens, can do nothing. Drawn password changes, joins
+  and restarts are compared with a plain list, and crashes, disk failures and races are simulated. [7]
+- That the list of docks has just those whose keys work, as drawn keys are issued and revoked, and
+  through crashes and races. The compiler only lets src/docks.stet issue or revoke one. [8]
+- That each page of totals goes on from the last, and that any other `from` is refused, with drawn
+  rides, restarts and damaged cursors. [9]
 - That charges outlast crashes and disk failures, that a restart keeps the time zone, and that one on a
   full disk still serves bills.
 - That the passes shown don't depend on the order of the reports, and that two of a kind don't overlap.

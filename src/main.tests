@@ -519,7 +519,8 @@ test "a restart with the same time zone, or with none, keeps the saved one" {
   })
 }
 
-// So nothing that `main` does on a later start may depend on being able to save.
+// So nothing that `main` does on a later start may depend on being able to save, unless it's ending
+// the access of an earlier build's second operator.
 test "a restart on a full disk serves what was saved, and charges again once there's room" {
   setting = each(
     "TIME_ZONE=Europe/Paris",
