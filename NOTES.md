@@ -69,7 +69,8 @@ The operator's:
 - `OPERATOR_PASSWORD` is only an account's first password. A start whose `OPERATOR_NAME` is a new name,
   or a working operator's, makes that account the only operator. Case doesn't matter in a name.
 - A start that names no working operator and can't add one changes nobody's access, and logs a warning
-  if the name is set. That includes a new name when the disk is full.
+  if the name is set. That includes a new name when the disk is full. Only a store with no accounts
+  yet refuses to start.
 - If an earlier build left several operators, a start that names one of them fails unless it can save
   the end of the others' access.
 - A former operator's name stays taken, and a login with it is refused as a wrong password is.

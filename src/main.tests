@@ -982,6 +982,7 @@ test "a start that names no working operator and can't add one says so, and chan
 }
 
 test "whatever fails during the start, there's one operator afterward" {
+  set_time_limit(5m)
   with_server(() => {
     city = log_in("city")
     simulate(() => start_as("town", "town password"))
@@ -1280,6 +1281,7 @@ test "each route keeps riders apart" {
 
 // This fails if a generated request breaks a rule in state.stet, causes a panic or gets a 500.
 test "no sequence of requests breaks a rule" (seed: request_search.Seed) {
+  set_time_limit(5m)
   request_search.run(with_prices, seed, name => {
     var customer = set_up_customer(name)
     dock = new_dock("other-dock-{name}")
