@@ -1,20 +1,25 @@
 # Notes
 
 ## Open questions about the spec
-None.
+- Does a repeated correction get 200 even if its reason is empty, too long or left out? Here it does,
+  since the ticket says "whatever its reason" and puts repeats before refusals.
+- What does a ride show once it's been shortened and then voided? Here it keeps its corrected end and
+  its `reported_ended_at`, and gains `void`.
 
 ## Rules that must always hold
 A rider's:
 
-1. What I'm charged for a month is exactly what the cheapest mix of passes and fares would have cost
-   me, to the cent.
-2. My total doesn't depend on when my rides were reported, or in which order.
+1. My charges for a month, less my refunds, are exactly what the cheapest mix of passes and fares would
+   have cost me for my rides that *stand*, to the cent. Those are the ones that haven't been voided,
+   with their corrected ends.
+2. My total doesn't depend on when my rides were reported or corrected, or in which order.
 3. I'm never charged twice for one ride.
-4. No ride costs me more than a single fare for it would have, and a charge never changes once it's
-   made.
-5. The passes and fares that I'm shown cover my rides, and add up to what I was charged.
-6. Only a dock can put a ride on my bill, only the operator can set prices, and no other rider can
-   see my rides.
+4. No charge is more than a single fare for the ride as it was reported, and a charge never changes
+   once it's made.
+5. The passes and fares that I'm shown cover my rides that stand, and add up to my charges less my
+   refunds.
+6. Only a dock can put a ride on my bill, only the operator can correct one or set prices, and no
+   other rider can see my rides or my corrections.
 
 The operator's:
 
@@ -24,17 +29,33 @@ The operator's:
    no longer.
 9. Following the pages of a month's totals never shows me a rider twice.
 
+Both of theirs:
+
+10. A correction never raises a total, is refunded once, and is never lost or undone by a repeat, a
+    crash or a restart.
+
 ## Other rules
-- A charge is an entry in the rider's bill for the month. No money moves here.
+- A charge or a refund is an entry in the rider's bill for the month. No money moves here.
 - A pass ends with its month, so a weekend that straddles two months can cost two passes.
 - A tariff has one price for extra minutes, whichever fare or pass the ride is on.
 - A month's prices are fixed once it has begun, even if they're a mistake.
 - The dock's id alone says whether two reports are one ride. So the same journey under a new id is a
   second ride, and one isn't charged if another dock has used its id.
-- A rider's month holds 1,000 rides, and more are refused (`too_many_rides`). Rules 1 and 2 are about
-  the rides that it holds.
+- A rider's month holds 1,000 rides that stand, and more are refused (`too_many_rides`). Rules 1 and 2
+  are about the rides that it holds. There's no limit on its voided rides or its corrections.
 - Bills are kept for good, in memory.
-- A wrong ride can't be taken back, even one that a stolen key reported.
+- A correction prices its month afresh by the bill's own tariff, however old that is.
+- A correction repeats an earlier one if it voids the same ride, or gives it the same end. It gets the
+  first answer even after later corrections, and the first reason stays.
+- Any other correction is refused, and nothing is saved, by the first of these that applies: its
+  reason isn't 1 to 200 bytes, or it doesn't have exactly one of `"void": true` and `ended_at` (400); no
+  ride has the id (`unknown_ride`); the ride is void (`voided`); the end is before the start
+  (`bad_length`); the end isn't earlier than the present one (`not_shorter`).
+- A correction with a null, an unknown field or a value of the wrong type gets 400, even as a repeat.
+- A dock's report is compared with the ride as it was first reported. So its repeat gets the first
+  receipt and undoes no correction, one with the corrected end gets `id_in_use`, and a voided ride's id
+  stays taken.
+- A rider whose rides are all voided stays in the month's totals, with 0 `rides`.
 - A ride belongs to the month in which it started, and a pass covers it if it started while the pass
   was valid. A day pass that starts at 08:00 doesn't cover a ride at 08:00 the next day.
 - A minute counts as soon as it has begun.
@@ -61,8 +82,8 @@ The operator's:
   dock that has none is refused (`no_key`). The list of docks is in the order of their names' bytes,
   so capitals come first.
 - A `from` that isn't the `next` of one of that month's pages of totals is refused (`bad_from`). An
-  empty one means the first page. A `next` still works after more rides or a restart, but a rider
-  whose first ride of the month comes in meanwhile may belong on a page that's already been read.
+  empty one means the first page. A `next` still works after more rides, corrections or a restart, but
+  a rider whose first ride of the month comes in meanwhile may belong on a page that's already been read.
 - A password change is refused (`bad_password`) with 403 if the old one is wrong, and with 400 if the
   new one is the same, or is one that joining would refuse. Any two that contain a NUL count as the
   same.
