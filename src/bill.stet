@@ -1,5 +1,6 @@
-// One rider's charges for one month.
+// One rider's charges and refunds for one month.
 import server/store
+import ./entries { BadCorrection, Charge, Correction, Fix, Refund }
 import ./cover { HeldPass, Ride }
 import ./promise
 import ./search
@@ -7,16 +8,15 @@ import ./tariff { Tariff }
 
 part proofs/bill
 
-// This is over 32 rides a day. It bounds the search, whose time can grow with its cube.
+// This is over 32 rides a day. It bounds the search, whose time can grow with its cube. Voided
+// rides aren't searched, so they don't count.
 pub const max_rides = 1000
-
-// What the rider was charged when this ride was reported.
-pub data Charge { ride: Ride, cents: Int }
 
 pub type Bill {
   pub readonly tariff: Tariff,
-  pub readonly charges: List<Charge>,   // in the order that they were made
-  pub readonly passes: List<HeldPass>,  // the cheapest cover of the rides so far
+  pub readonly charges: List<Charge>,       // in the order that they were made
+  pub readonly passes: List<HeldPass>,      // the cheapest cover of the rides that stand
+  pub readonly refunds: List<Refund> = [],  // in the order that they were made
 }
 
 pub Bill is store.Row
@@ -73,11 +73,30 @@ pub fn Bill.new(tariff: Tariff) -> Bill {
   Bill { tariff, charges: [], passes: [] }
 }
 
-pub fn Bill.total_cents(self) -> Int { @charges.sum(charge => charge.cents) }
+// Any number of rides may be charged and then voided, so only the difference is sure to fit an Int.
+pub fn Bill.total_cents(self) -> Int {
+  Int(@charges.sum(charge => i128(charge.cents)) - @refunds.sum(refund => i128(refund.cents)))
+}
+
+pub fn Bill.refunded_cents(self) -> Int { @refunds.sum(refund => refund.cents) }
+
+pub fn Bill.standing_count(self) -> Int { @charges.count(charge => not charge.is_void) }
+
+pub fn Bill.standing_rides(self) -> List<Ride> {
+  @charges.filter(charge => not charge.is_void).map(charge => charge.corrected_ride())
+}
+
+// Returns the passes to buy, and what the rides come to with them.
+fn cheapest_cover(tariff: Tariff, rides: [Ride]) -> (List<HeldPass>, Int) {
+  require rides.size <= max_rides
+
+  sorted = in_order(rides)
+  passes = search.cheapest_passes(tariff, sorted)
+  proof cheapest_in_any_order(tariff, passes, sorted, rides)
+  (passes, cover.total_cents(tariff, passes, sorted))
+}
 
 // The order doesn't depend on when the rides were reported, so the passes that are found don't.
-pub fn Bill.rides(self) -> List<Ride> { in_order(@charges.map(charge => charge.ride)) }
-
 fn in_order(rides: [Ride]) -> List<Ride> { rides.sorted_by(ride => (ride.started_at, ride.id[..])) }
 
 pub fn Bill.charge_for(self, id: Str) -> Charge? {
@@ -96,15 +115,13 @@ pub fn Bill.with_ride(self, ride: Ride) -> Bill {
     return self
   }
 
-  if @charges.size >= max_rides { fail Refusal.too_many_rides }
+  if @standing_count() >= max_rides { fail Refusal.too_many_rides }
 
-  rides = in_order(@charges.map(charge => charge.ride) + [ride])
-  passes = search.cheapest_passes(@tariff, rides)
-  cents = cover.total_cents(@tariff, passes, rides) - @total_cents()
-  bill = Bill { tariff: @tariff, charges: @charges + [Charge { ride, cents }], passes }
+  (passes, total) = cheapest_cover(@tariff, @standing_rides() + [ride])
+  cents = total - @total_cents()
+  bill = Bill { ..self, charges: @charges + [Charge { ride, cents }], passes }
 
   prove bill.reported() == @reported() + [ride]
-  proof cheapest_in_any_order(@tariff, bill.passes, rides, bill.reported())
   prove if @is_right() { 0 <= cents <= promise.single_cost(@tariff, ride) } by {
     increase_is_fair(@tariff, @reported(), ride, @passes, bill.passes)
   }
@@ -140,4 +157,24 @@ pub fn Bill.with_quote(self, quote: Quote) -> Bill {
   claim if @accepts(quote.ride) { succeeds }
 
   if self == quote.before { quote.after } else { @with_ride(quote.ride) }
+}
+
+pub fn Bill.refund_for(self, ride_id: Str, fix: Fix) -> Refund? {
+  @refunds.first_where(refund => refund.is_for(ride_id, fix))
+}
+
+// Returns the bill once the correction has been made, and the fall in its total refunded. If it has
+// been made already, for whatever reason, that's the same bill.
+pub fn Bill.with_correction(self, correction: Correction) -> Bill {
+  if @refund_for(correction.ride_id, correction.fix) is not none { return self }
+
+  at = @charges.find_where(charge => charge.ride.id == correction.ride_id)
+    else fail BadCorrection.unknown_ride
+
+  var bill = self
+  bill.charges[at] = @charges[at].with_fix(correction.fix)
+  (passes, total) = cheapest_cover(@tariff, bill.standing_rides())
+  bill.passes = passes
+  bill.refunds.push(Refund { correction, cents: @total_cents() - total })
+  bill
 }

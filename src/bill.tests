@@ -1,6 +1,6 @@
 import random
 import ./model
-import ./samples { city_tariff, ride }
+import ./samples { at, city_tariff, correction, ride }
 
 fn bill_of(tariff: Tariff, rides: [Ride]) -> Bill {
   var bill = Bill(tariff)
@@ -65,4 +65,56 @@ test "a quote that's out of date is priced again" {
   quote = bill_of(city_tariff, [one]).quote(three)
   expect bill_of(city_tariff, [one]).with_quote(quote).total_cents() == 600
   expect bill_of(city_tariff, [one, two]).with_quote(quote).total_cents() == 800
+}
+
+test "a refund may be nothing, or more than the ride was charged" {
+  rides = List.filled_by(4, i => ride(i * 1h, 10))
+  bill = bill_of(city_tariff, rides)
+    .with_correction(correction(rides[0], :void))
+    .with_correction(correction(rides[3], :void))
+  expect bill.charges.map(charge => charge.cents) == [300, 300, 200, 0]
+  expect bill.refunds.map(refund => refund.cents) == [0, 200]
+  expect bill.total_cents() == 600 and bill.passes.is_empty()
+}
+
+test "a ride can be shortened as far as its start, until it's voided" {
+  wrong = ride(1h, 90)
+  bill = bill_of(city_tariff, [wrong]).with_correction(correction(wrong, :end_at(at(2h))))
+  expect bill.with_correction(correction(ride(0h, 1), :void)) fails :unknown_ride
+  expect bill.with_correction(correction(wrong, :end_at(at(1h - 1us)))) fails :bad_length
+  expect bill.with_correction(correction(wrong, :end_at(at(1h)))).total_cents() == 300
+  expect bill.with_correction(correction(wrong, :end_at(at(2h - 1us)))).total_cents() == 600
+  expect bill.with_correction(correction(wrong, :end_at(at(2h + 1us)))) fails :not_shorter
+
+  voided = bill.with_correction(correction(wrong, :void))
+  expect voided.with_correction(correction(wrong, :end_at(at(2h)))) == voided
+  expect voided.with_correction(correction(wrong, :end_at(at(each(0h, 90m, 3h))))) fails :voided
+}
+
+test "after each report or correction, the total is the least for the rides that stand" (
+  seed: u32,
+) {
+  var rng = random.new(seed)
+  (tariff, rides) = (model.any_tariff(edit rng), model.any_rides(edit rng))
+  events = model.any_events(edit rng, rides)
+  var bill = Bill(tariff)
+  for done, event in events {
+    earlier = bill
+    match event {
+      :report(reported) => {
+        bill = bill.with_ride(reported)
+        single_fare = model.least_total(Tariff { ..tariff, passes: [] }, [reported])
+        expect 0 <= bill.total_cents() - earlier.total_cents() <= single_fare
+      }
+      :correct(wrong, fix) => {
+        bill = bill.with_correction(Correction { ..correction(wrong, fix), reason: "{done}" })
+        expect bill.total_cents() <= earlier.total_cents()
+      }
+    }
+
+    expect (bill == earlier) == events[..done].has(event)
+    expect bill.total_cents() == model.least_total(tariff, model.standing(events[..=done]))
+  }
+
+  expect bill.passes == bill_of(tariff, model.standing(events)).passes
 }

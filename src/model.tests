@@ -1,5 +1,6 @@
 // A slow and obvious way to price a month, written from the spec. It calls none of the real code.
 import random
+import ./entries { Fix }
 import ./cover { Ride }
 import ./tariff { Fare, Pass, Tariff }
 
@@ -133,4 +134,60 @@ pub fn many_rides(edit rng: random.Rng, count: Size) -> List<Ride> {
     started_at += rng.below(9) * 30s
     Ride { id: "ride {i}", started_at, ended_at: started_at + rng.below(22) * 30s }
   })
+}
+
+pub type Event = report(Ride) | correct(Ride, Fix)
+
+// Returns the reported rides that weren't voided, each with the earliest end that it was given.
+pub fn standing(events: [Event]) -> List<Ride> {
+  var rides = List<Ride>()
+  for event in events {
+    :report(ride) = event else continue
+    if events.has(:correct(ride, :void)) or rides.any(other => other.id == ride.id) { continue }
+
+    var ended_at = ride.ended_at
+    for other in events {
+      if other is :correct(wrong, :end_at(end)) and wrong == ride { ended_at = min(ended_at, end) }
+    }
+
+    rides.push(Ride { ..ride, ended_at })
+  }
+
+  rides
+}
+
+// Makes up a month in which each ride is reported, and may then be shortened a few times and
+// voided. The rides' events are mixed together, and some are repeated later.
+pub fn any_events(edit rng: random.Rng, rides: [Ride]) -> List<Event> {
+  var events = List<Event>()
+  for ride in rides {
+    var at = insert_from(edit events, 0, :report(ride), edit rng), end = ride.ended_at
+    while end > ride.started_at and rng.below(2) == 0 {
+      end = max(ride.started_at, end - (1 + rng.below(12)) * 30s)
+      at = insert_from(edit events, at + 1, :correct(ride, :end_at(end)), edit rng)
+    }
+
+    if rng.below(3) == 0 {
+      _ = insert_from(edit events, at + 1, :correct(ride, :void), edit rng)
+    }
+  }
+
+  for _ in 0..events.size / 3 {
+    at = rng.below(events.size)
+    _ = insert_from(edit events, at + 1, events[at], edit rng)
+  }
+
+  events
+}
+
+// Puts the event anywhere from position `first` on, and returns where.
+fn insert_from(
+  edit events: List<Event>,
+  first: Int,
+  take event: Event,
+  edit rng: random.Rng,
+) -> Int {
+  at = first + rng.below(events.size - first + 1)
+  events.insert(at, event)
+  at
 }

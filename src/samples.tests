@@ -1,4 +1,5 @@
 // Prices and rides that several modules' tests use.
+import ./entries { Correction, Fix }
 import ./cover { Ride }
 import ./tariff { Fare, Minutes, Pass, Tariff }
 
@@ -29,4 +30,8 @@ pub fn at(since_start: Duration) -> Moment { Moment.epoch() + since_start }
 
 pub fn ride(start: Duration, minutes: Minutes) -> Ride {
   Ride { id: "{start}+{minutes}", started_at: at(start), ended_at: at(start + minutes * 1m) }
+}
+
+pub fn correction(wrong: Ride, fix: Fix) -> Correction {
+  Correction { ride_id: wrong.id, fix, reason: "The bike didn't lock.", made_at: at(1000h) }
 }

@@ -6,7 +6,8 @@ import tzdata
 import server/api_keys
 import server/saved_state { Tx }
 import server/store
-import ./bill { Bill, Charge }
+import ./bill { Bill }
+import ./entries { Charge }
 import ./tariff { Tariff }
 
 pub const operator_role = 1

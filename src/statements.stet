@@ -4,7 +4,8 @@ import json { Json }
 import time { YearMonth }
 import server/http { Request, SignedIn, Staff }
 import server/verbs { Verbs }
-import ./bill { Bill, Charge }
+import ./bill { Bill }
+import ./entries { Charge }
 import ./cover { HeldPass, Ride }
 import ./promise
 import ./state { database, BillKey, State }
@@ -112,7 +113,7 @@ fn on_single_fares(bill: Bill) -> Int {
   claim result == bill.reported().sum(ride => promise.single_cost(bill.tariff, ride))
   claim if bill.is_right() { result >= bill.charges.sum(charge => charge.cents) }
 
-  cents = bill.rides().sum(ride => cover.payment_for(bill.tariff, [], ride).cents)
+  cents = bill.standing_rides().sum(ride => cover.payment_for(bill.tariff, [], ride).cents)
 
   // Holding no passes is a cover too, so the cheapest costs no more than this.
   prove cents == promise.cover_cost(bill.tariff, List<HeldPass>(), bill.reported())
