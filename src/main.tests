@@ -451,7 +451,8 @@ test "a rider sees the passes that they earned" {
 test "a month with no rides has an empty bill, unless it has no prices" {
   with_scheme((_, ann) => {
     expect ann.client.get("/me/bills/2027-02").body
-      == `{"month":"2027-02","total_cents":0,"saved_cents":0,"passes":[],"rides":[]}`
+      == `{"month":"2027-02","total_cents":0,"saved_cents":0,"passes":[],"rides":[],`
+        + `"corrections":[]}`
     expect ann.client.get("/me/bills/2026-12").status() == 404
     expect log_in("city").get("/bills/2027-02/nobody").status() == 404
   })

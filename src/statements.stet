@@ -5,7 +5,7 @@ import time { YearMonth }
 import server/http { Request, SignedIn, Staff }
 import server/verbs { Verbs }
 import ./bill { Bill }
-import ./entries { Charge }
+import ./entries { Charge, Refund }
 import ./cover { HeldPass, Ride }
 import ./promise
 import ./state { database, BillKey, State }
@@ -21,25 +21,38 @@ pub fn add_routes(edit router: http.Router<Text>) {
 data PassLine { name: Text, valid_from: Moment, valid_until: Moment, price_cents: Int }
 
 // `cost_cents` is what the ride costs in the cheapest cover, on top of any pass. That can change as
-// more rides come in. `charged_cents` is what was charged when the ride was reported, and can't.
+// rides come in or are corrected. `charged_cents` is what was charged when the ride was reported,
+// and can't. Only a shortened ride has `reported_ended_at`, and only a voided one has `void`.
 data RideLine {
   id: Text,
   started_at: Moment,
   ended_at: Moment,
+  reported_ended_at: Moment?,
   minutes: Int,
+  void: Bool?,
   pass: Text?,
   fare: Text?,
   cost_cents: Int,
   charged_cents: Int,
 }
 
-// `saved_cents` is how much more the rides would have cost on single fares.
+data CorrectionLine {
+  ride: Text,
+  void: Bool?,
+  ended_at: Moment?,
+  reason: Text,
+  made_at: Moment,
+  refund_cents: Int,
+}
+
+// `saved_cents` is how much more the rides that stand would have cost on single fares.
 data Statement is Json {
   month: YearMonth,
   total_cents: Int,
   saved_cents: Int,
   passes: List<PassLine>,
   rides: List<RideLine>,
+  corrections: List<CorrectionLine>,
 }
 
 spec fn PassLine.shows(self, held: HeldPass) -> Bool {
@@ -106,7 +119,8 @@ fn statement_of(month: YearMonth, bill: Bill) -> Statement {
 
   total_cents = bill.total_cents()
   saved_cents = on_single_fares(bill) - total_cents
-  Statement { month, total_cents, saved_cents, passes, rides: ride_lines(bill) }
+  corrections = bill.refunds.map(correction_line)
+  Statement { month, total_cents, saved_cents, passes, rides: ride_lines(bill), corrections }
 }
 
 fn on_single_fares(bill: Bill) -> Int {
@@ -138,17 +152,40 @@ fn ride_line(bill: Bill, charge: Charge) -> RideLine {
   claim result.shows(charge) and result.pays_for(charge.ride, bill)
   claim result.cost_cents == promise.ride_cost(bill.tariff, bill.passes, charge.ride)
 
-  ride = charge.ride
-  payment = cover.payment_for(bill.tariff, bill.passes, ride)
-  RideLine {
+  ride = charge.corrected_ride()
+  line = RideLine {
     id: ride.id,
     started_at: ride.started_at,
     ended_at: ride.ended_at,
+    reported_ended_at: if charge.corrected_end is none { none } else { charge.ride.ended_at },
     minutes: ride.minutes(),
+    void: none,
+    pass: none,
+    fare: none,
+    cost_cents: 0,
+    charged_cents: charge.cents,
+  }
+
+  if charge.is_void { return RideLine { ..line, void: true } }
+
+  payment = cover.payment_for(bill.tariff, bill.passes, ride)
+  RideLine {
+    ..line,
     pass: if payment.is_pass { payment.name } else { none },
     fare: if payment.is_pass { none } else { payment.name },
     cost_cents: payment.cents,
-    charged_cents: charge.cents,
+  }
+}
+
+fn correction_line(refund: Refund) -> CorrectionLine {
+  correction = refund.correction
+  CorrectionLine {
+    ride: correction.ride_id,
+    void: if correction.fix is :void { true } else { none },
+    ended_at: if correction.fix is :end_at(end) { end } else { none },
+    reason: correction.reason,
+    made_at: correction.made_at,
+    refund_cents: refund.cents,
   }
 }
 
@@ -185,7 +222,7 @@ fn show_any_bill(_: Staff<Text>, request: Request, month: YearMonth, rider: Str)
 type PageSize = Int where 1 <= it <= 1000
 data Wanted is http.Query { from: Text = "", limit: PageSize = 100 }
 
-data Total { rider: Text, rides: Int, total_cents: Int }
+data Total { rider: Text, rides: Int, total_cents: Int, refunded_cents: Int }
 
 data Totals { bills: List<Total>, next: Text? }
 Totals is Json { writes_null = true }
@@ -193,7 +230,12 @@ Totals is Json { writes_null = true }
 fn list_bills(_: Staff<Text>, request: Request, month: YearMonth, wanted: Wanted) -> Totals {
   database.read(request, state => {
     page = state.bills.all().under(month).page(wanted.from, wanted.limit, ((_, rider), bill) => {
-      some(Total { rider, rides: bill.charges.size, total_cents: bill.total_cents() })
+      some(Total {
+        rider,
+        rides: bill.standing_count(),
+        total_cents: bill.total_cents(),
+        refunded_cents: bill.refunded_cents(),
+      })
     })
 
     if wanted.from != "" and cursor_that_leads_to(state, month, page.items) != wanted.from {

@@ -1,5 +1,6 @@
 import random
 import ./model
+import ./samples
 import ./tariff { Tariff }
 
 fn RideLine.ride(self) -> Ride {
@@ -18,7 +19,9 @@ fn expect_to_add_up(statement: Statement, tariff: Tariff) {
     ride = line.ride()
     expect (line.minutes - 1) * 1m < line.ended_at - line.started_at <= line.minutes * 1m
 
-    if tariff.passes.first_where(pass => line.pass == pass.name) is some(pass) {
+    if line.void == true {
+      expect line.pass is none and line.fare is none and line.cost_cents == 0
+    } else if tariff.passes.first_where(pass => line.pass == pass.name) is some(pass) {
       expect line.fare is none and statement.passes.any(held => {
         held.name == pass.name and held.valid_from <= line.started_at < held.valid_until
       })
@@ -32,7 +35,9 @@ fn expect_to_add_up(statement: Statement, tariff: Tariff) {
     }
   }
 
-  expect statement.total_cents == statement.rides.sum(line => line.charged_cents)
+  expect statement.total_cents
+    == statement.rides.sum(line => line.charged_cents)
+      - statement.corrections.sum(line => line.refund_cents)
   expect statement.total_cents
     == statement.passes.sum(line => line.price_cents) + statement.rides.sum(line => line.cost_cents)
 }
@@ -43,6 +48,10 @@ fn nudged(ride: Ride, edit rng: random.Rng) -> Ride {
   Ride { ..ride, started_at: ride.started_at + nudge, ended_at: ride.ended_at + nudge }
 }
 
+fn as_sent(bill: Bill) -> Statement {
+  json.decode<Statement>(json.encode(statement_of(YearMonth { year: 1970, month: 1 }, bill)))
+}
+
 test "after each ride, the statement that's sent covers the rides and adds up" (seed: u32) {
   var rng = random.new(seed)
   tariff = model.any_tariff(edit rng)
@@ -50,8 +59,7 @@ test "after each ride, the statement that's sent covers the rides and adds up" (
   var bill = Bill(tariff)
   for done, ride in rides {
     bill = bill.with_ride(ride)
-    sent = json.encode(statement_of(YearMonth { year: 1970, month: 1 }, bill))
-    statement = json.decode<Statement>(sent)
+    statement = as_sent(bill)
     expect_to_add_up(statement, tariff)
 
     so_far = rides[..=done]
@@ -61,5 +69,47 @@ test "after each ride, the statement that's sent covers the rides and adds up" (
     expect statement.total_cents == model.least_total(tariff, so_far)
     expect statement.total_cents + statement.saved_cents
       == model.least_total(Tariff { ..tariff, passes: [] }, so_far)
+  }
+}
+
+test "a corrected statement lists every ride, and adds up on those that stand" (seed: u32) {
+  var rng = random.new(seed)
+  (tariff, rides) = (model.any_tariff(edit rng), model.any_rides(edit rng))
+  events = model.any_events(edit rng, rides)
+  var bill = Bill(tariff), made = List<model.Event>()
+  for event in events {
+    match event {
+      :report(ride) => bill = bill.with_ride(ride)
+      :correct(ride, fix) => {
+        bill = bill.with_correction(samples.correction(ride, fix))
+        made.push_unique(event)
+      }
+    }
+  }
+
+  statement = as_sent(bill)
+  expect_to_add_up(statement, tariff)
+
+  standing = model.standing(events)
+  expect statement.total_cents == model.least_total(tariff, standing)
+  expect statement.total_cents + statement.saved_cents
+    == model.least_total(Tariff { ..tariff, passes: [] }, standing)
+
+  expect statement.rides.size == rides.size
+  for ride in rides {
+    line = statement.rides.first_where(line => line.id == ride.id) else panic("it isn't listed")
+    expect line.void == if standing.has(line.ride()) { none } else { some(true) }
+    was_shortened = made.any(event => event is :correct(wrong, :end_at(_)) and wrong == ride)
+    expect line.reported_ended_at == if was_shortened { some(ride.ended_at) } else { none }
+  }
+
+  expect statement.corrections.size == made.size
+  for i, line in statement.corrections {
+    :correct(ride, fix) = made[i] else panic("only corrections were kept")
+    expect line.ride == ride.id
+    match fix {
+      :void => expect line.void == true and line.ended_at is none
+      :end_at(end) => expect line.void is none and line.ended_at == end
+    }
   }
 }
