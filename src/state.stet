@@ -7,7 +7,6 @@ import server/api_keys
 import server/saved_state { Tx }
 import server/store
 import ./bill { Bill }
-import ./entries { Charge }
 import ./tariff { Tariff }
 
 pub const operator_role = 1
@@ -181,16 +180,34 @@ pub State is saved_state.Stored {
     tx.guard_rule("the time zone never changes once there are prices", zone_kept)
 
     // Only docks have keys.
-    by_dock = bills.all_changes(before.bills, (_, _, _) => tx.caller_id.starts_with("key:"))
-    tx.guard_rule("only a dock changes a bill", by_dock)
+    is_dock = tx.caller_id.starts_with("key:")
+    by_dock = bills.all_changes(before.bills, (_, was, now) => {
+      is_dock or (is_corrected(was, now) and now?.charges.size == was?.charges.size)
+    })
+
+    tx.guard_rule("only a dock changes a bill, except to correct a ride that's on it", by_dock)
+
+    corrected_by_operator = bills.all_changes(before.bills, (_, was, now) => {
+      not is_corrected(was, now) or (tx.role >= operator_role and not is_dock)
+    })
+
+    tx.guard_rule("only the operator corrects a ride", corrected_by_operator)
 
     charges_kept = bills.all_changes(before.bills, (_, was, now) => {
       old_bill = was else return true
-      now is some(new_bill) and starts_with(new_bill.charges, old_bill.charges)
+      now is some(new_bill) and keeps_charges(old_bill, new_bill)
     })
 
     kept_charges = tx.keeps_rule("a charge never changes once it's made", charges_kept)
     proved require kept_charges
+
+    refunds_kept = bills.all_changes(before.bills, (_, was, now) => {
+      old_bill = was else return true
+      now is some(new_bill) and keeps_refunds(old_bill, new_bill)
+    })
+
+    kept_refunds = tx.keeps_rule("a correction never changes once it's made", refunds_kept)
+    proved require kept_refunds
 
     // A bill can't have an id twice, so this only has to keep other bills from having it too.
     on_one_bill = bills.all_changes(before.bills, (key, _, now) => {
@@ -217,6 +234,16 @@ pub State is saved_state.Stored {
   }
 }
 
-fn starts_with(charges: [Charge], first: [Charge]) -> Bool {
-  first.size <= charges.size and charges[..first.size] == first
+fn is_corrected(was: Bill?, now: Bill?) -> Bool {
+  (now?.refunds.size else 0) > (was?.refunds.size else 0)
+}
+
+fn keeps_charges(was: Bill, now: Bill) -> Bool {
+  was.charges.size <= now.charges.size and every i, charge in was.charges {
+    now.charges[i].ride == charge.ride and now.charges[i].cents == charge.cents
+  }
+}
+
+fn keeps_refunds(was: Bill, now: Bill) -> Bool {
+  was.refunds.size <= now.refunds.size and now.refunds[..was.refunds.size] == was.refunds
 }

@@ -78,6 +78,46 @@ test "a charge never changes once it's made" {
   expect not may_edit_bills("key:pier", state => put_bill(edit state, "ann", []))
 }
 
+fn void_ride(edit state: State, ride: cover.Ride) {
+  bill = state.bills.get((march, "ann")) else panic("she has a bill")
+  state.bills.put((march, "ann"), bill.with_correction(samples.correction(ride, :void)))
+}
+
+fn billed_state() -> State {
+  var state = priced_state()
+  put_bill(edit state, "ann", [anns_ride])
+  state
+}
+
+test "only the operator corrects a ride" {
+  (caller, role) = (each("key:pier", "someone"), each(0, operator_role))
+  before = billed_state()
+  var after = copy before, tx = saved_state.fake_tx(caller, now, role)
+  void_ride(edit after, anns_ride)
+  saved_state.run_rules(before, after, edit tx)
+  expect (tx.broken_rule is none) == (caller == "someone" and role == operator_role)
+}
+
+test "the operator can't add a ride, even along with a correction" {
+  expect not is_allowed(each(priced_state(), billed_state()), operator_role, state => {
+    put_bill(edit state, "ann", [anns_ride, next_ride])
+    if each(true, false) { void_ride(edit state, anns_ride) }
+  })
+}
+
+test "a correction never changes once it's made" {
+  var before = priced_state()
+  put_bill(edit before, "ann", [anns_ride, next_ride])
+  void_ride(edit before, anns_ride)
+
+  // The correction is dropped, or swapped for another.
+  var after = copy before, tx = saved_state.fake_tx("key:pier", now)
+  put_bill(edit after, "ann", [anns_ride, next_ride])
+  if each(true, false) { void_ride(edit after, next_ride) }
+  saved_state.run_rules(before, after, edit tx)
+  expect tx.broken_rule is not none
+}
+
 test "a ride is on one bill only" {
   expect may_edit_bills("key:pier", state => put_bill(edit state, "bo", [next_ride]))
   expect not may_edit_bills("key:pier", state => put_bill(edit state, "bo", [anns_ride]))
