@@ -178,3 +178,16 @@ pub fn Bill.with_correction(self, correction: Correction) -> Bill {
   bill.refunds.push(Refund { correction, cents: @total_cents() - total })
   bill
 }
+
+// A correction that has been priced ahead of time, on the bill as it was then.
+pub type RefundQuote { before: Bill, pub readonly correction: Correction, after: Bill }
+
+pub fn Bill.quote_refund(self, correction: Correction) -> RefundQuote {
+  RefundQuote { before: self, correction, after: @with_correction(correction) }
+}
+
+// This is `with_correction`, but it only has to search again if the bill has changed since the
+// quote.
+pub fn Bill.with_refund_quote(self, quote: RefundQuote) -> Bill {
+  if self == quote.before { quote.after } else { @with_correction(quote.correction) }
+}

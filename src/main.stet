@@ -13,6 +13,7 @@ import server/rules
 import server/saved_state
 import server/slots
 import ./accounts
+import ./corrections
 import ./docks
 import ./operator
 import ./prices
@@ -22,6 +23,7 @@ import ./statements
 
 fn add_routes(edit router: http.Router<Text>) {
   accounts.add_routes(edit router)
+  corrections.add_routes(edit router)
   docks.add_routes(edit router)
   prices.add_routes(edit router)
   rides.add_routes(edit router)

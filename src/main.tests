@@ -13,6 +13,7 @@ import server/scenarios {
 }
 import server/verbs { Verbs }
 import ./cover { Ride }
+import ./entries { Fix }
 import ./model
 import ./tariff { Tariff }
 
@@ -1248,6 +1249,136 @@ test "the operator recovers from a leak, and then collects December's bills" {
   })
 }
 
+fn correct(client: TestClient, id: Str, fix: Fix, reason: Str = "The bike didn't lock.") -> Reply {
+  body = json.object().put("ride", id).put("reason", reason)
+  client.post("/corrections", match fix {
+    :void => body.put("void", true).finish()
+    :end_at(end) => body.put("ended_at", end).finish()
+  })
+}
+
+fn end_at(end: Str) -> Fix { :end_at(time.parse(end) else panic("that isn't a time")) }
+
+fn expect_refund(reply: Reply, status: Int, cents: Int) {
+  expect reply.status() == status and reply.int_at("refund_cents") == cents
+}
+
+test "a rider sees each correction of their ride, and its refund" {
+  with_scheme((dock, ann) => {
+    city = log_in("city")
+    _ = report(dock, "r", ann.id, "2027-02-10T08:00:00Z", 90m)
+    expect correct(city, "r", end_at("2027-02-10T08:40:00Z"), "Too long.").body
+      == `{"ride":"r","rider":"ID","month":"2027-02","refund_cents":500}`.replace("ID", ann.id)
+    wait(1h)
+    expect_refund(correct(city, "r", :void, "Not yours."), 201, 400)
+
+    bill = february_of(ann)
+    expect bill.json_at("rides")
+      == `[{"id":"r","started_at":"2027-02-10T08:00:00.000Z",`
+        + `"ended_at":"2027-02-10T08:40:00.000Z","reported_ended_at":"2027-02-10T09:30:00.000Z",`
+        + `"minutes":40,"void":true,"cost_cents":0,"charged_cents":900}]`
+    expect bill.json_at("corrections.0").replace(bill.text_at("corrections.0.made_at"), "TIME")
+      == `{"ride":"r","ended_at":"2027-02-10T08:40:00.000Z","reason":"Too long.",`
+        + `"made_at":"TIME","refund_cents":500}`
+    expect bill.json_at("corrections.1").replace(bill.text_at("corrections.1.made_at"), "TIME")
+      == `{"ride":"r","void":true,"reason":"Not yours.","made_at":"TIME","refund_cents":400}`
+    expect bill.is_time_near("corrections.0.made_at", -1h)
+    expect bill.is_time_near("corrections.1.made_at", 0s)
+    expect city.get("/bills/2027-02/{ann.id}").body == bill.body
+  })
+}
+
+test "a reason has 1 to 200 bytes, unless the correction is a repeat" {
+  longest = "é".repeat(100)
+  with_scheme((dock, ann) => {
+    city = log_in("city")
+    _ = report(dock, "r", ann.id, "2027-02-10T08:00:00Z")
+    bad_reasons: List<Text> = ["", "{longest}."]
+    for reason in bad_reasons {
+      for id in ["r", "nope"] {
+        expect_refusal(correct(city, id, :void, reason), 400, "bad_request")
+      }
+    }
+
+    expect city.post("/corrections", `{"ride":"r","void":true}`).status() == 400
+    expect_refund(correct(city, "r", :void, longest), 201, 300)
+    expect_refund(city.post("/corrections", `{"ride":"r","void":true}`), 200, 300)
+    for reason in bad_reasons {
+      expect_refund(correct(city, "r", :void, reason), 200, 300)
+      expect_refusal(correct(city, "r", end_at("2027-02-10T08:05:00Z"), reason), 400, "bad_request")
+    }
+
+    expect column(february_of(ann), "corrections", "reason") == [longest]
+  })
+}
+
+test "a correction that isn't plainly one of the two kinds is refused, whatever its ride" {
+  with_scheme((dock, ann) => {
+    city = log_in("city")
+    for id in ["standing", "voided"] { _ = report(dock, id, ann.id, "2027-02-10T08:00:00Z") }
+    expect_refund(correct(city, "voided", :void), 201, 300)
+    before = february_of(ann)
+
+    end = `,"ended_at":"2027-02-10T08:05:00Z"`
+    unclear: List<Text> = [
+      "",
+      `,"void":false`,
+      `,"void":"true"`,
+      `,"void":true` + end,
+      `,"void":false` + end,
+      `,"void":null` + end,
+    ]
+
+    for id in ["standing", "voided", "nope"] {
+      for fields in unclear {
+        body = `{"ride":"ID","reason":"Why not."FIELDS}`.replace("ID", id).replace("FIELDS", fields)
+        expect city.post("/corrections", body).status() == 400
+      }
+    }
+
+    expect february_of(ann).body == before.body
+  })
+}
+
+test "an id or an end that no ride could have gets the usual refusal" {
+  with_scheme((dock, ann) => {
+    city = log_in("city")
+    _ = report(dock, "r", ann.id, "2027-02-10T08:00:00Z")
+    for size in [0, 101, 60_000] {
+      expect_refusal(correct(city, "r".repeat(size), :void), 404, "unknown_ride")
+    }
+
+    expect_refusal(correct(city, "r", end_at("0000-01-01T00:00:00Z")), 400, "bad_length")
+    expect_refusal(correct(city, "r", end_at("9999-12-31T00:00:00Z")), 409, "not_shorter")
+  })
+}
+
+test "an old month is corrected by its own tariff" {
+  with_scheme((dock, ann) => {
+    for id in ["a", "b"] { _ = report(dock, id, ann.id, "2027-02-10T08:00:00Z") }
+    expect log_in("city").put("/tariffs/2027-04", dearer_tariff).status() == 200
+    move_clock(800 * day)
+    expect_refund(correct(log_in("city"), "a", :void), 201, 300)
+  })
+}
+
+test "only the operator corrects a ride" {
+  with_scheme((dock, ann) => {
+    _ = report(dock, "r", ann.id, "2027-02-10T08:00:00Z")
+    former = log_in("city")
+    start_as("town", "town password")
+
+    // The others aren't told a repeat's answer either.
+    for operators_status in [201, 200] {
+      for (client, status) in [(ann.client, 403), (dock, 401), (former, 401), (anonymous(), 401)] {
+        expect correct(client, "r", :void).status() == status
+      }
+
+      expect_refund(correct(log_in("town"), "r", :void), operators_status, 300)
+    }
+  })
+}
+
 // The next two tests find each route by themselves, including any that's added later.
 fn set_up_customer(name: Str) -> Customer {
   // The password is changed and then changed back, so that a copy of the first request works.
@@ -1258,6 +1389,9 @@ fn set_up_customer(name: Str) -> Customer {
   dock = new_dock("dock-{name}")
   _ = report(dock, "ride of {name}", rider.id, "2027-02-10T08:00:00Z")
   _ = report_at(dock, new_rider("friend-of-{name}"), 1)
+  _ = correct(city, "ride of {name}", end_at("2027-02-10T08:05:00Z"), "reason for {name}")
+  _ = report(dock, "wrong ride of {name}", rider.id, "2027-02-11T08:00:00Z")
+  _ = correct(city, "wrong ride of {name}", :void, "other reason for {name}")
   _ = february_of(rider)
   _ = city.get("/bills/2027-02?from={city.get("/bills/2027-02?limit=1").text_at("next")}")
   _ = city.get("/bills/2027-02/{rider.id}")
@@ -1266,7 +1400,7 @@ fn set_up_customer(name: Str) -> Customer {
     people: [rider.client],
     leavers: [(spare, spare.new_request("POST", "/logout", ""))],
     staff: [city],
-    staff_only: ["/bills/*", "/docks/*", "PUT /tariffs/:month"],
+    staff_only: ["/bills/*", "/docks/*", "POST /corrections", "PUT /tariffs/:month"],
   }
 }
 

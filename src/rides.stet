@@ -57,9 +57,14 @@ fn report_ride(dock: SignedIn<Text>, request: Request, report: Report) -> Respon
     fail error.new(422, "there is no such rider", code: "unknown_rider")
   }
 
-  // A rider's reports take turns, so that one isn't priced on a bill that another is changing.
   rider = report.rider
-  slots.run_when_free("rider {rider}", () => 1, 20s, () => charge(dock, request, rider, ride))
+  in_turn(rider, () => charge(dock, request, rider, ride))
+}
+
+// A rider's reports and corrections take turns, so that one isn't priced on a bill that another is
+// changing.
+pub fn in_turn(rider: Str, change_bill: fn() -> Response fails error.Error) -> Response {
+  slots.run_when_free("rider {rider}", () => 1, 20s, change_bill)
     else fail error.unavailable("the rider's other rides are still being priced", code: "busy")
 }
 

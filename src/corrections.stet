@@ -1,0 +1,84 @@
+// The route by which the operator voids or shortens a wrong ride.
+import error
+import json { Json }
+import time { YearMonth }
+import server/http { Request, Response, Staff }
+import server/verbs { Verbs }
+import ./bill { Bill, RefundQuote }
+import ./cover { RideId }
+import ./entries { BadCorrection, Correction, Fix, Reason }
+import ./rides
+import ./state { database, BillKey, State }
+
+pub fn add_routes(edit router: http.Router<Text>) {
+  router.write("POST /corrections", correct_ride)
+}
+
+// `reason` isn't a Reason, because a repeat gets its first answer whatever its reason is.
+data Wanted { ride: Text, reason: Text = "", void: Bool?, ended_at: Moment? }
+Wanted is Json { null_is_none = false }
+
+fn Wanted.fix(self) -> Fix {
+  match (@void, @ended_at) {
+    (some(true), none) => :void
+    (none, some(end)) => :end_at(end)
+    else => fail error.bad_request("send either `void`, which has to be true, or `ended_at`")
+  }
+}
+
+data Answer is Json { ride: Text, rider: Text, month: YearMonth, refund_cents: Int }
+
+fn correct_ride(operator: Staff<Text>, request: Request, wanted: Wanted) -> Response {
+  fix = wanted.fix()
+  if answer_for(database.state(), wanted.ride, fix) is some(first) {
+    return http.json_of(200, first)
+  }
+
+  reason = Reason.of(wanted.reason) else fail error.bad_request("a reason has 1 to 200 bytes")
+  ride_id = RideId.of(wanted.ride) else fail refused(:unknown_ride)
+  (_, rider) = database.state().billed_rides.get(ride_id) else fail refused(:unknown_ride)
+  rides.in_turn(rider, () => {
+    correct(operator, request, Correction { ride_id, fix, reason, made_at: Clock.now() })
+  })
+}
+
+// As with a report, the month is priced before the change, so that other writers needn't wait.
+fn correct(operator: Staff<Text>, request: Request, correction: Correction) -> Response {
+  (_, expected) = bill_with(database.state(), correction.ride_id) else fail refused(:unknown_ride)
+  quote = request.compute(() => expected.quote_refund(correction) catch bad { fail refused(bad) })
+  database.write(request, operator, (state, _) => {
+    (is_new, answer) = save_correction(edit state, quote)
+    http.json_of(if is_new { 201 } else { 200 }, answer)
+  })
+}
+
+// Returns whether the correction is new, and its answer.
+fn save_correction(edit state: State, quote: RefundQuote) -> (Bool, Answer) {
+  (ride_id, fix) = (quote.correction.ride_id, quote.correction.fix)
+  if answer_for(state, ride_id, fix) is some(first) { return (false, first) }
+
+  (key, current) = bill_with(state, ride_id) else fail refused(:unknown_ride)
+  state.bills.put(key, current.with_refund_quote(quote) catch bad { fail refused(bad) })
+  (true, answer_for(state, ride_id, fix) else panic("the correction is on the bill"))
+}
+
+// Returns none if that correction hasn't been made.
+fn answer_for(state: State, ride_id: Str, fix: Fix) -> Answer? {
+  ((month, rider), bill) = try bill_with(state, ride_id)
+  refund = try bill.refund_for(ride_id, fix)
+  Answer { ride: ride_id, rider, month, refund_cents: refund.cents }
+}
+
+fn bill_with(state: State, ride_id: Str) -> (BillKey, Bill)? {
+  key = try state.billed_rides.get(ride_id)
+  (key, state.bills.get(key) else panic("a billed ride's bill is never removed"))
+}
+
+fn refused(bad: BadCorrection) -> error.Error {
+  match bad {
+    :unknown_ride => error.new(404, "no ride has that id", code: "unknown_ride")
+    :voided => error.conflict("that ride has been voided", code: "voided")
+    :bad_length => error.bad_request("a ride can't end before it starts", code: "bad_length")
+    :not_shorter => error.conflict("that end isn't earlier than the ride's", code: "not_shorter")
+  }
+}
