@@ -1379,6 +1379,168 @@ test "only the operator corrects a ride" {
   })
 }
 
+fn december_of(rider: Rider) -> Reply { rider.client.get("/me/bills/2026-12") }
+
+// `when` is a day of December 2026 and a time, such as "05T10:00".
+fn in_december(when: Str) -> Text { "2026-12-{when}:00Z" }
+
+fn december_ride(
+  dock: TestClient,
+  id: Str,
+  rider: Rider,
+  when: Str,
+  length: Duration = 20m,
+) -> Reply {
+  report(dock, id, rider.id, in_december(when), length)
+}
+
+fn shorten(client: TestClient, id: Str, when: Str, reason: Str = "Too long.") -> Reply {
+  correct(client, id, end_at(in_december(when)), reason)
+}
+
+fn expect_charge(reply: Reply, status: Int, cents: Int) {
+  expect reply.status() == status and reply.int_at("charged_cents") == cents
+}
+
+fn expect_december(rider: Rider, total: Int, saved: Int, passes: [Text]) {
+  bill = december_of(rider)
+  expect bill.int_at("total_cents") == total and bill.int_at("saved_cents") == saved
+  expect column(bill, "passes", "name") == passes
+}
+
+fn int_column(reply: Reply, list: Str, field: Str) -> List<Int> {
+  List.filled_by(reply.int_at("{list}.size"), i => reply.int_at("{list}.{i}.{field}"))
+}
+
+test "the operator corrects December's wrong rides, and sees whom to pay back" {
+  with_server(() => {
+    (city, dock) = (log_in("city"), new_dock("pier"))
+    expect city.put("/tariffs/2026-11", usual_tariff).status() == 200
+    (ann, bo) = (new_rider("ann"), new_rider("bo"))
+    for i, cents in [300, 300, 200, 0] {
+      expect_charge(december_ride(dock, "a{i + 1}", ann, "05T{10 + 2 * i}:00"), 201, cents)
+    }
+
+    expect_charge(december_ride(dock, "b1", bo, "05T10:00", 3 * day), 201, 43_200)
+
+    // Bo's ride is shortened twice.
+    first = shorten(city, "b1", "05T11:00", "It didn't lock.")
+    expect_refund(first, 201, 42_600)
+    expect first.text_at("rider") == bo.id and first.text_at("month") == "2026-12"
+    expect_refund(shorten(city, "b1", "05T10:20", "It was docked sooner."), 201, 300)
+    again = shorten(city, "b1", "05T11:00", "Another reason.")
+    expect again.status() == 200 and again.body == first.body
+    expect_december(bo, 300, 0, [])
+    expect december_of(bo).json_at("rides")
+      == `[{"id":"b1","started_at":"2026-12-05T10:00:00.000Z",`
+        + `"ended_at":"2026-12-05T10:20:00.000Z","reported_ended_at":"2026-12-08T10:00:00.000Z",`
+        + `"minutes":20,"fare":"single","cost_cents":300,"charged_cents":43200}]`
+    expect column(december_of(bo), "corrections", "reason")
+      == ["It didn't lock.", "It was docked sooner."]
+
+    // Two of Ann's are voided.
+    expect_refund(correct(city, "a1", :void), 201, 0)
+    expect_december(ann, 800, 100, ["day"])
+    expect_refund(correct(city, "a4", :void), 201, 200)
+    expect_december(ann, 600, 0, [])
+    anns = december_of(ann)
+    expect int_column(anns, "rides", "charged_cents") == [300, 300, 200, 0]
+    expect int_column(anns, "rides", "cost_cents") == [0, 300, 300, 0]
+    expect anns.json_at("rides.0.void") == "true" and anns.json_at("rides.3.void") == "true"
+
+    // Neither a report nor a restart undoes any of that.
+    expect_charge(december_ride(dock, "a1", ann, "05T10:00"), 200, 300)
+    expect_december(ann, 600, 0, [])
+    expect_charge(december_ride(dock, "b1", bo, "05T10:00", 3 * day), 200, 43_200)
+    expect_december(bo, 300, 0, [])
+    expect_refusal(december_ride(dock, "b1", bo, "05T10:00"), 409, "id_in_use")
+    expect_refusal(december_ride(dock, "a1", bo, "05T10:00"), 409, "id_in_use")
+    expect_charge(december_ride(dock, "a5", ann, "05T18:00"), 201, 200)
+    expect_december(ann, 800, 100, ["day"])
+    statements = [ann, bo].map(rider => december_of(rider).body)
+    kill()
+    start([])
+    expect [ann, bo].map(rider => december_of(rider).body) == statements
+    expect_refund(correct(city, "a4", :void), 200, 200)
+
+    // Nor does a correction that's refused.
+    expect_refusal(correct(city, "nope", :void), 404, "unknown_ride")
+    expect_refusal(shorten(city, "a1", "05T10:10"), 409, "voided")
+    expect_refusal(shorten(city, "a2", "05T11:59"), 400, "bad_length")
+    expect_refusal(shorten(city, "a2", "05T12:20"), 409, "not_shorter")
+    expect_refusal(shorten(city, "a2", "05T12:30"), 409, "not_shorter")
+    expect_refusal(shorten(city, "b1", "05T10:40"), 409, "not_shorter")
+    for body in [
+      `{"ride":"a2","reason":"","void":true}`,
+      `{"ride":"a2","reason":"Wrong.","void":false}`,
+      `{"ride":"a2","reason":"Wrong.","void":true,"ended_at":"2026-12-05T12:10:00Z"}`,
+      `{"ride":"a2","reason":"Wrong."}`,
+    ] {
+      expect city.post("/corrections", body).status() == 400
+    }
+
+    expect [ann.client, dock, anonymous()].map(client => correct(client, "a2", :void).status())
+      == [403, 401, 401]
+    expect [ann, bo].map(rider => december_of(rider).body) == statements
+
+    // Cy's long ride is shortened before the others are reported, and Di's after.
+    (cy, di) = (new_rider("cy"), new_rider("di"))
+    expect_charge(december_ride(dock, "c1", cy, "10T08:00", 90m), 201, 900)
+    expect_refund(shorten(city, "c1", "10T08:20"), 201, 600)
+    expect_charge(december_ride(dock, "c2", cy, "10T12:00"), 201, 300)
+    expect_charge(december_ride(dock, "c3", cy, "10T14:00"), 201, 200)
+    expect_charge(december_ride(dock, "d1", di, "10T08:00", 90m), 201, 900)
+    expect_charge(december_ride(dock, "d2", di, "10T12:00"), 201, 200)
+    expect_charge(december_ride(dock, "d3", di, "10T14:00"), 201, 0)
+    expect_refund(shorten(city, "d1", "10T08:20"), 201, 300)
+    for rider in [cy, di] { expect_december(rider, 800, 100, ["day"]) }
+
+    // Ed's only ride is voided once the operator has been through the totals.
+    ed = new_rider("ed")
+    expect_charge(december_ride(dock, "e1", ed, "12T10:00"), 201, 300)
+    var pages: List<Text> = ["/bills/2026-12?limit=1"]
+    for i in 0..4 {
+      pages.push("{pages[0]}&from={city.get(pages[i]).text_at("next")}")
+    }
+
+    expect city.get(pages[4]).json_at("next") == "null"
+    expect_refund(correct(city, "e1", :void), 201, 300)
+
+    riders = [ann, bo, cy, di, ed].map(rider => rider.id)
+    expect pages.map(page => city.get(page).text_at("bills.0.rider")) == riders
+    totals = city.get("/bills/2026-12")
+    expect column(totals, "bills", "rider") == riders
+    expect int_column(totals, "bills", "rides") == [3, 1, 3, 3, 0]
+    expect int_column(totals, "bills", "total_cents") == [800, 300, 800, 800, 0]
+    expect int_column(totals, "bills", "refunded_cents") == [200, 42_900, 600, 300, 300]
+  })
+}
+
+test "voiding a ride makes room for one more in a full month" {
+  set_time_limit(5m)
+  with_server(() => {
+    (city, dock, flo) = (log_in("city"), new_dock("pier"), new_rider("flo"))
+    expect city.put("/tariffs/2026-11", usual_tariff).status() == 200
+    starts =
+      List.filled_by(1000, i => "2026-11-03T{(i / 60).zero_pad(2)}:{(i % 60).zero_pad(2)}:00Z")
+    expect starts.sum(start => report(dock, start, flo.id, start, 1m).int_at("charged_cents"))
+      == 800
+
+    (last, later, latest) = (starts[999], "2026-11-20T10:00:00Z", "2026-11-21T10:00:00Z")
+    expect_refusal(report(dock, later, flo.id, later, 20m), 409, "too_many_rides")
+    voided = correct(city, last, :void)
+    expect_refund(voided, 201, 0)
+    expect voided.text_at("month") == "2026-11"
+    expect_charge(report(dock, later, flo.id, later, 20m), 201, 300)
+    expect_refusal(report(dock, latest, flo.id, latest, 20m), 409, "too_many_rides")
+    expect_charge(report(dock, last, flo.id, last, 1m), 200, 0)
+
+    bill = flo.client.get("/me/bills/2026-11")
+    expect bill.int_at("rides.size") == 1001 and bill.int_at("total_cents") == 1100
+    expect city.get("/bills/2026-11").int_at("bills.0.rides") == 1000
+  })
+}
+
 // The next two tests find each route by themselves, including any that's added later.
 fn set_up_customer(name: Str) -> Customer {
   // The password is changed and then changed back, so that a copy of the first request works.
