@@ -118,3 +118,10 @@ test "after each report or correction, the total is the least for the rides that
 
   expect bill.passes == bill_of(tariff, model.standing(events)).passes
 }
+
+test "a refund's quote that's out of date is priced again" {
+  (one, two, three) = (ride(1h, 10), ride(2h, 10), ride(3h, 10))
+  quote = bill_of(city_tariff, [one]).quote_refund(correction(one, :void))
+  expect bill_of(city_tariff, [one]).with_refund_quote(quote).refunded_cents() == 300
+  expect bill_of(city_tariff, [one, two, three]).with_refund_quote(quote).refunded_cents() == 200
+}

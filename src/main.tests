@@ -615,8 +615,8 @@ const cursor_letters = "ABCDEFGHIJKLMNOPQRSTUVWXYZabcdefghijklmnopqrstuvwxyz0123
 
 type Slip = cut_short(u8) | mistyped(at: u8, letter: u8) | added_to(u8) | made_up(Text) | januarys
 type Limit = Int where 1 <= it <= 3
-type ListStep = turn_page(Limit) | send_slip(Slip) | ride(u8) | restart
-type ListSteps = List<ListStep> where it.size <= 16
+type ListStep = turn_page(Limit) | send_slip(Slip) | ride(u8) | void_rides(u8) | restart
+type ListSteps = List<ListStep> where it.size <= 20
 
 fn cursor_letter(which: u8) -> Str {
   at = Int(which) % cursor_letters.size
@@ -679,6 +679,11 @@ test "each page of totals goes on from the last, and any other `from` is refused
           rider = riders[Int(which) % riders.size]
           _ = report_at(dock, rider, 2)
           billed.add(rider.id)
+        }
+        :void_rides(which) => {
+          for id in column(february_of(riders[Int(which) % riders.size]), "rides", "id") {
+            expect correct(city, id, :void).status() is 200 | 201
+          }
         }
         :restart => {
           power_loss()
@@ -773,19 +778,71 @@ table Start | time: Str              | month: Str {
 }
 
 data DrawnReport { id: Int where 0 <= it < 8, is_anns: Bool, start: Start, is_long: Bool }
-type Action = send(DrawnReport) | send_again(u8) | send_again_with_clock_back(u8) | restart
-type Actions = List<Action> where it.size <= 16
+
+// A ride is voided, or given one of these lengths. A drawn report has `short` or `long`.
+table DrawnFix | length: Duration? {
+  void         | none
+  negative     | -1s
+  zero         | 0s
+  short        | 10m
+  medium       | 40m
+  long         | 55m
+}
+
+type Action =
+  | send(DrawnReport)
+  | send_again(u8)
+  | send_again_with_clock_back(u8)
+  | correct(u8, DrawnFix)
+  | correct_again(u8)
+  | restart
+
+type Actions = List<Action> where it.size <= 24
+
+data MadeCorrection { ride: Ride, fix: Fix, answer: Reply }
 
 fn DrawnReport.ride(self) -> Ride {
   started_at = time.parse(@start.time) else panic("that's a time")
   Ride { id: "{@id}", started_at, ended_at: started_at + if @is_long { 55m } else { 10m } }
 }
 
-// What the spec says that a rider owes for a month, given the reports that have been accepted.
-fn owed(accepted: [DrawnReport], is_anns: Bool, month: Str) -> Int {
+// What the spec says that a rider owes for a month, given what has been accepted.
+fn owed(accepted: [DrawnReport], made: [MadeCorrection], is_anns: Bool, month: Str) -> Int {
   prices = json.decode<Tariff>(if month == "2027-01" { usual_tariff } else { dearer_tariff })
   theirs = accepted.filter(drawn => drawn.is_anns == is_anns and drawn.start.month == month)
-  model.least_total(prices, theirs.map(drawn => drawn.ride()))
+  model.least_total(prices, standing(theirs, made))
+}
+
+fn standing(accepted: [DrawnReport], made: [MadeCorrection]) -> List<Ride> {
+  reports = accepted.map(drawn => model.Event.report(drawn.ride()))
+  model.standing(reports + made.map(it => model.Event.correct(it.ride, it.fix)))
+}
+
+// Sends a correction of an accepted report, checks the reply, and adds it to `made` if it's new.
+fn try_correction(
+  city: TestClient,
+  drawn: DrawnReport,
+  fix: Fix,
+  accepted: [DrawnReport],
+  edit made: List<MadeCorrection>,
+) {
+  (ride, month) = (drawn.ride(), drawn.start.month)
+  reply = correct(city, ride.id, fix)
+  if made.first_where(it => it.ride == ride and it.fix == fix) is some(first) {
+    expect reply.status() == 200 and reply.body == first.answer.body
+    return
+  }
+
+  present = standing([drawn], made).first() else return expect_refusal(reply, 409, "voided")
+  if fix is :end_at(end) {
+    if end < present.started_at { return expect_refusal(reply, 400, "bad_length") }
+    if end >= present.ended_at { return expect_refusal(reply, 409, "not_shorter") }
+  }
+
+  owed_before = owed(accepted, made, drawn.is_anns, month)
+  made.push(MadeCorrection { ride, fix, answer: reply })
+  expect_refund(reply, 201, owed_before - owed(accepted, made, drawn.is_anns, month))
+  expect reply.text_at("month") == month
 }
 
 test "receipts and bills agree with a plain list of reports" (actions: Actions) {
@@ -796,12 +853,24 @@ test "receipts and bills agree with a plain list of reports" (actions: Actions) 
     expect city.put("/tariffs/2027-01", usual_tariff).status() == 200
     (dock, ann, bo) = (new_dock("pier"), new_rider("ann"), new_rider("bo"))
 
-    var accepted = List<DrawnReport>(), receipts = List<Text>()
+    var accepted = List<DrawnReport>(), receipts = List<Text>(), made = List<MadeCorrection>()
     for action in actions {
       drawn = match action {
         :send(drawn) => drawn
         :send_again(which) | :send_again_with_clock_back(which) =>
           accepted.get(Int(which) % max(accepted.size, 1)) else continue
+        :correct(which, drawn_fix) => {
+          wrong = accepted.get(Int(which) % max(accepted.size, 1)) else continue
+          fix = drawn_fix.length.map(length => Fix.end_at(wrong.ride().started_at + length))
+          try_correction(city, wrong, fix else :void, accepted, edit made)
+          continue
+        }
+        :correct_again(which) => {
+          first = made.get(Int(which) % max(made.size, 1)) else continue
+          again = correct(city, first.ride.id, first.fix, "Another reason.")
+          expect again.status() == 200 and again.body == first.answer.body
+          continue
+        }
         :restart => {
           power_loss()
           start([])
@@ -823,11 +892,12 @@ test "receipts and bills agree with a plain list of reports" (actions: Actions) 
           expect reply.status() == 200 and reply.body == receipts[at]
         some(_) => expect_refusal(reply, 409, "id_in_use")
         none => {
-          owed_before = owed(accepted, drawn.is_anns, month)
+          owed_before = owed(accepted, made, drawn.is_anns, month)
           accepted.push(drawn)
           receipts.push(reply.body)
           expect reply.status() == 201 and reply.text_at("month") == month
-          expect reply.int_at("charged_cents") == owed(accepted, drawn.is_anns, month) - owed_before
+          expect reply.int_at("charged_cents")
+            == owed(accepted, made, drawn.is_anns, month) - owed_before
         }
       }
     }
@@ -835,13 +905,19 @@ test "receipts and bills agree with a plain list of reports" (actions: Actions) 
     for month in ["2027-01", "2027-02"] {
       for (rider, is_anns) in [(ann, true), (bo, false)] {
         expect rider.client.get("/me/bills/{month}").int_at("total_cents")
-          == owed(accepted, is_anns, month)
+          == owed(accepted, made, is_anns, month)
       }
 
       listed = city.get("/bills/{month}")
       totals =
         List.filled_by(listed.int_at("bills.size"), i => listed.int_at("bills.{i}.total_cents"))
-      expect totals.sum() == owed(accepted, true, month) + owed(accepted, false, month)
+      expect totals.sum() == owed(accepted, made, true, month) + owed(accepted, made, false, month)
+      expect int_column(listed, "bills", "rides").sum()
+        == standing(accepted.filter(drawn => drawn.start.month == month), made).size
+      expect int_column(listed, "bills", "refunded_cents").sum()
+        == made
+          .filter(it => it.answer.text_at("month") == month)
+          .sum(it => it.answer.int_at("refund_cents"))
     }
   })
 }
@@ -1376,6 +1452,123 @@ test "only the operator corrects a ride" {
 
       expect_refund(correct(log_in("town"), "r", :void), operators_status, 300)
     }
+  })
+}
+
+test "nobody else can tell whether a rider's ride has been corrected" {
+  set_time_limit(120s)
+  two_worlds.run(with_prices, worlds => {
+    (city, dock, ann, bo) = (log_in("city"), new_dock("pier"), new_rider("ann"), new_rider("bo"))
+    for rider in [ann, bo] { _ = report_at(dock, rider, 1) }
+    _ = correct(city, "{bo.id}-1", :void)
+    _ = change_password(bo.client, "ann password", "another password")
+    _ = worlds.secretly(
+      owner: ann.client,
+      outsiders: [bo.client, anonymous()],
+      () => correct(city, "{ann.id}-1", :void),
+    )
+    worlds.also_get([
+      "/me/bills/2027-02",
+      "/bills/2027-02",
+      "/bills/2027-02/{ann.id}",
+      "/tariffs/2027-02",
+    ])
+  })
+}
+
+// Ann has two rides of 90 minutes, and a short one that starts an hour before them.
+fn with_wrong_rides(scenario: fn(TestClient, TestClient, Rider)) {
+  with_scheme((dock, ann) => {
+    for id in ["long", "made up"] { _ = report(dock, id, ann.id, "2027-02-10T08:00:00Z", 90m) }
+    _ = report_at(dock, ann, 7)
+    scenario(log_in("city"), dock, ann)
+  })
+}
+
+test "corrections, repeats and reports that arrive together are each made once" {
+  with_wrong_rides((city, dock, ann) => {
+    replies = simulate(only: [], () => tasks.map_index(7, i => {
+      if i < 6 { return mend_or_ride(i / 2, city, dock, ann) }
+      report(dock, "made up", ann.id, "2027-02-10T08:00:00Z", 90m)
+    }))
+
+    for i in [0, 2, 4] {
+      expect [replies[i].status(), replies[i + 1].status()].sorted() == [200, 201]
+      expect replies[i].body == replies[i + 1].body
+    }
+
+    expect_charge(replies[6], 200, 500)
+    bill = february_of(ann)
+    expect bill.int_at("total_cents") == 800 and bill.int_at("corrections.size") == 2
+    expect 1400
+        + replies[4].int_at("charged_cents")
+        - [0, 2].sum(i => replies[i].int_at("refund_cents"))
+      == 800
+  })
+}
+
+test "when corrections of one ride race, the strongest stands" {
+  is_voided = each(true, false)
+  with_wrong_rides((city, _, ann) => {
+    fixes = [
+      end_at("2027-02-10T09:20:00Z"),
+      end_at("2027-02-10T09:10:00Z"),
+      if is_voided { Fix.void } else { end_at("2027-02-10T09:05:00Z") },
+    ]
+
+    replies = simulate(only: [], () => tasks.map_index(3, i => correct(city, "long", fixes[i])))
+    expect replies[2].status() == 201 and replies.all(reply => reply.status() is 201 | 409)
+
+    made = replies.filter(reply => reply.status() == 201)
+    refunded = if is_voided { 300 } else { 250 }
+    expect made.sum(reply => reply.int_at("refund_cents")) == refunded
+    expect february_of(ann).int_at("total_cents") == 1400 - refunded
+    expect february_of(ann).int_at("corrections.size") == made.size
+  })
+}
+
+test "whatever fails, an acknowledged correction is kept and a retry doesn't refund twice" {
+  set_time_limit(120s)
+  with_wrong_rides((city, dock, ann) => {
+    replies = simulate(() => tasks.map_index(3, i => mend_or_ride(i, city, dock, ann)))
+    power_loss()
+    start([])
+
+    for i, reply in replies {
+      retry = mend_or_ride(i, city, dock, ann)
+      if reply.end is :status(201) { expect retry.status() == 200 and retry.body == reply.body }
+    }
+
+    bill = february_of(ann)
+    expect bill.int_at("total_cents") == 800 and bill.int_at("rides.size") == 4
+
+    // Each amount depends on the order, but together they take the total from 1,400 to 800.
+    refunds = int_column(bill, "corrections", "refund_cents")
+    expect refunds.size == 2 and refunds.sum() - bill.int_at("rides.3.charged_cents") == 600
+  })
+}
+
+fn mend_or_ride(which: Int, city: TestClient, dock: TestClient, ann: Rider) -> Reply {
+  match which {
+    0 => correct(city, "long", end_at("2027-02-10T08:20:00Z"))
+    1 => correct(city, "made up", :void)
+    else => report_at(dock, ann, 9)
+  }
+}
+
+test "a thief's corrections that are waiting their turn end with the password" {
+  with_wrong_rides((city, _, ann) => {
+    thief = log_in("city")
+    replies = simulate(only: [], () => tasks.map_index(41, i => {
+      if i < 40 {
+        return correct(thief, "long", end_at("2027-02-10T08:{59 - i}:00Z"))
+      }
+
+      expect change_password(city, "city password", "a brand new password").status() == 200
+      february_of(ann)
+    }))
+
+    expect february_of(ann).body == replies[40].body
   })
 }
 
