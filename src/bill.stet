@@ -30,10 +30,28 @@ pub spec fn Bill.has_id(self, id: Str) -> Bool {
   any charge in @charges { charge.ride.id == id }
 }
 
-// The charges add up to what the rides cost with these passes, and no others would cost less.
+// The rides that haven't been voided, with their corrected ends.
+pub spec fn standing_of(charges: [Charge]) -> [Ride] {
+  charges.filter(charge => not charge.is_void).map(charge => charge.corrected_ride())
+}
+
+pub spec fn Bill.standing(self) -> [Ride] { standing_of(@charges) }
+
+pub spec fn Bill.owed(self) -> Int {
+  @charges.sum(charge => charge.cents) - @refunds.sum(refund => refund.cents)
+}
+
+pub spec fn Bill.has_made(self, ride_id: Str, fix: Fix) -> Bool {
+  any refund in @refunds {
+    refund.correction.ride_id == ride_id and refund.correction.fix == fix
+  }
+}
+
+// The charges less the refunds are what the rides that stand cost with these passes, and no others
+// would cost less.
 spec fn Bill.is_exact(self) -> Bool {
-  promise.is_cheapest(@tariff, @passes, @reported())
-    and @charges.sum(charge => charge.cents) == promise.cover_cost(@tariff, @passes, @reported())
+  promise.is_cheapest(@tariff, @passes, @standing())
+    and @owed() == promise.cover_cost(@tariff, @passes, @standing())
 }
 
 // No charge is negative or more than a single fare, and no two are for the same ride.
@@ -44,26 +62,57 @@ spec fn Bill.is_fair(self) -> Bool {
   }
 }
 
+// No refund is negative, and no two are for the same correction.
+spec fn Bill.refunds_once(self) -> Bool {
+  every i, refund in @refunds {
+    refund.cents >= 0 and every earlier in 0..i {
+      @refunds[earlier].correction.ride_id != refund.correction.ride_id
+        or @refunds[earlier].correction.fix != refund.correction.fix
+    }
+  }
+}
+
+// Each correction is in effect, and no ride is void or shortened without one.
+spec fn Bill.heeds_corrections(self) -> Bool {
+  (every refund in @refunds {
+    any charge in @charges {
+      charge.ride.id == refund.correction.ride_id and charge.heeds(refund.correction.fix)
+    }
+  })
+    and every charge in @charges {
+      (not charge.is_void or @has_made(charge.ride.id, :void))
+        and if charge.corrected_end is some(end) { @has_made(charge.ride.id, :end_at(end)) }
+    }
+}
+
 // This can't be a claim on Bill, since a saved type's claims are tested as it's read.
-pub spec fn Bill.is_right(self) -> Bool { @is_exact() and @is_fair() }
+pub spec fn Bill.is_right(self) -> Bool {
+  @is_exact()
+    and @is_fair()
+    and @refunds_once()
+    and @heeds_corrections()
+    and @standing().size <= max_rides
+}
 
 // This bill has `ride`, and is otherwise the `earlier` one. It's right if that was.
 pub spec fn Bill.follows(self, earlier: Bill, ride: Ride) -> Bool {
   @tariff == earlier.tariff
     and earlier.charges.is_prefix_of(@charges)
+    and @refunds == earlier.refunds
     and (@reported() == earlier.reported() + [ride] or (self == earlier and @reported().has(ride)))
     and (@is_right() or not earlier.is_right())
 }
 
 // The ride is a repeat, or it's new and there's room for it.
 pub spec fn Bill.accepts(self, ride: Ride) -> Bool {
-  (@is_right() and @reported().has(ride)) or (not @has_id(ride.id) and @charges.size < max_rides)
+  (@is_right() and @reported().has(ride)) or (not @has_id(ride.id) and @standing().size < max_rides)
 }
 
-// Bills for the same rides come to the same total, in whatever order the rides were reported.
+// Bills on which the same rides stand come to the same total, however those were reported and
+// corrected.
 pub proof fn late_rides_cost_the_same(on_time: Bill, late: Bill) {
   require on_time.is_right(), late.is_right(), on_time.tariff == late.tariff
-  require is_permutation(on_time.reported(), late.reported())
+  require is_permutation(on_time.standing(), late.standing())
   claim on_time.total_cents() == late.total_cents()
 }
 
@@ -75,20 +124,30 @@ pub fn Bill.new(tariff: Tariff) -> Bill {
 
 // Any number of rides may be charged and then voided, so only the difference is sure to fit an Int.
 pub fn Bill.total_cents(self) -> Int {
+  claim result == @owed()
+
   Int(@charges.sum(charge => i128(charge.cents)) - @refunds.sum(refund => i128(refund.cents)))
 }
 
 pub fn Bill.refunded_cents(self) -> Int { @refunds.sum(refund => refund.cents) }
 
-pub fn Bill.standing_count(self) -> Int { @charges.count(charge => not charge.is_void) }
+pub fn Bill.standing_count(self) -> Int {
+  claim result == @standing().size
+
+  @charges.count(charge => not charge.is_void)
+}
 
 pub fn Bill.standing_rides(self) -> List<Ride> {
+  claim result == @standing()
+
   @charges.filter(charge => not charge.is_void).map(charge => charge.corrected_ride())
 }
 
 // Returns the passes to buy, and what the rides come to with them.
 fn cheapest_cover(tariff: Tariff, rides: [Ride]) -> (List<HeldPass>, Int) {
   require rides.size <= max_rides
+  claim promise.is_cheapest(tariff, result.0, rides)
+  claim result.1 == promise.cover_cost(tariff, result.0, rides) and result.1 >= 0
 
   sorted = in_order(rides)
   passes = search.cheapest_passes(tariff, sorted)
@@ -108,7 +167,7 @@ pub fn Bill.charge_for(self, id: Str) -> Charge? {
 pub fn Bill.with_ride(self, ride: Ride) -> Bill {
   claim if succeeds { result.follows(self, ride) }
   claim if @is_right() and @reported().has(ride) { succeeds and result == self }
-  claim if not @has_id(ride.id) and @charges.size < max_rides { succeeds }
+  claim if not @has_id(ride.id) and @standing().size < max_rides { succeeds }
 
   if @charge_for(ride.id) is some(earlier) {
     if earlier.ride != ride { fail Refusal.id_in_use }
@@ -122,8 +181,9 @@ pub fn Bill.with_ride(self, ride: Ride) -> Bill {
   bill = Bill { ..self, charges: @charges + [Charge { ride, cents }], passes }
 
   prove bill.reported() == @reported() + [ride]
+  prove bill.standing() == @standing() + [ride]
   prove if @is_right() { 0 <= cents <= promise.single_cost(@tariff, ride) } by {
-    increase_is_fair(@tariff, @reported(), ride, @passes, bill.passes)
+    increase_is_fair(@tariff, @standing(), ride, @passes, bill.passes)
   }
 
   bill
@@ -136,7 +196,7 @@ pub fn every_ride_can_be_charged(bill: Bill, ride: Ride) -> Bool {
   claim never panics except ["deep recursion"]
   claim terminates
 
-  prove every charge in bill.charges { 0 <= charge.cents <= promise.dearest_ride }
+  proof total_is_bounded(bill)
   bill.with_ride(ride).charge_for(ride.id)?.ride == ride
 }
 
@@ -159,6 +219,50 @@ pub fn Bill.with_quote(self, quote: Quote) -> Bill {
   if self == quote.before { quote.after } else { @with_ride(quote.ride) }
 }
 
+// This is the `earlier` bill with one more refund, for `correction`, which has changed its own ride
+// and no other. It's right, and its total is no higher.
+pub spec fn Bill.corrects(self, earlier: Bill, correction: Correction) -> Bool {
+  @refunds.size == earlier.refunds.size + 1
+    and @refunds[earlier.refunds.size].correction == correction
+    and @owed() == earlier.owed() - @refunds[earlier.refunds.size].cents
+    and @charges.size == earlier.charges.size
+    and (every i, was in earlier.charges {
+      if was.ride.id == correction.ride_id {
+        @charges[i].is_fixed_from(was, correction.fix)
+      } else {
+        @charges[i] == was
+      }
+    })
+    and @is_right()
+    and @owed() <= earlier.owed()
+}
+
+// This bill has the `earlier` one's tariff, its charges and no others, and all of its refunds.
+pub spec fn Bill.keeps_entries_of(self, earlier: Bill) -> Bool {
+  @tariff == earlier.tariff
+    and earlier.refunds.is_prefix_of(@refunds)
+    and @charges.size == earlier.charges.size
+    and every i, was in earlier.charges {
+      @charges[i].ride == was.ride and @charges[i].cents == was.cents
+    }
+}
+
+// This is what `correction` makes of the `earlier` bill. A repeat changes nothing.
+pub spec fn Bill.follows_correction(self, earlier: Bill, correction: Correction) -> Bool {
+  @keeps_entries_of(earlier)
+    and if earlier.has_made(correction.ride_id, correction.fix) {
+      self == earlier
+    } else {
+      @corrects(earlier, correction) or not earlier.is_right()
+    }
+}
+
+pub spec fn Bill.allows(self, correction: Correction) -> Bool {
+  @is_right() and any charge in @charges {
+    charge.ride.id == correction.ride_id and charge.allows(correction.fix)
+  }
+}
+
 pub fn Bill.refund_for(self, ride_id: Str, fix: Fix) -> Refund? {
   @refunds.first_where(refund => refund.is_for(ride_id, fix))
 }
@@ -166,6 +270,9 @@ pub fn Bill.refund_for(self, ride_id: Str, fix: Fix) -> Refund? {
 // Returns the bill once the correction has been made, and the fall in its total refunded. If it has
 // been made already, for whatever reason, that's the same bill.
 pub fn Bill.with_correction(self, correction: Correction) -> Bill {
+  claim if succeeds { result.follows_correction(self, correction) }
+  claim if @allows(correction) { succeeds }
+
   if @refund_for(correction.ride_id, correction.fix) is not none { return self }
 
   at = @charges.find_where(charge => charge.ride.id == correction.ride_id)
@@ -176,18 +283,30 @@ pub fn Bill.with_correction(self, correction: Correction) -> Bill {
   (passes, total) = cheapest_cover(@tariff, bill.standing_rides())
   bill.passes = passes
   bill.refunds.push(Refund { correction, cents: @total_cents() - total })
+
+  prove if @is_right() { bill.corrects(self, correction) } by {
+    correction_is_right(self, bill, at, correction)
+  }
+
   bill
 }
 
 // A correction that has been priced ahead of time, on the bill as it was then.
 pub type RefundQuote { before: Bill, pub readonly correction: Correction, after: Bill }
+  claim @after.follows_correction(@before, @correction)
 
 pub fn Bill.quote_refund(self, correction: Correction) -> RefundQuote {
+  claim if succeeds { result.correction == correction }
+  claim if @allows(correction) { succeeds }
+
   RefundQuote { before: self, correction, after: @with_correction(correction) }
 }
 
 // This is `with_correction`, but it only has to search again if the bill has changed since the
 // quote.
 pub fn Bill.with_refund_quote(self, quote: RefundQuote) -> Bill {
+  claim if succeeds { result.follows_correction(self, quote.correction) }
+  claim if @allows(quote.correction) { succeeds }
+
   if self == quote.before { quote.after } else { @with_correction(quote.correction) }
 }

@@ -18,7 +18,20 @@ pub fn add_routes(edit router: http.Router<Text>) {
 data Wanted { ride: Text, reason: Text = "", void: Bool?, ended_at: Moment? }
 Wanted is Json { null_is_none = false }
 
+spec fn Wanted.is_of(self, correction: Correction) -> Bool {
+  correction.ride_id == @ride and correction.reason == @reason and @asks_for(correction.fix)
+}
+
+spec fn Wanted.asks_for(self, fix: Fix) -> Bool {
+  match fix {
+    :void => @void == true and @ended_at is none
+    :end_at(end) => @void is none and @ended_at == end
+  }
+}
+
 fn Wanted.fix(self) -> Fix {
+  claim if succeeds { @asks_for(result) }
+
   match (@void, @ended_at) {
     (some(true), none) => :void
     (none, some(end)) => :end_at(end)
@@ -29,6 +42,9 @@ fn Wanted.fix(self) -> Fix {
 data Answer is Json { ride: Text, rider: Text, month: YearMonth, refund_cents: Int }
 
 fn correct_ride(operator: Staff<Text>, request: Request, wanted: Wanted) -> Response {
+  // What's saved is what was asked for.
+  claim before save_correction(_, quote) { wanted.is_of(quote.correction) }
+
   fix = wanted.fix()
   if answer_for(database.state(), wanted.ride, fix) is some(first) {
     return http.json_of(200, first)
@@ -38,7 +54,11 @@ fn correct_ride(operator: Staff<Text>, request: Request, wanted: Wanted) -> Resp
   ride_id = RideId.of(wanted.ride) else fail refused(:unknown_ride)
   (_, rider) = database.state().billed_rides.get(ride_id) else fail refused(:unknown_ride)
   rides.in_turn(rider, () => {
-    correct(operator, request, Correction { ride_id, fix, reason, made_at: Clock.now() })
+    correction = Correction { ride_id, fix, reason, made_at: Clock.now() }
+    prove correction.ride_id == wanted.ride
+    prove correction.reason == wanted.reason
+    prove wanted.is_of(correction)
+    correct(operator, request, correction)
   })
 }
 
@@ -46,14 +66,55 @@ fn correct_ride(operator: Staff<Text>, request: Request, wanted: Wanted) -> Resp
 fn correct(operator: Staff<Text>, request: Request, correction: Correction) -> Response {
   (_, expected) = bill_with(database.state(), correction.ride_id) else fail refused(:unknown_ride)
   quote = request.compute(() => expected.quote_refund(correction) catch bad { fail refused(bad) })
+  prove quote.correction == correction
   database.write(request, operator, (state, _) => {
+    claim before http.json_of<Answer>(_, sent) {
+      last save_correction returned saved and saved.1 == sent
+    }
+
     (is_new, answer) = save_correction(edit state, quote)
     http.json_of(if is_new { 201 } else { 200 }, answer)
   })
 }
 
+// The correction is on the stored bill that the answer names, for the answer's amount.
+spec fn Answer.is_honored(self, state: State, correction: Correction) -> Bool {
+  @ride == correction.ride_id
+    and state.bills.row((@month, @rider)) is some(bill)
+    and any refund in bill.refunds {
+      refund.correction.ride_id == @ride
+        and refund.correction.fix == correction.fix
+        and refund.cents == @refund_cents
+    }
+}
+
 // Returns whether the correction is new, and its answer.
 fn save_correction(edit state: State, quote: RefundQuote) -> (Bool, Answer) {
+  spec was = old state
+  spec correction = quote.correction
+  claim if was.is_sound() and succeeds { state.is_sound() }
+  claim if was.is_valid() and succeeds { state.is_valid() }
+  claim if succeeds { result.1.is_honored(state, correction) }
+
+  // A correction is made if its ride's bill allows it, and is a repeat if any bill has it already.
+  claim every key: BillKey {
+    if was.is_sound() and was.bills.row(key) is some(bill) {
+      (succeeds or not bill.allows(correction))
+        and if bill.has_made(correction.ride_id, correction.fix) { succeeds and not result.0 }
+    }
+  }
+
+  // A repeat changes nothing. A new one changes one bill, whose total falls by the answer's refund.
+  claim if succeeds and not result.0 { identical(state, was) }
+  claim if was.is_sound() and succeeds and result.0 {
+    key = (result.1.month, result.1.rider)
+    state.bills.differs_only_at(was.bills, key)
+      and was.bills.row(key) is some(earlier)
+      and state.bills.row(key) is some(bill)
+      and bill.corrects(earlier, correction)
+      and result.1.refund_cents == earlier.owed() - bill.owed()
+  }
+
   (ride_id, fix) = (quote.correction.ride_id, quote.correction.fix)
   if answer_for(state, ride_id, fix) is some(first) { return (false, first) }
 

@@ -17,10 +17,40 @@ pub data Refund { correction: Correction, cents: Int }
 pub type BadCorrection = unknown_ride | voided | bad_length | not_shorter
 
 pub fn Charge.corrected_ride(self) -> Ride {
+  claim result.id == @ride.id and result.started_at == @ride.started_at
+  claim result.ended_at == if @corrected_end is some(end) { end } else { @ride.ended_at }
+
   Ride { ..@ride, ended_at: @corrected_end else @ride.ended_at }
 }
 
+// The ride stands, and the fix voids it or gives it an earlier end that isn't before its start.
+pub spec fn Charge.allows(self, fix: Fix) -> Bool {
+  not @is_void and match fix {
+    :void => true
+    :end_at(end) => @ride.started_at <= end < (@corrected_end else @ride.ended_at)
+  }
+}
+
+// The fix is still in effect, though a later one may have gone further.
+pub spec fn Charge.heeds(self, fix: Fix) -> Bool {
+  match fix {
+    :void => @is_void
+    :end_at(end) => @corrected_end is some(present) and present <= end
+  }
+}
+
+// This is the `earlier` charge with that fix, and no other change.
+pub spec fn Charge.is_fixed_from(self, earlier: Charge, fix: Fix) -> Bool {
+  earlier.allows(fix) and @ride == earlier.ride and @cents == earlier.cents and match fix {
+    :void => @is_void and @corrected_end == earlier.corrected_end
+    :end_at(end) => not @is_void and @corrected_end == end
+  }
+}
+
 pub fn Charge.with_fix(self, fix: Fix) -> Charge {
+  claim succeeds == @allows(fix)
+  claim if succeeds { result.is_fixed_from(self, fix) }
+
   if @is_void { fail BadCorrection.voided }
 
   match fix {

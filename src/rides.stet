@@ -98,7 +98,7 @@ spec fn rides_on(state: State, key: BillKey) -> [Ride] {
 spec fn is_chargeable(state: State, month: YearMonth, rider: Text, ride: Ride) -> Bool {
   (any tariff: Tariff { state.is_in_force(tariff, month) })
     and state.billed_rides.row(ride.id) is none
-    and rides_on(state, (month, rider)).size < max_rides
+    and if state.bills.row((month, rider)) is some(bill) { bill.standing().size < max_rides }
 }
 
 // Returns whether the ride is new, and its receipt.

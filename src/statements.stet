@@ -4,7 +4,7 @@ import json { Json }
 import time { YearMonth }
 import server/http { Request, SignedIn, Staff }
 import server/verbs { Verbs }
-import ./bill { Bill }
+import ./bill { cost_by_charges, standing_cost, Bill }
 import ./entries { Charge, Refund }
 import ./cover { HeldPass, Ride }
 import ./promise
@@ -65,13 +65,31 @@ spec fn PassLine.shows(self, held: HeldPass) -> Bool {
 spec fn RideLine.shows(self, charge: Charge) -> Bool {
   @id == charge.ride.id
     and @started_at == charge.ride.started_at
-    and @ended_at == charge.ride.ended_at
     and @charged_cents == charge.cents
+    and (if charge.is_void { @void == true } else { @void is none })
+    and match charge.corrected_end {
+      some(end) => @ended_at == end and @reported_ended_at == charge.ride.ended_at
+      none => @ended_at == charge.ride.ended_at and @reported_ended_at is none
+    }
+}
+
+spec fn CorrectionLine.shows(self, refund: Refund) -> Bool {
+  @ride == refund.correction.ride_id
+    and @reason == refund.correction.reason
+    and @made_at == refund.correction.made_at
+    and @refund_cents == refund.cents
+    and match refund.correction.fix {
+      :void => @void == true and @ended_at is none
+      :end_at(end) => @void is none and @ended_at == end
+    }
 }
 
 // The line names either one of the bill's passes that's valid for the ride, or one of its tariff's
-// fares, and has what the ride costs on that.
-spec fn RideLine.pays_for(self, ride: Ride, bill: Bill) -> Bool {
+// fares, and has what the ride costs on that. A voided ride names neither, and costs nothing.
+spec fn RideLine.pays_for(self, charge: Charge, bill: Bill) -> Bool {
+  if charge.is_void { return @pass is none and @fare is none and @cost_cents == 0 }
+
+  ride = charge.corrected_ride()
   match (@pass, @fare) {
     (some(name), none) => any held in bill.passes {
       held.pass.name == name
@@ -87,20 +105,25 @@ spec fn RideLine.pays_for(self, ride: Ride, bill: Bill) -> Bool {
 
 spec fn are_lines_of(lines: [RideLine], bill: Bill) -> Bool {
   lines.size == bill.charges.size and every charge in bill.charges {
-    any line in lines { line.shows(charge) and line.pays_for(charge.ride, bill) }
+    any line in lines { line.shows(charge) and line.pays_for(charge, bill) }
   }
 }
 
 fn statement_of(month: YearMonth, bill: Bill) -> Statement {
   claim result.month == month
 
-  // It shows just the bill's passes and rides, and how each ride is paid for.
+  // It shows just the bill's passes, rides and corrections, and how each ride is paid for.
   claim result.passes.size == bill.passes.size
     and every i, held in bill.passes { result.passes[i].shows(held) }
   claim are_lines_of(result.rides, bill)
+  claim result.corrections.size == bill.refunds.size
+    and every i, refund in bill.refunds { result.corrections[i].shows(refund) }
 
-  // The total is what was charged, and it's also what the passes and rides that are shown cost.
-  claim result.total_cents == result.rides.sum(line => line.charged_cents)
+  // The total is the charges less the refunds, and also what the passes and rides that are shown
+  // cost.
+  claim result.total_cents
+    == result.rides.sum(line => line.charged_cents)
+      - result.corrections.sum(line => line.refund_cents)
   claim if bill.is_right() {
     result.total_cents
       == result.passes.sum(line => line.price_cents) + result.rides.sum(line => line.cost_cents)
@@ -108,7 +131,7 @@ fn statement_of(month: YearMonth, bill: Bill) -> Statement {
 
   claim if bill.is_right() { result.saved_cents >= 0 }
   claim result.total_cents + result.saved_cents
-    == bill.reported().sum(ride => promise.single_cost(bill.tariff, ride))
+    == bill.standing().sum(ride => promise.single_cost(bill.tariff, ride))
 
   passes = bill.passes.map(held => PassLine {
     name: held.pass.name,
@@ -124,13 +147,13 @@ fn statement_of(month: YearMonth, bill: Bill) -> Statement {
 }
 
 fn on_single_fares(bill: Bill) -> Int {
-  claim result == bill.reported().sum(ride => promise.single_cost(bill.tariff, ride))
-  claim if bill.is_right() { result >= bill.charges.sum(charge => charge.cents) }
+  claim result == bill.standing().sum(ride => promise.single_cost(bill.tariff, ride))
+  claim if bill.is_right() { result >= bill.owed() }
 
   cents = bill.standing_rides().sum(ride => cover.payment_for(bill.tariff, [], ride).cents)
 
   // Holding no passes is a cover too, so the cheapest costs no more than this.
-  prove cents == promise.cover_cost(bill.tariff, List<HeldPass>(), bill.reported())
+  prove cents == promise.cover_cost(bill.tariff, List<HeldPass>(), bill.standing())
   cents
 }
 
@@ -138,19 +161,20 @@ fn ride_lines(bill: Bill) -> List<RideLine> {
   claim are_lines_of(result, bill)
   claim result.sum(line => line.charged_cents) == bill.charges.sum(charge => charge.cents)
   claim result.sum(line => line.cost_cents)
-    == bill.reported().sum(ride => promise.ride_cost(bill.tariff, bill.passes, ride))
+    == bill.standing().sum(ride => promise.ride_cost(bill.tariff, bill.passes, ride))
 
   charges = bill.charges.sorted_by(charge => charge.ride.started_at)
   lines = charges.map(charge => ride_line(bill, charge))
   prove lines.sum(line => line.charged_cents) == charges.sum(charge => charge.cents)
   prove lines.sum(line => line.cost_cents)
-    == charges.sum(charge => promise.ride_cost(bill.tariff, bill.passes, charge.ride))
+    == charges.sum(charge => standing_cost(bill.tariff, bill.passes, charge))
+  proof cost_by_charges(bill.tariff, bill.passes, bill.charges)
   lines
 }
 
 fn ride_line(bill: Bill, charge: Charge) -> RideLine {
-  claim result.shows(charge) and result.pays_for(charge.ride, bill)
-  claim result.cost_cents == promise.ride_cost(bill.tariff, bill.passes, charge.ride)
+  claim result.shows(charge) and result.pays_for(charge, bill)
+  claim result.cost_cents == standing_cost(bill.tariff, bill.passes, charge)
 
   ride = charge.corrected_ride()
   line = RideLine {
@@ -197,7 +221,10 @@ fn statement_for(state: State, month: YearMonth, rider: Str) -> Statement {
 
   // A rider who has no bill is shown nothing to pay.
   claim if succeeds and state.bills.row((month, rider)) is none {
-    result.total_cents == 0 and result.passes.is_empty() and result.rides.is_empty()
+    result.total_cents == 0
+      and result.passes.is_empty()
+      and result.rides.is_empty()
+      and result.corrections.is_empty()
   }
 
   statement_of(month, error.found(state.bill((month, rider))))
