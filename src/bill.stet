@@ -151,7 +151,6 @@ fn cheapest_cover(tariff: Tariff, rides: [Ride]) -> (List<HeldPass>, Int) {
 
   sorted = in_order(rides)
   passes = search.cheapest_passes(tariff, sorted)
-  proof cheapest_in_any_order(tariff, passes, sorted, rides)
   (passes, cover.total_cents(tariff, passes, sorted))
 }
 

@@ -73,6 +73,9 @@ pub fn in_turn(rider: Str, change_bill: fn() -> Response fails error.Error) -> R
 fn charge(dock: SignedIn<Text>, request: Request, rider: Text, ride: Ride) -> Response {
   (_, expected) = bill_to_charge(database.state(), rider, ride)
   quote = request.compute(() => expected.quote(ride) catch refusal { fail refused(refusal) })
+
+  // Without this step, the claim on `report_ride` takes a long search.
+  prove quote.ride == ride
   database.write(request, dock, (state, _) => {
     claim before http.json_of<Receipt>(_, sent) {
       last save_charge returned saved and saved.1 == sent

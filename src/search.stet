@@ -293,6 +293,7 @@ fn without_overlaps(passes: [HeldPass], rides: [Ride]) -> List<HeldPass> {
       }
     } by {
       if previous is some(other) {
+        // That holds even if `other` was itself put off.
         covered_until_free(kept, in_order[..done], rides, other, earlier)
       }
     }

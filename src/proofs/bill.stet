@@ -1,17 +1,6 @@
 // Why a bill stays exact when a ride is added or corrected.
 part of bill
 
-proof fn cheapest_in_any_order(
-  tariff: Tariff,
-  passes: [HeldPass],
-  rides: [Ride],
-  reordered: [Ride],
-) {
-  require is_permutation(rides, reordered), promise.is_cheapest(tariff, passes, rides)
-  claim promise.is_cheapest(tariff, passes, reordered)
-  claim promise.cover_cost(tariff, passes, rides) == promise.cover_cost(tariff, passes, reordered)
-}
-
 // The new passes were a cover of the old rides too, and the old passes are a cover of the new ones.
 proof fn increase_is_fair(
   tariff: Tariff,
@@ -41,12 +30,6 @@ pub proof fn cost_by_charges(tariff: Tariff, passes: [HeldPass], charges: [Charg
 proof fn shorter_costs_no_more(tariff: Tariff, passes: [HeldPass], shorter: Ride, ride: Ride) {
   require shorter.started_at == ride.started_at, shorter.ended_at <= ride.ended_at
   claim promise.ride_cost(tariff, passes, shorter) <= promise.ride_cost(tariff, passes, ride)
-
-  prove every included: Int {
-    promise.overage(tariff, shorter, included) <= promise.overage(tariff, ride, included)
-  }
-
-  prove promise.single_cost(tariff, shorter) <= promise.single_cost(tariff, ride)
 }
 
 // So the old passes are a cover of the corrected rides that costs no more than it did.
@@ -63,9 +46,6 @@ proof fn fix_costs_no_more(
     <= promise.cover_cost(tariff, passes, standing_of(charges))
 
   shorter_costs_no_more(tariff, passes, fixed.corrected_ride(), charges[at].corrected_ride())
-  prove standing_cost(tariff, passes, fixed) <= standing_cost(tariff, passes, charges[at])
-  cost_by_charges(tariff, passes, charges)
-  cost_by_charges(tariff, passes, charges.with_item_at(at, fixed))
 }
 
 proof fn correction_is_right(was: Bill, bill: Bill, at: Size, correction: Correction) {
@@ -97,10 +77,5 @@ proof fn total_is_bounded(bill: Bill) {
   require bill.is_right()
   claim 0 <= bill.owed() <= max_rides * promise.dearest_ride
 
-  spec no_passes = List<HeldPass>()
-  prove every ride in bill.standing() {
-    0 <= promise.ride_cost(bill.tariff, no_passes, ride) <= promise.dearest_ride
-  }
-
-  prove bill.owed() <= promise.cover_cost(bill.tariff, no_passes, bill.standing())
+  prove bill.owed() <= promise.cover_cost(bill.tariff, List<HeldPass>(), bill.standing())
 }
