@@ -2,7 +2,7 @@
 """Sends the built server, which PROGRAM names, the month that takes the most work to price.
 
 There are eight kinds of pass, each of which spans all 1,000 rides. Meanwhile another rider's
-reports shouldn't have to wait. It prints how long both took.
+reports shouldn't have to wait. It prints how long both took, and how long a correction does.
 """
 import datetime, http.client, json, os, socket, subprocess, tempfile, threading, time
 
@@ -71,6 +71,14 @@ def run():
     bill = call("GET", "/me/bills/2026-01", None, ann["token"])[1]
     assert len(bill["rides"]) == RIDES and bill["total_cents"] == 4500, bill["total_cents"]
     print(f"slowest report: {max(times):.2f} s; another rider's: {max(others):.2f} s")
+
+    # A correction searches the whole month again.
+    for fix in ({"ended_at": (MONTH + datetime.timedelta(minutes=2)).isoformat()}, {"void": True}):
+        began = time.monotonic()
+        status, reply = call("POST", "/corrections", {"ride": "ann 1", "reason": "x" * 200} | fix, city)
+        assert status == 201 and reply["refund_cents"] == 0, (status, reply)
+        print(f"a correction: {time.monotonic() - began:.2f} s")
+    report(dock, ann, "one too many", RIDES)
 
 
 with tempfile.TemporaryDirectory() as data:

@@ -1,5 +1,5 @@
 // Fills one rider's month on the built server, out of order and from several docks at once, and
-// checks that the bill outlasts a kill.
+// checks that the bill outlasts a kill. Then it does the same with corrections.
 import exec
 import json { Json }
 import settings
@@ -11,8 +11,16 @@ data Session is Json { id: Text = "", token: Text }
 data DockKey is Json { key: Text }
 data Report is Json { id: Text, rider: Text, started_at: Moment, ended_at: Moment }
 data Receipt is Json { charged_cents: Int }
+data Correction is Json { ride: Text, reason: Text, void: Bool? = none, ended_at: Moment? = none }
+data Refund is Json { refund_cents: Int }
 data Line is Json { name: Text }
-data Statement is Json { total_cents: Int, passes: List<Line>, rides: List<Receipt> }
+
+data Statement is Json {
+  total_cents: Int,
+  passes: List<Line>,
+  rides: List<Receipt>,
+  corrections: List<Refund>,
+}
 
 const max_rides = 1000
 const docks = 4
@@ -46,12 +54,25 @@ fn signed_in(url: Url, token: Str) -> web.Client {
   web.Client { site: web.site(url), auth: web.bearer_from_secret(copy token, url) }
 }
 
-// Rides start 44 minutes apart. Ride 500 is long enough to be worth a day pass.
-fn report(rider: Str, number: Int) -> Text {
+fn id_of(number: Int) -> Text { "{number}".pad_start(100, '0') }
+
+fn start_of(number: Int) -> Moment {
   month = time.parse("2026-01-01T00:00:00Z") else panic("that's a time")
-  started_at = month + number * 44m
+  month + number * 44m
+}
+
+// Ride 500 is long enough to be worth a day pass.
+fn report(rider: Str, number: Int) -> Text {
+  started_at = start_of(number)
   ended_at = started_at + if number == 500 { 170m } else { 20m }
-  json.encode(Report { id: "{number}".pad_start(100, '0'), rider, started_at, ended_at })
+  json.encode(Report { id: id_of(number), rider, started_at, ended_at })
+}
+
+// Shortens ride 500 to the others' length, or voids any other.
+fn correction(number: Int) -> Text {
+  var wanted = Correction { ride: id_of(number), reason: "x".repeat(200) }
+  if number == 500 { wanted.ended_at = start_of(number) + 20m } else { wanted.void = true }
+  json.encode(wanted)
 }
 
 fn main() {
@@ -80,5 +101,27 @@ fn main() {
   bill = signed_in(url, ann.token).get_json<Statement>("/me/bills/2026-01")
   if bill.total_cents != 4800 or bill.rides.size != max_rides { panic("a charge is lost") }
   if bill.passes.map(pass => pass.name) != ["month", "day"] { panic("the passes are wrong") }
+
+  // Every tenth ride is corrected, and the day pass is then no longer needed. A rider's corrections
+  // take turns, so if all were sent at once, this client would give up on the last.
+  refunded = tasks.map_index(docks, first => {
+    var cents = 0
+    for turn in first..max_rides / 10 by docks {
+      cents += city.post_json<Refund>("/corrections", correction(turn * 10)).refund_cents
+    }
+
+    cents
+  })
+
+  if refunded.sum() != 800 { panic("the refunds add up to {refunded.sum()}") }
+
+  _ = exec.stop(server, :kill, 0s)
+  server = start()
+  corrected = signed_in(url, ann.token).get_json<Statement>("/me/bills/2026-01")
+  if corrected.total_cents != 4000 or corrected.corrections.size != max_rides / 10 {
+    panic("a correction is lost")
+  }
+
+  if corrected.rides != bill.rides { panic("a charge has changed") }
   if exec.stop(server, :term, 10s) is not :exited(0) { panic("the server didn't stop cleanly") }
 }
