@@ -55,6 +55,8 @@ Both of theirs:
 - A dock's report is compared with the ride as it was first reported. So its repeat gets the first
   receipt and undoes no correction, one with the corrected end gets `id_in_use`, and a voided ride's id
   stays taken.
+- A rider's reports and corrections take turns. One that has waited 20 seconds gets 503 `busy`, and can
+  be sent again.
 - A rider whose rides are all voided stays in the month's totals, with 0 `rides`.
 - A ride belongs to the month in which it started, and a pass covers it if it started while the pass
   was valid. A day pass that starts at 08:00 doesn't cover a ride at 08:00 the next day.

@@ -3,8 +3,9 @@
 An HTTP service that charges pay-as-you-go bike riders what the cheapest mix of passes and single
 fares would have cost them in hindsight. Docks report finished rides. After each one, the service
 finds the cheapest way to cover that rider's month, and charges only the increase. That holds for up
-to 1,000 rides in a rider's month. Any more are refused, so which of them are charged then depends on
-the order of the reports.
+to 1,000 rides in a rider's month, not counting voided ones. Any more are refused, so which of them are
+charged then depends on the order of the reports. The operator can void or shorten a wrong ride, and
+the rider is refunded the difference.
 
 A pass can start at any moment, and passes can overlap: if a day pass includes more minutes per ride
 than a week pass, a rider may earn both. [NOTES.md](NOTES.md) has the finer rules.
@@ -42,6 +43,32 @@ Her four rides are charged 300, 300, 200 and 0 cents, and her bill shows a day p
     done
     curl $api/me/bills/2026-12 --oauth2-bearer $(echo $ann | field token)
 
+## Correcting a ride
+
+The operator voids Ann's first ride, for a refund of 0, since the other three still earn the day pass.
+Voiding her last one then refunds 200 cents, though it was charged 0:
+
+    for ride in pier-10 pier-16; do
+      curl $api/corrections --oauth2-bearer $city \
+        --json '{"ride": "'$ride'", "void": true, "reason": "This ride was not yours."}'
+    done
+
+A ride that ran on too long is given its real end. It can be shortened again, or voided, later:
+
+    curl $api/corrections --oauth2-bearer $city --json '{"ride": "pier-12",
+      "ended_at": "2026-12-05T12:10:00Z", "reason": "The bike did not lock."}'
+
+The answer looks like `{"ride": "pier-16", "rider": "…", "month": "2026-12", "refund_cents": 200}`. The
+month is priced afresh on the rides that *stand*, which are those not voided, with their corrected ends.
+Her bill still lists every ride and its charge, and its `corrections` show her each reason and refund.
+The month's totals have each rider's `refunded_cents`, which `total_cents` already allows for.
+
+Sending a correction again is safe, so do that after no reply or a 5xx. **A correction can't be undone.**
+To charge a voided ride after all, or to another rider, have a dock report it under a new id.
+
+Rides that an earlier build charged can be corrected too. That build refuses this one's data, so back
+up `DATA` before you upgrade if you may want to go back.
+
 ## Routes
 
 | Route | Who | What it does |
@@ -53,9 +80,10 @@ Her four rides are charged 300, 300, 200 and 0 cents, and her bill shows a day p
 | `GET /docks` | Operator | Each dock that has a working key, and when that was issued |
 | `POST`, `DELETE /docks/:dock/key` | Operator | Issues or revokes a dock's key. Revoking gets 404 `no_key` if there's none |
 | `POST /rides` | Dock | Charges a ride: 201, or 200 with the same receipt for a repeat |
-| `GET /me/bills/:month` | Rider | Their total, savings, passes and rides |
+| `POST /corrections` | Operator | Voids or shortens a ride: 201, or 200 with the same answer for a repeat |
+| `GET /me/bills/:month` | Rider | Their total, savings, passes, rides and corrections |
 | `GET /bills/:month/:rider` | Operator | The same, for any rider |
-| `GET /bills/:month?from=&limit=` | Operator | Each rider's total. Pass a page's `next` as `from`. Any other gets 400 `bad_from` |
+| `GET /bills/:month?from=&limit=` | Operator | Each rider's total, refunds and number of rides that stand. Pass a page's `next` as `from`. Any other gets 400 `bad_from` |
 | `GET /healthz` | Anyone | Whether the server is ready |
 
 A refusal looks like `{"error": "id_in_use", "message": "…"}`. A dock that gets no reply, a 5xx or
@@ -82,8 +110,18 @@ revoked by the dock's name. To get such a dock listed, issue it a new key.
    has made so many keys that the list gets 503, restart with a higher `STET_MEMORY`.
 4. **If the leak may be older than that list,** look for `POST /docks/:dock/key` in the log's `audit`
    lines, which name each dock that was given a key.
-5. **Check the prices** of the coming months, which the thief could have set, and the bills before you
-   collect them. A ride that a stolen key reported can't be taken back.
+5. **Check the prices** of the coming months, which the thief could have set.
+6. **Void the thief's rides.** Check the bills before you collect them, and send `POST /corrections` for
+   each ride that a stolen key made up. It may be in any month that has prices, however old. If such
+   rides filled a rider's month, have the docks send the refused reports again. If one took a real
+   ride's id, that ride needs a new one.
+7. **Look for the thief's corrections.** The log's `audit` lines for `POST /corrections` say when any
+   were sent, but not for which rides. So read the `corrections` on each bill, in old months too, for a
+   `made_at` that you can't account for. Don't go by `refunded_cents` alone, since a refund may be 0.
+8. **Charge those rides again,** since a correction can't be undone. Have a dock report a voided ride
+   under a new id. If the thief shortened one, void it first, and have it reported with its real end,
+   which is its `reported_ended_at` unless you'd corrected that. The thief's `reason` stays on the bill,
+   so tell the rider to ignore it.
 
 ## What's proved, and what isn't
 
@@ -91,13 +129,17 @@ revoked by the dock's name. To get such a dock listed, issue it a new key.
 [NOTES.md](NOTES.md).
 
 **Proved of the stored data,** whichever routes are called:
-- A bill's charges add up to what its rides cost with its passes, and no other choice of passes,
-  starting at any times, would cost less. [1]
+- A bill's charges less its refunds are what its rides that stand cost with its passes, and no other
+  choice of passes, starting at any times, would cost less. [1]
 - A bill is priced by the tariff that's in force in its month, and each ride on it started in that
   month. No change alters the prices of a month that has some, and has begun by the server's clock. [1, 2]
-- Two bills with the same tariff and rides have the same total, whatever order the rides came in. [2]
+- Two bills with the same tariff, on which the same rides stand, have the same total, whatever reports
+  and corrections led to them. [2]
 - No ride's id is charged twice, on one bill or on two. [3]
-- No charge is negative or more than the ride would cost on a single fare, and none is ever changed. [4]
+- No charge is negative or more than a single fare for the ride as it was reported, and none is ever
+  changed. [4]
+- No refund is negative, no two are for the same correction, and none is ever changed or removed. Each
+  correction stays in effect, and no ride is void or shortened without one. [10]
 
 **Proved of a report:**
 - The change that saves it leaves its ride on the reported rider's bill, for the month and amount on
@@ -107,11 +149,21 @@ revoked by the dock's name. To get such a dock listed, issue it a new key.
 - The search always ends and finds the cheapest passes, so a new ride is priced and added if its month
   has prices, its id is free and its bill has room. [1]
 
+**Proved of a correction:**
+- The change that saves it voids or shortens the ride as asked, and alters no other ride or bill. The
+  bill's total doesn't rise, and falls by just the refund in the answer that it makes. [1, 10]
+- That change treats a correction that's on any bill as a repeat. It makes an answer with the stored
+  refund, and alters nothing. [10]
+- It accepts any other just if the ride stands, and is voided or given an earlier end that isn't before
+  its start.
+
 **Proved of a statement:**
-- It shows just the stored bill's month, passes and rides, or nothing to pay if there's no bill. Each
-  ride names one of those passes that's valid for it, or a fare, with what it costs on that. [5]
-- Its total is the sum of its charges, and also of its passes and its rides' costs. Its savings are
-  what single fares would have cost beyond that, and are never negative. [5]
+- It shows just the stored bill's month, passes, rides and corrections, or nothing to pay if there's no
+  bill. Each ride that stands names one of those passes that's valid for it, or a fare, with what it
+  costs on that. A voided one names neither, and costs 0. [5]
+- Its total is its charges less its refunds, and also the sum of its passes and its rides' costs. Its
+  savings are what single fares for the rides that stand would have cost beyond that, and are never
+  negative. [5]
 - `GET /me/bills/:month` returns the signed-in rider's statement, and neither that nor its refusal
   depends on anyone else's bill. [6]
 
@@ -126,31 +178,32 @@ revoked by the dock's name. To get such a dock listed, issue it a new key.
 - In a store where either of those has happened, it's no longer proved that bills have their month's
   tariff and rides. It's still proved that each is exact by its own tariff, and no id is charged twice.
 - They end at a receipt's or a statement's fields. That those are what's sent, as JSON, is only tested,
-  and so are a receipt's status and a ride's `minutes`.
+  and so are a receipt's status and a ride's `minutes`. The same goes for a correction's answer.
 
-**Checked on every change,** and tested: only the operator sets prices, only a dock changes a bill,
-and the time zone stays as it is once there are prices. [6] A dock's entry in the list is only added,
-altered or removed to match its key. [8]
+**Checked on every change,** and tested: only the operator sets prices, only the operator corrects a
+ride, only a dock adds one, and the time zone stays as it is once there are prices. [6] A dock's entry
+in the list is only added, altered or removed to match its key. [8]
 
 **Only tested:**
-- That a valid report gets past the route's earlier checks and those on every change, that the others
-  are refused, and that the route sends no receipt but the change's. Drawn reports, repeats, a clock
-  that's set back and power failures are compared with a plain list.
+- That a valid report or correction gets past the route's earlier checks and those on every change, and
+  which refusal the others get. That the routes send no receipt but the change's, and that a repeated
+  correction, which is usually answered without a change, gets its first answer. Drawn reports,
+  corrections, repeats, a clock that's set back and power failures are compared with a plain list.
 - That the operator's list of totals is right, and that only the operator can read it or another
-  rider's bill. No route's reply tells another rider or a stranger that someone has ridden, though
-  how long it takes isn't compared.
+  rider's bill. No route's reply tells another rider or a stranger that someone has ridden or had a
+  ride corrected, though how long it takes isn't compared.
 - That a replaced password or operator, and their tokens, can do nothing. Drawn password changes, joins
   and restarts are compared with a plain list, and crashes, disk failures and races are simulated. [7]
 - That the list of docks has just those whose keys work, as drawn keys are issued and revoked, and
   through crashes and races. The compiler only lets src/docks.stet issue or revoke one. [8]
 - That each page of totals goes on from the last, and that any other `from` is refused, with drawn
-  rides, restarts and damaged cursors. [9]
-- That charges outlast crashes and disk failures, that a restart keeps the time zone, and that one on a
-  full disk still serves bills.
+  rides, voids, restarts and damaged cursors. [9]
+- That charges and corrections outlast races, crashes and disk failures. [10]
+- That a restart keeps the time zone, and that one on a full disk still serves bills.
 - That the passes shown don't depend on the order of the reports, and that two of a kind don't overlap.
 
 The search is also tested against a model that tries every way of paying, for up to 30 rides and eight
-kinds of pass. test/busiest_month.stet sends the built server a month of 1,000 rides.
-slow/hardest_month.py does that with the tariff that's hardest to search, where the last rides take
-about half a second each and don't hold up other riders. It takes two minutes, so run it by hand, with
-`PROGRAM=tmp/main`.
+kinds of pass. test/busiest_month.stet sends the built server a month of 1,000 rides, and corrects some.
+slow/hardest_month.py does that with the tariff that's hardest to search, where the last rides and the
+corrections take about half a second each, and the rides don't hold up other riders. It takes two
+minutes, so run it by hand, with `PROGRAM=tmp/main`.
