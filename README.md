@@ -199,6 +199,7 @@ in the list is only added, altered or removed to match its key. [8]
 - That each page of totals goes on from the last, and that any other `from` is refused, with drawn
   rides, voids, restarts and damaged cursors. [9]
 - That charges and corrections outlast races, crashes and disk failures. [10]
+- That rides from before there were corrections can be corrected, on data that an earlier build saved.
 - That a restart keeps the time zone, and that one on a full disk still serves bills.
 - That the passes shown don't depend on the order of the reports, and that two of a kind don't overlap.
 

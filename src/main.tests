@@ -1709,6 +1709,41 @@ test "the operator corrects December's wrong rides, and sees whom to pay back" {
   })
 }
 
+// The build at commit 91457b0, the last without corrections, saved this. It has `usual_tariff` from
+// 2026-11, and Ann's and Bo's rides as the test above first reports them. Never write it afresh
+// with a later build.
+const earlier_data: [(Str, [u8])] = embed "../test/before_corrections/"
+
+test "rides that were charged before there were corrections can be corrected" {
+  // A scene can't check the real password hashes in that data, so it needs an operator of its own.
+  given: List<Text> = ["DATA=.", "OPERATOR_NAME=town", "OPERATOR_PASSWORD=town password"]
+  scenarios.run(main, settings: given, files: earlier_data, () => {
+    (town, month) = (log_in("town"), "/bills/2026-12")
+    dock = as_user("park").with_login(town.post("/docks/park/key", ""), token_at: "key")
+    [ann, bo] = column(town.get(month), "bills", "rider") else panic("two riders have bills")
+    expect int_column(town.get(month), "bills", "total_cents") == [800, 43_200]
+    expect town.get("{month}/{ann}").json_at("corrections") == "[]"
+
+    expect_refund(shorten(town, "b1", "05T11:00"), 201, 42_600)
+    expect_refund(shorten(town, "b1", "05T10:20"), 201, 300)
+    expect_refund(correct(town, "a1", :void), 201, 0)
+    expect_refund(correct(town, "a4", :void), 201, 200)
+    expect_charge(report(dock, "a1", ann, in_december("05T10:00"), 20m), 200, 300)
+    expect_charge(report(dock, "b1", bo, in_december("05T10:00"), 3 * day), 200, 43_200)
+    expect_charge(report(dock, "a5", ann, in_december("05T18:00"), 20m), 201, 200)
+
+    // The next start reads what both builds wrote.
+    power_loss()
+    start([])
+    expect_refund(correct(town, "a4", :void), 200, 200)
+    expect int_column(town.get(month), "bills", "total_cents") == [800, 300]
+    expect int_column(town.get(month), "bills", "refunded_cents") == [200, 42_900]
+    anns = town.get("{month}/{ann}")
+    expect int_column(anns, "rides", "charged_cents") == [300, 300, 200, 0, 200]
+    expect column(anns, "passes", "name") == ["day"]
+  })
+}
+
 test "voiding a ride makes room for one more in a full month" {
   set_time_limit(5m)
   with_server(() => {
