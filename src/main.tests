@@ -1572,6 +1572,25 @@ test "a thief's corrections that are waiting their turn end with the password" {
   })
 }
 
+// The test above is too long to be run in many orders, and this one isn't.
+test "a thief's correction is made before the password changes, or not at all" {
+  with_wrong_rides((city, _, ann) => {
+    (thief, ids) = (log_in("city"), ["long", "made up"])
+    replies = simulate(only: [], () => tasks.map_index(3, i => {
+      if i < 2 { return correct(thief, ids[i], :void) }
+
+      expect change_password(city, "city password", "a brand new password").status() == 200
+      february_of(ann)
+    }))
+
+    expect february_of(ann).body == replies[2].body
+    made = column(replies[2], "corrections", "ride")
+    for i, id in ids {
+      expect replies[i].status() == if made.has(id) { 201 } else { 401 }
+    }
+  })
+}
+
 fn december_of(rider: Rider) -> Reply { rider.client.get("/me/bills/2026-12") }
 
 // `when` is a day of December 2026 and a time, such as "05T10:00".
