@@ -1,10 +1,9 @@
 # Notes
 
 ## Open questions about the spec
-- Does a repeated correction get 200 even if its reason is empty, too long or left out? Here it does,
-  since the ticket says "whatever its reason" and puts repeats before refusals.
-- What does a ride show once it's been shortened and then voided? Here it keeps its corrected end and
-  its `reported_ended_at`, and gains `void`.
+- With `order=highest`, where does a rider belong whose total is corrected after their page was read?
+  By their total they'd be on a later page too, which rule 9 forbids. Here the later pages leave them
+  out, and a new first page ranks them afresh.
 
 ## Rules that must always hold
 A rider's:
@@ -27,12 +26,17 @@ The operator's:
    even after a crash or a restart.
 8. Every key that's been issued since there was a list of docks is in it for as long as it works, and
    no longer.
-9. Following the pages of a month's totals never shows me a rider twice.
+9. Following the pages of a month's totals never shows me a rider twice, in either order.
 
 Both of theirs:
 
 10. A correction never raises a total, is refunded once, and is never lost or undone by a repeat, a
     crash or a restart.
+
+The operator's, of a month's totals:
+
+11. With `order=highest`, the first page has the month's highest totals, in order.
+12. Reading the totals changes no bill, and only I can read them, in either order.
 
 ## Other rules
 - A charge or a refund is an entry in the rider's bill for the month. No money moves here.
@@ -46,7 +50,10 @@ Both of theirs:
 - Bills are kept for good, in memory.
 - A correction prices its month afresh by the bill's own tariff, however old that is.
 - A correction repeats an earlier one if it voids the same ride, or gives it the same end. It gets the
-  first answer even after later corrections, and the first reason stays.
+  first answer even after later corrections, and even if its reason is empty, too long or left out. The
+  first reason stays.
+- A ride that's shortened and then voided keeps its corrected end and its `reported_ended_at`, and
+  gains `void`.
 - Any other correction is refused, and nothing is saved, by the first of these that applies: its
   reason isn't 1 to 200 bytes, or it doesn't have exactly one of `"void": true` and `ended_at` (400); no
   ride has the id (`unknown_ride`); the ride is void (`voided`); the end is before the start
@@ -83,9 +90,19 @@ Both of theirs:
 - A dock has one key, and issuing another ends it. Names are case-sensitive, and revoking the key of a
   dock that has none is refused (`no_key`). The list of docks is in the order of their names' bytes,
   so capitals come first.
-- A `from` that isn't the `next` of one of that month's pages of totals is refused (`bad_from`). An
-  empty one means the first page. A `next` still works after more rides, corrections or a restart, but
-  a rider whose first ride of the month comes in meanwhile may belong on a page that's already been read.
+- A month's totals are in the order of the riders' ids, unless `order` is `highest`, and equal totals
+  are in that order even then. An empty `order` is as if there were none. Any other is refused
+  (`bad_order`), whatever `from` is, and case matters.
+- A `from` that isn't the `next` of one of that month's pages of totals, in the same order, is refused
+  (`bad_from`). An empty one means the first page. A `next` still works after more rides, corrections or
+  a restart, but a rider whose first ride of the month comes in meanwhile may belong on a page that's
+  already been read.
+- With `order=highest`, a later page has the highest present totals of the riders who haven't been shown.
+  A correction between pages makes nobody be repeated or missed. A rider who's charged for any ride
+  between pages may be missed, as one who now belongs on an earlier page.
+- With `order=highest`, a `next` is refused (`bad_from`) if a refund has since been made whose `made_at`
+  is no later than that of a correction which the month already had. That takes a clock that's set back,
+  or corrections that are sent together while the page is read. Start again from the first page.
 - A password change is refused (`bad_password`) with 403 if the old one is wrong, and with 400 if the
   new one is the same, or is one that joining would refuse. Any two that contain a NUL count as the
   same.
