@@ -8,6 +8,7 @@ import ./bill { cost_by_charges, standing_cost, Bill }
 import ./entries { Charge, Refund }
 import ./cover { HeldPass, Ride }
 import ./promise
+import ./ranking { Total }
 import ./state { database, BillKey, State }
 
 part proofs/privacy
@@ -249,21 +250,14 @@ fn show_any_bill(_: Staff<Text>, request: Request, month: YearMonth, rider: Str)
 type PageSize = Int where 1 <= it <= 1000
 data Wanted is http.Query { from: Text = "", limit: PageSize = 100 }
 
-data Total { rider: Text, rides: Int, total_cents: Int, refunded_cents: Int }
-
 data Totals { bills: List<Total>, next: Text? }
 Totals is Json { writes_null = true }
 
 fn list_bills(_: Staff<Text>, request: Request, month: YearMonth, wanted: Wanted) -> Totals {
   database.read(request, state => {
-    page = state.bills.all().under(month).page(wanted.from, wanted.limit, ((_, rider), bill) => {
-      some(Total {
-        rider,
-        rides: bill.standing_count(),
-        total_cents: bill.total_cents(),
-        refunded_cents: bill.refunded_cents(),
-      })
-    })
+    page = state.bills.all()
+      .under(month)
+      .page(wanted.from, wanted.limit, ((_, rider), bill) => { some(Total(rider, bill)) })
 
     if wanted.from != "" and cursor_that_leads_to(state, month, page.items) != wanted.from {
       fail error.bad_request(
