@@ -720,6 +720,7 @@ test "nobody else can tell whether a rider has ridden" {
     worlds.also_get([
       "/me/bills/2027-02",
       "/bills/2027-02",
+      "/bills/2027-02?order=highest",
       "/bills/2027-02/{ann.id}",
       "/tariffs/2027-02",
     ])
@@ -1470,6 +1471,7 @@ test "nobody else can tell whether a rider's ride has been corrected" {
     worlds.also_get([
       "/me/bills/2027-02",
       "/bills/2027-02",
+      "/bills/2027-02?order=highest",
       "/bills/2027-02/{ann.id}",
       "/tariffs/2027-02",
     ])
@@ -1788,6 +1790,117 @@ test "voiding a ride makes room for one more in a full month" {
   })
 }
 
+// These are the riders and rides of the ticket that added `order`.
+fn with_december(scenario: fn(TestClient, TestClient, [Rider])) {
+  with_server(() => {
+    (city, dock) = (log_in("city"), new_dock("pier"))
+    expect city.put("/tariffs/2026-11", usual_tariff).status() == 200
+    riders = ["ann", "bo", "cy", "di", "ed", "flo", "gus"].map(name => new_rider(name))
+    for hour in [10, 12, 14, 16] {
+      _ = december_ride(dock, "a{hour}", riders[0], "05T{hour}:00")
+    }
+
+    _ = december_ride(dock, "b", riders[1], "05T10:00", 3 * day)
+    for (id, i, length) in [("c", 2, 20m), ("d", 3, 20m), ("e", 4, 90m), ("f", 5, 20m)] {
+      _ = december_ride(dock, id, riders[i], "10T10:00", length)
+    }
+
+    expect_refund(correct(city, "f", :void), 201, 300)
+    _ = report(dock, "g", riders[6].id, "2026-11-10T10:00:00Z", 20m)
+    scenario(city, dock, riders)
+  })
+}
+
+const highest = "/bills/2026-12?order=highest"
+
+// Returns a page's rows as the ticket writes them: name, rides, total and refunds.
+fn rows_in(page: Reply, riders: [Rider]) -> Text {
+  names = ["Ann", "Bo", "Cy", "Di", "Ed", "Flo", "Gus"]
+  rows = List.filled_by(page.int_at("bills.size"), i => {
+    id = page.text_at("bills.{i}.rider")
+    name = names[riders.find_where(rider => rider.id == id) else panic("that isn't a rider")]
+    numbers = ["rides", "total_cents", "refunded_cents"].map(it => page.json_at("bills.{i}.{it}"))
+    "{name} {numbers.join(" ")}"
+  })
+
+  rows.join("; ")
+}
+
+// Returns the address of each page, by following `next` until it's null.
+fn pages_from(city: TestClient, first: Str) -> List<Text> {
+  var pages: List<Text> = [first], page = city.get(first)
+  while page.json_at("next") != "null" {
+    pages.push("{first}&from={page.text_at("next")}")
+    page = city.get(pages[pages.size - 1])
+  }
+
+  pages
+}
+
+const december_rows: List<Text> = [
+  "Bo 1 43200 0", "Ed 1 900 0", "Ann 4 800 0", "Cy 1 300 0", "Di 1 300 0", "Flo 0 0 300",
+]
+
+test "the operator lists December's totals with the highest first" {
+  with_december((city, dock, riders) => {
+    statements = riders.map(rider => december_of(rider).body)
+    whole = city.get(highest)
+    expect whole.status() == 200 and whole.json_at("next") == "null"
+    expect rows_in(whole, riders) == december_rows.join("; ")
+    expect city.get("{highest}&from=").body == whole.body
+
+    for limit in [2, 1] {
+      pages = pages_from(city, "{highest}&limit={limit}")
+      expect pages.map(page => rows_in(city.get(page), riders))
+        == december_rows.chunks(limit).map(rows => rows.join("; "))
+
+      bodies = pages.map(page => city.get(page).body)
+      kill()
+      start([])
+      expect pages.map(page => city.get(page).body) == bodies
+    }
+
+    for plain in ["/bills/2026-12", "/bills/2026-12?order="] {
+      expect column(city.get(plain), "bills", "rider") == riders[..6].map(rider => rider.id)
+    }
+
+    november = city.get("/bills/2026-11?order=highest")
+    expect rows_in(november, riders) == "Gus 1 300 0" and november.json_at("next") == "null"
+    expect city.get("/bills/2026-10?order=highest").body == `{"bills":[],"next":null}`
+    expect [riders[0].client, dock, anonymous()].map(client => client.get(highest).status())
+      == [403, 401, 401]
+    expect riders.map(rider => december_of(rider).body) == statements
+
+    expect_refund(shorten(city, "b", "05T10:20"), 201, 42_900)
+    expect_charge(december_ride(dock, "c2", riders[2], "20T10:00"), 201, 300)
+    expect rows_in(city.get(highest), riders)
+      == "Ed 1 900 0; Ann 4 800 0; Cy 2 600 0; Bo 1 300 42900; Di 1 300 0; Flo 0 0 300"
+  })
+}
+
+test "an unknown order is refused, and so is a `from` that isn't for this order and month" {
+  with_december((city, _, _) => {
+    for order in ["lowest", "Highest", "highest+", "0", "%FF"] {
+      for rest in ["", "&from=nonsense", "&from=%FF", "&limit=0"] {
+        expect_refusal(city.get("/bills/2026-12?order={order}{rest}"), 400, "bad_order")
+      }
+    }
+
+    for limit in [0, 1001] { expect city.get("{highest}&limit={limit}").status() == 400 }
+
+    next = city.get("{highest}&limit=2").text_at("next")
+    for page in [
+      "/bills/2026-12?from={next}",
+      "{highest}&from={city.get("/bills/2026-12?limit=2").text_at("next")}",
+      "{highest}&from={next[..next.size - 1]}",
+      "/bills/2026-11?order=highest&from={next}",
+      "{highest}&from=nonsense",
+    ] {
+      expect_refusal(city.get(page), 400, "bad_from")
+    }
+  })
+}
+
 // The next two tests find each route by themselves, including any that's added later.
 fn set_up_customer(name: Str) -> Customer {
   // The password is changed and then changed back, so that a copy of the first request works.
@@ -1803,6 +1916,8 @@ fn set_up_customer(name: Str) -> Customer {
   _ = correct(city, "wrong ride of {name}", :void, "other reason for {name}")
   _ = february_of(rider)
   _ = city.get("/bills/2027-02?from={city.get("/bills/2027-02?limit=1").text_at("next")}")
+  ranked = "/bills/2027-02?order=highest"
+  _ = city.get("{ranked}&from={city.get("{ranked}&limit=1").text_at("next")}")
   _ = city.get("/bills/2027-02/{rider.id}")
   _ = city.put("/tariffs/2027-06", dearer_tariff)
   Customer {

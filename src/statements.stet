@@ -3,6 +3,7 @@ import error
 import json { Json }
 import time { YearMonth }
 import server/http { Request, SignedIn, Staff }
+import server/store
 import server/verbs { Verbs }
 import ./bill { cost_by_charges, standing_cost, Bill }
 import ./entries { Charge, Refund }
@@ -247,27 +248,51 @@ fn show_any_bill(_: Staff<Text>, request: Request, month: YearMonth, rider: Str)
   show_bill(request, month, rider)
 }
 
+type Order = highest
+data Sorting is http.Query { order: Order? }
+
 type PageSize = Int where 1 <= it <= 1000
 data Wanted is http.Query { from: Text = "", limit: PageSize = 100 }
 
 data Totals { bills: List<Total>, next: Text? }
 Totals is Json { writes_null = true }
 
-fn list_bills(_: Staff<Text>, request: Request, month: YearMonth, wanted: Wanted) -> Totals {
-  database.read(request, state => {
-    page = state.bills.all()
-      .under(month)
-      .page(wanted.from, wanted.limit, ((_, rider), bill) => { some(Total(rider, bill)) })
+// The order is read first, so that a bad one is `bad_order` whatever else is in the query.
+fn list_bills(
+  _: Staff<Text>,
+  request: Request,
+  month: YearMonth,
+  sorting: http.Later<Sorting>,
+  paging: http.Later<Wanted>,
+) -> Totals {
+  order = sorting.read().order catch _ {
+    fail error.bad_request("`order` can only be `highest`", code: "bad_order")
+  }
 
-    if wanted.from != "" and cursor_that_leads_to(state, month, page.items) != wanted.from {
-      fail error.bad_request(
-        "`from` isn't the `next` of one of this month's pages",
-        code: "bad_from",
-      )
+  wanted = paging.read()
+  database.read(request, state => {
+    found = match order {
+      none => page_by_rider(state, month, wanted)
+      some(:highest) => ranking.page(state, month, wanted.from, wanted.limit)
     }
+
+    page = found else fail error.bad_request(
+      "`from` isn't the `next` of one of this month's pages",
+      code: "bad_from",
+    )
 
     Totals { bills: page.items, next: page.next }
   })
+}
+
+// Returns none unless `from` is empty, or the `next` of one of these pages.
+fn page_by_rider(state: State, month: YearMonth, wanted: Wanted) -> store.Page<Total>? {
+  page = state.bills.all()
+    .under(month)
+    .page(wanted.from, wanted.limit, ((_, rider), bill) => { some(Total(rider, bill)) })
+
+  is_real = wanted.from == "" or cursor_that_leads_to(state, month, page.items) == wanted.from
+  if is_real { page } else { none }
 }
 
 // Returns the `next` of a page that ends just before these totals, if there can be one. The store
