@@ -1901,6 +1901,68 @@ test "an unknown order is refused, and so is a `from` that isn't for this order 
   })
 }
 
+test "the operator corrects the highest bills between pages, and sees each rider once" {
+  with_december((city, dock, riders) => {
+    first = city.get("{highest}&limit=2")
+    expect_refund(shorten(city, "b", "05T10:20"), 201, 42_900)
+    expect_refund(correct(city, "c", :void), 201, 300)
+    expect_charge(december_ride(dock, "d2", riders[3], "20T10:00"), 201, 300)
+
+    second = city.get("{highest}&limit=2&from={first.text_at("next")}")
+    expect rows_in(second, riders) == "Ann 4 800 0; Di 2 600 0"
+    expect_refund(correct(city, "e", :void), 201, 900)
+    power_loss()
+    start([])
+
+    third = city.get("{highest}&limit=2&from={second.text_at("next")}")
+    expect rows_in(third, riders) == "Cy 0 0 300; Flo 0 0 300" and third.json_at("next") == "null"
+  })
+}
+
+test "a correction with the clock set back ends a `next`, and shows nobody twice" {
+  with_december((city, _, riders) => {
+    next = city.get("{highest}&limit=2").text_at("next")
+    move_clock(-1h)
+    expect_refund(shorten(city, "b", "05T10:20"), 201, 42_900)
+    expect_refusal(city.get("{highest}&from={next}"), 400, "bad_from")
+    expect pages_from(city, "{highest}&limit=3").map(page => rows_in(city.get(page), riders))
+      == ["Ed 1 900 0; Ann 4 800 0; Bo 1 300 42900", "Cy 1 300 0; Di 1 300 0; Flo 0 0 300"]
+  })
+}
+
+// Returns the riders on each page in turn, and whether the last page was reached.
+fn walk_highest(city: TestClient) -> (List<Text>, Bool) {
+  var shown = List<Text>(), from = ""
+  loop {
+    page = city.get("{highest}&limit=2&from={from}")
+    if page.status() != 200 {
+      expect_refusal(page, 400, "bad_from")
+      return (shown, false)
+    }
+
+    shown += column(page, "bills", "rider")
+    if page.json_at("next") == "null" { return (shown, true) }
+    from = page.text_at("next")
+  }
+}
+
+test "pages that race with corrections show nobody twice" {
+  set_time_limit(120s)
+  queues = each<List<List<Text>>>([["b", "e"]], [["b"], ["e"]])
+  with_december((city, _, riders) => {
+    walks = simulate(only: [], () => tasks.map_index(queues.size + 1, i => {
+      ids = queues.get(i) else return some(walk_highest(city))
+      for id in ids { expect correct(city, id, :void).status() == 201 }
+      none
+    }))
+
+    // Only corrections that are sent together can be saved out of order, and so end a `next`.
+    (shown, is_whole) = walks[queues.size] else panic("the last task walks")
+    expect Set.of(shown).size == shown.size and (is_whole or queues.size > 1)
+    if is_whole { expect shown.sorted() == riders[..6].map(rider => rider.id) }
+  })
+}
+
 // The next two tests find each route by themselves, including any that's added later.
 fn set_up_customer(name: Str) -> Customer {
   // The password is changed and then changed back, so that a copy of the first request works.
