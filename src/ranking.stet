@@ -23,6 +23,15 @@ pub fn Total.new(rider: Str, bill: Bill) -> Total {
   }
 }
 
+// The row is that of a bill in the month, and has its total.
+spec fn Total.is_in(self, state: State, month: YearMonth) -> Bool {
+  state.bills.row((month, @rider)) is some(bill) and @total_cents == bill.owed()
+}
+
+spec fn Total.outranks(self, rider: Text, cents: Int) -> Bool {
+  @total_cents > cents or (@total_cents == cents and @rider < rider)
+}
+
 data Row { total: Total, refunds: List<Refund> }
 
 // With no moment, every refund counts.
@@ -84,14 +93,61 @@ fn marks_in(from: Str, month: YearMonth) -> List<Mark>? {
 }
 
 fn rows_of(state: State, month: YearMonth) -> List<Row> {
-  state.bills.all().under(month).map(stored => {
-    stored.read(bill => Row { total: Total(stored.key().1, bill), refunds: bill.refunds })
+  claim every row in result { row.total.is_in(state, month) }
+  claim every rider: Text {
+    if state.bills.row((month, rider)) is not none {
+      any row in result { row.total.rider == rider }
+    }
+  }
+
+  claim every i, row in result {
+    every earlier in 0..i { result[earlier].total.rider != row.total.rider }
+  }
+
+  keys = state.bills.all().under(month).keys()
+  prove every key in keys { key.0 == month }
+  prove every i, key in keys {
+    every earlier in 0..i { keys[earlier] != key }
+  }
+
+  prove every i, key in keys {
+    every earlier in 0..i { keys[earlier].1 != key.1 }
+  }
+
+  rows = keys.map(key => {
+    state.bills.read(key, bill => Row { total: Total(key.1, bill), refunds: bill.refunds })
+      else panic("the key is that of a bill")
   })
+
+  prove every i, row in rows { row.total.rider == keys[i].1 }
+  rows
 }
 
 // Returns none unless `from` is empty, or the `next` of one of these pages that can be followed.
 pub fn page(state: State, month: YearMonth, from: Str, limit: Int) -> store.Page<Total>? {
   require limit >= 1
+
+  // Each page has the month's own totals, in order.
+  claim if result is some(found) {
+    found.items.size <= limit and every i, total in found.items {
+      total.is_in(state, month) and every earlier in 0..i {
+        found.items[earlier].outranks(total.rider, total.total_cents)
+      }
+    }
+  }
+
+  // A bill is only left off the first page if that's full of ones that outrank it, and has a
+  // `next`.
+  claim if from == "" {
+    result is some(first) and every rider: Text {
+      if state.bills.row((month, rider)) is some(bill) {
+        (any total in first.items { total.rider == rider })
+          or (first.items.size == limit
+            and first.next is not none
+            and every total in first.items { total.outranks(rider, bill.owed()) })
+      }
+    }
+  }
 
   marks = try marks_in(from, month)
   rows = rows_of(state, month)
