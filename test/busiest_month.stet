@@ -14,6 +14,8 @@ data Receipt is Json { charged_cents: Int }
 data Correction is Json { ride: Text, reason: Text, void: Bool? = none, ended_at: Moment? = none }
 data Refund is Json { refund_cents: Int }
 data Line is Json { name: Text }
+data Total is Json { rides: Int, total_cents: Int, refunded_cents: Int }
+data Totals is Json { bills: List<Total> }
 
 data Statement is Json {
   total_cents: Int,
@@ -123,5 +125,11 @@ fn main() {
   }
 
   if corrected.rides != bill.rides { panic("a charge has changed") }
+
+  highest = city.get_json<Totals>("/bills/2026-01?order=highest&limit=1000")
+  if highest.bills != [Total { rides: 901, total_cents: 4000, refunded_cents: 800 }] {
+    panic("the month's totals are wrong")
+  }
+
   if exec.stop(server, :term, 10s) is not :exited(0) { panic("the server didn't stop cleanly") }
 }
