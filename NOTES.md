@@ -103,6 +103,9 @@ The operator's, of a month's totals:
 - With `order=highest`, a `next` is refused (`bad_from`) if a refund has since been made whose `made_at`
   is no later than that of a correction which the month already had. That takes a clock that's set back,
   or corrections that are sent together while the page is read. Start again from the first page.
+- With `order=highest`, a `next` grows each time that riders who are still to come have had a refund
+  since the last page. After about 190 such pages it's too long to send (431), and the operator has to
+  start again. Correcting riders who have been shown doesn't make it grow.
 - A password change is refused (`bad_password`) with 403 if the old one is wrong, and with 400 if the
   new one is the same, or is one that joining would refuse. Any two that contain a NUL count as the
   same.

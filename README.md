@@ -43,6 +43,20 @@ Her four rides are charged 300, 300, 200 and 0 cents, and her bill shows a day p
     done
     curl $api/me/bills/2026-12 --oauth2-bearer $(echo $ann | field token)
 
+## Finding the highest bills
+
+Before collecting a month, the operator gets its ten highest bills:
+
+    curl "$api/bills/2026-12?order=highest&limit=10" --oauth2-bearer $city
+
+For the next ten, send that page's `next` as `from`, with the same `order`. You can correct bills as you
+go, and a rider you've been shown won't come again at their lower total. But one who's charged for a ride
+meanwhile may move up to a page that you've read, and be missed. So collect by the plain list, where
+nobody moves. If a `next` is refused, start again from the first page.
+
+Each of these pages reads the whole month, which takes about 0.2 seconds for 100,000 riders with a
+million rides.
+
 ## Correcting a ride
 
 The operator voids Ann's first ride, for a refund of 0, since the other three still earn the day pass.
@@ -83,7 +97,7 @@ up `DATA` before you upgrade if you may want to go back.
 | `POST /corrections` | Operator | Voids or shortens a ride: 201, or 200 with the same answer for a repeat |
 | `GET /me/bills/:month` | Rider | Their total, savings, passes, rides and corrections |
 | `GET /bills/:month/:rider` | Operator | The same, for any rider |
-| `GET /bills/:month?from=&limit=` | Operator | Each rider's total, refunds and number of rides that stand. Pass a page's `next` as `from`. Any other gets 400 `bad_from` |
+| `GET /bills/:month?order=&from=&limit=` | Operator | Each rider's total, refunds and number of rides that stand, by id or with `order=highest` by total. Another order gets 400 `bad_order`. Pass a page's `next` as `from`, with the same `order`. Any other gets 400 `bad_from` |
 | `GET /healthz` | Anyone | Whether the server is ready |
 
 A refusal looks like `{"error": "id_in_use", "message": "…"}`. A dock that gets no reply, a 5xx or
@@ -167,6 +181,12 @@ revoked by the dock's name. To get such a dock listed, issue it a new key.
 - `GET /me/bills/:month` returns the signed-in rider's statement, and neither that nor its refusal
   depends on anyone else's bill. [6]
 
+**Proved of the ranking that `order=highest` uses:**
+- Each row of a page names a rider who has a bill that month, with that bill's total. The rows go from
+  the highest total down, and equal ones go by id. [11]
+- The first page is never refused. It leaves a bill out only if it's full of ones that come before that
+  bill, and it then has a `next`. [11]
+
 **Where the proofs stop:**
 - They assume that the server's libraries work, including the store and sign-in. They say nothing of
   running out of time, memory or stack.
@@ -184,20 +204,27 @@ revoked by the dock's name. To get such a dock listed, issue it a new key.
 ride, only a dock adds one, and the time zone stays as it is once there are prices. [6] A dock's entry
 in the list is only added, altered or removed to match its key. [8]
 
+**Checked by the compiler:** the route that lists the totals saves nothing. [12]
+
 **Only tested:**
 - That a valid report or correction gets past the route's earlier checks and those on every change, and
   which refusal the others get. That the routes send no receipt but the change's, and that a repeated
   correction, which is usually answered without a change, gets its first answer. Drawn reports,
   corrections, repeats, a clock that's set back and power failures are compared with a plain list.
-- That the operator's list of totals is right, and that only the operator can read it or another
-  rider's bill. No route's reply tells another rider or a stranger that someone has ridden or had a
-  ride corrected, though how long it takes isn't compared.
+- That the operator's plain list of totals is right, that `order=highest` sends the ranking's page, and
+  that the `rides` and `refunded_cents` in either are right.
+- That only the operator can read the totals, in either order, or another rider's bill. No route's reply
+  tells another rider or a stranger that someone has ridden or had a ride corrected, though how long it
+  takes isn't compared. [6, 12]
 - That a replaced password or operator, and their tokens, can do nothing. Drawn password changes, joins
   and restarts are compared with a plain list, and crashes, disk failures and races are simulated. [7]
 - That the list of docks has just those whose keys work, as drawn keys are issued and revoked, and
   through crashes and races. The compiler only lets src/docks.stet issue or revoke one. [8]
 - That each page of totals goes on from the last, and that any other `from` is refused, with drawn
   rides, voids, restarts and damaged cursors. [9]
+- That with `order=highest`, later pages repeat nobody, and miss nobody who hasn't ridden meanwhile.
+  Drawn rides, corrections and a clock that's set back are compared with a plain set of the riders who
+  were shown. Restarts, races and damaged cursors are tried too. [9]
 - That charges and corrections outlast races, crashes and disk failures. [10]
 - That rides from before there were corrections can be corrected, on data that an earlier build saved.
 - That a restart keeps the time zone, and that one on a full disk still serves bills.
