@@ -139,8 +139,8 @@ revoked by the dock's name. To get such a dock listed, issue it a new key.
 
 ## What's proved, and what isn't
 
-[src/promise.stet](src/promise.stet) defines "cheapest". The numbers in brackets are the rules in
-[NOTES.md](NOTES.md).
+[src/promise.stet](src/promise.stet) defines "cheapest". It takes each month alone, so a pass never
+covers a ride in the next one. The numbers in brackets are the rules in [NOTES.md](NOTES.md).
 
 **Proved of the stored data,** whichever routes are called:
 - A bill's charges less its refunds are what its rides that stand cost with its passes, and no other
@@ -156,49 +156,54 @@ revoked by the dock's name. To get such a dock listed, issue it a new key.
   correction stays in effect, and no ride is void or shortened without one. [10]
 
 **Proved of a report:**
-- The change that saves it leaves its ride on the reported rider's bill, for the month and amount on
-  the receipt that it makes. A new ride is all that's added to any bill. [1, 3]
-- That change treats a ride that's on any of the rider's bills as a repeat, whichever month the ride
-  would be put in today. It makes a receipt for that bill's charge, and alters nothing. [3]
+- Saving it puts the ride on the reported rider's bill, for the month and amount on the receipt. No
+  other ride is added to any bill. [1, 3]
+- If the ride is already on one of the rider's bills, saving it again alters nothing, and the receipt
+  has the first charge. That's so whichever month the ride would be put in today. [3]
 - The search always ends and finds the cheapest passes, so a new ride is priced and added if its month
   has prices, its id is free and its bill has room. [1]
 
 **Proved of a correction:**
-- The change that saves it voids or shortens the ride as asked, and alters no other ride or bill. The
-  bill's total doesn't rise, and falls by just the refund in the answer that it makes. [1, 10]
-- That change treats a correction that's on any bill as a repeat. It makes an answer with the stored
-  refund, and alters nothing. [10]
-- It accepts any other just if the ride stands, and is voided or given an earlier end that isn't before
-  its start.
+- Saving it voids or shortens the ride as asked, and alters no other ride or bill. The bill's total
+  never rises, and falls by just the refund in the answer. [1, 10]
+- If it has already been made, saving it again alters nothing, and the answer has the first refund. [10]
+- Saving accepts a new one if its ride stands, and is voided or given an earlier end that isn't before
+  its start. It refuses any other.
 
 **Proved of a statement:**
-- It shows just the stored bill's month, passes, rides and corrections, or nothing to pay if there's no
-  bill. Each ride that stands names one of those passes that's valid for it, or a fare, with what it
-  costs on that. A voided one names neither, and costs 0. [5]
+- It shows just the stored bill's month, passes, rides and corrections. One for a rider who has no bill
+  shows nothing to pay. [5]
+- Each ride that stands names a fare, or one of those passes that's valid for it, and what it costs on
+  that. A voided one names neither, and costs 0. [5]
+- A pass's `valid_until` is its start plus its full length. **That can be later than the pass really
+  ends,** which is with its month (see [REVIEWS.md](REVIEWS.md)).
 - Its total is its charges less its refunds, and also the sum of its passes and its rides' costs. Its
   savings are what single fares for the rides that stand would have cost beyond that, and are never
   negative. [5]
-- `GET /me/bills/:month` returns the signed-in rider's statement, and neither that nor its refusal
-  depends on anyone else's bill. [6]
+- Any statement that `GET /me/bills/:month` returns is the signed-in rider's, and doesn't depend on
+  anyone else's bill. [6]
 
 **Proved of the ranking that `order=highest` uses:**
-- Each row of a page names a rider who has a bill that month, with that bill's total. The rows go from
-  the highest total down, and equal ones go by id. [11]
-- The first page is never refused. It leaves a bill out only if it's full of ones that come before that
-  bill, and it then has a `next`. [11]
+- Each row names a rider who has a bill that month, with that bill's total. Within a page, the rows go
+  from the highest total down, and equal ones go by id. [11]
+- The first page has the month's highest totals. It leaves bills out only if it's full, and it then has
+  a `next`. Which riders are on later pages is only tested. [11]
 
 **Where the proofs stop:**
 - They assume that the server's libraries work, including the store and sign-in. They say nothing of
   running out of time, memory or stack.
+- They don't promise that a request gets its answer. Only pricing a new ride is proved not to crash. For
+  the rest, such as a correction, a statement or a ranking, that's only tested.
 - They start from an empty store, and nothing checks older rows. Before prices were tied to charges,
   a clock that was set back could have left a bill with a tariff that was then replaced.
-- They take the code's word for which month a moment is in. That's only tested, in summer time too.
-  It comes from the time zone data that's built into the program, so a build with newer data could
-  move a ride near midnight, which then stays on the bill that it was charged to.
-- In a store where either of those has happened, it's no longer proved that bills have their month's
-  tariff and rides. It's still proved that each is exact by its own tariff, and no id is charged twice.
-- They end at a receipt's or a statement's fields. That those are what's sent, as JSON, is only tested,
-  and so are a receipt's status and a ride's `minutes`. The same goes for a correction's answer.
+- Which month a moment is in is only tested, in summer time too. It comes from the time zone data
+  that's built into the program, so a build with newer data could move a ride near midnight to another
+  month. The ride then stays on the bill that it was charged to.
+- Once a tariff has been replaced or a ride moved like that, it's no longer proved that bills have their
+  month's tariff and rides. It's still proved that each is exact by its own tariff, and that no id is
+  charged twice.
+- The proofs end at a receipt's or a statement's fields. That those are what's sent, as JSON, is only
+  tested, and so are a receipt's status and a ride's `minutes`. The same goes for a correction's answer.
 
 **Checked on every change,** and tested: only the operator sets prices, only the operator corrects a
 ride, only a dock adds one, and the time zone stays as it is once there are prices. [6] A dock's entry
@@ -207,10 +212,11 @@ in the list is only added, altered or removed to match its key. [8]
 **Checked by the compiler:** the route that lists the totals saves nothing. [12]
 
 **Only tested:**
-- That a valid report or correction gets past the route's earlier checks and those on every change, and
-  which refusal the others get. That the routes send no receipt but the change's, and that a repeated
-  correction, which is usually answered without a change, gets its first answer. Drawn reports,
-  corrections, repeats, a clock that's set back and power failures are compared with a plain list.
+- That a valid report or correction passes the route's own checks and those on every change, and which
+  refusal the others get. That the only receipt sent is the one from saving, and that a repeated
+  correction, which usually skips saving, gets its first answer. Drawn reports, corrections, repeats, a
+  clock that's set back and power failures are compared with a plain list.
+- That a rider with no rides gets an empty statement, or is refused if the month has no prices.
 - That the operator's plain list of totals is right, that `order=highest` sends the ranking's page, and
   that the `rides` and `refunded_cents` in either are right.
 - That only the operator can read the totals, in either order, or another rider's bill. No route's reply
@@ -222,9 +228,10 @@ in the list is only added, altered or removed to match its key. [8]
   through crashes and races. The compiler only lets src/docks.stet issue or revoke one. [8]
 - That each page of totals goes on from the last, and that any other `from` is refused, with drawn
   rides, voids, restarts and damaged cursors. [9]
-- That with `order=highest`, later pages repeat nobody, and miss nobody who hasn't ridden meanwhile.
-  Drawn rides, corrections and a clock that's set back are compared with a plain set of the riders who
-  were shown. Restarts, races and damaged cursors are tried too. [9]
+- That with `order=highest`, later pages go on in order and repeat nobody. They only miss a rider who's
+  charged for a ride meanwhile, which can happen even if that rider's total has fallen. Drawn rides,
+  corrections and a clock that's set back are compared with a plain set of the riders who were shown.
+  Restarts, races and damaged cursors are tried too. [9]
 - That charges and corrections outlast races, crashes and disk failures. [10]
 - That rides from before there were corrections can be corrected, on data that an earlier build saved.
 - That a restart keeps the time zone, and that one on a full disk still serves bills.
