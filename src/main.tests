@@ -1736,10 +1736,8 @@ test "the operator corrects December's wrong rides, and sees whom to pay back" {
 const earlier_data: [(Str, [u8])] = embed "../test/before_corrections/"
 
 test "rides that were charged before there were corrections can be corrected" {
-  // A scene can't check the real password hashes in that data, so it needs an operator of its own.
-  given: List<Text> = ["DATA=.", "OPERATOR_NAME=town", "OPERATOR_PASSWORD=town password"]
-  scenarios.run(main, settings: given, files: earlier_data, () => {
-    (town, month) = (log_in("town"), "/bills/2026-12")
+  with_saved_data(earlier_data, town => {
+    month = "/bills/2026-12"
     dock = as_user("park").with_login(town.post("/docks/park/key", ""), token_at: "key")
     [ann, bo] = column(town.get(month), "bills", "rider") else panic("two riders have bills")
     expect int_column(town.get(month), "bills", "total_cents") == [800, 43_200]
@@ -1960,6 +1958,81 @@ test "pages that race with corrections show nobody twice" {
     (shown, is_whole) = walks[queues.size] else panic("the last task walks")
     expect Set.of(shown).size == shown.size and (is_whole or queues.size > 1)
     if is_whole { expect shown.sorted() == riders[..6].map(rider => rider.id) }
+  })
+}
+
+// Reports rides at 18:00, 20:00 and 22:00 UTC, which earn a day pass, and returns their charges.
+fn ride_all_evening(date: Str, dock: TestClient, rider: Rider) -> List<Int> {
+  [18, 20, 22].map(hour => {
+    report(dock, "{rider.id}-{hour}", rider.id, "{date}T{hour}:00:00Z", 20m).int_at("charged_cents")
+  })
+}
+
+test "a pass is shown as valid for its length, or until its month ends" {
+  with_server(() => {
+    (city, dock, ann, bo) = (log_in("city"), new_dock("pier"), new_rider("ann"), new_rider("bo"))
+    expect city.put("/tariffs/2026-11", usual_tariff).status() == 200
+    expect ride_all_evening("2026-11-30", dock, ann) == [300, 300, 200]
+    expect_charge(december_ride(dock, "a", ann, "01T08:00"), 201, 300)
+    _ = ride_all_evening("2026-11-10", dock, bo)
+
+    anns = ann.client.get("/me/bills/2026-11")
+    expect anns.int_at("total_cents") == 800
+    expect anns.json_at("passes")
+      == `[{"name":"day","valid_from":"2026-11-30T18:00:00.000Z",`
+        + `"valid_until":"2026-12-01T00:00:00.000Z","price_cents":800}]`
+    expect city.get("/bills/2026-11/{ann.id}").body == anns.body
+    expect column(bo.client.get("/me/bills/2026-11"), "passes", "valid_until")
+      == ["2026-11-11T18:00:00.000Z"]
+  })
+}
+
+// The build at commit 740e9b6 saved this. It has Ann's and Bo's rides from the test above. On 5
+// December, Bo also rides for 90 minutes, and Cy's ride of 100 is shortened to 60. Never write it
+// afresh with a later build.
+const unnumbered_data: [(Str, [u8])] = embed "../test/before_serials/"
+
+// A scene can't check the real password hashes in saved data, so it needs an operator of its own.
+fn with_saved_data(files: [(Str, [u8])], scenario: fn(TestClient)) {
+  given: List<Text> = ["DATA=.", "OPERATOR_NAME=town", "OPERATOR_PASSWORD=town password"]
+  scenarios.run(main, settings: given, files: files, () => scenario(log_in("town")))
+}
+
+test "a pass that an earlier build saved ends with its month too" {
+  with_saved_data(unnumbered_data, town => {
+    riders = column(town.get("/bills/2026-11"), "bills", "rider")
+    bills = riders.map(rider => town.get("/bills/2026-11/{rider}"))
+    expect bills.map(bill => bill.int_at("total_cents")) == [800, 800]
+    expect bills.flat_map(bill => column(bill, "passes", "valid_until"))
+      == ["2026-12-01T00:00:00.000Z", "2026-11-11T18:00:00.000Z"]
+  })
+}
+
+test "a long pass ends at the city's midnight" {
+  monthly = `{"name":"month","price_cents":2000,"included_minutes":60,"valid_minutes":43200},`
+  with_zone("Europe/Paris", () => {
+    (city, dock, ann) = (log_in("city"), new_dock("pier"), new_rider("ann"))
+    prices = usual_tariff.replace(`"passes":[`, `"passes":[` + monthly)
+    expect city.put("/tariffs/2026-11", prices).status() == 200
+    for date in 24..=30 { _ = ride_on("2026-11-{date}", dock, ann) }
+
+    bill = ann.client.get("/me/bills/2026-11")
+    expect bill.int_at("total_cents") == 2000
+    expect column(bill, "passes", "valid_until") == ["2026-11-30T23:00:00.000Z"]
+  })
+}
+
+test "a pass ends when the next month begins, even if midnight comes twice or not at all" {
+  (zone, month, date, end) = each(
+    ("America/Havana", "2026-10", "2026-10-31", "2026-11-01T04:00:00.000Z"),
+    ("America/Asuncion", "2023-09", "2023-09-30", "2023-10-01T04:00:00.000Z"),
+  )
+
+  with_zone(zone, () => {
+    expect log_in("city").put("/tariffs/{month}", usual_tariff).status() == 200
+    ann = new_rider("ann")
+    _ = ride_all_evening(date, new_dock("pier"), ann)
+    expect column(ann.client.get("/me/bills/{month}"), "passes", "valid_until") == [end]
   })
 }
 
