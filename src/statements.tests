@@ -1,4 +1,5 @@
 import random
+import tzdata
 import ./model
 import ./samples
 import ./tariff { Tariff }
@@ -110,6 +111,52 @@ test "a corrected statement lists every ride, and adds up on those that stand" (
     match fix {
       :void => expect line.void == true and line.ended_at is none
       :end_at(end) => expect line.void is none and line.ended_at == end
+    }
+  }
+}
+
+// Finds it by asking which month a ride would be charged to, a quarter of an hour at a time.
+fn first_moment_after(state: State, month: YearMonth) -> Moment {
+  var moment = month.last_day().start_of_day()
+  while state.month_of(moment) <= month { moment += 15m }
+  moment
+}
+
+// Puts the ride on Ann's bill for the month in which it started, and returns its charge.
+fn State.charge_ann(edit self, ride: Ride) -> Int {
+  key: BillKey = (@month_of(ride.started_at), "ann")
+  earlier = @bill(key) else panic("the month has prices")
+  bill = earlier.with_ride(ride)
+  @bills.put(key, bill)
+  bill.total_cents() - earlier.total_cents()
+}
+
+test "in any city, a pass is shown as valid for just as long as it would cover a ride" (seed: u32) {
+  var rng = random.new(seed)
+  var state = State { time_zone: rng.choice(tzdata.names()) else panic("there are zones") }
+  month = YearMonth { year: 2010 + rng.below(90), month: 1 + rng.below(12) }
+  tariff = model.any_tariff(edit rng)
+  state.tariffs.put(month, tariff)
+
+  // The rides are on both sides of the month's end.
+  shift = first_moment_after(state, month) - samples.at(rng.below(40) * 30s)
+  for drawn in model.any_rides(edit rng) {
+    ride = Ride { ..drawn, started_at: drawn.started_at + shift, ended_at: drawn.ended_at + shift }
+    _ = state.charge_ann(nudged(ride, edit rng))
+  }
+
+  for (billed, _) in state.bills.all().keys() {
+    statement = json.decode<Statement>(json.encode(statement_for(state, billed, "ann")))
+    for line in statement.passes {
+      for moment in [line.valid_from, line.valid_until - 1us] {
+        var tried = copy state
+        expect tried.charge_ann(Ride { id: "tried", started_at: moment, ended_at: moment }) == 0
+        expect state.month_of(moment) == billed
+      }
+
+      pass = tariff.passes.first_where(pass => pass.name == line.name) else panic("it's on sale")
+      (shown, length) = (line.valid_until - line.valid_from, pass.valid_minutes * 1m)
+      expect shown == length or (shown < length and state.month_of(line.valid_until) > billed)
     }
   }
 }
