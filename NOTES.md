@@ -4,6 +4,10 @@
 - With `order=highest`, where does a rider belong whose total is corrected after their page was read?
   By their total they'd be on a later page too, which rule 9 forbids. Here the later pages leave them
   out, and a new first page ranks them afresh.
+- When does a pass end if the clocks go back from just after the month's end into it, as they last did in
+  Newfoundland in 2009? Rules 5 and 13 then clash. Here it's the first midnight, unless the bill has a ride
+  that stands in the repeated time, and then it's the second. A pass that spans the change is then shown as
+  valid during a time that belongs to the other month.
 
 ## Rules that must always hold
 A rider's:
@@ -38,9 +42,12 @@ The operator's, of a month's totals:
 11. With `order=highest`, the first page has the month's highest totals, in order.
 12. Reading the totals changes no bill, and only I can read them, in either order.
 
+A rider's, of a statement:
+
+13. No pass is shown as valid at a time when it wouldn't cover my ride.
+
 ## Other rules
 - A charge or a refund is an entry in the rider's bill for the month. No money moves here.
-- A pass ends with its month, so a weekend that straddles two months can cost two passes.
 - A tariff has one price for extra minutes, whichever fare or pass the ride is on.
 - A month's prices are fixed once it has begun, even if they're a mistake.
 - The dock's id alone says whether two reports are one ride. So the same journey under a new id is a

@@ -8,7 +8,9 @@ charged then depends on the order of the reports. The operator can void or short
 the rider is refunded the difference.
 
 A pass can start at any moment, and passes can overlap: if a day pass includes more minutes per ride
-than a week pass, a rider may earn both. [NOTES.md](NOTES.md) has the finer rules.
+than a week pass, a rider may earn both. A pass ends with its month, so a weekend that straddles two
+months can cost two passes. Its `valid_until` is the end of its length, or the next month's first moment
+by the city's clocks if that's earlier. [NOTES.md](NOTES.md) has the finer rules.
 
 ## Running it
 
@@ -175,8 +177,8 @@ covers a ride in the next one. The numbers in brackets are the rules in [NOTES.m
   shows nothing to pay. [5]
 - Each ride that stands names a fare, or one of those passes that's valid for it, and what it costs on
   that. A voided one names neither, and costs 0. [5]
-- A pass's `valid_until` is its start plus its full length. **That can be later than the pass really
-  ends,** which is with its month (see [REVIEWS.md](REVIEWS.md)).
+- A pass's `valid_until` is its start plus its full length, or the month's end if that's earlier. Finding
+  the month's end is only tested, and so is that the pass's rides start before it. [5, 13]
 - Its total is its charges less its refunds, and also the sum of its passes and its rides' costs. Its
   savings are what single fares for the rides that stand would have cost beyond that, and are never
   negative. [5]
@@ -216,6 +218,8 @@ in the list is only added, altered or removed to match its key. [8]
   refusal the others get. That the only receipt sent is the one from saving, and that a repeated
   correction, which usually skips saving, gets its first answer. Drawn reports, corrections, repeats, a
   clock that's set back and power failures are compared with a plain list.
+- That a ride is free for as long as a pass is shown as valid, with drawn rides at a month's end in drawn
+  time zones. [13]
 - That a rider with no rides gets an empty statement, or is refused if the month has no prices.
 - That the operator's plain list of totals is right, that `order=highest` sends the ranking's page, and
   that the `rides` and `refunded_cents` in either are right.

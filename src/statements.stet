@@ -57,11 +57,13 @@ data Statement is Json {
   corrections: List<CorrectionLine>,
 }
 
-spec fn PassLine.shows(self, held: HeldPass) -> Bool {
+// A pass is valid for its full length, unless its month ends first.
+spec fn PassLine.shows(self, held: HeldPass, month_end: Moment?) -> Bool {
+  full_end = held.valid_from + held.pass.valid_minutes * 1m
   @name == held.pass.name
     and @price_cents == held.pass.price_cents
     and @valid_from == held.valid_from
-    and @valid_until == held.valid_from + held.pass.valid_minutes * 1m
+    and @valid_until == if month_end is some(end) and end < full_end { end } else { full_end }
 }
 
 spec fn RideLine.shows(self, charge: Charge) -> Bool {
@@ -111,12 +113,12 @@ spec fn are_lines_of(lines: [RideLine], bill: Bill) -> Bool {
   }
 }
 
-fn statement_of(month: YearMonth, bill: Bill) -> Statement {
+fn statement_of(month: YearMonth, bill: Bill, month_end: Moment?) -> Statement {
   claim result.month == month
 
   // It shows just the bill's passes, rides and corrections, and how each ride is paid for.
   claim result.passes.size == bill.passes.size
-    and every i, held in bill.passes { result.passes[i].shows(held) }
+    and every i, held in bill.passes { result.passes[i].shows(held, month_end) }
   claim are_lines_of(result.rides, bill)
   claim result.corrections.size == bill.refunds.size
     and every i, refund in bill.refunds { result.corrections[i].shows(refund) }
@@ -135,17 +137,22 @@ fn statement_of(month: YearMonth, bill: Bill) -> Statement {
   claim result.total_cents + result.saved_cents
     == bill.standing().sum(ride => promise.single_cost(bill.tariff, ride))
 
-  passes = bill.passes.map(held => PassLine {
-    name: held.pass.name,
-    valid_from: held.valid_from,
-    valid_until: held.valid_until(),
-    price_cents: held.pass.price_cents,
-  })
-
+  passes = bill.passes.map(held => pass_line(held, month_end))
   total_cents = bill.total_cents()
   saved_cents = on_single_fares(bill) - total_cents
   corrections = bill.refunds.map(correction_line)
   Statement { month, total_cents, saved_cents, passes, rides: ride_lines(bill), corrections }
+}
+
+// Each month is priced alone, so a pass can't outlast its own.
+fn pass_line(held: HeldPass, month_end: Moment?) -> PassLine {
+  full_end = held.valid_until()
+  PassLine {
+    name: held.pass.name,
+    valid_from: held.valid_from,
+    valid_until: min(full_end, month_end else full_end),
+    price_cents: held.pass.price_cents,
+  }
 }
 
 fn on_single_fares(bill: Bill) -> Int {
@@ -218,7 +225,7 @@ fn correction_line(refund: Refund) -> CorrectionLine {
 // proofs/privacy.stet covers this function, so put any new logic here and not in the handlers.
 fn statement_for(state: State, month: YearMonth, rider: Str) -> Statement {
   claim if state.bills.row((month, rider)) is some(stored) {
-    succeeds and result == statement_of(month, stored)
+    succeeds and result == statement_of(month, stored, state.month_end(month, stored))
   }
 
   // A rider who has no bill is shown nothing to pay.
@@ -229,7 +236,8 @@ fn statement_for(state: State, month: YearMonth, rider: Str) -> Statement {
       and result.corrections.is_empty()
   }
 
-  statement_of(month, error.found(state.bill((month, rider))))
+  bill = error.found(state.bill((month, rider)))
+  statement_of(month, bill, state.month_end(month, bill))
 }
 
 fn show_bill(request: Request, month: YearMonth, rider: Str) -> Statement {

@@ -1,4 +1,5 @@
 import random
+import time
 import tzdata
 import ./model
 import ./samples
@@ -50,7 +51,8 @@ fn nudged(ride: Ride, edit rng: random.Rng) -> Ride {
 }
 
 fn as_sent(bill: Bill) -> Statement {
-  json.decode<Statement>(json.encode(statement_of(YearMonth { year: 1970, month: 1 }, bill)))
+  month = YearMonth { year: 1970, month: 1 }
+  json.decode<Statement>(json.encode(statement_of(month, bill, State {}.month_end(month, bill))))
 }
 
 test "after each ride, the statement that's sent covers the rides and adds up" (seed: u32) {
@@ -159,4 +161,31 @@ test "in any city, a pass is shown as valid for just as long as it would cover a
       expect shown == length or (shown < length and state.month_of(line.valid_until) > billed)
     }
   }
+}
+
+// St John's put its clocks back from 00:01 on 1 November 2009, at 02:31 in UTC, to 23:01.
+test "a pass lasts through an hour in which its month came back, if the bill has a ride then" {
+  (first_start, end) = each(
+    ("2009-11-01T02:00:00Z", "2009-11-01T02:30:00Z"),
+    ("2009-11-01T02:20:00Z", "2009-11-01T03:30:00Z"),
+    ("2009-11-01T02:40:00Z", "2009-11-01T03:30:00Z"),
+  )
+
+  october = YearMonth { year: 2009, month: 10 }
+  var state = State { time_zone: "America/St_Johns" }
+  state.tariffs.put(october, samples.city_tariff)
+  for i in 0..3 {
+    started_at = (time.parse(first_start) else panic("that's a time")) + i * 8m
+    _ = state.charge_ann(Ride { id: "{i}", started_at, ended_at: started_at })
+  }
+
+  [pass] = statement_for(state, october, "ann").passes else panic("she has earned one pass")
+  expect pass.valid_until == time.parse(end)
+}
+
+test "the calendar's first and last months have statements" {
+  month = each(YearMonth { year: 0, month: 1 }, YearMonth { year: 9999, month: 12 })
+  var state = State { time_zone: each("Pacific/Kiritimati", "Pacific/Pago_Pago") }
+  state.tariffs.put(month, samples.city_tariff)
+  expect statement_for(state, month, "ann").total_cents == 0
 }
