@@ -2036,6 +2036,32 @@ test "a pass ends when the next month begins, even if midnight comes twice or no
   })
 }
 
+const readme: [u8] = embed "../README.md"
+
+// Returns what README.md's table tells a dock to do about a refusal, or "" if it has no such row.
+fn advice_for(refusal: Reply) -> Text {
+  start = "| {refusal.status()} `{refusal.text_at("error")}` |"
+  readme.utf8_lossy().lines().first_where(line => line.starts_with(start)) else ""
+}
+
+test "a dock whose key is replaced is told to send its reports again, and each is charged once" {
+  with_server(() => {
+    (city, dock, ann) = (log_in("city"), new_dock("pier"), new_rider("ann"))
+    expect city.put("/tariffs/2026-11", usual_tariff).status() == 200
+    expect_charge(december_ride(dock, "a10", ann, "05T10:00"), 201, 300)
+
+    rekeyed = new_dock("pier")
+    refusal = december_ride(dock, "a12", ann, "05T12:00")
+    expect_refusal(refusal, 401, "bad_key")
+    expect_december(ann, 300, 0, [])
+    expect advice_for(refusal).contains("Send it again")
+
+    expect_charge(december_ride(rekeyed, "a10", ann, "05T10:00"), 200, 300)
+    expect_charge(december_ride(rekeyed, "a12", ann, "05T12:00"), 201, 300)
+    expect_december(ann, 600, 0, [])
+  })
+}
+
 // The next two tests find each route by themselves, including any that's added later.
 fn set_up_customer(name: Str) -> Customer {
   // The password is changed and then changed back, so that a copy of the first request works.
