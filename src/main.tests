@@ -1774,7 +1774,9 @@ test "voiding a ride makes room for one more in a full month" {
       == 800
 
     (last, later, latest) = (starts[999], "2026-11-20T10:00:00Z", "2026-11-21T10:00:00Z")
-    expect_refusal(report(dock, later, flo.id, later, 20m), 409, "too_many_rides")
+    refusal = report(dock, later, flo.id, later, 20m)
+    expect_refusal(refusal, 409, "too_many_rides")
+    expect advice_for(refusal).contains("Send it again")
     voided = correct(city, last, :void)
     expect_refund(voided, 201, 0)
     expect voided.text_at("month") == "2026-11"
@@ -2059,6 +2061,44 @@ test "a dock whose key is replaced is told to send its reports again, and each i
     expect_charge(december_ride(rekeyed, "a10", ann, "05T10:00"), 200, 300)
     expect_charge(december_ride(rekeyed, "a12", ann, "05T12:00"), 201, 300)
     expect_december(ann, 600, 0, [])
+  })
+}
+
+// What can keep a real ride from being charged. A full month has a test of its own.
+type Obstacle = revoked_key | slow_clock | no_prices | taken_id | wrong_rider | wrong_end
+
+test "a dock that follows README.md gets a refused ride charged in the end, once" {
+  obstacle = each(Obstacle.all)
+  with_scheme((pier, ann) => {
+    var dock = pier, id = "r", rider = ann.id, when = "2027-02-10T08:00:00Z", length = 20m
+    city = log_in("city")
+    match obstacle {
+      :revoked_key => _ = city.delete("/docks/pier/key")
+      :slow_clock => when = "2027-03-01T09:30:00Z"
+      :no_prices => when = "2026-12-10T08:00:00Z"
+      :taken_id => _ = report(dock, id, new_rider("bo").id, when)
+      :wrong_rider => rider = "nobody"
+      :wrong_end => length = -1m
+    }
+
+    advice = advice_for(report(dock, id, rider, when, length))
+    is_reports_fault = obstacle is :taken_id | :wrong_rider | :wrong_end
+    expect advice.contains(if is_reports_fault { "Mend it" } else { "Send it again" })
+
+    match obstacle {
+      :revoked_key => dock = new_dock("pier")
+      :slow_clock => wait(1h)
+      :no_prices => _ = city.put("/tariffs/2026-12", usual_tariff)
+      :taken_id => id = "another"
+      :wrong_rider => rider = ann.id
+      :wrong_end => length = 20m
+    }
+
+    for status in [201, 200] {
+      expect_charge(report(dock, id, rider, when, length), status, 300)
+    }
+
+    expect ann.client.get("/me/bills/{when[..7]}").int_at("total_cents") == 300
   })
 }
 
