@@ -45,6 +45,27 @@ Her four rides are charged 300, 300, 200 and 0 cents, and her bill shows a day p
     done
     curl $api/me/bills/2026-12 --oauth2-bearer $(echo $ann | field token)
 
+## What a dock has to do
+
+**Keep each report until it has a receipt,** which is a 201, or a 200 for a repeat. The service keeps no
+refused report, so a ride that the dock drops is never charged. Sending the same report again is always
+safe, with any dock's key and however late. A ride's `id` has to be unique across all docks, and the same
+each time that it's reported, so start it with the dock's name.
+
+| Reply | What to do |
+|-|-|
+| None, 408, 429 or any 5xx | Send it again later, and wait longer after each try |
+| 401 `bad_key` | Send it again once the dock has its new key. The old one ends as soon as it's replaced or revoked, even for reports that are under way |
+| 422 `in_future` | Send it again once the server's clock has passed the ride's end |
+| 409 `no_tariff` | Send it again once the operator has set prices for the ride's month |
+| 409 `too_many_rides` | Send it again once the operator has voided a ride in that rider's month |
+| 409 `id_in_use` | Mend it first. If the id was used for a different ride, give this one a new id. If it's the same ride with other times, it has been charged, and a new id would charge it twice |
+| 422 `unknown_rider` | Mend it first, with the `id` that the rider got on joining |
+| 400 `bad_length` | Mend it first, with the ride's real start and end |
+| Any other | Keep it, and tell the operator. Send it again once the cause is mended |
+
+A report that's waiting for one of these shouldn't hold up the others, since their order changes no total.
+
 ## Finding the highest bills
 
 Before collecting a month, the operator gets its ten highest bills:
@@ -102,9 +123,7 @@ up `DATA` before you upgrade if you may want to go back.
 | `GET /bills/:month?order=&from=&limit=` | Operator | Each rider's total, refunds and number of rides that stand, by id or with `order=highest` by total. Another order gets 400 `bad_order`. Pass a page's `next` as `from`, with the same `order`. Any other gets 400 `bad_from` |
 | `GET /healthz` | Anyone | Whether the server is ready |
 
-A refusal looks like `{"error": "id_in_use", "message": "…"}`. A dock that gets no reply, a 5xx or
-`in_future` should send the same report again later. A ride's `id` has to be unique across all docks,
-and the same each time that it's reported, so start it with the dock's name.
+A refusal looks like `{"error": "id_in_use", "message": "…"}`.
 
 **Keys that were issued before `GET /docks` was added can't be listed.** They still work, and can be
 revoked by the dock's name. To get such a dock listed, issue it a new key.
@@ -126,15 +145,18 @@ revoked by the dock's name. To get such a dock listed, issue it a new key.
    has made so many keys that the list gets 503, restart with a higher `STET_MEMORY`.
 4. **If the leak may be older than that list,** look for `POST /docks/:dock/key` in the log's `audit`
    lines, which name each dock that was given a key.
-5. **Check the prices** of the coming months, which the thief could have set.
-6. **Void the thief's rides.** Check the bills before you collect them, and send `POST /corrections` for
+5. **Give each of your docks its new key, and have it send again every report that has no receipt.** Its
+   reports have been getting 401 since you or the thief ended its old key, and those rides aren't charged
+   until it does. Any that were charged already get their first receipt.
+6. **Check the prices** of the coming months, which the thief could have set.
+7. **Void the thief's rides.** Check the bills before you collect them, and send `POST /corrections` for
    each ride that a stolen key made up. It may be in any month that has prices, however old. If such
    rides filled a rider's month, have the docks send the refused reports again. If one took a real
    ride's id, that ride needs a new one.
-7. **Look for the thief's corrections.** The log's `audit` lines for `POST /corrections` say when any
+8. **Look for the thief's corrections.** The log's `audit` lines for `POST /corrections` say when any
    were sent, but not for which rides. So read the `corrections` on each bill, in old months too, for a
    `made_at` that you can't account for. Don't go by `refunded_cents` alone, since a refund may be 0.
-8. **Charge those rides again,** since a correction can't be undone. Have a dock report a voided ride
+9. **Charge those rides again,** since a correction can't be undone. Have a dock report a voided ride
    under a new id. If the thief shortened one, void it first, and have it reported with its real end,
    which is its `reported_ended_at` unless you'd corrected that. The thief's `reason` stays on the bill,
    so tell the rider to ignore it.
@@ -220,6 +242,8 @@ in the list is only added, altered or removed to match its key. [8]
   clock that's set back and power failures are compared with a plain list.
 - That a ride is free for as long as a pass is shown as valid, with drawn rides at a month's end in drawn
   time zones. [13]
+- That a ride is charged once if its dock does as the table above says, for each refusal that it names by
+  its code.
 - That a rider with no rides gets an empty statement, or is refused if the month has no prices.
 - That the operator's plain list of totals is right, that `order=highest` sends the ranking's page, and
   that the `rides` and `refunded_cents` in either are right.
