@@ -2102,6 +2102,28 @@ test "a dock that follows README.md gets a refused ride charged in the end, once
   })
 }
 
+test "the operator alone lists each month for which prices were set" {
+  with_server(() => {
+    city = log_in("city")
+    empty = city.get("/tariffs")
+    expect empty.status() == 200 and empty.body == `{"months":[]}`
+
+    for month in ["2026-11", "2029-07", "2028-01", "1999-01", "2029-07"] {
+      expect city.put("/tariffs/{month}", usual_tariff).status() == 200
+    }
+
+    expect city.put("/tariffs/2026-12", usual_tariff).status() == 409
+    for _ in 0..2 {
+      expect city.get("/tariffs").body == `{"months":["1999-01","2026-11","2028-01","2029-07"]}`
+      kill()
+      start([])
+    }
+
+    expect [sign_up("ann"), new_dock("pier"), anonymous()].map(it => it.get("/tariffs").status())
+      == [403, 401, 401]
+  })
+}
+
 // The next two tests find each route by themselves, including any that's added later.
 fn set_up_customer(name: Str) -> Customer {
   // The password is changed and then changed back, so that a copy of the first request works.
