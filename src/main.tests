@@ -2124,6 +2124,66 @@ test "the operator alone lists each month for which prices were set" {
   })
 }
 
+// A scene begins in March 2027. These are in order.
+table DrawnMonth | text: Str | has_begun: Bool {
+  first          | "0000-01" | true
+  long_ago       | "1999-01" | true
+  last_month     | "2027-02" | true
+  this_month     | "2027-03" | true
+  next_month     | "2027-04" | false
+  autumn         | "2027-10" | false
+  far_off        | "2029-07" | false
+  last           | "9999-12" | false
+}
+
+type PriceStep = set(DrawnMonth, is_dearer: Bool) | restart
+type PriceSteps = List<PriceStep> where it.size <= 12
+
+fn priced_months(operator: TestClient) -> List<Text> {
+  listed = operator.get("/tariffs")
+  expect listed.status() == 200
+  List.filled_by(listed.int_at("months.size"), i => listed.text_at("months.{i}"))
+}
+
+test "whatever prices a thief sets, the operator finds them and mends those to come" (
+  steps: PriceSteps,
+) {
+  set_time_limit(120s)
+  with_server(() => {
+    (city, thief) = (log_in("city"), log_in("city"))
+    var accepted = List<DrawnMonth>()
+    for step in steps {
+      match step {
+        :set(month, is_dearer) => {
+          prices = if is_dearer { dearer_tariff } else { usual_tariff.replace("300", "1") }
+          if thief.put("/tariffs/{month.text}", prices).status() == 200 { accepted.push(month) }
+        }
+        :restart => {
+          power_loss()
+          start([])
+        }
+      }
+
+      expect priced_months(city)
+        == DrawnMonth.all.filter(month => accepted.has(month)).map(month => "{month.text}")
+    }
+
+    // No ride can be older than the first month in the list.
+    listed = priced_months(city)
+    for month in DrawnMonth.all {
+      expect (anonymous().get("/tariffs/{month.text}").status() == 200)
+        == (listed.first() is some(oldest) and oldest <= month.text)
+    }
+
+    // These are README.md's steps.
+    for month in ["2027-04"] + listed.filter(month => month > "2027-04") {
+      expect city.put("/tariffs/{month}", usual_tariff).status() == 200
+    }
+
+    expect DrawnMonth.all.all(month => month.has_begun or single_fare_in(month.text) == 300)
+  })
+}
+
 // The next two tests find each route by themselves, including any that's added later.
 fn set_up_customer(name: Str) -> Customer {
   // The password is changed and then changed back, so that a copy of the first request works.
