@@ -49,6 +49,7 @@ A rider's, of a statement:
 ## Other rules
 - A charge or a refund is an entry in the rider's bill for the month. No money moves here.
 - A tariff has one price for extra minutes, whichever fare or pass the ride is on.
+- A month is in `GET /tariffs` for good once prices are set for it, even if they're the month before's.
 - A month's prices are fixed once it has begun, even if they're a mistake.
 - The dock's id alone says whether two reports are one ride. So the same journey under a new id is a
   second ride, and one isn't charged if another dock has used its id.

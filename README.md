@@ -112,6 +112,7 @@ up `DATA` before you upgrade if you may want to go back.
 |-|-|-|
 | `POST /join`, `/login`, `/logout` | Anyone | Accounts. Joining returns the rider's `id`, which docks use |
 | `POST /password` | Rider or operator | Takes `password` and `new_password`, ends all of the account's tokens, and returns a new one |
+| `GET /tariffs` | Operator | Each month for which prices were set, past or future, oldest first, as `{"months": ["2026-11", …]}` |
 | `GET /tariffs/:month` | Anyone | The prices in force that month |
 | `PUT /tariffs/:month` | Operator | Sets the prices from that month on |
 | `GET /docks` | Operator | Each dock that has a working key, and when that was issued |
@@ -148,9 +149,14 @@ revoked by the dock's name. To get such a dock listed, issue it a new key.
 5. **Give each of your docks its new key, and have it send again every report that has no receipt.** Its
    reports have been getting 401 since you or the thief ended its old key, and those rides aren't charged
    until it does. Any that were charged already get their first receipt.
-6. **Check the prices** of the coming months, which the thief could have set.
+6. **Put the coming months' prices right,** before the next month begins. `GET /tariffs` lists every month
+   for which prices were set, however far off. Read each with `GET /tariffs/:month`, and `PUT` your own
+   prices for each wrong one that hasn't begun. If this month's are the thief's, set next month's too. A
+   month stays in the list, and its prices outlast any that you later set for an earlier month. So go
+   through the list whenever you change your prices.
 7. **Void the thief's rides.** Check the bills before you collect them, and send `POST /corrections` for
-   each ride that a stolen key made up. It may be in any month that has prices, however old. If such
+   each ride that a stolen key made up. It may be in any month from the first in `GET /tariffs` until now,
+   listed or not, and the thief may have set prices for one that's older than any of yours. If such
    rides filled a rider's month, have the docks send the refused reports again. If one took a real
    ride's id, that ride needs a new one.
 8. **Look for the thief's corrections.** The log's `audit` lines for `POST /corrections` say when any
@@ -244,6 +250,8 @@ in the list is only added, altered or removed to match its key. [8]
   time zones. [13]
 - That a ride is charged once if its dock does as the table above says, for each refusal that it names by
   its code.
+- That `GET /tariffs` has just the months for which prices were set, with drawn prices and restarts, and
+  that only the operator can read it.
 - That a rider with no rides gets an empty statement, or is refused if the month has no prices.
 - That the operator's plain list of totals is right, that `order=highest` sends the ranking's page, and
   that the `rides` and `refunded_cents` in either are right.

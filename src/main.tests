@@ -2203,11 +2203,18 @@ fn set_up_customer(name: Str) -> Customer {
   _ = city.get("{ranked}&from={city.get("{ranked}&limit=1").text_at("next")}")
   _ = city.get("/bills/2027-02/{rider.id}")
   _ = city.put("/tariffs/2027-06", dearer_tariff)
+  _ = city.get("/tariffs")
   Customer {
     people: [rider.client],
     leavers: [(spare, spare.new_request("POST", "/logout", ""))],
     staff: [city],
-    staff_only: ["/bills/*", "/docks/*", "POST /corrections", "PUT /tariffs/:month"],
+    staff_only: [
+      "/bills/*",
+      "/docks/*",
+      "POST /corrections",
+      "GET /tariffs",
+      "PUT /tariffs/:month",
+    ],
   }
 }
 
