@@ -2184,6 +2184,66 @@ test "whatever prices a thief sets, the operator finds them and mends those to c
   })
 }
 
+test "the first page fixes who is listed and in what order, and each row has its present figures" {
+  with_server(() => {
+    (city, dock) = (log_in("city"), new_dock("pier"))
+    expect city.put("/tariffs/2026-11", usual_tariff).status() == 200
+    var riders = List<Rider>()
+    for (name, length) in [("ann", 100m), ("bo", 90m), ("cy", 60m), ("di", 20m)] {
+      riders.push(new_rider(name))
+      _ = december_ride(dock, name, riders[riders.size - 1], "05T10:00", length)
+    }
+
+    first = city.get("{highest}&limit=1")
+    expect rows_in(first, riders) == "Ann 1 1000 0"
+    rest = "{highest}&from={first.text_at("next")}"
+    expect_refund(correct(city, "bo", :void), 201, 900)
+    expect_charge(december_ride(dock, "bo again", riders[1], "05T10:00", 80m), 201, 800)
+    expect rows_in(city.get(rest), riders) == "Bo 1 800 900; Cy 1 600 0; Di 1 300 0"
+    expect city.get(rest).json_at("next") == "null"
+
+    expect_refund(correct(city, "ann", :void), 201, 1000)
+    expect_charge(december_ride(dock, "di again", riders[3], "10T10:00", 3 * day), 201, 43_200)
+    riders.push(new_rider("ed"))
+    expect_charge(december_ride(dock, "ed", riders[4], "10T10:00"), 201, 300)
+    kill()
+    start([])
+    expect rows_in(city.get(rest), riders) == "Bo 1 800 900; Cy 1 600 0; Di 2 43500 0"
+    expect city.get(rest).json_at("next") == "null"
+    expect rows_in(city.get(highest), riders)
+      == "Di 2 43500 0; Bo 1 800 900; Cy 1 600 0; Ed 1 300 0; Ann 0 0 1000"
+  })
+}
+
+test "230 pages show each rider once, while eight corrections are made during each" {
+  set_time_limit(5m)
+  with_server(() => {
+    (city, dock) = (log_in("city"), new_dock("pier"))
+    expect city.put("/tariffs/2026-11", usual_tariff).status() == 200
+    riders = List.filled_by(230, i => {
+      wait(5m)  // Joining has a rate limit.
+      rider = new_rider("rider{i}")
+      expect december_ride(dock, "{i}", rider, "05T10:00", (1000 + 10 * i) * 1m).status() == 201
+      rider
+    })
+
+    started_at = time.parse(in_december("05T10:00")) else panic("that's a time")
+    var from = ""
+    for turn, rider in riders.reversed() {
+      address = "{highest}&limit=1&from={from}"
+      replies = tasks.map_index(9, i => {
+        if i == 8 { return city.get(address) }
+        correct(city, "{i}", :end_at(started_at + (999 + 10 * i - turn) * 1m))
+      })
+
+      expect replies[..8].all(reply => reply.status() == 201)
+      page = replies[8]
+      expect page.status() == 200 and column(page, "bills", "rider") == [rider.id]
+      if turn < 229 { from = page.text_at("next") } else { expect page.json_at("next") == "null" }
+    }
+  })
+}
+
 // The next two tests find each route by themselves, including any that's added later.
 fn set_up_customer(name: Str) -> Customer {
   // The password is changed and then changed back, so that a copy of the first request works.
