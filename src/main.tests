@@ -1930,36 +1930,37 @@ test "a correction with the clock set back ends a `next`, and shows nobody twice
   })
 }
 
-// Returns the riders on each page in turn, and whether the last page was reached.
-fn walk_highest(city: TestClient) -> (List<Text>, Bool) {
+// Returns the riders on each page in turn.
+fn walk_highest(city: TestClient) -> List<Text> {
   var shown = List<Text>(), from = ""
   loop {
     page = city.get("{highest}&limit=2&from={from}")
-    if page.status() != 200 {
-      expect_refusal(page, 400, "bad_from")
-      return (shown, false)
-    }
-
+    expect page.status() == 200
     shown += column(page, "bills", "rider")
-    if page.json_at("next") == "null" { return (shown, true) }
+    if page.json_at("next") == "null" { return shown }
     from = page.text_at("next")
   }
 }
 
-test "pages that race with corrections show nobody twice" {
+test "pages that race with corrections and rides show each rider once" {
   set_time_limit(120s)
-  queues = each<List<List<Text>>>([["b", "e"]], [["b"], ["e"]])
-  with_december((city, _, riders) => {
+  queues = each<List<List<Text>>>([["b", "e"]], [["b"], ["e"]], [["b"], ["new"]])
+  with_december((city, dock, riders) => {
     walks = simulate(only: [], () => tasks.map_index(queues.size + 1, i => {
       ids = queues.get(i) else return some(walk_highest(city))
-      for id in ids { expect correct(city, id, :void).status() == 201 }
+      for id in ids {
+        if id == "new" {
+          expect_charge(december_ride(dock, id, riders[3], "20T10:00", 3 * day), 201, 43_200)
+        } else {
+          expect correct(city, id, :void).status() == 201
+        }
+      }
+
       none
     }))
 
-    // Only corrections that are sent together can be saved out of order, and so end a `next`.
-    (shown, is_whole) = walks[queues.size] else panic("the last task walks")
-    expect Set.of(shown).size == shown.size and (is_whole or queues.size > 1)
-    if is_whole { expect shown.sorted() == riders[..6].map(rider => rider.id) }
+    shown = walks[queues.size] else panic("the last task walks")
+    expect shown.sorted() == riders[..6].map(rider => rider.id)
   })
 }
 
@@ -2241,6 +2242,85 @@ test "230 pages show each rider once, while eight corrections are made during ea
       expect page.status() == 200 and column(page, "bills", "rider") == [rider.id]
       if turn < 229 { from = page.text_at("next") } else { expect page.json_at("next") == "null" }
     }
+  })
+}
+
+type WalkStep =
+  | turn_page(Limit)
+  | read_again(which: u8, limit: Limit)
+  | ride(rider: u8, length: u8)
+  | correct(ride: u8, is_void: Bool)
+  | set_clock(is_back: Bool)
+  | restart
+
+type WalkSteps = List<WalkStep> where it.size <= 24
+
+// A `from`, and the riders whom the first page left to come after it.
+data Place { from: Text, to_come: List<Text> }
+
+// Returns each rider's row of the plain list, as JSON.
+fn present_rows(city: TestClient) -> Map<Text, Text> {
+  plain = city.get("/bills/2026-12")
+  var rows = Map<Text, Text>()
+  for i, rider in column(plain, "bills", "rider") { rows[rider] = plain.json_at("bills.{i}") }
+  rows
+}
+
+fn first_place(city: TestClient) -> Place {
+  plain = city.get("/bills/2026-12")
+  (riders, totals) = (column(plain, "bills", "rider"), int_column(plain, "bills", "total_cents"))
+  ranked = List.filled_by(riders.size, i => (-totals[i], riders[i])).sorted()
+  Place { from: "", to_come: ranked.map(it => it.1) }
+}
+
+// Checks the page at that place, and returns the next place unless it's the last.
+fn expect_page(city: TestClient, place: Place, limit: Int) -> Place? {
+  (page, rows) = (city.get("{highest}&limit={limit}&from={place.from}"), present_rows(city))
+  expect page.status() == 200
+  expect column(page, "bills", "rider") == place.to_come.first_items(limit)
+  for i, rider in place.to_come.first_items(limit) {
+    expect page.json_at("bills.{i}") == rows.get(rider)
+  }
+
+  expect (page.json_at("next") == "null") == (place.to_come.size <= limit)
+  if place.to_come.size <= limit { return none }
+  Place { from: page.text_at("next"), to_come: place.to_come[limit..] }
+}
+
+test "whatever happens between pages, they follow the totals as the first page found them" (
+  steps: WalkSteps,
+) {
+  set_time_limit(120s)
+  with_december((city, dock, riders) => {
+    var ids: List<Text> = ["a10", "a12", "b", "c", "d", "e"]
+    var places: List<Place> = [expect_page(city, first_place(city), 1) else panic("there are more")]
+    for turn, step in steps {
+      match step {
+        :turn_page(limit) => {
+          // After the last page, the operator begins again.
+          next = expect_page(city, places[places.size - 1], limit)
+            else expect_page(city, first_place(city), limit)
+          places.push(next else panic("there are more"))
+        }
+        :read_again(which, limit) => _ = expect_page(city, places[Int(which) % places.size], limit)
+        :ride(rider, length) => {
+          ids.push("ride {turn}")
+          (who, minutes) = (riders[Int(rider) % riders.size], Int(length) % 6 * 20m)
+          expect december_ride(dock, "ride {turn}", who, "10T10:00", minutes).status() == 201
+        }
+        :correct(ride, is_void) => {
+          fix = if is_void { Fix.void } else { end_at(in_december("10T10:{59 - turn}")) }
+          expect correct(city, ids[Int(ride) % ids.size], fix).status() is 200 | 201 | 409
+        }
+        :set_clock(is_back) => move_clock(if is_back { -1h } else { 1h })
+        :restart => {
+          power_loss()
+          start([])
+        }
+      }
+    }
+
+    for place in places { _ = expect_page(city, place, 1000) }
   })
 }
 
