@@ -1,6 +1,6 @@
 // One rider's charges and refunds for one month.
 import server/store
-import ./entries { BadCorrection, Charge, Correction, Fix, Refund }
+import ./entries { BadCorrection, Charge, Correction, Fix, Refund, Serial }
 import ./cover { HeldPass, Ride }
 import ./promise
 import ./search
@@ -129,6 +129,16 @@ pub fn Bill.total_cents(self) -> Int {
   Int(@charges.sum(charge => i128(charge.cents)) - @refunds.sum(refund => i128(refund.cents)))
 }
 
+// Returns the total as it was once the entry with that serial had been saved, or none if the
+// month's first ride hadn't been charged by then.
+pub fn Bill.total_as_of(self, serial: Serial) -> Int? {
+  if @charges.all(charge => charge.serial > serial) { return none }
+
+  charged = @charges.sum(charge => if charge.serial <= serial { i128(charge.cents) } else { 0 })
+  refunded = @refunds.sum(refund => if refund.serial <= serial { i128(refund.cents) } else { 0 })
+  Int(charged - refunded)
+}
+
 pub fn Bill.refunded_cents(self) -> Int { @refunds.sum(refund => refund.cents) }
 
 pub fn Bill.standing_count(self) -> Int {
@@ -211,11 +221,14 @@ pub fn Bill.quote(self, ride: Ride) -> Quote {
 }
 
 // This is `with_ride`, but it only has to search again if the bill has changed since the quote.
-pub fn Bill.with_quote(self, quote: Quote) -> Bill {
+// A new charge gets the serial.
+pub fn Bill.with_quote(self, quote: Quote, serial: Serial) -> Bill {
   claim if succeeds { result.follows(self, quote.ride) }
   claim if @accepts(quote.ride) { succeeds }
 
-  if self == quote.before { quote.after } else { @with_ride(quote.ride) }
+  var bill = if self == quote.before { quote.after } else { @with_ride(quote.ride) }
+  if bill.charges.size > @charges.size { bill.charges[@charges.size].serial = serial }
+  bill
 }
 
 // This is the `earlier` bill with one more refund, for `correction`, which has changed its own ride
@@ -241,9 +254,7 @@ pub spec fn Bill.keeps_entries_of(self, earlier: Bill) -> Bool {
   @tariff == earlier.tariff
     and earlier.refunds.is_prefix_of(@refunds)
     and @charges.size == earlier.charges.size
-    and every i, was in earlier.charges {
-      @charges[i].ride == was.ride and @charges[i].cents == was.cents
-    }
+    and every i, was in earlier.charges { @charges[i].keeps(was) }
 }
 
 // This is what `correction` makes of the `earlier` bill. A repeat changes nothing.
@@ -302,10 +313,12 @@ pub fn Bill.quote_refund(self, correction: Correction) -> RefundQuote {
 }
 
 // This is `with_correction`, but it only has to search again if the bill has changed since the
-// quote.
-pub fn Bill.with_refund_quote(self, quote: RefundQuote) -> Bill {
+// quote. A new refund gets the serial.
+pub fn Bill.with_refund_quote(self, quote: RefundQuote, serial: Serial) -> Bill {
   claim if succeeds { result.follows_correction(self, quote.correction) }
   claim if @allows(quote.correction) { succeeds }
 
-  if self == quote.before { quote.after } else { @with_correction(quote.correction) }
+  var bill = if self == quote.before { quote.after } else { @with_correction(quote.correction) }
+  if bill.refunds.size > @refunds.size { bill.refunds[@refunds.size].serial = serial }
+  bill
 }

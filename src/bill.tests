@@ -63,8 +63,8 @@ test "late and repeated reports lead to the same total and passes" (seed: u32) {
 test "a quote that's out of date is priced again" {
   (one, two, three) = (ride(1h, 10), ride(2h, 10), ride(3h, 10))
   quote = bill_of(city_tariff, [one]).quote(three)
-  expect bill_of(city_tariff, [one]).with_quote(quote).total_cents() == 600
-  expect bill_of(city_tariff, [one, two]).with_quote(quote).total_cents() == 800
+  expect bill_of(city_tariff, [one]).with_quote(quote, 1).total_cents() == 600
+  expect bill_of(city_tariff, [one, two]).with_quote(quote, 1).total_cents() == 800
 }
 
 test "a refund may be nothing, or more than the ride was charged" {
@@ -122,6 +122,25 @@ test "after each report or correction, the total is the least for the rides that
 test "a refund's quote that's out of date is priced again" {
   (one, two, three) = (ride(1h, 10), ride(2h, 10), ride(3h, 10))
   quote = bill_of(city_tariff, [one]).quote_refund(correction(one, :void))
-  expect bill_of(city_tariff, [one]).with_refund_quote(quote).refunded_cents() == 300
-  expect bill_of(city_tariff, [one, two, three]).with_refund_quote(quote).refunded_cents() == 200
+  expect bill_of(city_tariff, [one]).with_refund_quote(quote, 1).refunded_cents() == 300
+  expect bill_of(city_tariff, [one, two, three]).with_refund_quote(quote, 1).refunded_cents() == 200
+}
+
+test "a bill knows what its total was as of each serial" (seed: u32) {
+  var rng = random.new(seed)
+  (tariff, rides) = (model.any_tariff(edit rng), model.any_rides(edit rng))
+  events = model.any_events(edit rng, rides)
+  var bill = Bill(tariff)
+  for done, event in events {
+    bill = match event {
+      :report(reported) => bill.with_quote(bill.quote(reported), done + 1)
+      :correct(wrong, fix) =>
+        bill.with_refund_quote(bill.quote_refund(correction(wrong, fix)), done + 1)
+    }
+  }
+
+  expect bill.total_as_of(0) is none
+  for serial in 1..=events.size {
+    expect bill.total_as_of(serial) == model.least_total(tariff, model.standing(events[..serial]))
+  }
 }

@@ -119,7 +119,9 @@ fn save_correction(edit state: State, quote: RefundQuote) -> (Bool, Answer) {
   if answer_for(state, ride_id, fix) is some(first) { return (false, first) }
 
   (key, current) = bill_with(state, ride_id) else fail refused(:unknown_ride)
-  state.bills.put(key, current.with_refund_quote(quote) catch bad { fail refused(bad) })
+  serial = state.last_serial + 1
+  state.bills.put(key, current.with_refund_quote(quote, serial) catch bad { fail refused(bad) })
+  state.last_serial = serial
   (true, answer_for(state, ride_id, fix) else panic("the correction is on the bill"))
 }
 

@@ -1,10 +1,19 @@
 // The entries on a bill: a charge for each ride, and a refund for each correction of one.
 import ./cover { Ride, RideId }
 
+// An entry's place in the order that all bills' entries were saved, which a clock can't be trusted
+// to tell. It's 0 until the entry is saved, and in one that's older than serials.
+pub type Serial = Int
+
 // `cents` is what the rider was charged when `ride` was reported, and neither ever changes. The
-// other fields are what its corrections come to, so that pricing needn't search through those.
-pub data Charge { ride: Ride, cents: Int, corrected_end: Moment? = none, is_void: Bool = false }
-  where ride.started_at <= (corrected_end else ride.ended_at) <= ride.ended_at
+// next two fields are what its corrections come to, so that pricing needn't search through those.
+pub data Charge {
+  ride: Ride,
+  cents: Int,
+  corrected_end: Moment? = none,
+  is_void: Bool = false,
+  serial: Serial = 0,
+} where ride.started_at <= (corrected_end else ride.ended_at) <= ride.ended_at
 
 pub type Fix = void | end_at(Moment)
 pub type Reason = Text where 1 <= it.size <= 200
@@ -12,7 +21,7 @@ pub type Reason = Text where 1 <= it.size <= 200
 pub data Correction { ride_id: RideId, fix: Fix, reason: Reason, made_at: Moment }
 
 // `cents` is how far the bill's total fell when the correction was made.
-pub data Refund { correction: Correction, cents: Int }
+pub data Refund { correction: Correction, cents: Int, serial: Serial = 0 }
 
 pub type BadCorrection = unknown_ride | voided | bad_length | not_shorter
 
@@ -39,9 +48,14 @@ pub spec fn Charge.heeds(self, fix: Fix) -> Bool {
   }
 }
 
+// It has the parts of the `earlier` charge that no correction changes.
+pub spec fn Charge.keeps(self, earlier: Charge) -> Bool {
+  @ride == earlier.ride and @cents == earlier.cents and @serial == earlier.serial
+}
+
 // This is the `earlier` charge with that fix, and no other change.
 pub spec fn Charge.is_fixed_from(self, earlier: Charge, fix: Fix) -> Bool {
-  earlier.allows(fix) and @ride == earlier.ride and @cents == earlier.cents and match fix {
+  earlier.allows(fix) and @keeps(earlier) and match fix {
     :void => @is_void and @corrected_end == earlier.corrected_end
     :end_at(end) => not @is_void and @corrected_end == end
   }

@@ -132,11 +132,13 @@ fn save_charge(edit state: State, rider: Text, quote: Quote) -> (Bool, Receipt) 
 
   ride = quote.ride
   (key, current) = bill_to_charge(state, rider, ride)
-  bill = current.with_quote(quote) catch refusal { fail refused(refusal) }
+  serial = state.last_serial + 1
+  bill = current.with_quote(quote, serial) catch refusal { fail refused(refusal) }
   is_new = not state.billed_rides.has(ride.id)
   if is_new {
     state.bills.put(key, bill)
     state.billed_rides.insert(ride.id, key)
+    state.last_serial = serial
   }
 
   made = bill.charge_for(ride.id) else panic("the ride is on the bill")

@@ -8,6 +8,7 @@ import server/api_keys
 import server/saved_state { Tx }
 import server/store
 import ./bill { Bill }
+import ./entries { Serial }
 import ./tariff { Tariff }
 
 pub const operator_role = 1
@@ -22,6 +23,9 @@ pub type State {
   pub tariffs: store.Table<YearMonth, Tariff> = store.Table(),
 
   pub bills: store.Table<BillKey, Bill> = store.Table(),
+
+  // That of the latest charge or refund, on any bill.
+  pub last_serial: Serial = 0,
 
   // Which bill each ride is on, by the ride's id.
   pub billed_rides: store.Table<Text, BillKey> = store.Table(),
@@ -184,7 +188,7 @@ pub State is saved_state.Stored {
   // This runs after every change, whichever route made it. If a rule is broken, nothing is saved.
   fn rules(before: State, after: State, edit tx: Tx) {
     // A new table won't compile until it's listed here.
-    State { time_zone, tariffs, bills, billed_rides, docks } = after
+    State { time_zone, tariffs, bills, last_serial, billed_rides, docks } = after
 
     by_operator = tariffs.all_changes(before.tariffs, (_, _, _) => tx.role >= operator_role)
     tx.guard_rule("only the operator sets prices", by_operator)
@@ -228,6 +232,14 @@ pub State is saved_state.Stored {
     kept_refunds = tx.keeps_rule("a correction never changes once it's made", refunds_kept)
     proved require kept_refunds
 
+    in_order = last_serial >= before.last_serial
+      and bills.all_changes(before.bills, (_, was, now) => {
+        new_bill = now else return true
+        has_new_serials(was, new_bill, before.last_serial, last_serial)
+      })
+
+    tx.guard_rule("a new charge or refund has a new serial", in_order)
+
     // A bill can't have an id twice, so this only has to keep other bills from having it too.
     on_one_bill = bills.all_changes(before.bills, (key, _, now) => {
       new_bill = now else return true
@@ -259,10 +271,18 @@ fn is_corrected(was: Bill?, now: Bill?) -> Bool {
 
 fn keeps_charges(was: Bill, now: Bill) -> Bool {
   was.charges.size <= now.charges.size and every i, charge in was.charges {
-    now.charges[i].ride == charge.ride and now.charges[i].cents == charge.cents
+    now.charges[i].ride == charge.ride
+      and now.charges[i].cents == charge.cents
+      and now.charges[i].serial == charge.serial
   }
 }
 
 fn keeps_refunds(was: Bill, now: Bill) -> Bool {
   was.refunds.size <= now.refunds.size and now.refunds[..was.refunds.size] == was.refunds
+}
+
+fn has_new_serials(was: Bill?, now: Bill, previous: Serial, last: Serial) -> Bool {
+  (old_charges, old_refunds) = (was?.charges.size else 0, was?.refunds.size else 0)
+  (every i in old_charges..now.charges.size { previous < now.charges[i].serial <= last })
+    and every i in old_refunds..now.refunds.size { previous < now.refunds[i].serial <= last }
 }

@@ -46,10 +46,14 @@ test "the time zone never changes once there are prices" {
 const anns_ride = samples.ride(0h, 10)
 const next_ride = samples.ride(1h, 10)
 
+// Puts a bill with just these rides in place of any that the rider has. A ride that's already in
+// its place keeps its serial.
 fn put_bill(edit state: State, rider: Str, rides: [cover.Ride]) {
+  stored = state.bills.get((march, rider)) else Bill(flat_tariff(300))
   var bill = Bill(flat_tariff(300))
-  for ride in rides {
-    bill = bill.with_ride(ride)
+  for at, ride in rides {
+    state.last_serial += 1
+    bill = bill.with_quote(bill.quote(ride), stored.charges.get(at)?.serial else state.last_serial)
     if not state.billed_rides.has(ride.id) { state.billed_rides.put(ride.id, (march, rider)) }
   }
 
@@ -80,7 +84,9 @@ test "a charge never changes once it's made" {
 
 fn void_ride(edit state: State, ride: cover.Ride) {
   bill = state.bills.get((march, "ann")) else panic("she has a bill")
-  state.bills.put((march, "ann"), bill.with_correction(samples.correction(ride, :void)))
+  quote = bill.quote_refund(samples.correction(ride, :void))
+  state.last_serial += 1
+  state.bills.put((march, "ann"), bill.with_refund_quote(quote, state.last_serial))
 }
 
 fn billed_state() -> State {
@@ -116,6 +122,33 @@ test "a correction never changes once it's made" {
   if each(true, false) { void_ride(edit after, next_ride) }
   saved_state.run_rules(before, after, edit tx)
   expect tx.broken_rule is not none
+}
+
+test "a new charge or refund has a new serial" {
+  (serial, last_serial) = (each(0..4), each(0..4))
+  is_new = 1 < serial <= last_serial
+  before = billed_state()
+  bill = before.bills.get((march, "ann")) else panic("she has a bill")
+  expect is_new == may_edit_bills("key:pier", state => {
+    state.bills.put((march, "ann"), bill.with_quote(bill.quote(next_ride), serial))
+    state.billed_rides.put(next_ride.id, (march, "ann"))
+    state.last_serial = last_serial
+  })
+
+  quote = bill.quote_refund(samples.correction(anns_ride, :void))
+  expect is_new == is_allowed(before, operator_role, state => {
+    state.bills.put((march, "ann"), bill.with_refund_quote(quote, serial))
+    state.last_serial = last_serial
+  })
+}
+
+test "a serial never changes, and is never used again" {
+  expect not may_edit_bills("key:pier", state => state.last_serial = 0)
+  expect not may_edit_bills("key:pier", state => {
+    empty = Bill(flat_tariff(300))
+    state.bills.put((march, "ann"), empty.with_quote(empty.quote(anns_ride), 2))
+    state.last_serial = 2
+  })
 }
 
 test "a ride is on one bill only" {
