@@ -1,9 +1,6 @@
 # Notes
 
 ## Open questions about the spec
-- With `order=highest`, where does a rider belong whose total is corrected after their page was read?
-  By their total they'd be on a later page too, which rule 9 forbids. Here the later pages leave them
-  out, and a new first page ranks them afresh.
 - When does a pass end if the clocks go back from just after the month's end into it, as they last did in
   Newfoundland in 2009? Rules 5 and 13 then clash. Here it's the first midnight, unless the bill has a ride
   that stands in the repeated time, and then it's the second. A pass that spans the change is then shown as
@@ -39,7 +36,8 @@ Both of theirs:
 
 The operator's, of a month's totals:
 
-11. With `order=highest`, the first page has the month's highest totals, in order.
+11. With `order=highest`, the first page has the month's highest totals, in order. Following the pages
+    shows me, exactly once, each rider who had a bill when I read the first.
 12. Reading the totals changes no bill, and only I can read them, in either order.
 
 A rider's, of a statement:
@@ -102,18 +100,9 @@ A rider's, of a statement:
   are in that order even then. An empty `order` is as if there were none. Any other is refused
   (`bad_order`), whatever `from` is, and case matters.
 - A `from` that isn't the `next` of one of that month's pages of totals, in the same order, is refused
-  (`bad_from`). An empty one means the first page. A `next` still works after more rides, corrections or
-  a restart, but a rider whose first ride of the month comes in meanwhile may belong on a page that's
-  already been read.
-- With `order=highest`, a later page has the highest present totals of the riders who haven't been shown.
-  A correction between pages makes nobody be repeated or missed. A rider who's charged for any ride
-  between pages may be missed, as one who now belongs on an earlier page.
-- With `order=highest`, a `next` is refused (`bad_from`) if a refund has since been made whose `made_at`
-  is no later than that of a correction which the month already had. That takes a clock that's set back,
-  or corrections that are sent together while the page is read. Start again from the first page.
-- With `order=highest`, a `next` grows each time that riders who are still to come have had a refund
-  since the last page. After about 190 such pages it's too long to send (431), and the operator has to
-  start again. Correcting riders who have been shown doesn't make it grow.
+  (`bad_from`). An empty one means the first page. A `next` still works after any number of pages,
+  rides, corrections, restarts or changes of the clock. In the plain list, a rider whose first ride of the
+  month comes in meanwhile may belong on a page that's already been read.
 - A password change is refused (`bad_password`) with 403 if the old one is wrong, and with 400 if the
   new one is the same, or is one that joining would refuse. Any two that contain a NUL count as the
   same.

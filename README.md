@@ -72,10 +72,13 @@ Before collecting a month, the operator gets its ten highest bills:
 
     curl "$api/bills/2026-12?order=highest&limit=10" --oauth2-bearer $city
 
-For the next ten, send that page's `next` as `from`, with the same `order`. You can correct bills as you
-go, and a rider you've been shown won't come again at their lower total. But one who's charged for a ride
-meanwhile may move up to a page that you've read, and be missed. So collect by the plain list, where
-nobody moves. If a `next` is refused, start again from the first page.
+For the next ten, send that page's `next` as `from`, with the same `order`. **The first page fixes who is
+listed, and in what order.** So you can correct bills as you go, and each rider who had a bill when you read
+it is shown exactly once. A `next` doesn't expire. That has two limits, until you read a new first page:
+
+- Later pages go by the totals as they were, while each row has its rider's present figures. So the totals
+  on them may be out of order, and a bill that has become the highest stays where it was.
+- A rider whose first ride of the month is charged after the first page is left out.
 
 Each of these pages reads the whole month, which takes about 0.2 seconds for 100,000 riders with a
 million rides.
@@ -103,7 +106,7 @@ The month's totals have each rider's `refunded_cents`, which `total_cents` alrea
 Sending a correction again is safe, so do that after no reply or a 5xx. **A correction can't be undone.**
 To charge a voided ride after all, or to another rider, have a dock report it under a new id.
 
-Rides that an earlier build charged can be corrected too. That build refuses this one's data, so back
+Rides that an earlier build charged can be corrected too. Earlier builds refuse this one's data, so back
 up `DATA` before you upgrade if you may want to go back.
 
 ## Routes

@@ -1909,22 +1909,22 @@ test "the operator corrects the highest bills between pages, and sees each rider
     expect_charge(december_ride(dock, "d2", riders[3], "20T10:00"), 201, 300)
 
     second = city.get("{highest}&limit=2&from={first.text_at("next")}")
-    expect rows_in(second, riders) == "Ann 4 800 0; Di 2 600 0"
+    expect rows_in(second, riders) == "Ann 4 800 0; Cy 0 0 300"
     expect_refund(correct(city, "e", :void), 201, 900)
     power_loss()
     start([])
 
     third = city.get("{highest}&limit=2&from={second.text_at("next")}")
-    expect rows_in(third, riders) == "Cy 0 0 300; Flo 0 0 300" and third.json_at("next") == "null"
+    expect rows_in(third, riders) == "Di 2 600 0; Flo 0 0 300" and third.json_at("next") == "null"
   })
 }
 
-test "a correction with the clock set back ends a `next`, and shows nobody twice" {
+test "a correction with the clock set back spoils no `next`, and shows nobody twice" {
   with_december((city, _, riders) => {
     next = city.get("{highest}&limit=2").text_at("next")
     move_clock(-1h)
     expect_refund(shorten(city, "b", "05T10:20"), 201, 42_900)
-    expect_refusal(city.get("{highest}&from={next}"), 400, "bad_from")
+    expect rows_in(city.get("{highest}&from={next}"), riders) == december_rows[2..].join("; ")
     expect pages_from(city, "{highest}&limit=3").map(page => rows_in(city.get(page), riders))
       == ["Ed 1 900 0; Ann 4 800 0; Bo 1 300 42900", "Cy 1 300 0; Di 1 300 0; Flo 0 0 300"]
   })
@@ -2321,6 +2321,51 @@ test "whatever happens between pages, they follow the totals as the first page f
     }
 
     for place in places { _ = expect_page(city, place, 1000) }
+  })
+}
+
+// The build that saved `unnumbered_data` gave this as its first page's `next`.
+const earlier_next = "cXrPkXsibW9udGgiOiIyMDI2LTEyIiwibWFya3MiOlt7InJpZGVyIjoibTA2NjQ3NmM2NzQ1Zm"
+  + "E4NDIwYzdjMzIzZjgyZjM1M2U4IiwidG90YWxfY2VudHMiOjkwMCwiYXNfb2YiOiIyMDI3LTAxLTA3VDA4OjM5OjE4"
+  + "Ljc0NDU3N1oiLCJyZWZ1bmRlZF9jZW50cyI6NDAwfV19"
+
+test "bills that an earlier build saved keep the places that the first page gave them" {
+  with_saved_data(unnumbered_data, town => {
+    dock = as_user("park").with_login(town.post("/docks/park/key", ""), token_at: "key")
+    expect_refusal(town.get("{highest}&from={earlier_next}"), 400, "bad_from")
+    expect int_column(town.get(highest), "bills", "total_cents") == [900, 600, 300]
+    [_, cy, ann] = column(town.get(highest), "bills", "rider") else panic("three riders have bills")
+
+    next = town.get("{highest}&limit=1").text_at("next")
+    for id in ["b", "c"] { expect correct(town, id, :void).status() == 201 }
+    expect_charge(report(dock, "long", ann, in_december("10T10:00"), 3 * day), 201, 43_200)
+    power_loss()
+    start([])
+
+    rest = town.get("{highest}&from={next}")
+    expect column(rest, "bills", "rider") == [cy, ann]
+    expect int_column(rest, "bills", "total_cents") == [0, 43_500]
+  })
+}
+
+test "whatever fails, a `next` that was sent goes on from its first page" {
+  set_time_limit(120s)
+  with_december((city, dock, riders) => {
+    replies = simulate(() => tasks.map_index(2, i => {
+      if i == 0 { correct(city, "b", :void) } else { city.get("{highest}&limit=1") }
+    }))
+
+    // If the void was seen and then lost, this ride would take its serial.
+    power_loss()
+    start([])
+    expect_charge(december_ride(dock, "d2", riders[3], "20T10:00", 4 * day), 201, 57_600)
+    if replies[1].end is not :status(200) { return }
+
+    rest = city.get("{highest}&from={replies[1].text_at("next")}")
+    shown = column(replies[1], "bills", "rider") + column(rest, "bills", "rider")
+    expect [[1, 4, 0, 2, 3, 5], [4, 0, 2, 3, 1, 5]].any(order => {
+      shown == order.map(i => riders[i].id)
+    })
   })
 }
 

@@ -1,15 +1,15 @@
 // A month's totals with the highest first, a page at a time.
 //
-// A correction can move a rider who has been shown down to a later page, and they mustn't be shown
-// twice. So a cursor also says which refunds had been made when its page was read. Without the
-// later ones a total can only have risen, so a rider who has been passed stays passed.
+// The first page fixes who is listed, and in what order. Nothing is saved for that. A cursor has
+// the serial that was the latest when the first page was read, and each bill knows its total as of
+// then.
 import codec
 import crc
 import json { Json }
 import time { YearMonth }
 import server/store
 import ./bill { Bill }
-import ./entries { Refund }
+import ./entries { Serial }
 import ./state { State }
 
 pub data Total { rider: Text, rides: Int, total_cents: Int, refunded_cents: Int }
@@ -32,51 +32,8 @@ spec fn Total.outranks(self, rider: Text, cents: Int) -> Bool {
   @total_cents > cents or (@total_cents == cents and @rider < rider)
 }
 
-data Row { total: Total, refunds: List<Refund> }
-
-// With no moment, every refund counts.
-fn Row.refunded_after(self, moment: Moment?) -> Int {
-  @refunds.sum(refund => {
-    if moment is some(then) and refund.correction.made_at <= then { 0 } else { refund.cents }
-  })
-}
-
-// The pages have come as far as this rider and total, if refunds after `as_of` are left out. That's
-// the latest `made_at` that the month then had, and `refunded_cents` is all that it had refunded.
-data Mark { rider: Text, total_cents: Int, as_of: Moment?, refunded_cents: Int }
-
-fn Mark.new(last: Total, rows: [Row]) -> Mark {
-  Mark {
-    rider: last.rider,
-    total_cents: last.total_cents,
-    as_of: rows.flat_map(row => row.refunds.map(refund => refund.correction.made_at)).max(),
-    refunded_cents: rows.sum(row => row.total.refunded_cents),
-  }
-}
-
-fn Mark.has_passed(self, row: Row) -> Bool {
-  cents = row.total.total_cents + row.refunded_after(@as_of)
-  cents > @total_cents or (cents == @total_cents and row.total.rider <= @rider)
-}
-
-// A refund can be saved with an earlier `made_at` than one before it, as when the clock is set
-// back. There's then no telling whether its rider has been shown.
-fn Mark.is_usable(self, rows: [Row]) -> Bool {
-  rows.sum(row => row.total.refunded_cents - row.refunded_after(@as_of)) == @refunded_cents
-}
-
-// Returns the marks for after a page that ends with `last`. Moving the latest mark on is enough,
-// unless a rider who's still to come has had a refund since, and would be passed by their old
-// total.
-fn moved_on(marks: [Mark], last: Total, to_come: [Row], rows: [Row]) -> List<Mark> {
-  if marks.last() is some(mark) and to_come.all(row => row.refunded_after(mark.as_of) == 0) {
-    marks[..marks.size - 1] + [Mark { ..mark, rider: last.rider, total_cents: last.total_cents }]
-  } else {
-    marks + [Mark(last, rows)]
-  }
-}
-
-data Cursor is Json { month: YearMonth, marks: List<Mark> }
+// The pages have come as far as this rider, whose total was `cents` as of the first page.
+data Cursor is Json { month: YearMonth, as_of: Serial, rider: Text, cents: Int }
 
 // The checksum is only there to show damage, since the operator may read every page anyway.
 fn Cursor.as_next(self) -> Text {
@@ -84,55 +41,51 @@ fn Cursor.as_next(self) -> Text {
   codec.base64_url(concat([crc.crc32(0, text).be_bytes(), text]))
 }
 
-fn marks_in(from: Str, month: YearMonth) -> List<Mark>? {
-  if from == "" { return [] }
-
+fn Cursor.parse(from: Str) -> Cursor? {
   bytes = try codec.from_base64_exact(from, codec.base64_url_safe)
   cursor = try json.try_decode<Cursor>(try bytes.slice(4, bytes.size)?.utf8())
-  if cursor.month == month and cursor.as_next() == from { cursor.marks } else { none }
+  if cursor.as_next() == from { cursor } else { none }
 }
 
-fn rows_of(state: State, month: YearMonth) -> List<Row> {
-  claim every row in result { row.total.is_in(state, month) }
-  claim every rider: Text {
-    if state.bills.row((month, rider)) is not none {
-      any row in result { row.total.rider == rider }
-    }
-  }
+// An undamaged cursor may still be for another month, or for data that a backup has replaced.
+fn Cursor.is_for(self, state: State, month: YearMonth) -> Bool {
+  @month == month
+    and @as_of <= state.last_serial
+    and state.bills.get((month, @rider)) is some(bill)
+    and bill.total_as_of(@as_of) == @cents
+}
 
-  claim every i, row in result {
-    every earlier in 0..i { result[earlier].total.rider != row.total.rider }
-  }
+// `total` has the rider's present figures, and `cents` is the total that they're ranked by.
+data Row { total: Total, cents: Int }
 
-  keys = state.bills.all().under(month).keys()
-  prove every key in keys { key.0 == month }
-  prove every i, key in keys {
-    every earlier in 0..i { keys[earlier] != key }
-  }
+// Returns none if the rider has been shown, or had no bill when the first page was read.
+fn row_after(cursor: Cursor?, rider: Str, bill: Bill) -> Row? {
+  last = cursor else return Row { total: Total(rider, bill), cents: bill.total_cents() }
+  cents = try bill.total_as_of(last.as_of)
+  if cents > last.cents or (cents == last.cents and rider <= last.rider) { return none }
+  Row { total: Total(rider, bill), cents }
+}
 
-  prove every i, key in keys {
-    every earlier in 0..i { keys[earlier].1 != key.1 }
-  }
-
-  rows = keys.map(key => {
-    state.bills.read(key, bill => Row { total: Total(key.1, bill), refunds: bill.refunds })
+fn rows_after(state: State, month: YearMonth, cursor: Cursor?) -> List<Row> {
+  state.bills.all().under(month).keys().filter_map(key => {
+    state.bills.read(key, bill => row_after(cursor, key.1, bill))
       else panic("the key is that of a bill")
   })
-
-  prove every i, row in rows { row.total.rider == keys[i].1 }
-  rows
 }
 
-// Returns none unless `from` is empty, or the `next` of one of these pages that can be followed.
+// Returns none unless `from` is empty, or the `next` of one of these pages.
 pub fn page(state: State, month: YearMonth, from: Str, limit: Int) -> store.Page<Total>? {
   require limit >= 1
 
-  // Each page has the month's own totals, in order.
+  // Each page has the month's own totals, and the first has them in order.
   claim if result is some(found) {
     found.items.size <= limit and every i, total in found.items {
-      total.is_in(state, month) and every earlier in 0..i {
-        found.items[earlier].outranks(total.rider, total.total_cents)
-      }
+      total.is_in(state, month)
+        and if from == "" {
+          every earlier in 0..i {
+            found.items[earlier].outranks(total.rider, total.total_cents)
+          }
+        }
     }
   }
 
@@ -149,15 +102,15 @@ pub fn page(state: State, month: YearMonth, from: Str, limit: Int) -> store.Page
     }
   }
 
-  marks = try marks_in(from, month)
-  rows = rows_of(state, month)
-  if not marks.all(mark => mark.is_usable(rows)) { return none }
+  cursor = if from == "" { none } else { some(try Cursor.parse(from)) }
+  if cursor is some(given) and not given.is_for(state, month) { return none }
 
-  var ranked = rows.filter(row => not marks.any(mark => mark.has_passed(row)))
-  ranked.sort_by(row => (-row.total.total_cents, row.total.rider[..]))
+  var ranked = rows_after(state, month, cursor)
+  ranked.sort_by(row => (-row.cents, row.total.rider[..]))
   items = ranked.first_items(limit).map(row => row.total)
   if ranked.size <= limit { return store.Page { items } }
 
-  cursor = Cursor { month, marks: moved_on(marks, items[limit - 1], ranked[limit..], rows) }
-  store.Page { items, next: cursor.as_next() }
+  (last, as_of) = (ranked[limit - 1], cursor?.as_of else state.last_serial)
+  next = Cursor { month, as_of, rider: last.total.rider, cents: last.cents }
+  store.Page { items, next: next.as_next() }
 }
