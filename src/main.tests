@@ -2369,6 +2369,24 @@ test "whatever fails, a `next` that was sent goes on from its first page" {
   })
 }
 
+fn with_empty_folder(scenario: fn()) { scenarios.run(main, autostart: false, scenario) }
+
+test "a first start without an operator's name is refused, and a later one isn't" {
+  given = each<List<Text>>([], ["OPERATOR_NAME="], ["OPERATOR_PASSWORD=city password"])
+  with_empty_folder(() => {
+    since = checkpoint()
+    start(given)
+    expect since.exit_codes() == [2] and since.was_logged("OPERATOR_NAME")
+    expect since.output() == "" and try_joining("city", "a stranger's password").end is :refused
+
+    start(operator_settings)
+    expect since.output().contains("ready")
+    expect log_in("city").put("/tariffs/2026-11", usual_tariff).status() == 200
+    start_as("", "")
+    expect log_in("city").get("/tariffs").status() == 200
+  })
+}
+
 // The next two tests find each route by themselves, including any that's added later.
 fn set_up_customer(name: Str) -> Customer {
   // The password is changed and then changed back, so that a copy of the first request works.
