@@ -2387,6 +2387,44 @@ test "a first start without an operator's name is refused, and a later one isn't
   })
 }
 
+table FirstName | text: Str {
+  missing       | ""
+  blank         | " "
+  malformed     | "no/such name"
+  city          | "city"
+}
+
+data FirstStart { name: FirstName, password_size: Int where 0 <= it <= 13, sets_zone: Bool }
+type FirstStarts = List<FirstStart> where it.size <= 5
+
+test "whatever it's started with, the server only serves once it has an operator" (
+  starts: FirstStarts,
+) {
+  set_time_limit(120s)
+  with_empty_folder(() => {
+    var first_password: Text? = none
+    for drawn in starts {
+      password = "city password".first_bytes(drawn.password_size)
+      since = checkpoint()
+      start([
+        "OPERATOR_NAME={drawn.name.text}",
+        "OPERATOR_PASSWORD={password}",
+        if drawn.sets_zone { "TIME_ZONE=Europe/Paris" } else { "TIME_ZONE=" },
+      ])
+
+      if anonymous().get("/healthz").end is :refused {
+        expect first_password is none and since.exit_codes() == [2] and since.output() == ""
+        continue
+      }
+
+      first_password = first_password else password
+      login = try_login("city", first_password else password)
+      expect login.status() == 200
+      expect as_user("city").with_login(login).get("/docks").status() == 200
+    }
+  })
+}
+
 // The next two tests find each route by themselves, including any that's added later.
 fn set_up_customer(name: Str) -> Customer {
   // The password is changed and then changed back, so that a copy of the first request works.
