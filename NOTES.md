@@ -44,6 +44,10 @@ A rider's, of a statement:
 
 13. No pass is shown as valid at a time when it wouldn't cover my ride.
 
+The operator's, of a first start:
+
+14. Nobody can join before I have my account.
+
 ## Other rules
 - A charge or a refund is an entry in the rider's bill for the month. No money moves here.
 - A tariff has one price for extra minutes, whichever fare or pass the ride is on.
@@ -110,7 +114,7 @@ A rider's, of a statement:
   or a working operator's, makes that account the only operator. Case doesn't matter in a name.
 - A start that names no working operator and can't add one changes nobody's access, and logs a warning
   if the name is set. That includes a new name when the disk is full. Only a store with no accounts
-  yet refuses to start.
+  yet refuses to start, whether the name is missing or empty, or it or the password is refused.
 - If an earlier build left several operators, a start that names one of them fails unless it can save
   the end of the others' access.
 - A former operator's name stays taken, and a login with it is refused as a wrong password is.

@@ -21,7 +21,9 @@ It listens on `HOST` and `PORT` (127.0.0.1:8080), and saves its data in the fold
 All of the data is also held in memory, at about 200 bytes a ride, and new rides get 507 once it fills
 three quarters of `STET_MEMORY` (the machine's memory). `TIME_ZONE` (UTC) says when a month begins. Set
 it before the first tariff, since it can't change after that. It's saved, so later starts needn't set it.
-`OPERATOR_PASSWORD` is only the account's first password, so setting another changes nothing.
+Until there's an account, a start without `OPERATOR_NAME` and `OPERATOR_PASSWORD` fails before it listens.
+Later starts need neither. `OPERATOR_PASSWORD` is only the account's first password, so setting another
+changes nothing.
 
 In another shell, the operator sets prices and gives a dock its key, and a rider joins:
 
@@ -263,6 +265,7 @@ in the list is only added, altered or removed to match its key. [8]
   takes isn't compared. [6, 12]
 - That a replaced password or operator, and their tokens, can do nothing. Drawn password changes, joins
   and restarts are compared with a plain list, and crashes, disk failures and races are simulated. [7]
+- That the server never listens before it has an operator, with drawn settings for its first starts. [14]
 - That the list of docks has just those whose keys work, as drawn keys are issued and revoked, and
   through crashes and races. The compiler only lets src/docks.stet issue or revoke one. [8]
 - That each page of totals goes on from the last, and that any other `from` is refused, with drawn

@@ -17,6 +17,11 @@ pub fn appoint_from_settings() {
     (draft, added) => { dismiss_all_but(edit draft.tx, added.id) },
   )
 
+  // Otherwise a stranger could join under the name that the operator meant to have.
+  if database.members().list(limit: 1).items.is_empty() {
+    fail settings.invalid("OPERATOR_NAME", "has to be set, since there are no accounts yet")
+  }
+
   name = settings.text("OPERATOR_NAME") else return
   named = working_operator(database.members(), name) else {
     Log.line("WARNING: OPERATOR_NAME isn't a working operator, so nobody's access has changed")
