@@ -219,10 +219,14 @@ covers a ride in the next one. The numbers in brackets are the rules in [NOTES.m
   anyone else's bill. [6]
 
 **Proved of the ranking that `order=highest` uses:**
-- Each row names a rider who has a bill that month, with that bill's total. Within a page, the rows go
-  from the highest total down, and equal ones go by id. [11]
-- The first page has the month's highest totals. It leaves bills out only if it's full, and it then has
-  a `next`. Which riders are on later pages is only tested. [11]
+- Each row names a rider who has a bill that month, with that bill's present total. [11]
+- The first page has the month's highest totals, from the highest down, and equal ones go by id. It leaves
+  bills out only if it's full, and it then has a `next`. [11]
+- Whatever is saved after a first page, by any route, the stored data still tells who had a bill then, and
+  what its total was. [11]
+- From the place where a page ended, the next has just the riders who come next by those totals, in order.
+  If any are left, it gives its own last row as the place to go on from. That a `next` is accepted, and
+  leads back to that place, is only tested. [9, 11]
 
 **Where the proofs stop:**
 - They assume that the server's libraries work, including the store and sign-in. They say nothing of
@@ -242,7 +246,8 @@ covers a ride in the next one. The numbers in brackets are the rules in [NOTES.m
 
 **Checked on every change,** and tested: only the operator sets prices, only the operator corrects a
 ride, only a dock adds one, and the time zone stays as it is once there are prices. [6] A dock's entry
-in the list is only added, altered or removed to match its key. [8]
+in the list is only added, altered or removed to match its key. [8] Each new charge or refund is numbered
+after all of the earlier ones. [11]
 
 **Checked by the compiler:** the route that lists the totals saves nothing. [12]
 
@@ -270,10 +275,9 @@ in the list is only added, altered or removed to match its key. [8]
   through crashes and races. The compiler only lets src/docks.stet issue or revoke one. [8]
 - That each page of totals goes on from the last, and that any other `from` is refused, with drawn
   rides, voids, restarts and damaged cursors. [9]
-- That with `order=highest`, later pages go on in order and repeat nobody. They only miss a rider who's
-  charged for a ride meanwhile, which can happen even if that rider's total has fallen. Drawn rides,
-  corrections and a clock that's set back are compared with a plain set of the riders who were shown.
-  Restarts, races and damaged cursors are tried too. [9]
+- That following the `next`s with `order=highest` shows each rider of the first page's time once. Drawn
+  rides, corrections, restarts and changes of the clock are compared with a plain list. Races, crashes,
+  damaged cursors and bills that an earlier build saved are tried too. [9, 11]
 - That charges and corrections outlast races, crashes and disk failures. [10]
 - That rides from before there were corrections can be corrected, on data that an earlier build saved.
 - That a restart keeps the time zone, and that one on a full disk still serves bills.

@@ -41,6 +41,32 @@ pub spec fn Bill.owed(self) -> Int {
   @charges.sum(charge => charge.cents) - @refunds.sum(refund => refund.cents)
 }
 
+pub spec fn Bill.had_begun_by(self, serial: Serial) -> Bool {
+  any charge in @charges { charge.serial <= serial }
+}
+
+pub spec fn Bill.owed_as_of(self, serial: Serial) -> Int {
+  @charges.sum(charge => if charge.serial <= serial { charge.cents } else { 0 })
+    - @refunds.sum(refund => if refund.serial <= serial { refund.cents } else { 0 })
+}
+
+// The bill has a charge, and no entry that was saved after the one with that serial.
+pub spec fn Bill.is_up_to(self, serial: Serial) -> Bool {
+  not @charges.is_empty()
+    and (every charge in @charges { charge.serial <= serial })
+    and every refund in @refunds { refund.serial <= serial }
+}
+
+// The `earlier` bill's totals are still this one's, as of any serial before `next`.
+pub spec fn Bill.keeps_totals_of(self, earlier: Bill, next: Serial) -> Bool {
+  every serial: Serial {
+    if serial < next {
+      @had_begun_by(serial) == earlier.had_begun_by(serial)
+        and @owed_as_of(serial) == earlier.owed_as_of(serial)
+    }
+  }
+}
+
 pub spec fn Bill.has_made(self, ride_id: Str, fix: Fix) -> Bool {
   any refund in @refunds {
     refund.correction.ride_id == ride_id and refund.correction.fix == fix
@@ -132,6 +158,12 @@ pub fn Bill.total_cents(self) -> Int {
 // Returns the total as it was once the entry with that serial had been saved, or none if the
 // month's first ride hadn't been charged by then.
 pub fn Bill.total_as_of(self, serial: Serial) -> Int? {
+  claim if result is some(cents) {
+    @had_begun_by(serial) and cents == @owed_as_of(serial)
+  } else {
+    not @had_begun_by(serial)
+  }
+
   if @charges.all(charge => charge.serial > serial) { return none }
 
   charged = @charges.sum(charge => if charge.serial <= serial { i128(charge.cents) } else { 0 })
@@ -224,6 +256,11 @@ pub fn Bill.quote(self, ride: Ride) -> Quote {
 // A new charge gets the serial.
 pub fn Bill.with_quote(self, quote: Quote, serial: Serial) -> Bill {
   claim if succeeds { result.follows(self, quote.ride) }
+  claim if succeeds { result.keeps_totals_of(self, serial) }
+  claim if succeeds and (@charges.is_empty() and @refunds.is_empty() or @is_up_to(serial)) {
+    result.is_up_to(serial)
+  }
+
   claim if @accepts(quote.ride) { succeeds }
 
   var bill = if self == quote.before { quote.after } else { @with_ride(quote.ride) }
@@ -260,6 +297,7 @@ pub spec fn Bill.keeps_entries_of(self, earlier: Bill) -> Bool {
 // This is what `correction` makes of the `earlier` bill. A repeat changes nothing.
 pub spec fn Bill.follows_correction(self, earlier: Bill, correction: Correction) -> Bool {
   @keeps_entries_of(earlier)
+    and @refunds.size <= earlier.refunds.size + 1
     and if earlier.has_made(correction.ride_id, correction.fix) {
       self == earlier
     } else {
@@ -316,6 +354,8 @@ pub fn Bill.quote_refund(self, correction: Correction) -> RefundQuote {
 // quote. A new refund gets the serial.
 pub fn Bill.with_refund_quote(self, quote: RefundQuote, serial: Serial) -> Bill {
   claim if succeeds { result.follows_correction(self, quote.correction) }
+  claim if succeeds { result.keeps_totals_of(self, serial) }
+  claim if succeeds and @is_up_to(serial) { result.is_up_to(serial) }
   claim if @allows(quote.correction) { succeeds }
 
   var bill = if self == quote.before { quote.after } else { @with_correction(quote.correction) }

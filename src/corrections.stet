@@ -94,6 +94,8 @@ fn save_correction(edit state: State, quote: RefundQuote) -> (Bool, Answer) {
   spec correction = quote.correction
   claim if was.is_sound() and succeeds { state.is_sound() }
   claim if was.is_valid() and succeeds { state.is_valid() }
+  claim if was.is_up_to_date() and succeeds { state.is_up_to_date() }
+  claim if succeeds { state.keeps_totals_of(was) }
   claim if succeeds { result.1.is_honored(state, correction) }
 
   // A correction is made if its ride's bill allows it, and is a repeat if any bill has it already.

@@ -10,7 +10,7 @@ import time { YearMonth }
 import server/store
 import ./bill { Bill }
 import ./entries { Serial }
-import ./state { State }
+import ./state { BillKey, State }
 
 pub data Total { rider: Text, rides: Int, total_cents: Int, refunded_cents: Int }
 
@@ -28,8 +28,12 @@ spec fn Total.is_in(self, state: State, month: YearMonth) -> Bool {
   state.bills.row((month, @rider)) is some(bill) and @total_cents == bill.owed()
 }
 
+spec fn outranks(rider: Text, cents: Int, other: Text, others_cents: Int) -> Bool {
+  cents > others_cents or (cents == others_cents and rider < other)
+}
+
 spec fn Total.outranks(self, rider: Text, cents: Int) -> Bool {
-  @total_cents > cents or (@total_cents == cents and @rider < rider)
+  outranks(@rider, @total_cents, rider, cents)
 }
 
 // The pages have come as far as this rider, whose total was `cents` as of the first page.
@@ -55,11 +59,46 @@ fn Cursor.is_for(self, state: State, month: YearMonth) -> Bool {
     and bill.total_as_of(@as_of) == @cents
 }
 
+// A bill is ranked by its total when the first page was read, which has no cursor.
+spec fn ranked_cents(bill: Bill, cursor: Cursor?) -> Int {
+  if cursor is some(last) { bill.owed_as_of(last.as_of) } else { bill.owed() }
+}
+
+// The rider had the bill when the first page was read, and the pages haven't come to it yet.
+spec fn is_to_come(rider: Text, bill: Bill, cursor: Cursor?) -> Bool {
+  if cursor is some(last) {
+    bill.had_begun_by(last.as_of)
+      and outranks(last.rider, last.cents, rider, bill.owed_as_of(last.as_of))
+  }
+}
+
+// Whatever has been saved since, a cursor finds the bills and totals that its first page had.
+pub proof fn later_pages_rank_as_the_first(first: State, later: State, key: BillKey) {
+  require first.is_up_to_date(), later.keeps_totals_of(first)
+  claim if first.bills.row(key) is some(was) {
+    later.bills.row(key) is some(bill)
+      and bill.had_begun_by(first.last_serial)
+      and bill.owed_as_of(first.last_serial) == was.owed()
+  } else {
+    if later.bills.row(key) is some(bill) { not bill.had_begun_by(first.last_serial) }
+  }
+}
+
 // `total` has the rider's present figures, and `cents` is the total that they're ranked by.
 data Row { total: Total, cents: Int }
 
-// Returns none if the rider has been shown, or had no bill when the first page was read.
-fn row_after(cursor: Cursor?, rider: Str, bill: Bill) -> Row? {
+spec fn Row.is_due(self, state: State, month: YearMonth, cursor: Cursor?) -> Bool {
+  state.bills.row((month, @total.rider)) is some(bill)
+    and is_to_come(@total.rider, bill, cursor)
+    and @cents == ranked_cents(bill, cursor)
+    and @total.total_cents == bill.owed()
+}
+
+spec fn Row.outranks(self, rider: Text, cents: Int) -> Bool {
+  outranks(@total.rider, @cents, rider, cents)
+}
+
+fn row_after(cursor: Cursor?, rider: Text, bill: Bill) -> Row? {
   last = cursor else return Row { total: Total(rider, bill), cents: bill.total_cents() }
   cents = try bill.total_as_of(last.as_of)
   if cents > last.cents or (cents == last.cents and rider <= last.rider) { return none }
@@ -67,10 +106,88 @@ fn row_after(cursor: Cursor?, rider: Str, bill: Bill) -> Row? {
 }
 
 fn rows_after(state: State, month: YearMonth, cursor: Cursor?) -> List<Row> {
-  state.bills.all().under(month).keys().filter_map(key => {
-    state.bills.read(key, bill => row_after(cursor, key.1, bill))
+  claim every row in result { row.is_due(state, month, cursor) }
+  claim every rider: Text {
+    if state.bills.row((month, rider)) is some(bill) and is_to_come(rider, bill, cursor) {
+      any row in result { row.total.rider == rider }
+    }
+  }
+
+  claim every i, row in result {
+    every earlier in 0..i { result[earlier].total.rider != row.total.rider }
+  }
+
+  keys = state.bills.all().under(month).keys()
+  prove every key in keys { key.0 == month }
+  prove every i, key in keys {
+    every earlier in 0..i { keys[earlier] != key }
+  }
+
+  prove every i, key in keys {
+    every earlier in 0..i { keys[earlier].1 != key.1 }
+  }
+
+  var rows = List<Row>()
+  for done, key in keys {
+    invariant every row in rows { row.is_due(state, month, cursor) }
+    invariant every row in rows {
+      every i in done..keys.size { keys[i].1 != row.total.rider }
+    }
+
+    invariant every i, row in rows {
+      every earlier in 0..i { rows[earlier].total.rider != row.total.rider }
+    }
+
+    invariant every i in 0..done {
+      if state.bills.row(keys[i]) is some(bill) and is_to_come(keys[i].1, bill, cursor) {
+        any row in rows { row.total.rider == keys[i].1 }
+      }
+    }
+
+    found = state.bills.read(key, bill => row_after(cursor, key.1, bill))
       else panic("the key is that of a bill")
-  })
+    if found is some(row) { rows.push(row) }
+  }
+
+  rows
+}
+
+data Turn { rows: List<Row>, next: Cursor? }
+
+fn turn_page(state: State, month: YearMonth, cursor: Cursor?, limit: Int) -> Turn {
+  require limit >= 1
+
+  // The page has only riders who are still to come, in the first page's order.
+  claim result.rows.size <= limit and every i, row in result.rows {
+    row.is_due(state, month, cursor)
+      and every earlier in 0..i { result.rows[earlier].outranks(row.total.rider, row.cents) }
+  }
+
+  // Any other rider who's still to come is left for a later page, and is outranked by this one's.
+  claim every rider: Text {
+    if state.bills.row((month, rider)) is some(bill) and is_to_come(rider, bill, cursor) {
+      (any row in result.rows { row.total.rider == rider })
+        or (result.next is not none
+          and every row in result.rows { row.outranks(rider, ranked_cents(bill, cursor)) })
+    }
+  }
+
+  // The next page begins just after this one, as of the same serial.
+  claim if result.next is some(next) {
+    result.rows.size == limit
+      and next.month == month
+      and next.as_of == (cursor?.as_of else state.last_serial)
+      and next.rider == result.rows[limit - 1].total.rider
+      and next.cents == result.rows[limit - 1].cents
+  }
+
+  var rows = rows_after(state, month, cursor)
+  rows.sort_by(row => (-row.cents, row.total.rider[..]))
+  if rows.size <= limit { return Turn { rows, next: none } }
+
+  (last, as_of) = (rows[limit - 1], cursor?.as_of else state.last_serial)
+  next = Cursor { month, as_of, rider: last.total.rider, cents: last.cents }
+  Turn { rows: rows[..limit], next }
 }
 
 // Returns none unless `from` is empty, or the `next` of one of these pages.
@@ -105,12 +222,6 @@ pub fn page(state: State, month: YearMonth, from: Str, limit: Int) -> store.Page
   cursor = if from == "" { none } else { some(try Cursor.parse(from)) }
   if cursor is some(given) and not given.is_for(state, month) { return none }
 
-  var ranked = rows_after(state, month, cursor)
-  ranked.sort_by(row => (-row.cents, row.total.rider[..]))
-  items = ranked.first_items(limit).map(row => row.total)
-  if ranked.size <= limit { return store.Page { items } }
-
-  (last, as_of) = (ranked[limit - 1], cursor?.as_of else state.last_serial)
-  next = Cursor { month, as_of, rider: last.total.rider, cents: last.cents }
-  store.Page { items, next: next.as_next() }
+  turned = turn_page(state, month, cursor, limit)
+  store.Page { items: turned.rows.map(row => row.total), next: turned.next?.as_next() }
 }

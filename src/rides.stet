@@ -113,6 +113,8 @@ fn save_charge(edit state: State, rider: Text, quote: Quote) -> (Bool, Receipt) 
 
   claim if was.is_sound() and succeeds { state.is_sound() }
   claim if was.is_valid() and succeeds { state.is_valid() }
+  claim if was.is_up_to_date() and succeeds { state.is_up_to_date() }
+  claim if succeeds { state.keeps_totals_of(was) }
   claim if was.is_sound() and succeeds { result.1.is_honored(state, rider, quote.ride) }
 
   // A ride that's on one of the rider's bills is a repeat, whichever month it would be put in now.

@@ -180,7 +180,31 @@ pub spec fn State.is_sound(self) -> Bool { @has_right_bills() and @lists_billed_
 
 pub spec fn State.is_valid(self) -> Bool { @is_sound() and @has_bills_in_their_months() }
 
-pub proof fn new_state_is_valid() { claim State {}.is_valid() }
+// As of the latest serial, each bill is there, with its present total.
+pub spec fn State.is_up_to_date(self) -> Bool {
+  every key: BillKey {
+    if @bills.row(key) is some(bill) { bill.is_up_to(@last_serial) }
+  }
+}
+
+// As of any serial that the `earlier` state had reached, the same riders have the same totals.
+pub spec fn State.keeps_totals_of(self, earlier: State) -> Bool {
+  @last_serial >= earlier.last_serial and every key: BillKey {
+    match (earlier.bills.row(key), @bills.row(key)) {
+      (some(was), some(bill)) => bill.keeps_totals_of(was, earlier.last_serial + 1)
+      (none, some(bill)) => not bill.had_begun_by(earlier.last_serial)
+      (was, none) => was is none
+    }
+  }
+}
+
+// So that holds however many changes have been made.
+pub proof fn totals_stay_kept(first: State, second: State, third: State) {
+  require second.keeps_totals_of(first), third.keeps_totals_of(second)
+  claim third.keeps_totals_of(first)
+}
+
+pub proof fn new_state_is_valid() { claim State {}.is_valid() and State {}.is_up_to_date() }
 
 pub State is saved_state.Stored {
   keeps_members = true
@@ -261,6 +285,8 @@ pub State is saved_state.Stored {
       proved require if before.is_sound() { after.is_sound() }
       proved require if before.is_valid() { after.is_valid() }
       proved require after.keeps_prices_of(before, tx.now)
+      proved require after.keeps_totals_of(before)
+      proved require if before.is_up_to_date() { after.is_up_to_date() }
     }
   }
 }
