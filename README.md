@@ -8,9 +8,10 @@ charged then depends on the order of the reports. The operator can void or short
 the rider is refunded the difference.
 
 A pass can start at any moment, and passes can overlap: if a day pass includes more minutes per ride
-than a week pass, a rider may earn both. A pass ends with its month, so a weekend that straddles two
-months can cost two passes. Its `valid_until` is the end of its length, or the next month's first moment
-by the city's clocks if that's earlier. [NOTES.md](NOTES.md) has the finer rules.
+than a week pass, a rider may earn both. One pass covers a rider's rides even when they overlap, however
+many bikes they have out at once. A pass ends with its month, so a weekend that straddles two months can
+cost two passes. Its `valid_until` is the end of its length, or the next month's first moment by the
+city's clocks if that's earlier. [NOTES.md](NOTES.md) has the finer rules.
 
 ## Running it
 

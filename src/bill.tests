@@ -25,6 +25,10 @@ test "a late ride can complete an earlier day's pass" {
     == [300, 300, 300, 200]
 }
 
+test "one pass covers rides that overlap" {
+  expect charges_for(List.filled_by(20, i => Ride { ..ride(0h, 55), id: "{i}" })).sum() == 800
+}
+
 test "another ride can't use a ride's id" {
   first = ride(0h, 10)
   expect bill_of(city_tariff, [first, Ride { ..ride(0h, 11), id: first.id }]) fails :id_in_use
