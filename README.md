@@ -112,6 +112,13 @@ To charge a voided ride after all, or to another rider, have a dock report it un
 Rides that an earlier build charged can be corrected too. Earlier builds refuse this one's data, so back
 up `DATA` before you upgrade if you may want to go back.
 
+## Limits
+
+- A tariff has 1 to 8 fares and up to 8 passes, and a price is at most 100,000,000 cents.
+- A ride lasts from 0 seconds to 366 days, and its id has 1 to 100 bytes.
+- A rider's month holds 1,000 rides that stand. There's no limit on voided rides or corrections.
+- A charge or a refund is an entry on a bill, which is kept for good. No money moves here.
+
 ## Routes
 
 | Route | Who | What it does |
@@ -189,7 +196,7 @@ covers a ride in the next one. The numbers in brackets are the rules in [NOTES.m
 - No charge is negative or more than a single fare for the ride as it was reported, and none is ever
   changed. [4]
 - No refund is negative, no two are for the same correction, and none is ever changed or removed. Each
-  correction stays in effect, and no ride is void or shortened without one. [10]
+  correction stays in effect, and no ride is void or shortened without one. [5]
 
 **Proved of a report:**
 - Saving it puts the ride on the reported rider's bill, for the month and amount on the receipt. No
@@ -201,33 +208,33 @@ covers a ride in the next one. The numbers in brackets are the rules in [NOTES.m
 
 **Proved of a correction:**
 - Saving it voids or shortens the ride as asked, and alters no other ride or bill. The bill's total
-  never rises, and falls by just the refund in the answer. [1, 10]
-- If it has already been made, saving it again alters nothing, and the answer has the first refund. [10]
+  never rises, and falls by just the refund in the answer. [1, 5]
+- If it has already been made, saving it again alters nothing, and the answer has the first refund. [5]
 - Saving accepts a new one if its ride stands, and is voided or given an earlier end that isn't before
   its start. It refuses any other.
 
 **Proved of a statement:**
 - It shows just the stored bill's month, passes, rides and corrections. One for a rider who has no bill
-  shows nothing to pay. [5]
+  shows nothing to pay. [6]
 - Each ride that stands names a fare, or one of those passes that's valid for it, and what it costs on
-  that. A voided one names neither, and costs 0. [5]
+  that. A voided one names neither, and costs 0. [6]
 - A pass's `valid_until` is its start plus its full length, or the month's end if that's earlier. Finding
-  the month's end is only tested, and so is that the pass's rides start before it. [5, 13]
+  the month's end is only tested, and so is that the pass's rides start before it. [6, 7]
 - Its total is its charges less its refunds, and also the sum of its passes and its rides' costs. Its
   savings are what single fares for the rides that stand would have cost beyond that, and are never
-  negative. [5]
+  negative. [6]
 - Any statement that `GET /me/bills/:month` returns is the signed-in rider's, and doesn't depend on
-  anyone else's bill. [6]
+  anyone else's bill. [11]
 
 **Proved of the ranking that `order=highest` uses:**
-- Each row names a rider who has a bill that month, with that bill's present total. [11]
+- Each row names a rider who has a bill that month, with that bill's present total. [9]
 - The first page has the month's highest totals, from the highest down, and equal ones go by id. It leaves
-  bills out only if it's full, and it then has a `next`. [11]
+  bills out only if it's full, and it then has a `next`. [9]
 - Whatever is saved after a first page, by any route, the stored data still tells who had a bill then, and
-  what its total was. [11]
+  what its total was. [9]
 - From the place where a page ended, the next has just the riders who come next by those totals, in order.
   If any are left, it gives its own last row as the place to go on from. That a `next` is accepted, and
-  leads back to that place, is only tested. [9, 11]
+  leads back to that place, is only tested. [8, 9]
 
 **Where the proofs stop:**
 - They assume that the server's libraries work, including the store and sign-in. They say nothing of
@@ -246,11 +253,11 @@ covers a ride in the next one. The numbers in brackets are the rules in [NOTES.m
   tested, and so are a receipt's status and a ride's `minutes`. The same goes for a correction's answer.
 
 **Checked on every change,** and tested: only the operator sets prices, only the operator corrects a
-ride, only a dock adds one, and the time zone stays as it is once there are prices. [6] A dock's entry
-in the list is only added, altered or removed to match its key. [8] Each new charge or refund is numbered
-after all of the earlier ones. [11]
+ride, only a dock adds one, and the time zone stays as it is once there are prices. [11] A dock's entry
+in the list is only added, altered or removed to match its key. [14] Each new charge or refund is numbered
+after all of the earlier ones. [9]
 
-**Checked by the compiler:** the route that lists the totals saves nothing. [12]
+**Checked by the compiler:** the route that lists the totals saves nothing. [10]
 
 **Only tested:**
 - That a valid report or correction passes the route's own checks and those on every change, and which
@@ -258,7 +265,7 @@ after all of the earlier ones. [11]
   correction, which usually skips saving, gets its first answer. Drawn reports, corrections, repeats, a
   clock that's set back and power failures are compared with a plain list.
 - That a ride is free for as long as a pass is shown as valid, with drawn rides at a month's end in drawn
-  time zones. [13]
+  time zones. [7]
 - That a ride is charged once if its dock does as the table above says, for each refusal that it names by
   its code.
 - That `GET /tariffs` has just the months for which prices were set, with drawn prices and restarts, and
@@ -268,18 +275,18 @@ after all of the earlier ones. [11]
   that the `rides` and `refunded_cents` in either are right.
 - That only the operator can read the totals, in either order, or another rider's bill. No route's reply
   tells another rider or a stranger that someone has ridden or had a ride corrected, though how long it
-  takes isn't compared. [6, 12]
+  takes isn't compared. [10, 11]
 - That a replaced password or operator, and their tokens, can do nothing. Drawn password changes, joins
-  and restarts are compared with a plain list, and crashes, disk failures and races are simulated. [7]
-- That the server never listens before it has an operator, with drawn settings for its first starts. [14]
+  and restarts are compared with a plain list, and crashes, disk failures and races are simulated. [13]
+- That the server never listens before it has an operator, with drawn settings for its first starts. [12]
 - That the list of docks has just those whose keys work, as drawn keys are issued and revoked, and
-  through crashes and races. The compiler only lets src/docks.stet issue or revoke one. [8]
+  through crashes and races. The compiler only lets src/docks.stet issue or revoke one. [14]
 - That each page of totals goes on from the last, and that any other `from` is refused, with drawn
-  rides, voids, restarts and damaged cursors. [9]
+  rides, voids, restarts and damaged cursors. [8]
 - That following the `next`s with `order=highest` shows each rider of the first page's time once. Drawn
   rides, corrections, restarts and changes of the clock are compared with a plain list. Races, crashes,
-  damaged cursors and bills that an earlier build saved are tried too. [9, 11]
-- That charges and corrections outlast races, crashes and disk failures. [10]
+  damaged cursors and bills that an earlier build saved are tried too. [8, 9]
+- That charges and corrections outlast races, crashes and disk failures. [5]
 - That rides from before there were corrections can be corrected, on data that an earlier build saved.
 - That a restart keeps the time zone, and that one on a full disk still serves bills.
 - That the passes shown don't depend on the order of the reports, and that two of a kind don't overlap.
