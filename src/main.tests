@@ -138,15 +138,25 @@ fn with_scheme(scenario: fn(TestClient, Rider)) {
   with_prices(() => scenario(new_dock("pier"), new_rider("ann")))
 }
 
-fn report(dock: TestClient, id: Str, rider: Str, start: Str, length: Duration = 10m) -> Reply {
-  started_at = time.parse(start) else panic("that isn't a time")
-  body = json.object().put("id", id).put("rider", rider).put("started_at", started_at)
-  dock.post("/rides", body.put("ended_at", started_at + length).finish())
+// Reads a time in RFC 3339, or one to the minute in UTC, such as "2026-12-05T10:00".
+fn moment(text: Str) -> Moment {
+  time.parse(text) else time.parse("{text}:00Z") else panic("that isn't a time")
 }
 
-// Reports a short ride on February 10, whose id depends on the hour when it starts.
-fn report_at(dock: TestClient, rider: Rider, hour: Int) -> Reply {
-  report(dock, "{rider.id}-{hour}", rider.id, "2027-02-10T{hour.zero_pad(2)}:00:00Z")
+// Unless it's given an id, a ride with the same rider and start as an earlier one is a repeat.
+fn report(
+  dock: TestClient,
+  rider: Str,
+  start: Str,
+  length: Duration = 20m,
+  id: Str? = none,
+) -> Reply {
+  body = json.object()
+    .put("id", id else "{rider}-{start}")
+    .put("rider", rider)
+    .put("started_at", moment(start))
+    .put("ended_at", moment(start) + length)
+  dock.post("/rides", body.finish())
 }
 
 fn expect_refusal(reply: Reply, status: Int, code: Str) {
@@ -155,61 +165,61 @@ fn expect_refusal(reply: Reply, status: Int, code: Str) {
 
 test "each ride is charged only the increase, and each rider has their own cap" {
   with_scheme((dock, ann) => {
-    expect List.filled_by(4, hour => report_at(dock, ann, hour).int_at("charged_cents"))
-      == [300, 300, 200, 0]
-    expect report_at(dock, new_rider("bo"), 5).int_at("charged_cents") == 300
+    receipts = List.filled_by(4, hour => report(dock, ann.id, "2027-02-10T0{hour}:00"))
+    expect receipts.map(receipt => receipt.int_at("charged_cents")) == [300, 300, 200, 0]
+    expect report(dock, new_rider("bo").id, "2027-02-10T05:00").int_at("charged_cents") == 300
   })
 }
 
 test "a repeated report gets the first receipt, from any dock" {
   with_scheme((dock, ann) => {
-    first = report_at(dock, ann, 1)
-    again = report_at(new_dock("park"), ann, 1)
+    first = report(dock, ann.id, "2027-02-10T01:00")
+    again = report(new_dock("park"), ann.id, "2027-02-10T01:00")
     expect first.status() == 201 and again.status() == 200 and again.body == first.body
-    expect report_at(dock, ann, 2).int_at("charged_cents") == 300
+    expect report(dock, ann.id, "2027-02-10T02:00").int_at("charged_cents") == 300
   })
 }
 
 test "a repeat is recognized after a restart, to the microsecond" {
   with_scheme((dock, ann) => {
-    expect report(dock, "r", ann.id, "2027-02-10T08:00:00.000001Z").status() == 201
+    expect report(dock, ann.id, "2027-02-10T08:00:00.000001Z", id: "r").status() == 201
     kill()
     start([])
-    expect report(dock, "r", ann.id, "2027-02-10T08:00:00.000001Z").status() == 200
+    expect report(dock, ann.id, "2027-02-10T08:00:00.000001Z", id: "r").status() == 200
   })
 }
 
 test "a repeat gets its receipt after the clock is set back" {
   with_scheme((dock, ann) => {
-    first = report(dock, "r", ann.id, "2027-03-01T08:45:00Z")
+    first = report(dock, ann.id, "2027-03-01T08:45", 10m, id: "r")
     move_clock(-20m)
-    again = report(dock, "r", ann.id, "2027-03-01T08:45:00Z")
+    again = report(dock, ann.id, "2027-03-01T08:45", 10m, id: "r")
     expect again.status() == 200 and again.body == first.body
-    expect_refusal(report(dock, "new", ann.id, "2027-03-01T08:45:00Z"), 422, "in_future")
+    expect_refusal(report(dock, ann.id, "2027-03-01T08:45", 10m, id: "new"), 422, "in_future")
   })
 }
 
 test "an id can't be used for another rider, month or length" {
   with_scheme((dock, ann) => {
     when = "2027-02-10T08:00:00Z"
-    expect report(dock, "r", ann.id, when).status() == 201
-    expect_refusal(report(dock, "r", new_rider("bo").id, when), 409, "id_in_use")
-    expect_refusal(report(dock, "r", ann.id, "2027-01-10T08:00:00Z"), 409, "id_in_use")
-    expect_refusal(report(dock, "r", ann.id, when, 11m), 409, "id_in_use")
-    expect report(dock, "r", ann.id, "2027-02-10T09:00:00+01:00").status() == 200
+    expect report(dock, ann.id, when, id: "r").status() == 201
+    expect_refusal(report(dock, new_rider("bo").id, when, id: "r"), 409, "id_in_use")
+    expect_refusal(report(dock, ann.id, "2027-01-10T08:00", id: "r"), 409, "id_in_use")
+    expect_refusal(report(dock, ann.id, when, 11m, id: "r"), 409, "id_in_use")
+    expect report(dock, ann.id, "2027-02-10T09:00:00+01:00", id: "r").status() == 200
   })
 }
 
 test "a ride that can't be priced is refused, and can be reported again" {
   with_scheme((dock, ann) => {
-    expect_refusal(report(dock, "r", "nobody", "2027-02-10T08:00:00Z"), 422, "unknown_rider")
-    expect_refusal(report(dock, "r", ann.id, "2027-02-10T08:00:00Z", -1s), 400, "bad_length")
-    expect_refusal(report(dock, "r", ann.id, "2026-01-01T08:00:00Z", 367 * day), 400, "bad_length")
-    expect_refusal(report(dock, "r", ann.id, "2027-03-01T09:02:00Z", 1m), 422, "in_future")
-    expect_refusal(report(dock, "r", ann.id, "2027-03-01T08:00:00Z", 70m), 422, "in_future")
-    expect_refusal(report(dock, "r", ann.id, "9999-12-31T08:00:00Z"), 422, "in_future")
-    expect_refusal(report(dock, "r", ann.id, "0000-01-01T00:00:00Z"), 409, "no_tariff")
-    expect report(dock, "r", ann.id, "2027-03-01T08:00:00Z", 63m).status() == 201
+    expect_refusal(report(dock, "nobody", "2027-02-10T08:00", id: "r"), 422, "unknown_rider")
+    expect_refusal(report(dock, ann.id, "2027-02-10T08:00", -1s, id: "r"), 400, "bad_length")
+    expect_refusal(report(dock, ann.id, "2026-01-01T08:00", 367 * day, id: "r"), 400, "bad_length")
+    expect_refusal(report(dock, ann.id, "2027-03-01T09:02", 1m, id: "r"), 422, "in_future")
+    expect_refusal(report(dock, ann.id, "2027-03-01T08:00", 70m, id: "r"), 422, "in_future")
+    expect_refusal(report(dock, ann.id, "9999-12-31T08:00", id: "r"), 422, "in_future")
+    expect_refusal(report(dock, ann.id, "0000-01-01T00:00", id: "r"), 409, "no_tariff")
+    expect report(dock, ann.id, "2027-03-01T08:00", 63m, id: "r").status() == 201
   })
 }
 
@@ -217,8 +227,8 @@ test "a late ride is priced by its own month's tariff" {
   with_scheme((dock, ann) => {
     expect log_in("city").put("/tariffs/2027-04", dearer_tariff).status() == 200
     wait(40 * day)
-    expect report(dock, "a", ann.id, "2027-03-31T23:59:00Z").int_at("charged_cents") == 300
-    expect report(dock, "b", ann.id, "2027-04-01T00:00:00Z").int_at("charged_cents") == 350
+    expect report(dock, ann.id, "2027-03-31T23:59").int_at("charged_cents") == 300
+    expect report(dock, ann.id, "2027-04-01T00:00").int_at("charged_cents") == 350
   })
 }
 
@@ -226,7 +236,7 @@ test "setting the clock back doesn't reopen the prices that a ride was charged b
   month = each("2027-04", "2027-05")
   with_scheme((dock, ann) => {
     move_clock(62 * day)
-    expect report(dock, "a", ann.id, "2027-05-01T08:00:00Z").int_at("charged_cents") == 300
+    expect report(dock, ann.id, "2027-05-01T08:00").int_at("charged_cents") == 300
 
     move_clock(-62 * day)
     expect log_in("city").put("/tariffs/{month}", dearer_tariff).status() == 409
@@ -234,7 +244,7 @@ test "setting the clock back doesn't reopen the prices that a ride was charged b
 
     move_clock(62 * day)
     bo = new_rider("bo")
-    expect report(dock, "b", bo.id, "2027-05-01T08:00:00Z").int_at("charged_cents") == 300
+    expect report(dock, bo.id, "2027-05-01T08:00").int_at("charged_cents") == 300
   })
 }
 
@@ -242,12 +252,12 @@ test "only a dock's current key can report a ride" {
   with_scheme((dock, ann) => {
     replacement = new_dock("pier")
     for client in [anonymous(), ann.client, log_in("city"), dock] {
-      expect report_at(client, ann, 1).status() == 401
+      expect report(client, ann.id, "2027-02-10T01:00").status() == 401
     }
 
-    expect report_at(replacement, ann, 1).status() == 201
+    expect report(replacement, ann.id, "2027-02-10T01:00").status() == 201
     expect log_in("city").delete("/docks/pier/key").status() == 204
-    expect report_at(replacement, ann, 2).status() == 401
+    expect report(replacement, ann.id, "2027-02-10T02:00").status() == 401
   })
 }
 
@@ -255,7 +265,7 @@ test "revoking the key of a dock that has none is refused" {
   with_scheme((dock, ann) => {
     city = log_in("city")
     expect_refusal(city.delete("/docks/Pier/key"), 404, "no_key")
-    expect report_at(dock, ann, 1).status() == 201
+    expect report(dock, ann.id, "2027-02-10T01:00").status() == 201
     expect city.delete("/docks/pier/key").status() == 204
     expect_refusal(city.delete("/docks/pier/key"), 404, "no_key")
   })
@@ -329,7 +339,7 @@ test "what the operator is told of docks' keys agrees with which of them work" (
       }
 
       for key in keys {
-        status = report_at(key.client, ann, 1).status()
+        status = report(key.client, ann.id, "2027-02-10T01:00").status()
         expect if key.works { status is 200 | 201 } else { status == 401 }
       }
 
@@ -351,7 +361,7 @@ test "whatever fails, a dock is listed just while its key works" {
     }))
 
     listed = column(city.get("/docks"), "docks", "dock")
-    expect listed.has("pier") == (report_at(pier, ann, 1).status() == 201)
+    expect listed.has("pier") == (report(pier, ann.id, "2027-02-10T01:00").status() == 201)
     expect listed.has("park") == (city.delete("/docks/park/key").status() == 204)
   })
 }
@@ -364,7 +374,7 @@ test "when keys are issued and revoked together, a dock is listed if one of them
     }))
 
     keys = [0, 2].map(i => as_user("pier").with_login(replies[i], token_at: "key"))
-    expect keys.count(key => report_at(key, ann, 1).status() != 401)
+    expect keys.count(key => report(key, ann.id, "2027-02-10T01:00").status() != 401)
       == city.get("/docks").int_at("docks.size")
   })
 }
@@ -419,21 +429,23 @@ test "a key that's older than the list works, and can be revoked or replaced" {
     (pier, park, ann, city) = (new_dock("pier"), new_dock("park"), new_rider("ann"), log_in("city"))
     start(["BUILD="])
     expect city.put("/tariffs/2027-01", usual_tariff).status() == 200
-    expect report_at(pier, ann, 1).status() == 201 and report_at(park, ann, 2).status() == 201
+    expect report(pier, ann.id, "2027-02-10T01:00").status() == 201
+    expect report(park, ann.id, "2027-02-10T02:00").status() == 201
     expect city.get("/docks").int_at("docks.size") == 0
 
     expect city.delete("/docks/pier/key").status() == 204
     _ = new_dock("park")
-    expect report_at(pier, ann, 3).status() == 401 and report_at(park, ann, 3).status() == 401
+    expect report(pier, ann.id, "2027-02-10T03:00").status() == 401
+    expect report(park, ann.id, "2027-02-10T03:00").status() == 401
     expect column(city.get("/docks"), "docks", "dock") == ["park"]
   })
 }
 
 test "a rider sees the passes that they earned" {
   with_scheme((dock, ann) => {
-    _ = report(dock, "c", ann.id, "2027-02-20T08:00:00Z")
-    _ = report(dock, "b", ann.id, "2027-02-10T17:00:00Z", 65m)
-    _ = report(dock, "a", ann.id, "2027-02-10T08:00:00Z")
+    _ = report(dock, ann.id, "2027-02-20T08:00", id: "c")
+    _ = report(dock, ann.id, "2027-02-10T17:00", 65m, id: "b")
+    _ = report(dock, ann.id, "2027-02-10T08:00", id: "a")
 
     bill = ann.client.get("/me/bills/2027-02")
     expect bill.int_at("total_cents") == 1150 and bill.int_at("saved_cents") == 100
@@ -463,15 +475,10 @@ test "a ride is in the month when it started, by the city's clocks" {
   with_zone("Asia/Tokyo", () => {
     _ = log_in("city").put("/tariffs/2027-01", usual_tariff)
     (dock, ann) = (new_dock("pier"), new_rider("ann"))
-    expect report(dock, "a", ann.id, "2027-01-31T14:55:00Z").text_at("month") == "2027-01"
-    expect report(dock, "b", ann.id, "2027-01-31T15:00:00Z").text_at("month") == "2027-02"
+    expect report(dock, ann.id, "2027-01-31T14:55").text_at("month") == "2027-01"
+    expect report(dock, ann.id, "2027-01-31T15:00").text_at("month") == "2027-02"
     expect ann.client.get("/me/bills/2027-02").int_at("rides.size") == 1
   })
-}
-
-// Reports a ride whose id is its start, and returns the month that it was charged to.
-fn month_charged(dock: TestClient, rider: Rider, start: Str) -> Text {
-  report(dock, start, rider.id, start).text_at("month")
 }
 
 test "a month begins at the city's midnight, in summer time too" {
@@ -488,9 +495,9 @@ test "a month begins at the city's midnight, in summer time too" {
   with_zone(zone, () => {
     expect log_in("city").put("/tariffs/2023-01", usual_tariff).status() == 200
     (dock, ann) = (new_dock("pier"), new_rider("ann"))
-    just_before = time.format((time.parse(midnight) else panic("that's a time")) - 1ms)
-    expect month_charged(dock, ann, just_before) == month_before
-    expect month_charged(dock, ann, midnight) == month
+    just_before = time.format(moment(midnight) - 1ms)
+    expect report(dock, ann.id, just_before).text_at("month") == month_before
+    expect report(dock, ann.id, midnight).text_at("month") == month
   })
 }
 
@@ -512,12 +519,12 @@ test "a restart with the same time zone, or with none, keeps the saved one" {
   with_zone("Asia/Tokyo", () => {
     expect log_in("city").put("/tariffs/2027-01", usual_tariff).status() == 200
     (dock, ann) = (new_dock("pier"), new_rider("ann"))
-    first = report(dock, "r", ann.id, february_in_tokyo)
+    first = report(dock, ann.id, february_in_tokyo, id: "r")
 
     kill()
     start([setting])
-    expect report(dock, "r", ann.id, february_in_tokyo).body == first.body
-    expect month_charged(dock, ann, february_in_tokyo) == "2027-02"
+    expect report(dock, ann.id, february_in_tokyo, id: "r").body == first.body
+    expect report(dock, ann.id, february_in_tokyo, id: "new").text_at("month") == "2027-02"
   })
 }
 
@@ -534,10 +541,10 @@ test "a restart on a full disk serves what was saved, and charges again once the
   with_zone("Europe/Paris", () => {
     (city, dock, ann) = (log_in("city"), new_dock("pier"), new_rider("ann"))
     expect city.put("/tariffs/2027-01", usual_tariff).status() == 200
-    expect report_at(dock, ann, 1).status() == 201
+    expect report(dock, ann.id, "2027-02-10T01:00").status() == 201
 
     set_disk_fault(:full)
-    expect report_at(dock, ann, 2).status() == 507
+    expect report(dock, ann.id, "2027-02-10T02:00").status() == 507
     if each(true, false) { kill() } else { power_loss() }
     start([setting])
     expect february_of(ann).int_at("total_cents") == 300
@@ -545,7 +552,7 @@ test "a restart on a full disk serves what was saved, and charges again once the
     expect single_fare_in("2027-02") == 300
 
     set_disk_fault(:ok)
-    expect becomes_true(5m, () => report_at(dock, ann, 2).status() == 201)
+    expect becomes_true(5m, () => report(dock, ann.id, "2027-02-10T02:00").status() == 201)
     expect february_of(ann).int_at("total_cents") == 600
   })
 }
@@ -560,7 +567,8 @@ test "the server won't start in another time zone once there are prices" {
     expect since.exit_codes() == [2] and since.was_logged("TIME_ZONE")
 
     start(["TIME_ZONE="])
-    expect month_charged(new_dock("pier"), new_rider("ann"), february_in_tokyo) == "2027-02"
+    expect report(new_dock("pier"), new_rider("ann").id, february_in_tokyo).text_at("month")
+      == "2027-02"
   })
 }
 
@@ -569,15 +577,16 @@ test "the time zone can be corrected until there are prices" {
     kill()
     start(["TIME_ZONE=Asia/Tokyo"])
     expect log_in("city").put("/tariffs/2027-01", usual_tariff).status() == 200
-    expect month_charged(new_dock("pier"), new_rider("ann"), february_in_tokyo) == "2027-02"
+    expect report(new_dock("pier"), new_rider("ann").id, february_in_tokyo).text_at("month")
+      == "2027-02"
   })
 }
 
 test "the operator lists a month's totals a page at a time" {
   with_scheme((dock, ann) => {
     (bo, city) = (new_rider("bo"), log_in("city"))
-    for rider in [ann, bo] { _ = report_at(dock, rider, 1) }
-    _ = report(dock, "january", ann.id, "2027-01-10T08:00:00Z")
+    for rider in [ann, bo] { _ = report(dock, rider.id, "2027-02-10T01:00") }
+    _ = report(dock, ann.id, "2027-01-10T08:00")
 
     first = city.get("/bills/2027-02?limit=1")
     second = city.get("/bills/2027-02?limit=1&from={first.text_at("next")}")
@@ -591,8 +600,8 @@ test "a `from` that's cut short, made up or from another month is refused" {
   with_scheme((dock, ann) => {
     city = log_in("city")
     for rider in [ann, new_rider("bo")] {
-      _ = report_at(dock, rider, 1)
-      _ = report(dock, "{rider.id}-january", rider.id, "2027-01-10T08:00:00Z")
+      _ = report(dock, rider.id, "2027-02-10T01:00")
+      _ = report(dock, rider.id, "2027-01-10T08:00")
     }
 
     next = city.get("/bills/2027-02?limit=1").text_at("next")
@@ -650,8 +659,8 @@ test "each page of totals goes on from the last, and any other `from` is refused
     riders = List.filled_by(6, i => new_rider("rider{i}"))
     var billed = Set<Text>()
     for rider in [riders[1], riders[3], riders[4]] {
-      _ = report_at(dock, rider, 1)
-      _ = report(dock, "{rider.id}-january", rider.id, "2027-01-10T08:00:00Z")
+      _ = report(dock, rider.id, "2027-02-10T01:00")
+      _ = report(dock, rider.id, "2027-01-10T08:00")
       billed.add(rider.id)
     }
 
@@ -677,7 +686,7 @@ test "each page of totals goes on from the last, and any other `from` is refused
         }
         :ride(which) => {
           rider = riders[Int(which) % riders.size]
-          _ = report_at(dock, rider, 2)
+          _ = report(dock, rider.id, "2027-02-10T02:00")
           billed.add(rider.id)
         }
         :void_rides(which) => {
@@ -696,7 +705,7 @@ test "each page of totals goes on from the last, and any other `from` is refused
 
 test "nobody else sees a rider's bill" {
   with_scheme((dock, ann) => {
-    _ = report_at(dock, ann, 1)
+    _ = report(dock, ann.id, "2027-02-10T01:00")
     bo = sign_up("bo")
     expect bo.get("/me/bills/2027-02").int_at("rides.size") == 0
     for (client, status) in [(bo, 403), (dock, 401), (anonymous(), 401)] {
@@ -710,12 +719,12 @@ test "nobody else can tell whether a rider has ridden" {
   set_time_limit(120s)
   two_worlds.run(with_prices, worlds => {
     (dock, ann, bo) = (new_dock("pier"), new_rider("ann"), new_rider("bo"))
-    _ = report_at(dock, bo, 1)
+    _ = report(dock, bo.id, "2027-02-10T01:00")
     _ = change_password(bo.client, "ann password", "another password")
     _ = worlds.secretly(
       owner: ann.client,
       outsiders: [bo.client, anonymous()],
-      () => report_at(dock, ann, 2),
+      () => report(dock, ann.id, "2027-02-10T02:00"),
     )
     worlds.also_get([
       "/me/bills/2027-02",
@@ -732,7 +741,10 @@ fn february_of(rider: Rider) -> Reply { rider.client.get("/me/bills/2027-02") }
 // With `only: []` there are no faults, and just the order of the server's tasks changes.
 test "rides and repeats that arrive together are each charged once" {
   with_scheme((dock, ann) => {
-    replies = simulate(only: [], () => tasks.map_index(8, i => report_at(dock, ann, i % 4)))
+    replies = simulate(
+      only: [],
+      () => tasks.map_index(8, i => report(dock, ann.id, "2027-02-10T0{i % 4}:00")),
+    )
     charged = replies.filter(reply => reply.status() == 201)
     expect charged.size == 4 and replies.count(reply => reply.status() == 200) == 4
     expect charged.map(reply => reply.int_at("charged_cents")).sorted() == [0, 200, 300, 300]
@@ -744,7 +756,7 @@ test "when two riders' reports race for one id, only one is charged" {
   with_scheme((dock, ann) => {
     riders = [ann, new_rider("bo")]
     statuses = simulate(only: [], () => {
-      tasks.map_index(2, i => report(dock, "r", riders[i].id, "2027-02-10T08:00:00Z").status())
+      tasks.map_index(2, i => report(dock, riders[i].id, "2027-02-10T08:00", id: "r").status())
     })
 
     expect statuses.sorted() == [201, 409]
@@ -756,11 +768,12 @@ test "when two riders' reports race for one id, only one is charged" {
 // full disk or a failed sync, at each write and sync in turn.
 test "whatever fails, an acknowledged charge is kept and a retry doesn't charge twice" {
   with_scheme((dock, ann) => {
-    replies = simulate(() => tasks.map_index(3, hour => report_at(dock, ann, hour)))
+    replies =
+      simulate(() => tasks.map_index(3, hour => report(dock, ann.id, "2027-02-10T0{hour}:00")))
 
     // A dock that got no reply can't tell whether its ride was saved, so it reports it again.
     for hour, reply in replies {
-      retry = report_at(dock, ann, hour)
+      retry = report(dock, ann.id, "2027-02-10T0{hour}:00")
       if reply.end is :status(201) { expect retry.status() == 200 and retry.body == reply.body }
     }
 
@@ -803,7 +816,7 @@ type Actions = List<Action> where it.size <= 24
 data MadeCorrection { ride: Ride, fix: Fix, answer: Reply }
 
 fn DrawnReport.ride(self) -> Ride {
-  started_at = time.parse(@start.time) else panic("that's a time")
+  started_at = moment(@start.time)
   Ride { id: "{@id}", started_at, ended_at: started_at + if @is_long { 55m } else { 10m } }
 }
 
@@ -885,7 +898,7 @@ test "receipts and bills agree with a plain list of reports" (actions: Actions) 
       // That's far enough for each of the rides to be in the future.
       set_back = if action is :send_again_with_clock_back(_) { 30 * day } else { 0s }
       move_clock(-set_back)
-      reply = report(dock, ride.id, rider.id, drawn.start.time, ride.ended_at - ride.started_at)
+      reply = report(dock, rider.id, drawn.start.time, ride.ended_at - ride.started_at, id: ride.id)
       move_clock(set_back)
 
       match accepted.find_where(earlier => earlier.id == drawn.id) {
@@ -1033,7 +1046,7 @@ test "a start with a new operator ends the old one's password and tokens, but no
     expect thief.post("/docks/thief/key", "").status() == 401
     expect try_login("city", "city password").status() == 401
     expect column(log_in("town").get("/docks"), "docks", "dock") == ["pier"]
-    expect report_at(dock, ann, 1).status() == 201
+    expect report(dock, ann.id, "2027-02-10T01:00").status() == 201
     expect february_of(ann).int_at("total_cents") == 300
   })
 }
@@ -1213,10 +1226,6 @@ test "just the passwords and tokens that haven't been replaced work" (steps: Acc
   })
 }
 
-fn ride_on(date: Str, dock: TestClient, rider: Rider) -> Reply {
-  report(dock, "{rider.id}-{date}", rider.id, "{date}T10:00:00Z", 20m)
-}
-
 fn listed_docks(operator: TestClient) -> List<Text> {
   column(operator.get("/docks"), "docks", "dock")
 }
@@ -1227,8 +1236,8 @@ test "the operator recovers from a leak, and then collects December's bills" {
     (pier, market) = (new_dock("pier"), new_dock("market"))
     (ann, bo, cy) = (new_rider("ann"), new_rider("bo"), new_rider("cy"))
     for rider in [ann, bo, cy] {
-      expect ride_on("2026-11-05", market, rider).int_at("charged_cents") == 300
-      expect ride_on("2026-12-05", pier, rider).int_at("charged_cents") == 300
+      expect report(market, rider.id, "2026-11-05T10:00").int_at("charged_cents") == 300
+      expect report(pier, rider.id, "2026-12-05T10:00").int_at("charged_cents") == 300
     }
 
     // The operator changes their password.
@@ -1273,7 +1282,7 @@ test "the operator recovers from a leak, and then collects December's bills" {
     expect try_login("city", "a brand new password").status() == 401
     expect city.get("/bills/2026-12").status() == 401
       and city.post("/docks/x/key", "").status() == 401
-    late = ride_on("2026-12-09", pier, bo)
+    late = report(pier, bo.id, "2026-12-09T10:00")
     expect late.status() == 201 and late.int_at("charged_cents") == 300
 
     // The new operator finds the thief's key, and revokes it.
@@ -1282,7 +1291,7 @@ test "the operator recovers from a leak, and then collects December's bills" {
     expect_refusal(town.delete("/docks/Thief/key"), 404, "no_key")
     expect listed_docks(town) == ["market", "pier", "thief"]
     expect town.delete("/docks/thief/key").status() == 204
-    expect ride_on("2026-12-10", thief, ann).status() == 401
+    expect report(thief, ann.id, "2026-12-10T10:00").status() == 401
     expect listed_docks(town) == ["market", "pier"]
     expect_refusal(town.delete("/docks/thief/key"), 404, "no_key")
     move_clock(1h)
@@ -1334,7 +1343,7 @@ fn correct(client: TestClient, id: Str, fix: Fix, reason: Str = "The bike didn't
   })
 }
 
-fn end_at(end: Str) -> Fix { :end_at(time.parse(end) else panic("that isn't a time")) }
+fn end_at(end: Str) -> Fix { :end_at(moment(end)) }
 
 fn expect_refund(reply: Reply, status: Int, cents: Int) {
   expect reply.status() == status and reply.int_at("refund_cents") == cents
@@ -1343,8 +1352,8 @@ fn expect_refund(reply: Reply, status: Int, cents: Int) {
 test "a rider sees each correction of their ride, and its refund" {
   with_scheme((dock, ann) => {
     city = log_in("city")
-    _ = report(dock, "r", ann.id, "2027-02-10T08:00:00Z", 90m)
-    expect correct(city, "r", end_at("2027-02-10T08:40:00Z"), "Too long.").body
+    _ = report(dock, ann.id, "2027-02-10T08:00", 90m, id: "r")
+    expect correct(city, "r", end_at("2027-02-10T08:40"), "Too long.").body
       == `{"ride":"r","rider":"ID","month":"2027-02","refund_cents":500}`.replace("ID", ann.id)
     wait(1h)
     expect_refund(correct(city, "r", :void, "Not yours."), 201, 400)
@@ -1369,7 +1378,7 @@ test "a reason has 1 to 200 bytes, unless the correction is a repeat" {
   longest = "é".repeat(100)
   with_scheme((dock, ann) => {
     city = log_in("city")
-    _ = report(dock, "r", ann.id, "2027-02-10T08:00:00Z")
+    _ = report(dock, ann.id, "2027-02-10T08:00", id: "r")
     bad_reasons: List<Text> = ["", "{longest}."]
     for reason in bad_reasons {
       for id in ["r", "nope"] {
@@ -1382,7 +1391,7 @@ test "a reason has 1 to 200 bytes, unless the correction is a repeat" {
     expect_refund(city.post("/corrections", `{"ride":"r","void":true}`), 200, 300)
     for reason in bad_reasons {
       expect_refund(correct(city, "r", :void, reason), 200, 300)
-      expect_refusal(correct(city, "r", end_at("2027-02-10T08:05:00Z"), reason), 400, "bad_request")
+      expect_refusal(correct(city, "r", end_at("2027-02-10T08:05"), reason), 400, "bad_request")
     }
 
     expect column(february_of(ann), "corrections", "reason") == [longest]
@@ -1392,7 +1401,7 @@ test "a reason has 1 to 200 bytes, unless the correction is a repeat" {
 test "a correction that isn't plainly one of the two kinds is refused, whatever its ride" {
   with_scheme((dock, ann) => {
     city = log_in("city")
-    for id in ["standing", "voided"] { _ = report(dock, id, ann.id, "2027-02-10T08:00:00Z") }
+    for id in ["standing", "voided"] { _ = report(dock, ann.id, "2027-02-10T08:00", id: id) }
     expect_refund(correct(city, "voided", :void), 201, 300)
     before = february_of(ann)
 
@@ -1420,19 +1429,19 @@ test "a correction that isn't plainly one of the two kinds is refused, whatever 
 test "an id or an end that no ride could have gets the usual refusal" {
   with_scheme((dock, ann) => {
     city = log_in("city")
-    _ = report(dock, "r", ann.id, "2027-02-10T08:00:00Z")
+    _ = report(dock, ann.id, "2027-02-10T08:00", id: "r")
     for size in [0, 101, 60_000] {
       expect_refusal(correct(city, "r".repeat(size), :void), 404, "unknown_ride")
     }
 
-    expect_refusal(correct(city, "r", end_at("0000-01-01T00:00:00Z")), 400, "bad_length")
-    expect_refusal(correct(city, "r", end_at("9999-12-31T00:00:00Z")), 409, "not_shorter")
+    expect_refusal(correct(city, "r", end_at("0000-01-01T00:00")), 400, "bad_length")
+    expect_refusal(correct(city, "r", end_at("9999-12-31T00:00")), 409, "not_shorter")
   })
 }
 
 test "an old month is corrected by its own tariff" {
   with_scheme((dock, ann) => {
-    for id in ["a", "b"] { _ = report(dock, id, ann.id, "2027-02-10T08:00:00Z") }
+    for id in ["a", "b"] { _ = report(dock, ann.id, "2027-02-10T08:00", id: id) }
     expect log_in("city").put("/tariffs/2027-04", dearer_tariff).status() == 200
     move_clock(800 * day)
     expect_refund(correct(log_in("city"), "a", :void), 201, 300)
@@ -1441,7 +1450,7 @@ test "an old month is corrected by its own tariff" {
 
 test "only the operator corrects a ride" {
   with_scheme((dock, ann) => {
-    _ = report(dock, "r", ann.id, "2027-02-10T08:00:00Z")
+    _ = report(dock, ann.id, "2027-02-10T08:00", id: "r")
     former = log_in("city")
     start_as("town", "town password")
 
@@ -1460,7 +1469,10 @@ test "nobody else can tell whether a rider's ride has been corrected" {
   set_time_limit(120s)
   two_worlds.run(with_prices, worlds => {
     (city, dock, ann, bo) = (log_in("city"), new_dock("pier"), new_rider("ann"), new_rider("bo"))
-    for rider in [ann, bo] { _ = report_at(dock, rider, 1) }
+    for rider in [ann, bo] {
+      _ = report(dock, rider.id, "2027-02-10T01:00", id: "{rider.id}-1")
+    }
+
     _ = correct(city, "{bo.id}-1", :void)
     _ = change_password(bo.client, "ann password", "another password")
     _ = worlds.secretly(
@@ -1481,8 +1493,8 @@ test "nobody else can tell whether a rider's ride has been corrected" {
 // Ann has two rides of 90 minutes, and a short one that starts an hour before them.
 fn with_wrong_rides(scenario: fn(TestClient, TestClient, Rider)) {
   with_scheme((dock, ann) => {
-    for id in ["long", "made up"] { _ = report(dock, id, ann.id, "2027-02-10T08:00:00Z", 90m) }
-    _ = report_at(dock, ann, 7)
+    for id in ["long", "made up"] { _ = report(dock, ann.id, "2027-02-10T08:00", 90m, id: id) }
+    _ = report(dock, ann.id, "2027-02-10T07:00")
     scenario(log_in("city"), dock, ann)
   })
 }
@@ -1491,7 +1503,7 @@ test "corrections, repeats and reports that arrive together are each made once" 
   with_wrong_rides((city, dock, ann) => {
     replies = simulate(only: [], () => tasks.map_index(7, i => {
       if i < 6 { return mend_or_ride(i / 2, city, dock, ann) }
-      report(dock, "made up", ann.id, "2027-02-10T08:00:00Z", 90m)
+      report(dock, ann.id, "2027-02-10T08:00", 90m, id: "made up")
     }))
 
     for i in [0, 2, 4] {
@@ -1513,9 +1525,9 @@ test "when corrections of one ride race, the strongest stands" {
   is_voided = each(true, false)
   with_wrong_rides((city, _, ann) => {
     fixes = [
-      end_at("2027-02-10T09:20:00Z"),
-      end_at("2027-02-10T09:10:00Z"),
-      if is_voided { Fix.void } else { end_at("2027-02-10T09:05:00Z") },
+      end_at("2027-02-10T09:20"),
+      end_at("2027-02-10T09:10"),
+      if is_voided { Fix.void } else { end_at("2027-02-10T09:05") },
     ]
 
     replies = simulate(only: [], () => tasks.map_index(3, i => correct(city, "long", fixes[i])))
@@ -1552,9 +1564,9 @@ test "whatever fails, an acknowledged correction is kept and a retry doesn't ref
 
 fn mend_or_ride(which: Int, city: TestClient, dock: TestClient, ann: Rider) -> Reply {
   match which {
-    0 => correct(city, "long", end_at("2027-02-10T08:20:00Z"))
+    0 => correct(city, "long", end_at("2027-02-10T08:20"))
     1 => correct(city, "made up", :void)
-    else => report_at(dock, ann, 9)
+    else => report(dock, ann.id, "2027-02-10T09:00")
   }
 }
 
@@ -1563,7 +1575,7 @@ test "a thief's corrections that are waiting their turn end with the password" {
     thief = log_in("city")
     replies = simulate(only: [], () => tasks.map_index(41, i => {
       if i < 40 {
-        return correct(thief, "long", end_at("2027-02-10T08:{59 - i}:00Z"))
+        return correct(thief, "long", end_at("2027-02-10T08:{59 - i}"))
       }
 
       expect change_password(city, "city password", "a brand new password").status() == 200
@@ -1595,23 +1607,6 @@ test "a thief's correction is made before the password changes, or not at all" {
 
 fn december_of(rider: Rider) -> Reply { rider.client.get("/me/bills/2026-12") }
 
-// `when` is a day of December 2026 and a time, such as "05T10:00".
-fn in_december(when: Str) -> Text { "2026-12-{when}:00Z" }
-
-fn december_ride(
-  dock: TestClient,
-  id: Str,
-  rider: Rider,
-  when: Str,
-  length: Duration = 20m,
-) -> Reply {
-  report(dock, id, rider.id, in_december(when), length)
-}
-
-fn shorten(client: TestClient, id: Str, when: Str, reason: Str = "Too long.") -> Reply {
-  correct(client, id, end_at(in_december(when)), reason)
-}
-
 fn expect_charge(reply: Reply, status: Int, cents: Int) {
   expect reply.status() == status and reply.int_at("charged_cents") == cents
 }
@@ -1632,17 +1627,21 @@ test "the operator corrects December's wrong rides, and sees whom to pay back" {
     expect city.put("/tariffs/2026-11", usual_tariff).status() == 200
     (ann, bo) = (new_rider("ann"), new_rider("bo"))
     for i, cents in [300, 300, 200, 0] {
-      expect_charge(december_ride(dock, "a{i + 1}", ann, "05T{10 + 2 * i}:00"), 201, cents)
+      expect_charge(report(dock, ann.id, "2026-12-05T{10 + 2 * i}:00", id: "a{i + 1}"), 201, cents)
     }
 
-    expect_charge(december_ride(dock, "b1", bo, "05T10:00", 3 * day), 201, 43_200)
+    expect_charge(report(dock, bo.id, "2026-12-05T10:00", 3 * day, id: "b1"), 201, 43_200)
 
     // Bo's ride is shortened twice.
-    first = shorten(city, "b1", "05T11:00", "It didn't lock.")
+    first = correct(city, "b1", end_at("2026-12-05T11:00"), "It didn't lock.")
     expect_refund(first, 201, 42_600)
     expect first.text_at("rider") == bo.id and first.text_at("month") == "2026-12"
-    expect_refund(shorten(city, "b1", "05T10:20", "It was docked sooner."), 201, 300)
-    again = shorten(city, "b1", "05T11:00", "Another reason.")
+    expect_refund(
+      correct(city, "b1", end_at("2026-12-05T10:20"), "It was docked sooner."),
+      201,
+      300,
+    )
+    again = correct(city, "b1", end_at("2026-12-05T11:00"), "Another reason.")
     expect again.status() == 200 and again.body == first.body
     expect_december(bo, 300, 0, [])
     expect december_of(bo).json_at("rides")
@@ -1663,13 +1662,13 @@ test "the operator corrects December's wrong rides, and sees whom to pay back" {
     expect anns.json_at("rides.0.void") == "true" and anns.json_at("rides.3.void") == "true"
 
     // Neither a report nor a restart undoes any of that.
-    expect_charge(december_ride(dock, "a1", ann, "05T10:00"), 200, 300)
+    expect_charge(report(dock, ann.id, "2026-12-05T10:00", id: "a1"), 200, 300)
     expect_december(ann, 600, 0, [])
-    expect_charge(december_ride(dock, "b1", bo, "05T10:00", 3 * day), 200, 43_200)
+    expect_charge(report(dock, bo.id, "2026-12-05T10:00", 3 * day, id: "b1"), 200, 43_200)
     expect_december(bo, 300, 0, [])
-    expect_refusal(december_ride(dock, "b1", bo, "05T10:00"), 409, "id_in_use")
-    expect_refusal(december_ride(dock, "a1", bo, "05T10:00"), 409, "id_in_use")
-    expect_charge(december_ride(dock, "a5", ann, "05T18:00"), 201, 200)
+    expect_refusal(report(dock, bo.id, "2026-12-05T10:00", id: "b1"), 409, "id_in_use")
+    expect_refusal(report(dock, bo.id, "2026-12-05T10:00", id: "a1"), 409, "id_in_use")
+    expect_charge(report(dock, ann.id, "2026-12-05T18:00", id: "a5"), 201, 200)
     expect_december(ann, 800, 100, ["day"])
     statements = [ann, bo].map(rider => december_of(rider).body)
     kill()
@@ -1679,11 +1678,11 @@ test "the operator corrects December's wrong rides, and sees whom to pay back" {
 
     // Nor does a correction that's refused.
     expect_refusal(correct(city, "nope", :void), 404, "unknown_ride")
-    expect_refusal(shorten(city, "a1", "05T10:10"), 409, "voided")
-    expect_refusal(shorten(city, "a2", "05T11:59"), 400, "bad_length")
-    expect_refusal(shorten(city, "a2", "05T12:20"), 409, "not_shorter")
-    expect_refusal(shorten(city, "a2", "05T12:30"), 409, "not_shorter")
-    expect_refusal(shorten(city, "b1", "05T10:40"), 409, "not_shorter")
+    expect_refusal(correct(city, "a1", end_at("2026-12-05T10:10")), 409, "voided")
+    expect_refusal(correct(city, "a2", end_at("2026-12-05T11:59")), 400, "bad_length")
+    expect_refusal(correct(city, "a2", end_at("2026-12-05T12:20")), 409, "not_shorter")
+    expect_refusal(correct(city, "a2", end_at("2026-12-05T12:30")), 409, "not_shorter")
+    expect_refusal(correct(city, "b1", end_at("2026-12-05T10:40")), 409, "not_shorter")
     for body in [
       `{"ride":"a2","reason":"","void":true}`,
       `{"ride":"a2","reason":"Wrong.","void":false}`,
@@ -1699,19 +1698,19 @@ test "the operator corrects December's wrong rides, and sees whom to pay back" {
 
     // Cy's long ride is shortened before the others are reported, and Di's after.
     (cy, di) = (new_rider("cy"), new_rider("di"))
-    expect_charge(december_ride(dock, "c1", cy, "10T08:00", 90m), 201, 900)
-    expect_refund(shorten(city, "c1", "10T08:20"), 201, 600)
-    expect_charge(december_ride(dock, "c2", cy, "10T12:00"), 201, 300)
-    expect_charge(december_ride(dock, "c3", cy, "10T14:00"), 201, 200)
-    expect_charge(december_ride(dock, "d1", di, "10T08:00", 90m), 201, 900)
-    expect_charge(december_ride(dock, "d2", di, "10T12:00"), 201, 200)
-    expect_charge(december_ride(dock, "d3", di, "10T14:00"), 201, 0)
-    expect_refund(shorten(city, "d1", "10T08:20"), 201, 300)
+    expect_charge(report(dock, cy.id, "2026-12-10T08:00", 90m, id: "c1"), 201, 900)
+    expect_refund(correct(city, "c1", end_at("2026-12-10T08:20")), 201, 600)
+    expect_charge(report(dock, cy.id, "2026-12-10T12:00", id: "c2"), 201, 300)
+    expect_charge(report(dock, cy.id, "2026-12-10T14:00", id: "c3"), 201, 200)
+    expect_charge(report(dock, di.id, "2026-12-10T08:00", 90m, id: "d1"), 201, 900)
+    expect_charge(report(dock, di.id, "2026-12-10T12:00", id: "d2"), 201, 200)
+    expect_charge(report(dock, di.id, "2026-12-10T14:00", id: "d3"), 201, 0)
+    expect_refund(correct(city, "d1", end_at("2026-12-10T08:20")), 201, 300)
     for rider in [cy, di] { expect_december(rider, 800, 100, ["day"]) }
 
     // Ed's only ride is voided once the operator has been through the totals.
     ed = new_rider("ed")
-    expect_charge(december_ride(dock, "e1", ed, "12T10:00"), 201, 300)
+    expect_charge(report(dock, ed.id, "2026-12-12T10:00", id: "e1"), 201, 300)
     var pages: List<Text> = ["/bills/2026-12?limit=1"]
     for i in 0..4 {
       pages.push("{pages[0]}&from={city.get(pages[i]).text_at("next")}")
@@ -1743,13 +1742,13 @@ test "rides that were charged before there were corrections can be corrected" {
     expect int_column(town.get(month), "bills", "total_cents") == [800, 43_200]
     expect town.get("{month}/{ann}").json_at("corrections") == "[]"
 
-    expect_refund(shorten(town, "b1", "05T11:00"), 201, 42_600)
-    expect_refund(shorten(town, "b1", "05T10:20"), 201, 300)
+    expect_refund(correct(town, "b1", end_at("2026-12-05T11:00")), 201, 42_600)
+    expect_refund(correct(town, "b1", end_at("2026-12-05T10:20")), 201, 300)
     expect_refund(correct(town, "a1", :void), 201, 0)
     expect_refund(correct(town, "a4", :void), 201, 200)
-    expect_charge(report(dock, "a1", ann, in_december("05T10:00"), 20m), 200, 300)
-    expect_charge(report(dock, "b1", bo, in_december("05T10:00"), 3 * day), 200, 43_200)
-    expect_charge(report(dock, "a5", ann, in_december("05T18:00"), 20m), 201, 200)
+    expect_charge(report(dock, ann, "2026-12-05T10:00", id: "a1"), 200, 300)
+    expect_charge(report(dock, bo, "2026-12-05T10:00", 3 * day, id: "b1"), 200, 43_200)
+    expect_charge(report(dock, ann, "2026-12-05T18:00", id: "a5"), 201, 200)
 
     // The next start reads what both builds wrote.
     power_loss()
@@ -1770,19 +1769,19 @@ test "voiding a ride makes room for one more in a full month" {
     expect city.put("/tariffs/2026-11", usual_tariff).status() == 200
     starts =
       List.filled_by(1000, i => "2026-11-03T{(i / 60).zero_pad(2)}:{(i % 60).zero_pad(2)}:00Z")
-    expect starts.sum(start => report(dock, start, flo.id, start, 1m).int_at("charged_cents"))
+    expect starts.sum(start => report(dock, flo.id, start, 1m, id: start).int_at("charged_cents"))
       == 800
 
     (last, later, latest) = (starts[999], "2026-11-20T10:00:00Z", "2026-11-21T10:00:00Z")
-    refusal = report(dock, later, flo.id, later, 20m)
+    refusal = report(dock, flo.id, later)
     expect_refusal(refusal, 409, "too_many_rides")
     expect advice_for(refusal).contains("Send it again")
     voided = correct(city, last, :void)
     expect_refund(voided, 201, 0)
     expect voided.text_at("month") == "2026-11"
-    expect_charge(report(dock, later, flo.id, later, 20m), 201, 300)
-    expect_refusal(report(dock, latest, flo.id, latest, 20m), 409, "too_many_rides")
-    expect_charge(report(dock, last, flo.id, last, 1m), 200, 0)
+    expect_charge(report(dock, flo.id, later), 201, 300)
+    expect_refusal(report(dock, flo.id, latest), 409, "too_many_rides")
+    expect_charge(report(dock, flo.id, last, 1m, id: last), 200, 0)
 
     bill = flo.client.get("/me/bills/2026-11")
     expect bill.int_at("rides.size") == 1001 and bill.int_at("total_cents") == 1100
@@ -1797,16 +1796,16 @@ fn with_december(scenario: fn(TestClient, TestClient, [Rider])) {
     expect city.put("/tariffs/2026-11", usual_tariff).status() == 200
     riders = ["ann", "bo", "cy", "di", "ed", "flo", "gus"].map(name => new_rider(name))
     for hour in [10, 12, 14, 16] {
-      _ = december_ride(dock, "a{hour}", riders[0], "05T{hour}:00")
+      _ = report(dock, riders[0].id, "2026-12-05T{hour}:00", id: "a{hour}")
     }
 
-    _ = december_ride(dock, "b", riders[1], "05T10:00", 3 * day)
+    _ = report(dock, riders[1].id, "2026-12-05T10:00", 3 * day, id: "b")
     for (id, i, length) in [("c", 2, 20m), ("d", 3, 20m), ("e", 4, 90m), ("f", 5, 20m)] {
-      _ = december_ride(dock, id, riders[i], "10T10:00", length)
+      _ = report(dock, riders[i].id, "2026-12-10T10:00", length, id: id)
     }
 
     expect_refund(correct(city, "f", :void), 201, 300)
-    _ = report(dock, "g", riders[6].id, "2026-11-10T10:00:00Z", 20m)
+    _ = report(dock, riders[6].id, "2026-11-10T10:00")
     scenario(city, dock, riders)
   })
 }
@@ -1871,8 +1870,8 @@ test "the operator lists December's totals with the highest first" {
       == [403, 401, 401]
     expect riders.map(rider => december_of(rider).body) == statements
 
-    expect_refund(shorten(city, "b", "05T10:20"), 201, 42_900)
-    expect_charge(december_ride(dock, "c2", riders[2], "20T10:00"), 201, 300)
+    expect_refund(correct(city, "b", end_at("2026-12-05T10:20")), 201, 42_900)
+    expect_charge(report(dock, riders[2].id, "2026-12-20T10:00"), 201, 300)
     expect rows_in(city.get(highest), riders)
       == "Ed 1 900 0; Ann 4 800 0; Cy 2 600 0; Bo 1 300 42900; Di 1 300 0; Flo 0 0 300"
   })
@@ -1904,9 +1903,9 @@ test "an unknown order is refused, and so is a `from` that isn't for this order 
 test "the operator corrects the highest bills between pages, and sees each rider once" {
   with_december((city, dock, riders) => {
     first = city.get("{highest}&limit=2")
-    expect_refund(shorten(city, "b", "05T10:20"), 201, 42_900)
+    expect_refund(correct(city, "b", end_at("2026-12-05T10:20")), 201, 42_900)
     expect_refund(correct(city, "c", :void), 201, 300)
-    expect_charge(december_ride(dock, "d2", riders[3], "20T10:00"), 201, 300)
+    expect_charge(report(dock, riders[3].id, "2026-12-20T10:00"), 201, 300)
 
     second = city.get("{highest}&limit=2&from={first.text_at("next")}")
     expect rows_in(second, riders) == "Ann 4 800 0; Cy 0 0 300"
@@ -1923,7 +1922,7 @@ test "a correction with the clock set back spoils no `next`, and shows nobody tw
   with_december((city, _, riders) => {
     next = city.get("{highest}&limit=2").text_at("next")
     move_clock(-1h)
-    expect_refund(shorten(city, "b", "05T10:20"), 201, 42_900)
+    expect_refund(correct(city, "b", end_at("2026-12-05T10:20")), 201, 42_900)
     expect rows_in(city.get("{highest}&from={next}"), riders) == december_rows[2..].join("; ")
     expect pages_from(city, "{highest}&limit=3").map(page => rows_in(city.get(page), riders))
       == ["Ed 1 900 0; Ann 4 800 0; Bo 1 300 42900", "Cy 1 300 0; Di 1 300 0; Flo 0 0 300"]
@@ -1950,7 +1949,7 @@ test "pages that race with corrections and rides show each rider once" {
       ids = queues.get(i) else return some(walk_highest(city))
       for id in ids {
         if id == "new" {
-          expect_charge(december_ride(dock, id, riders[3], "20T10:00", 3 * day), 201, 43_200)
+          expect_charge(report(dock, riders[3].id, "2026-12-20T10:00", 3 * day), 201, 43_200)
         } else {
           expect correct(city, id, :void).status() == 201
         }
@@ -1967,7 +1966,7 @@ test "pages that race with corrections and rides show each rider once" {
 // Reports rides at 18:00, 20:00 and 22:00 UTC, which earn a day pass, and returns their charges.
 fn ride_all_evening(date: Str, dock: TestClient, rider: Rider) -> List<Int> {
   [18, 20, 22].map(hour => {
-    report(dock, "{rider.id}-{hour}", rider.id, "{date}T{hour}:00:00Z", 20m).int_at("charged_cents")
+    report(dock, rider.id, "{date}T{hour}:00").int_at("charged_cents")
   })
 }
 
@@ -1976,7 +1975,7 @@ test "a pass is shown as valid for its length, or until its month ends" {
     (city, dock, ann, bo) = (log_in("city"), new_dock("pier"), new_rider("ann"), new_rider("bo"))
     expect city.put("/tariffs/2026-11", usual_tariff).status() == 200
     expect ride_all_evening("2026-11-30", dock, ann) == [300, 300, 200]
-    expect_charge(december_ride(dock, "a", ann, "01T08:00"), 201, 300)
+    expect_charge(report(dock, ann.id, "2026-12-01T08:00"), 201, 300)
     _ = ride_all_evening("2026-11-10", dock, bo)
 
     anns = ann.client.get("/me/bills/2026-11")
@@ -2017,7 +2016,7 @@ test "a long pass ends at the city's midnight" {
     (city, dock, ann) = (log_in("city"), new_dock("pier"), new_rider("ann"))
     prices = usual_tariff.replace(`"passes":[`, `"passes":[` + monthly)
     expect city.put("/tariffs/2026-11", prices).status() == 200
-    for date in 24..=30 { _ = ride_on("2026-11-{date}", dock, ann) }
+    for date in 24..=30 { _ = report(dock, ann.id, "2026-11-{date}T10:00") }
 
     bill = ann.client.get("/me/bills/2026-11")
     expect bill.int_at("total_cents") == 2000
@@ -2051,16 +2050,16 @@ test "a dock whose key is replaced is told to send its reports again, and each i
   with_server(() => {
     (city, dock, ann) = (log_in("city"), new_dock("pier"), new_rider("ann"))
     expect city.put("/tariffs/2026-11", usual_tariff).status() == 200
-    expect_charge(december_ride(dock, "a10", ann, "05T10:00"), 201, 300)
+    expect_charge(report(dock, ann.id, "2026-12-05T10:00"), 201, 300)
 
     rekeyed = new_dock("pier")
-    refusal = december_ride(dock, "a12", ann, "05T12:00")
+    refusal = report(dock, ann.id, "2026-12-05T12:00")
     expect_refusal(refusal, 401, "bad_key")
     expect_december(ann, 300, 0, [])
     expect advice_for(refusal).contains("Send it again")
 
-    expect_charge(december_ride(rekeyed, "a10", ann, "05T10:00"), 200, 300)
-    expect_charge(december_ride(rekeyed, "a12", ann, "05T12:00"), 201, 300)
+    expect_charge(report(rekeyed, ann.id, "2026-12-05T10:00"), 200, 300)
+    expect_charge(report(rekeyed, ann.id, "2026-12-05T12:00"), 201, 300)
     expect_december(ann, 600, 0, [])
   })
 }
@@ -2077,12 +2076,12 @@ test "a dock that follows README.md gets a refused ride charged in the end, once
       :revoked_key => _ = city.delete("/docks/pier/key")
       :slow_clock => when = "2027-03-01T09:30:00Z"
       :no_prices => when = "2026-12-10T08:00:00Z"
-      :taken_id => _ = report(dock, id, new_rider("bo").id, when)
+      :taken_id => _ = report(dock, new_rider("bo").id, when, id: id)
       :wrong_rider => rider = "nobody"
       :wrong_end => length = -1m
     }
 
-    advice = advice_for(report(dock, id, rider, when, length))
+    advice = advice_for(report(dock, rider, when, length, id: id))
     is_reports_fault = obstacle is :taken_id | :wrong_rider | :wrong_end
     expect advice.contains(if is_reports_fault { "Mend it" } else { "Send it again" })
 
@@ -2096,7 +2095,7 @@ test "a dock that follows README.md gets a refused ride charged in the end, once
     }
 
     for status in [201, 200] {
-      expect_charge(report(dock, id, rider, when, length), status, 300)
+      expect_charge(report(dock, rider, when, length, id: id), status, 300)
     }
 
     expect ann.client.get("/me/bills/{when[..7]}").int_at("total_cents") == 300
@@ -2192,21 +2191,21 @@ test "the first page fixes who is listed and in what order, and each row has its
     var riders = List<Rider>()
     for (name, length) in [("ann", 100m), ("bo", 90m), ("cy", 60m), ("di", 20m)] {
       riders.push(new_rider(name))
-      _ = december_ride(dock, name, riders[riders.size - 1], "05T10:00", length)
+      _ = report(dock, riders[riders.size - 1].id, "2026-12-05T10:00", length, id: name)
     }
 
     first = city.get("{highest}&limit=1")
     expect rows_in(first, riders) == "Ann 1 1000 0"
     rest = "{highest}&from={first.text_at("next")}"
     expect_refund(correct(city, "bo", :void), 201, 900)
-    expect_charge(december_ride(dock, "bo again", riders[1], "05T10:00", 80m), 201, 800)
+    expect_charge(report(dock, riders[1].id, "2026-12-05T10:00", 80m, id: "bo again"), 201, 800)
     expect rows_in(city.get(rest), riders) == "Bo 1 800 900; Cy 1 600 0; Di 1 300 0"
     expect city.get(rest).json_at("next") == "null"
 
     expect_refund(correct(city, "ann", :void), 201, 1000)
-    expect_charge(december_ride(dock, "di again", riders[3], "10T10:00", 3 * day), 201, 43_200)
+    expect_charge(report(dock, riders[3].id, "2026-12-10T10:00", 3 * day), 201, 43_200)
     riders.push(new_rider("ed"))
-    expect_charge(december_ride(dock, "ed", riders[4], "10T10:00"), 201, 300)
+    expect_charge(report(dock, riders[4].id, "2026-12-10T10:00"), 201, 300)
     kill()
     start([])
     expect rows_in(city.get(rest), riders) == "Bo 1 800 900; Cy 1 600 0; Di 2 43500 0"
@@ -2224,11 +2223,12 @@ test "230 pages show each rider once, while eight corrections are made during ea
     riders = List.filled_by(230, i => {
       wait(5m)  // Joining has a rate limit.
       rider = new_rider("rider{i}")
-      expect december_ride(dock, "{i}", rider, "05T10:00", (1000 + 10 * i) * 1m).status() == 201
+      expect report(dock, rider.id, "2026-12-05T10:00", (1000 + 10 * i) * 1m, id: "{i}").status()
+        == 201
       rider
     })
 
-    started_at = time.parse(in_december("05T10:00")) else panic("that's a time")
+    started_at = moment("2026-12-05T10:00")
     var from = ""
     for turn, rider in riders.reversed() {
       address = "{highest}&limit=1&from={from}"
@@ -2306,10 +2306,11 @@ test "whatever happens between pages, they follow the totals as the first page f
         :ride(rider, length) => {
           ids.push("ride {turn}")
           (who, minutes) = (riders[Int(rider) % riders.size], Int(length) % 6 * 20m)
-          expect december_ride(dock, "ride {turn}", who, "10T10:00", minutes).status() == 201
+          expect report(dock, who.id, "2026-12-10T10:00", minutes, id: "ride {turn}").status()
+            == 201
         }
         :correct(ride, is_void) => {
-          fix = if is_void { Fix.void } else { end_at(in_december("10T10:{59 - turn}")) }
+          fix = if is_void { Fix.void } else { end_at("2026-12-10T10:{59 - turn}") }
           expect correct(city, ids[Int(ride) % ids.size], fix).status() is 200 | 201 | 409
         }
         :set_clock(is_back) => move_clock(if is_back { -1h } else { 1h })
@@ -2338,7 +2339,7 @@ test "bills that an earlier build saved keep the places that the first page gave
 
     next = town.get("{highest}&limit=1").text_at("next")
     for id in ["b", "c"] { expect correct(town, id, :void).status() == 201 }
-    expect_charge(report(dock, "long", ann, in_december("10T10:00"), 3 * day), 201, 43_200)
+    expect_charge(report(dock, ann, "2026-12-10T10:00", 3 * day), 201, 43_200)
     power_loss()
     start([])
 
@@ -2358,7 +2359,7 @@ test "whatever fails, a `next` that was sent goes on from its first page" {
     // If the void was seen and then lost, this ride would take its serial.
     power_loss()
     start([])
-    expect_charge(december_ride(dock, "d2", riders[3], "20T10:00", 4 * day), 201, 57_600)
+    expect_charge(report(dock, riders[3].id, "2026-12-20T10:00", 4 * day), 201, 57_600)
     if replies[1].end is not :status(200) { return }
 
     rest = city.get("{highest}&from={replies[1].text_at("next")}")
@@ -2433,10 +2434,10 @@ fn set_up_customer(name: Str) -> Customer {
   rider = Rider { id: back.text_at("id"), client: as_user(name).with_login(back) }
   (spare, city) = (log_in(name), log_in("city"))
   dock = new_dock("dock-{name}")
-  _ = report(dock, "ride of {name}", rider.id, "2027-02-10T08:00:00Z")
-  _ = report_at(dock, new_rider("friend-of-{name}"), 1)
-  _ = correct(city, "ride of {name}", end_at("2027-02-10T08:05:00Z"), "reason for {name}")
-  _ = report(dock, "wrong ride of {name}", rider.id, "2027-02-11T08:00:00Z")
+  _ = report(dock, rider.id, "2027-02-10T08:00", id: "ride of {name}")
+  _ = report(dock, new_rider("friend-of-{name}").id, "2027-02-10T01:00")
+  _ = correct(city, "ride of {name}", end_at("2027-02-10T08:05"), "reason for {name}")
+  _ = report(dock, rider.id, "2027-02-11T08:00", id: "wrong ride of {name}")
   _ = correct(city, "wrong ride of {name}", :void, "other reason for {name}")
   _ = february_of(rider)
   _ = city.get("/bills/2027-02?from={city.get("/bills/2027-02?limit=1").text_at("next")}")
@@ -2475,7 +2476,7 @@ test "no sequence of requests breaks a rule" (seed: request_search.Seed) {
   request_search.run(with_prices, seed, name => {
     var customer = set_up_customer(name)
     dock = new_dock("other-dock-{name}")
-    _ = report_at(dock, new_rider("other-{name}"), 1)
+    _ = report(dock, new_rider("other-{name}").id, "2027-02-10T01:00")
     customer.people.push(dock)
     customer
   })
