@@ -31,19 +31,38 @@ fn with_zone(zone: Str, scenario: fn()) {
   scenarios.run(main, settings: operator_settings + ["TIME_ZONE={zone}"], scenario)
 }
 
-fn sign_up(name: Str) -> TestClient {
-  as_user(name).with_login(anonymous().post("/join", "name={name}&password={name}+password", :form))
+fn try_joining(name: Str, password: Str) -> Reply {
+  anonymous().post("/join", json.object().put("name", name).put("password", password).finish())
 }
 
-fn log_in(name: Str) -> TestClient {
-  as_user(name)
-    .with_login(anonymous().post("/login", "name={name}&password={name}+password", :form))
+fn try_login(name: Str, password: Str) -> Reply {
+  anonymous().post("/login", json.object().put("name", name).put("password", password).finish())
+}
+
+data Rider { id: Text, client: TestClient }
+
+// Unless a test changes it, an account's password is its name followed by " password".
+fn new_rider(name: Str) -> Rider {
+  joined = try_joining(name, "{name} password")
+  Rider { id: joined.text_at("id"), client: as_user(name).with_login(joined) }
+}
+
+fn log_in(name: Str) -> TestClient { as_user(name).with_login(try_login(name, "{name} password")) }
+
+test "a rider can join and log in with a form" {
+  with_server(() => {
+    for route in ["/join", "/login"] {
+      ann = as_user("ann")
+        .with_login(anonymous().post(route, "name=ann&password=ann+password", :form))
+      expect ann.post("/logout", "").status() == 204
+    }
+  })
 }
 
 test "only the operator sets prices" {
   with_server(() => {
     expect anonymous().put("/tariffs/2027-03", usual_tariff).status() == 401
-    expect sign_up("ann").put("/tariffs/2027-03", usual_tariff).status() == 403
+    expect new_rider("ann").client.put("/tariffs/2027-03", usual_tariff).status() == 403
     expect log_in("city").put("/tariffs/2027-03", usual_tariff).body == usual_tariff
   })
 }
@@ -110,20 +129,13 @@ fn new_dock(name: Str) -> TestClient {
 test "only the operator manages docks' keys, and a key can't set prices" {
   with_server(() => {
     // A key doesn't sign in at all on a route that isn't for docks.
-    for (client, status) in [(sign_up("ann"), 403), (new_dock("pier"), 401)] {
+    for (client, status) in [(new_rider("ann").client, 403), (new_dock("pier"), 401)] {
       expect client.get("/docks").status() == status
       expect client.post("/docks/pier/key", "").status() == status
       expect client.delete("/docks/pier/key").status() == status
       expect client.put("/tariffs/2027-03", usual_tariff).status() == status
     }
   })
-}
-
-data Rider { id: Text, client: TestClient }
-
-fn new_rider(name: Str) -> Rider {
-  joined = anonymous().post("/join", "name={name}&password={name}+password", :form)
-  Rider { id: joined.text_at("id"), client: as_user(name).with_login(joined) }
 }
 
 fn with_prices(scenario: fn()) {
@@ -447,7 +459,7 @@ test "a rider sees the passes that they earned" {
     _ = report(dock, ann.id, "2027-02-10T17:00", 65m, id: "b")
     _ = report(dock, ann.id, "2027-02-10T08:00", id: "a")
 
-    bill = ann.client.get("/me/bills/2027-02")
+    bill = statement(ann, "2027-02")
     expect bill.int_at("total_cents") == 1150 and bill.int_at("saved_cents") == 100
     expect bill.json_at("passes")
       == `[{"name":"day","valid_from":"2027-02-10T08:00:00.000Z",`
@@ -463,10 +475,10 @@ test "a rider sees the passes that they earned" {
 
 test "a month with no rides has an empty bill, unless it has no prices" {
   with_scheme((_, ann) => {
-    expect ann.client.get("/me/bills/2027-02").body
+    expect statement(ann, "2027-02").body
       == `{"month":"2027-02","total_cents":0,"saved_cents":0,"passes":[],"rides":[],`
         + `"corrections":[]}`
-    expect ann.client.get("/me/bills/2026-12").status() == 404
+    expect statement(ann, "2026-12").status() == 404
     expect log_in("city").get("/bills/2027-02/nobody").status() == 404
   })
 }
@@ -477,7 +489,7 @@ test "a ride is in the month when it started, by the city's clocks" {
     (dock, ann) = (new_dock("pier"), new_rider("ann"))
     expect report(dock, ann.id, "2027-01-31T14:55").text_at("month") == "2027-01"
     expect report(dock, ann.id, "2027-01-31T15:00").text_at("month") == "2027-02"
-    expect ann.client.get("/me/bills/2027-02").int_at("rides.size") == 1
+    expect statement(ann, "2027-02").int_at("rides.size") == 1
   })
 }
 
@@ -547,13 +559,13 @@ test "a restart on a full disk serves what was saved, and charges again once the
     expect report(dock, ann.id, "2027-02-10T02:00").status() == 507
     if each(true, false) { kill() } else { power_loss() }
     start([setting])
-    expect february_of(ann).int_at("total_cents") == 300
+    expect statement(ann, "2027-02").int_at("total_cents") == 300
     expect city.get("/bills/2027-02").int_at("bills.0.total_cents") == 300
     expect single_fare_in("2027-02") == 300
 
     set_disk_fault(:ok)
     expect becomes_true(5m, () => report(dock, ann.id, "2027-02-10T02:00").status() == 201)
-    expect february_of(ann).int_at("total_cents") == 600
+    expect statement(ann, "2027-02").int_at("total_cents") == 600
   })
 }
 
@@ -690,7 +702,7 @@ test "each page of totals goes on from the last, and any other `from` is refused
           billed.add(rider.id)
         }
         :void_rides(which) => {
-          for id in column(february_of(riders[Int(which) % riders.size]), "rides", "id") {
+          for id in column(statement(riders[Int(which) % riders.size], "2027-02"), "rides", "id") {
             expect correct(city, id, :void).status() is 200 | 201
           }
         }
@@ -706,7 +718,7 @@ test "each page of totals goes on from the last, and any other `from` is refused
 test "nobody else sees a rider's bill" {
   with_scheme((dock, ann) => {
     _ = report(dock, ann.id, "2027-02-10T01:00")
-    bo = sign_up("bo")
+    bo = new_rider("bo").client
     expect bo.get("/me/bills/2027-02").int_at("rides.size") == 0
     for (client, status) in [(bo, 403), (dock, 401), (anonymous(), 401)] {
       expect client.get("/bills/2027-02").status() == status
@@ -715,17 +727,24 @@ test "nobody else sees a rider's bill" {
   })
 }
 
-test "nobody else can tell whether a rider has ridden" {
-  set_time_limit(120s)
+type Secret = ride | correction
+
+// The server runs once with the secret and once without, and Bo and a stranger try every route.
+fn expect_only_ann_to_know_of(secret: Secret) {
   two_worlds.run(with_prices, worlds => {
-    (dock, ann, bo) = (new_dock("pier"), new_rider("ann"), new_rider("bo"))
-    _ = report(dock, bo.id, "2027-02-10T01:00")
+    (city, dock, ann, bo) = (log_in("city"), new_dock("pier"), new_rider("ann"), new_rider("bo"))
+    _ = report(dock, bo.id, "2027-02-10T01:00", id: "{bo.id}-1")
+    if secret is :correction {
+      _ = report(dock, ann.id, "2027-02-10T01:00", id: "{ann.id}-1")
+      _ = correct(city, "{bo.id}-1", :void)
+    }
+
     _ = change_password(bo.client, "ann password", "another password")
-    _ = worlds.secretly(
-      owner: ann.client,
-      outsiders: [bo.client, anonymous()],
-      () => report(dock, ann.id, "2027-02-10T02:00"),
-    )
+    _ = worlds.secretly(owner: ann.client, outsiders: [bo.client, anonymous()], () => match secret {
+      :ride => report(dock, ann.id, "2027-02-10T02:00")
+      :correction => correct(city, "{ann.id}-1", :void)
+    })
+
     worlds.also_get([
       "/me/bills/2027-02",
       "/bills/2027-02",
@@ -736,7 +755,17 @@ test "nobody else can tell whether a rider has ridden" {
   })
 }
 
-fn february_of(rider: Rider) -> Reply { rider.client.get("/me/bills/2027-02") }
+test "nobody else can tell whether a rider has ridden" {
+  set_time_limit(120s)
+  expect_only_ann_to_know_of(:ride)
+}
+
+test "nobody else can tell whether a rider's ride has been corrected" {
+  set_time_limit(120s)
+  expect_only_ann_to_know_of(:correction)
+}
+
+fn statement(rider: Rider, month: Str) -> Reply { rider.client.get("/me/bills/{month}") }
 
 // With `only: []` there are no faults, and just the order of the server's tasks changes.
 test "rides and repeats that arrive together are each charged once" {
@@ -748,7 +777,7 @@ test "rides and repeats that arrive together are each charged once" {
     charged = replies.filter(reply => reply.status() == 201)
     expect charged.size == 4 and replies.count(reply => reply.status() == 200) == 4
     expect charged.map(reply => reply.int_at("charged_cents")).sorted() == [0, 200, 300, 300]
-    expect february_of(ann).int_at("total_cents") == 800
+    expect statement(ann, "2027-02").int_at("total_cents") == 800
   })
 }
 
@@ -760,7 +789,7 @@ test "when two riders' reports race for one id, only one is charged" {
     })
 
     expect statuses.sorted() == [201, 409]
-    expect riders.sum(rider => february_of(rider).int_at("total_cents")) == 300
+    expect riders.sum(rider => statement(rider, "2027-02").int_at("total_cents")) == 300
   })
 }
 
@@ -777,7 +806,7 @@ test "whatever fails, an acknowledged charge is kept and a retry doesn't charge 
       if reply.end is :status(201) { expect retry.status() == 200 and retry.body == reply.body }
     }
 
-    bill = february_of(ann)
+    bill = statement(ann, "2027-02")
     expect bill.int_at("rides.size") == 3 and bill.int_at("total_cents") == 800
   })
 }
@@ -918,8 +947,7 @@ test "receipts and bills agree with a plain list of reports" (actions: Actions) 
 
     for month in ["2027-01", "2027-02"] {
       for (rider, is_anns) in [(ann, true), (bo, false)] {
-        expect rider.client.get("/me/bills/{month}").int_at("total_cents")
-          == owed(accepted, made, is_anns, month)
+        expect statement(rider, month).int_at("total_cents") == owed(accepted, made, is_anns, month)
       }
 
       listed = city.get("/bills/{month}")
@@ -934,10 +962,6 @@ test "receipts and bills agree with a plain list of reports" (actions: Actions) 
           .sum(it => it.answer.int_at("refund_cents"))
     }
   })
-}
-
-fn try_login(name: Str, password: Str) -> Reply {
-  anonymous().post("/login", json.object().put("name", name).put("password", password).finish())
 }
 
 fn change_password(client: TestClient, password: Str, new_password: Str) -> Reply {
@@ -964,10 +988,6 @@ test "a new password ends the old one and its tokens, for good" {
       start([])
     }
   })
-}
-
-fn try_joining(name: Str, password: Str) -> Reply {
-  anonymous().post("/join", json.object().put("name", name).put("password", password).finish())
 }
 
 test "a new password that joining would refuse is refused, and changes nothing" {
@@ -1047,7 +1067,7 @@ test "a start with a new operator ends the old one's password and tokens, but no
     expect try_login("city", "city password").status() == 401
     expect column(log_in("town").get("/docks"), "docks", "dock") == ["pier"]
     expect report(dock, ann.id, "2027-02-10T01:00").status() == 201
-    expect february_of(ann).int_at("total_cents") == 300
+    expect statement(ann, "2027-02").int_at("total_cents") == 300
   })
 }
 
@@ -1061,7 +1081,7 @@ test "a start that names no working operator and can't add one says so, and chan
   )
 
   with_server(() => {
-    ann = sign_up("ann")
+    ann = new_rider("ann").client
     start_as("town", "town password")
     town = log_in("town")
 
@@ -1268,9 +1288,9 @@ test "the operator recovers from a leak, and then collects December's bills" {
       ann.client.post("/password", "password=ann+password&new_password=her+new+password", :form)
     new_ann = as_user("ann").with_login(changed)
     expect changed.text_at("id") == ann.id
-    expect ann.client.get("/me/bills/2026-12").status() == 401
+    expect statement(ann, "2026-12").status() == 401
     expect new_ann.get("/me/bills/2026-12").int_at("total_cents") == 300
-    expect bo.client.get("/me/bills/2026-12").status() == 200
+    expect statement(bo, "2026-12").status() == 200
     for client in [pier, anonymous()] {
       expect change_password(client, "her new password", "another password").status() == 401
     }
@@ -1358,7 +1378,7 @@ test "a rider sees each correction of their ride, and its refund" {
     wait(1h)
     expect_refund(correct(city, "r", :void, "Not yours."), 201, 400)
 
-    bill = february_of(ann)
+    bill = statement(ann, "2027-02")
     expect bill.json_at("rides")
       == `[{"id":"r","started_at":"2027-02-10T08:00:00.000Z",`
         + `"ended_at":"2027-02-10T08:40:00.000Z","reported_ended_at":"2027-02-10T09:30:00.000Z",`
@@ -1394,7 +1414,7 @@ test "a reason has 1 to 200 bytes, unless the correction is a repeat" {
       expect_refusal(correct(city, "r", end_at("2027-02-10T08:05"), reason), 400, "bad_request")
     }
 
-    expect column(february_of(ann), "corrections", "reason") == [longest]
+    expect column(statement(ann, "2027-02"), "corrections", "reason") == [longest]
   })
 }
 
@@ -1403,7 +1423,7 @@ test "a correction that isn't plainly one of the two kinds is refused, whatever 
     city = log_in("city")
     for id in ["standing", "voided"] { _ = report(dock, ann.id, "2027-02-10T08:00", id: id) }
     expect_refund(correct(city, "voided", :void), 201, 300)
-    before = february_of(ann)
+    before = statement(ann, "2027-02")
 
     end = `,"ended_at":"2027-02-10T08:05:00Z"`
     unclear: List<Text> = [
@@ -1422,7 +1442,7 @@ test "a correction that isn't plainly one of the two kinds is refused, whatever 
       }
     }
 
-    expect february_of(ann).body == before.body
+    expect statement(ann, "2027-02").body == before.body
   })
 }
 
@@ -1465,31 +1485,6 @@ test "only the operator corrects a ride" {
   })
 }
 
-test "nobody else can tell whether a rider's ride has been corrected" {
-  set_time_limit(120s)
-  two_worlds.run(with_prices, worlds => {
-    (city, dock, ann, bo) = (log_in("city"), new_dock("pier"), new_rider("ann"), new_rider("bo"))
-    for rider in [ann, bo] {
-      _ = report(dock, rider.id, "2027-02-10T01:00", id: "{rider.id}-1")
-    }
-
-    _ = correct(city, "{bo.id}-1", :void)
-    _ = change_password(bo.client, "ann password", "another password")
-    _ = worlds.secretly(
-      owner: ann.client,
-      outsiders: [bo.client, anonymous()],
-      () => correct(city, "{ann.id}-1", :void),
-    )
-    worlds.also_get([
-      "/me/bills/2027-02",
-      "/bills/2027-02",
-      "/bills/2027-02?order=highest",
-      "/bills/2027-02/{ann.id}",
-      "/tariffs/2027-02",
-    ])
-  })
-}
-
 // Ann has two rides of 90 minutes, and a short one that starts an hour before them.
 fn with_wrong_rides(scenario: fn(TestClient, TestClient, Rider)) {
   with_scheme((dock, ann) => {
@@ -1512,7 +1507,7 @@ test "corrections, repeats and reports that arrive together are each made once" 
     }
 
     expect_charge(replies[6], 200, 500)
-    bill = february_of(ann)
+    bill = statement(ann, "2027-02")
     expect bill.int_at("total_cents") == 800 and bill.int_at("corrections.size") == 2
     expect 1400
         + replies[4].int_at("charged_cents")
@@ -1536,8 +1531,8 @@ test "when corrections of one ride race, the strongest stands" {
     made = replies.filter(reply => reply.status() == 201)
     refunded = if is_voided { 300 } else { 250 }
     expect made.sum(reply => reply.int_at("refund_cents")) == refunded
-    expect february_of(ann).int_at("total_cents") == 1400 - refunded
-    expect february_of(ann).int_at("corrections.size") == made.size
+    expect statement(ann, "2027-02").int_at("total_cents") == 1400 - refunded
+    expect statement(ann, "2027-02").int_at("corrections.size") == made.size
   })
 }
 
@@ -1553,7 +1548,7 @@ test "whatever fails, an acknowledged correction is kept and a retry doesn't ref
       if reply.end is :status(201) { expect retry.status() == 200 and retry.body == reply.body }
     }
 
-    bill = february_of(ann)
+    bill = statement(ann, "2027-02")
     expect bill.int_at("total_cents") == 800 and bill.int_at("rides.size") == 4
 
     // Each amount depends on the order, but together they take the total from 1,400 to 800.
@@ -1579,10 +1574,10 @@ test "a thief's corrections that are waiting their turn end with the password" {
       }
 
       expect change_password(city, "city password", "a brand new password").status() == 200
-      february_of(ann)
+      statement(ann, "2027-02")
     }))
 
-    expect february_of(ann).body == replies[40].body
+    expect statement(ann, "2027-02").body == replies[40].body
   })
 }
 
@@ -1594,10 +1589,10 @@ test "a thief's correction is made before the password changes, or not at all" {
       if i < 2 { return correct(thief, ids[i], :void) }
 
       expect change_password(city, "city password", "a brand new password").status() == 200
-      february_of(ann)
+      statement(ann, "2027-02")
     }))
 
-    expect february_of(ann).body == replies[2].body
+    expect statement(ann, "2027-02").body == replies[2].body
     made = column(replies[2], "corrections", "ride")
     for i, id in ids {
       expect replies[i].status() == if made.has(id) { 201 } else { 401 }
@@ -1605,14 +1600,12 @@ test "a thief's correction is made before the password changes, or not at all" {
   })
 }
 
-fn december_of(rider: Rider) -> Reply { rider.client.get("/me/bills/2026-12") }
-
 fn expect_charge(reply: Reply, status: Int, cents: Int) {
   expect reply.status() == status and reply.int_at("charged_cents") == cents
 }
 
 fn expect_december(rider: Rider, total: Int, saved: Int, passes: [Text]) {
-  bill = december_of(rider)
+  bill = statement(rider, "2026-12")
   expect bill.int_at("total_cents") == total and bill.int_at("saved_cents") == saved
   expect column(bill, "passes", "name") == passes
 }
@@ -1644,11 +1637,11 @@ test "the operator corrects December's wrong rides, and sees whom to pay back" {
     again = correct(city, "b1", end_at("2026-12-05T11:00"), "Another reason.")
     expect again.status() == 200 and again.body == first.body
     expect_december(bo, 300, 0, [])
-    expect december_of(bo).json_at("rides")
+    expect statement(bo, "2026-12").json_at("rides")
       == `[{"id":"b1","started_at":"2026-12-05T10:00:00.000Z",`
         + `"ended_at":"2026-12-05T10:20:00.000Z","reported_ended_at":"2026-12-08T10:00:00.000Z",`
         + `"minutes":20,"fare":"single","cost_cents":300,"charged_cents":43200}]`
-    expect column(december_of(bo), "corrections", "reason")
+    expect column(statement(bo, "2026-12"), "corrections", "reason")
       == ["It didn't lock.", "It was docked sooner."]
 
     // Two of Ann's are voided.
@@ -1656,7 +1649,7 @@ test "the operator corrects December's wrong rides, and sees whom to pay back" {
     expect_december(ann, 800, 100, ["day"])
     expect_refund(correct(city, "a4", :void), 201, 200)
     expect_december(ann, 600, 0, [])
-    anns = december_of(ann)
+    anns = statement(ann, "2026-12")
     expect int_column(anns, "rides", "charged_cents") == [300, 300, 200, 0]
     expect int_column(anns, "rides", "cost_cents") == [0, 300, 300, 0]
     expect anns.json_at("rides.0.void") == "true" and anns.json_at("rides.3.void") == "true"
@@ -1670,10 +1663,10 @@ test "the operator corrects December's wrong rides, and sees whom to pay back" {
     expect_refusal(report(dock, bo.id, "2026-12-05T10:00", id: "a1"), 409, "id_in_use")
     expect_charge(report(dock, ann.id, "2026-12-05T18:00", id: "a5"), 201, 200)
     expect_december(ann, 800, 100, ["day"])
-    statements = [ann, bo].map(rider => december_of(rider).body)
+    statements = [ann, bo].map(rider => statement(rider, "2026-12").body)
     kill()
     start([])
-    expect [ann, bo].map(rider => december_of(rider).body) == statements
+    expect [ann, bo].map(rider => statement(rider, "2026-12").body) == statements
     expect_refund(correct(city, "a4", :void), 200, 200)
 
     // Nor does a correction that's refused.
@@ -1694,7 +1687,7 @@ test "the operator corrects December's wrong rides, and sees whom to pay back" {
 
     expect [ann.client, dock, anonymous()].map(client => correct(client, "a2", :void).status())
       == [403, 401, 401]
-    expect [ann, bo].map(rider => december_of(rider).body) == statements
+    expect [ann, bo].map(rider => statement(rider, "2026-12").body) == statements
 
     // Cy's long ride is shortened before the others are reported, and Di's after.
     (cy, di) = (new_rider("cy"), new_rider("di"))
@@ -1711,16 +1704,11 @@ test "the operator corrects December's wrong rides, and sees whom to pay back" {
     // Ed's only ride is voided once the operator has been through the totals.
     ed = new_rider("ed")
     expect_charge(report(dock, ed.id, "2026-12-12T10:00", id: "e1"), 201, 300)
-    var pages: List<Text> = ["/bills/2026-12?limit=1"]
-    for i in 0..4 {
-      pages.push("{pages[0]}&from={city.get(pages[i]).text_at("next")}")
-    }
-
-    expect city.get(pages[4]).json_at("next") == "null"
+    pages = read_pages(city, "/bills/2026-12?limit=1")
     expect_refund(correct(city, "e1", :void), 201, 300)
 
     riders = [ann, bo, cy, di, ed].map(rider => rider.id)
-    expect pages.map(page => city.get(page).text_at("bills.0.rider")) == riders
+    expect pages.map(page => city.get(page.address).text_at("bills.0.rider")) == riders
     totals = city.get("/bills/2026-12")
     expect column(totals, "bills", "rider") == riders
     expect int_column(totals, "bills", "rides") == [3, 1, 3, 3, 0]
@@ -1783,7 +1771,7 @@ test "voiding a ride makes room for one more in a full month" {
     expect_refusal(report(dock, flo.id, latest), 409, "too_many_rides")
     expect_charge(report(dock, flo.id, last, 1m, id: last), 200, 0)
 
-    bill = flo.client.get("/me/bills/2026-11")
+    bill = statement(flo, "2026-11")
     expect bill.int_at("rides.size") == 1001 and bill.int_at("total_cents") == 1100
     expect city.get("/bills/2026-11").int_at("bills.0.rides") == 1000
   })
@@ -1825,15 +1813,18 @@ fn rows_in(page: Reply, riders: [Rider]) -> Text {
   rows.join("; ")
 }
 
-// Returns the address of each page, by following `next` until it's null.
-fn pages_from(city: TestClient, first: Str) -> List<Text> {
-  var pages: List<Text> = [first], page = city.get(first)
-  while page.json_at("next") != "null" {
-    pages.push("{first}&from={page.text_at("next")}")
-    page = city.get(pages[pages.size - 1])
-  }
+data Page { address: Text, reply: Reply }
 
-  pages
+// Reads a month's totals from the `first` address, following each `next` until it's null.
+fn read_pages(city: TestClient, first: Str) -> List<Page> {
+  var pages = List<Page>(), address: Text = first
+  loop {
+    reply = city.get(address)
+    expect reply.status() == 200
+    pages.push(Page { address, reply })
+    if reply.json_at("next") == "null" { return pages }
+    address = "{first}&from={reply.text_at("next")}"
+  }
 }
 
 const december_rows: List<Text> = [
@@ -1842,21 +1833,20 @@ const december_rows: List<Text> = [
 
 test "the operator lists December's totals with the highest first" {
   with_december((city, dock, riders) => {
-    statements = riders.map(rider => december_of(rider).body)
+    statements = riders.map(rider => statement(rider, "2026-12").body)
     whole = city.get(highest)
     expect whole.status() == 200 and whole.json_at("next") == "null"
     expect rows_in(whole, riders) == december_rows.join("; ")
     expect city.get("{highest}&from=").body == whole.body
 
     for limit in [2, 1] {
-      pages = pages_from(city, "{highest}&limit={limit}")
-      expect pages.map(page => rows_in(city.get(page), riders))
+      pages = read_pages(city, "{highest}&limit={limit}")
+      expect pages.map(page => rows_in(page.reply, riders))
         == december_rows.chunks(limit).map(rows => rows.join("; "))
 
-      bodies = pages.map(page => city.get(page).body)
       kill()
       start([])
-      expect pages.map(page => city.get(page).body) == bodies
+      expect pages.all(page => city.get(page.address).body == page.reply.body)
     }
 
     for plain in ["/bills/2026-12", "/bills/2026-12?order="] {
@@ -1868,7 +1858,7 @@ test "the operator lists December's totals with the highest first" {
     expect city.get("/bills/2026-10?order=highest").body == `{"bills":[],"next":null}`
     expect [riders[0].client, dock, anonymous()].map(client => client.get(highest).status())
       == [403, 401, 401]
-    expect riders.map(rider => december_of(rider).body) == statements
+    expect riders.map(rider => statement(rider, "2026-12").body) == statements
 
     expect_refund(correct(city, "b", end_at("2026-12-05T10:20")), 201, 42_900)
     expect_charge(report(dock, riders[2].id, "2026-12-20T10:00"), 201, 300)
@@ -1924,21 +1914,9 @@ test "a correction with the clock set back spoils no `next`, and shows nobody tw
     move_clock(-1h)
     expect_refund(correct(city, "b", end_at("2026-12-05T10:20")), 201, 42_900)
     expect rows_in(city.get("{highest}&from={next}"), riders) == december_rows[2..].join("; ")
-    expect pages_from(city, "{highest}&limit=3").map(page => rows_in(city.get(page), riders))
+    expect read_pages(city, "{highest}&limit=3").map(page => rows_in(page.reply, riders))
       == ["Ed 1 900 0; Ann 4 800 0; Bo 1 300 42900", "Cy 1 300 0; Di 1 300 0; Flo 0 0 300"]
   })
-}
-
-// Returns the riders on each page in turn.
-fn walk_highest(city: TestClient) -> List<Text> {
-  var shown = List<Text>(), from = ""
-  loop {
-    page = city.get("{highest}&limit=2&from={from}")
-    expect page.status() == 200
-    shown += column(page, "bills", "rider")
-    if page.json_at("next") == "null" { return shown }
-    from = page.text_at("next")
-  }
 }
 
 test "pages that race with corrections and rides show each rider once" {
@@ -1946,7 +1924,7 @@ test "pages that race with corrections and rides show each rider once" {
   queues = each<List<List<Text>>>([["b", "e"]], [["b"], ["e"]], [["b"], ["new"]])
   with_december((city, dock, riders) => {
     walks = simulate(only: [], () => tasks.map_index(queues.size + 1, i => {
-      ids = queues.get(i) else return some(walk_highest(city))
+      ids = queues.get(i) else return some(read_pages(city, "{highest}&limit=2"))
       for id in ids {
         if id == "new" {
           expect_charge(report(dock, riders[3].id, "2026-12-20T10:00", 3 * day), 201, 43_200)
@@ -1958,7 +1936,8 @@ test "pages that race with corrections and rides show each rider once" {
       none
     }))
 
-    shown = walks[queues.size] else panic("the last task walks")
+    pages = walks[queues.size] else panic("the last task walks")
+    shown = pages.flat_map(page => column(page.reply, "bills", "rider"))
     expect shown.sorted() == riders[..6].map(rider => rider.id)
   })
 }
@@ -1978,14 +1957,13 @@ test "a pass is shown as valid for its length, or until its month ends" {
     expect_charge(report(dock, ann.id, "2026-12-01T08:00"), 201, 300)
     _ = ride_all_evening("2026-11-10", dock, bo)
 
-    anns = ann.client.get("/me/bills/2026-11")
+    anns = statement(ann, "2026-11")
     expect anns.int_at("total_cents") == 800
     expect anns.json_at("passes")
       == `[{"name":"day","valid_from":"2026-11-30T18:00:00.000Z",`
         + `"valid_until":"2026-12-01T00:00:00.000Z","price_cents":800}]`
     expect city.get("/bills/2026-11/{ann.id}").body == anns.body
-    expect column(bo.client.get("/me/bills/2026-11"), "passes", "valid_until")
-      == ["2026-11-11T18:00:00.000Z"]
+    expect column(statement(bo, "2026-11"), "passes", "valid_until") == ["2026-11-11T18:00:00.000Z"]
   })
 }
 
@@ -2018,7 +1996,7 @@ test "a long pass ends at the city's midnight" {
     expect city.put("/tariffs/2026-11", prices).status() == 200
     for date in 24..=30 { _ = report(dock, ann.id, "2026-11-{date}T10:00") }
 
-    bill = ann.client.get("/me/bills/2026-11")
+    bill = statement(ann, "2026-11")
     expect bill.int_at("total_cents") == 2000
     expect column(bill, "passes", "valid_until") == ["2026-11-30T23:00:00.000Z"]
   })
@@ -2034,7 +2012,7 @@ test "a pass ends when the next month begins, even if midnight comes twice or no
     expect log_in("city").put("/tariffs/{month}", usual_tariff).status() == 200
     ann = new_rider("ann")
     _ = ride_all_evening(date, new_dock("pier"), ann)
-    expect column(ann.client.get("/me/bills/{month}"), "passes", "valid_until") == [end]
+    expect column(statement(ann, month), "passes", "valid_until") == [end]
   })
 }
 
@@ -2098,7 +2076,7 @@ test "a dock that follows README.md gets a refused ride charged in the end, once
       expect_charge(report(dock, rider, when, length, id: id), status, 300)
     }
 
-    expect ann.client.get("/me/bills/{when[..7]}").int_at("total_cents") == 300
+    expect statement(ann, when[..7]).int_at("total_cents") == 300
   })
 }
 
@@ -2119,8 +2097,9 @@ test "the operator alone lists each month for which prices were set" {
       start([])
     }
 
-    expect [sign_up("ann"), new_dock("pier"), anonymous()].map(it => it.get("/tariffs").status())
-      == [403, 401, 401]
+    expect [new_rider("ann").client, new_dock("pier"), anonymous()].map(
+      it => it.get("/tariffs").status()
+    ) == [403, 401, 401]
   })
 }
 
@@ -2429,7 +2408,7 @@ test "whatever it's started with, the server only serves once it has an operator
 // The next two tests find each route by themselves, including any that's added later.
 fn set_up_customer(name: Str) -> Customer {
   // The password is changed and then changed back, so that a copy of the first request works.
-  away = change_password(sign_up(name), "{name} password", "another password")
+  away = change_password(new_rider(name).client, "{name} password", "another password")
   back = change_password(as_user(name).with_login(away), "another password", "{name} password")
   rider = Rider { id: back.text_at("id"), client: as_user(name).with_login(back) }
   (spare, city) = (log_in(name), log_in("city"))
@@ -2439,7 +2418,7 @@ fn set_up_customer(name: Str) -> Customer {
   _ = correct(city, "ride of {name}", end_at("2027-02-10T08:05"), "reason for {name}")
   _ = report(dock, rider.id, "2027-02-11T08:00", id: "wrong ride of {name}")
   _ = correct(city, "wrong ride of {name}", :void, "other reason for {name}")
-  _ = february_of(rider)
+  _ = statement(rider, "2027-02")
   _ = city.get("/bills/2027-02?from={city.get("/bills/2027-02?limit=1").text_at("next")}")
   ranked = "/bills/2027-02?order=highest"
   _ = city.get("{ranked}&from={city.get("{ranked}&limit=1").text_at("next")}")
