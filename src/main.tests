@@ -25,10 +25,35 @@ const usual_tariff = `{"fares":[{"name":"single","price_cents":300,"included_min
   + `"passes":[{"name":"day","price_cents":800,"included_minutes":60,"valid_minutes":1440}],`
   + `"extra_minute_cents":10}`
 
-fn with_server(scenario: fn()) { scenarios.run(main, settings: operator_settings, scenario) }
-
-fn with_zone(zone: Str, scenario: fn()) {
+// An empty `zone` isn't set, so the server uses UTC.
+fn with_server(zone: Str = "", scenario: fn()) {
   scenarios.run(main, settings: operator_settings + ["TIME_ZONE={zone}"], scenario)
+}
+
+fn with_prices(zone: Str = "", priced_from: Str = "2026-11", scenario: fn()) {
+  with_server(zone, () => {
+    expect log_in("city").put("/tariffs/{priced_from}", usual_tariff).status() == 200
+    scenario()
+  })
+}
+
+// The scenario is given the operator, the dock `pier` and the rider Ann.
+fn with_scheme(
+  zone: Str = "",
+  priced_from: Str = "2026-11",
+  scenario: fn(TestClient, TestClient, Rider),
+) {
+  with_prices(zone, priced_from, () => scenario(log_in("city"), new_dock("pier"), new_rider("ann")))
+}
+
+fn kill_and_restart() {
+  kill()
+  start([])
+}
+
+fn cut_power_and_restart() {
+  power_loss()
+  start([])
 }
 
 fn try_joining(name: Str, password: Str) -> Reply {
@@ -114,7 +139,7 @@ test "prices can change until their month begins" {
 }
 
 test "a month begins by the city's clocks" {
-  with_zone("Asia/Tokyo", () => {
+  with_server("Asia/Tokyo", () => {
     expect log_in("city").put("/tariffs/2027-03", usual_tariff).status() == 200
 
     wait(30 * day + 7h)  // It's 16:00 on March 31 in UTC, and 01:00 on April 1 in Tokyo.
@@ -136,18 +161,6 @@ test "only the operator manages docks' keys, and a key can't set prices" {
       expect client.put("/tariffs/2027-03", usual_tariff).status() == status
     }
   })
-}
-
-fn with_prices(scenario: fn()) {
-  with_server(() => {
-    expect log_in("city").put("/tariffs/2027-01", usual_tariff).status() == 200
-    scenario()
-  })
-}
-
-// Runs a scenario with prices, one dock and one rider.
-fn with_scheme(scenario: fn(TestClient, Rider)) {
-  with_prices(() => scenario(new_dock("pier"), new_rider("ann")))
 }
 
 // Reads a time in RFC 3339, or one to the minute in UTC, such as "2026-12-05T10:00".
@@ -176,7 +189,7 @@ fn expect_refusal(reply: Reply, status: Int, code: Str) {
 }
 
 test "each ride is charged only the increase, and each rider has their own cap" {
-  with_scheme((dock, ann) => {
+  with_scheme((_, dock, ann) => {
     receipts = List.filled_by(4, hour => report(dock, ann.id, "2027-02-10T0{hour}:00"))
     expect receipts.map(receipt => receipt.int_at("charged_cents")) == [300, 300, 200, 0]
     expect report(dock, new_rider("bo").id, "2027-02-10T05:00").int_at("charged_cents") == 300
@@ -184,7 +197,7 @@ test "each ride is charged only the increase, and each rider has their own cap" 
 }
 
 test "a repeated report gets the first receipt, from any dock" {
-  with_scheme((dock, ann) => {
+  with_scheme((_, dock, ann) => {
     first = report(dock, ann.id, "2027-02-10T01:00")
     again = report(new_dock("park"), ann.id, "2027-02-10T01:00")
     expect first.status() == 201 and again.status() == 200 and again.body == first.body
@@ -193,16 +206,15 @@ test "a repeated report gets the first receipt, from any dock" {
 }
 
 test "a repeat is recognized after a restart, to the microsecond" {
-  with_scheme((dock, ann) => {
+  with_scheme((_, dock, ann) => {
     expect report(dock, ann.id, "2027-02-10T08:00:00.000001Z", id: "r").status() == 201
-    kill()
-    start([])
+    kill_and_restart()
     expect report(dock, ann.id, "2027-02-10T08:00:00.000001Z", id: "r").status() == 200
   })
 }
 
 test "a repeat gets its receipt after the clock is set back" {
-  with_scheme((dock, ann) => {
+  with_scheme((_, dock, ann) => {
     first = report(dock, ann.id, "2027-03-01T08:45", 10m, id: "r")
     move_clock(-20m)
     again = report(dock, ann.id, "2027-03-01T08:45", 10m, id: "r")
@@ -212,7 +224,7 @@ test "a repeat gets its receipt after the clock is set back" {
 }
 
 test "an id can't be used for another rider, month or length" {
-  with_scheme((dock, ann) => {
+  with_scheme((_, dock, ann) => {
     when = "2027-02-10T08:00:00Z"
     expect report(dock, ann.id, when, id: "r").status() == 201
     expect_refusal(report(dock, new_rider("bo").id, when, id: "r"), 409, "id_in_use")
@@ -223,7 +235,7 @@ test "an id can't be used for another rider, month or length" {
 }
 
 test "a ride that can't be priced is refused, and can be reported again" {
-  with_scheme((dock, ann) => {
+  with_scheme((_, dock, ann) => {
     expect_refusal(report(dock, "nobody", "2027-02-10T08:00", id: "r"), 422, "unknown_rider")
     expect_refusal(report(dock, ann.id, "2027-02-10T08:00", -1s, id: "r"), 400, "bad_length")
     expect_refusal(report(dock, ann.id, "2026-01-01T08:00", 367 * day, id: "r"), 400, "bad_length")
@@ -236,8 +248,8 @@ test "a ride that can't be priced is refused, and can be reported again" {
 }
 
 test "a late ride is priced by its own month's tariff" {
-  with_scheme((dock, ann) => {
-    expect log_in("city").put("/tariffs/2027-04", dearer_tariff).status() == 200
+  with_scheme((city, dock, ann) => {
+    expect city.put("/tariffs/2027-04", dearer_tariff).status() == 200
     wait(40 * day)
     expect report(dock, ann.id, "2027-03-31T23:59").int_at("charged_cents") == 300
     expect report(dock, ann.id, "2027-04-01T00:00").int_at("charged_cents") == 350
@@ -246,7 +258,7 @@ test "a late ride is priced by its own month's tariff" {
 
 test "setting the clock back doesn't reopen the prices that a ride was charged by" {
   month = each("2027-04", "2027-05")
-  with_scheme((dock, ann) => {
+  with_scheme((_, dock, ann) => {
     move_clock(62 * day)
     expect report(dock, ann.id, "2027-05-01T08:00").int_at("charged_cents") == 300
 
@@ -261,21 +273,20 @@ test "setting the clock back doesn't reopen the prices that a ride was charged b
 }
 
 test "only a dock's current key can report a ride" {
-  with_scheme((dock, ann) => {
+  with_scheme((city, dock, ann) => {
     replacement = new_dock("pier")
-    for client in [anonymous(), ann.client, log_in("city"), dock] {
+    for client in [anonymous(), ann.client, city, dock] {
       expect report(client, ann.id, "2027-02-10T01:00").status() == 401
     }
 
     expect report(replacement, ann.id, "2027-02-10T01:00").status() == 201
-    expect log_in("city").delete("/docks/pier/key").status() == 204
+    expect city.delete("/docks/pier/key").status() == 204
     expect report(replacement, ann.id, "2027-02-10T02:00").status() == 401
   })
 }
 
 test "revoking the key of a dock that has none is refused" {
-  with_scheme((dock, ann) => {
-    city = log_in("city")
+  with_scheme((city, dock, ann) => {
     expect_refusal(city.delete("/docks/Pier/key"), 404, "no_key")
     expect report(dock, ann.id, "2027-02-10T01:00").status() == 201
     expect city.delete("/docks/pier/key").status() == 204
@@ -344,10 +355,7 @@ test "what the operator is told of docks' keys agrees with which of them work" (
             expect_refusal(reply, 404, "no_key")
           }
         }
-        :restart => {
-          power_loss()
-          start([])
-        }
+        :restart => cut_power_and_restart()
       }
 
       for key in keys {
@@ -366,8 +374,7 @@ test "what the operator is told of docks' keys agrees with which of them work" (
 }
 
 test "whatever fails, a dock is listed just while its key works" {
-  with_scheme((pier, ann) => {
-    city = log_in("city")
+  with_scheme((city, pier, ann) => {
     _ = simulate(() => tasks.map_index(2, i => {
       if i == 0 { city.delete("/docks/pier/key") } else { city.post("/docks/park/key", "") }
     }))
@@ -379,8 +386,7 @@ test "whatever fails, a dock is listed just while its key works" {
 }
 
 test "when keys are issued and revoked together, a dock is listed if one of them works" {
-  with_scheme((_, ann) => {
-    city = log_in("city")
+  with_scheme((city, _, ann) => {
     replies = simulate(only: [], () => tasks.map_index(3, i => {
       if i == 1 { city.delete("/docks/pier/key") } else { city.post("/docks/pier/key", "") }
     }))
@@ -454,7 +460,7 @@ test "a key that's older than the list works, and can be revoked or replaced" {
 }
 
 test "a rider sees the passes that they earned" {
-  with_scheme((dock, ann) => {
+  with_scheme((city, dock, ann) => {
     _ = report(dock, ann.id, "2027-02-20T08:00", id: "c")
     _ = report(dock, ann.id, "2027-02-10T17:00", 65m, id: "b")
     _ = report(dock, ann.id, "2027-02-10T08:00", id: "a")
@@ -469,24 +475,22 @@ test "a rider sees the passes that they earned" {
         + `"ended_at":"2027-02-10T18:05:00.000Z","minutes":65,"pass":"day","cost_cents":50,`
         + `"charged_cents":650}`
     expect bill.text_at("rides.2.fare") == "single" and bill.int_at("rides.2.cost_cents") == 300
-    expect log_in("city").get("/bills/2027-02/{ann.id}").body == bill.body
+    expect city.get("/bills/2027-02/{ann.id}").body == bill.body
   })
 }
 
 test "a month with no rides has an empty bill, unless it has no prices" {
-  with_scheme((_, ann) => {
+  with_scheme((city, _, ann) => {
     expect statement(ann, "2027-02").body
       == `{"month":"2027-02","total_cents":0,"saved_cents":0,"passes":[],"rides":[],`
         + `"corrections":[]}`
-    expect statement(ann, "2026-12").status() == 404
-    expect log_in("city").get("/bills/2027-02/nobody").status() == 404
+    expect statement(ann, "2026-10").status() == 404
+    expect city.get("/bills/2027-02/nobody").status() == 404
   })
 }
 
 test "a ride is in the month when it started, by the city's clocks" {
-  with_zone("Asia/Tokyo", () => {
-    _ = log_in("city").put("/tariffs/2027-01", usual_tariff)
-    (dock, ann) = (new_dock("pier"), new_rider("ann"))
+  with_scheme("Asia/Tokyo", (_, dock, ann) => {
     expect report(dock, ann.id, "2027-01-31T14:55").text_at("month") == "2027-01"
     expect report(dock, ann.id, "2027-01-31T15:00").text_at("month") == "2027-02"
     expect statement(ann, "2027-02").int_at("rides.size") == 1
@@ -504,9 +508,7 @@ test "a month begins at the city's midnight, in summer time too" {
     ("America/Asuncion", "2023-09", "2023-10", "2023-10-01T04:00:00Z"),
   )
 
-  with_zone(zone, () => {
-    expect log_in("city").put("/tariffs/2023-01", usual_tariff).status() == 200
-    (dock, ann) = (new_dock("pier"), new_rider("ann"))
+  with_scheme(zone, "2023-01", (_, dock, ann) => {
     just_before = time.format(moment(midnight) - 1ms)
     expect report(dock, ann.id, just_before).text_at("month") == month_before
     expect report(dock, ann.id, midnight).text_at("month") == month
@@ -514,7 +516,7 @@ test "a month begins at the city's midnight, in summer time too" {
 }
 
 test "prices are fixed at midnight in summer time" {
-  with_zone("Europe/Paris", () => {
+  with_server("Europe/Paris", () => {
     expect log_in("city").put("/tariffs/2027-03", usual_tariff).status() == 200
 
     move_clock(30 * day + 12h + 55m)  // It's 21:55 on March 31 in UTC, and 23:55 in Paris.
@@ -528,9 +530,7 @@ const february_in_tokyo = "2027-01-31T15:00:00Z"
 
 test "a restart with the same time zone, or with none, keeps the saved one" {
   setting = each("TIME_ZONE=Asia/Tokyo", "TIME_ZONE=")  // An empty variable isn't set.
-  with_zone("Asia/Tokyo", () => {
-    expect log_in("city").put("/tariffs/2027-01", usual_tariff).status() == 200
-    (dock, ann) = (new_dock("pier"), new_rider("ann"))
+  with_scheme("Asia/Tokyo", (_, dock, ann) => {
     first = report(dock, ann.id, february_in_tokyo, id: "r")
 
     kill()
@@ -550,9 +550,7 @@ test "a restart on a full disk serves what was saved, and charges again once the
     "OPERATOR_PASSWORD=another password",
   )
 
-  with_zone("Europe/Paris", () => {
-    (city, dock, ann) = (log_in("city"), new_dock("pier"), new_rider("ann"))
-    expect city.put("/tariffs/2027-01", usual_tariff).status() == 200
+  with_scheme("Europe/Paris", (city, dock, ann) => {
     expect report(dock, ann.id, "2027-02-10T01:00").status() == 201
 
     set_disk_fault(:full)
@@ -571,8 +569,7 @@ test "a restart on a full disk serves what was saved, and charges again once the
 
 test "the server won't start in another time zone once there are prices" {
   zone = each("UTC", "Europe/Paris", "Mars/Olympus")
-  with_zone("Asia/Tokyo", () => {
-    expect log_in("city").put("/tariffs/2027-01", usual_tariff).status() == 200
+  with_prices("Asia/Tokyo", () => {
     kill()
     since = checkpoint()
     start(["TIME_ZONE={zone}"])
@@ -585,7 +582,7 @@ test "the server won't start in another time zone once there are prices" {
 }
 
 test "the time zone can be corrected until there are prices" {
-  with_zone("Europe/Paris", () => {
+  with_server("Europe/Paris", () => {
     kill()
     start(["TIME_ZONE=Asia/Tokyo"])
     expect log_in("city").put("/tariffs/2027-01", usual_tariff).status() == 200
@@ -595,8 +592,8 @@ test "the time zone can be corrected until there are prices" {
 }
 
 test "the operator lists a month's totals a page at a time" {
-  with_scheme((dock, ann) => {
-    (bo, city) = (new_rider("bo"), log_in("city"))
+  with_scheme((city, dock, ann) => {
+    bo = new_rider("bo")
     for rider in [ann, bo] { _ = report(dock, rider.id, "2027-02-10T01:00") }
     _ = report(dock, ann.id, "2027-01-10T08:00")
 
@@ -609,8 +606,7 @@ test "the operator lists a month's totals a page at a time" {
 }
 
 test "a `from` that's cut short, made up or from another month is refused" {
-  with_scheme((dock, ann) => {
-    city = log_in("city")
+  with_scheme((city, dock, ann) => {
     for rider in [ann, new_rider("bo")] {
       _ = report(dock, rider.id, "2027-02-10T01:00")
       _ = report(dock, rider.id, "2027-01-10T08:00")
@@ -666,8 +662,7 @@ test "each page of totals goes on from the last, and any other `from` is refused
   steps: ListSteps,
 ) {
   set_time_limit(120s)
-  with_prices(() => {
-    (city, dock) = (log_in("city"), new_dock("pier"))
+  with_scheme((city, dock, _) => {
     riders = List.filled_by(6, i => new_rider("rider{i}"))
     var billed = Set<Text>()
     for rider in [riders[1], riders[3], riders[4]] {
@@ -706,17 +701,14 @@ test "each page of totals goes on from the last, and any other `from` is refused
             expect correct(city, id, :void).status() is 200 | 201
           }
         }
-        :restart => {
-          power_loss()
-          start([])
-        }
+        :restart => cut_power_and_restart()
       }
     }
   })
 }
 
 test "nobody else sees a rider's bill" {
-  with_scheme((dock, ann) => {
+  with_scheme((_, dock, ann) => {
     _ = report(dock, ann.id, "2027-02-10T01:00")
     bo = new_rider("bo").client
     expect bo.get("/me/bills/2027-02").int_at("rides.size") == 0
@@ -731,28 +723,35 @@ type Secret = ride | correction
 
 // The server runs once with the secret and once without, and Bo and a stranger try every route.
 fn expect_only_ann_to_know_of(secret: Secret) {
-  two_worlds.run(with_prices, worlds => {
-    (city, dock, ann, bo) = (log_in("city"), new_dock("pier"), new_rider("ann"), new_rider("bo"))
-    _ = report(dock, bo.id, "2027-02-10T01:00", id: "{bo.id}-1")
-    if secret is :correction {
-      _ = report(dock, ann.id, "2027-02-10T01:00", id: "{ann.id}-1")
-      _ = correct(city, "{bo.id}-1", :void)
-    }
+  two_worlds.run(
+    scene => with_prices(scene),
+    worlds => {
+      (city, dock, ann, bo) = (log_in("city"), new_dock("pier"), new_rider("ann"), new_rider("bo"))
+      _ = report(dock, bo.id, "2027-02-10T01:00", id: "{bo.id}-1")
+      if secret is :correction {
+        _ = report(dock, ann.id, "2027-02-10T01:00", id: "{ann.id}-1")
+        _ = correct(city, "{bo.id}-1", :void)
+      }
 
-    _ = change_password(bo.client, "ann password", "another password")
-    _ = worlds.secretly(owner: ann.client, outsiders: [bo.client, anonymous()], () => match secret {
-      :ride => report(dock, ann.id, "2027-02-10T02:00")
-      :correction => correct(city, "{ann.id}-1", :void)
-    })
+      _ = change_password(bo.client, "ann password", "another password")
+      _ = worlds.secretly(
+        owner: ann.client,
+        outsiders: [bo.client, anonymous()],
+        () => match secret {
+          :ride => report(dock, ann.id, "2027-02-10T02:00")
+          :correction => correct(city, "{ann.id}-1", :void)
+        },
+      )
 
-    worlds.also_get([
-      "/me/bills/2027-02",
-      "/bills/2027-02",
-      "/bills/2027-02?order=highest",
-      "/bills/2027-02/{ann.id}",
-      "/tariffs/2027-02",
-    ])
-  })
+      worlds.also_get([
+        "/me/bills/2027-02",
+        "/bills/2027-02",
+        "/bills/2027-02?order=highest",
+        "/bills/2027-02/{ann.id}",
+        "/tariffs/2027-02",
+      ])
+    },
+  )
 }
 
 test "nobody else can tell whether a rider has ridden" {
@@ -769,7 +768,7 @@ fn statement(rider: Rider, month: Str) -> Reply { rider.client.get("/me/bills/{m
 
 // With `only: []` there are no faults, and just the order of the server's tasks changes.
 test "rides and repeats that arrive together are each charged once" {
-  with_scheme((dock, ann) => {
+  with_scheme((_, dock, ann) => {
     replies = simulate(
       only: [],
       () => tasks.map_index(8, i => report(dock, ann.id, "2027-02-10T0{i % 4}:00")),
@@ -782,7 +781,7 @@ test "rides and repeats that arrive together are each charged once" {
 }
 
 test "when two riders' reports race for one id, only one is charged" {
-  with_scheme((dock, ann) => {
+  with_scheme((_, dock, ann) => {
     riders = [ann, new_rider("bo")]
     statuses = simulate(only: [], () => {
       tasks.map_index(2, i => report(dock, riders[i].id, "2027-02-10T08:00", id: "r").status())
@@ -796,7 +795,7 @@ test "when two riders' reports race for one id, only one is charged" {
 // This runs many times, each with a different fault inside `simulate`: a crash, a power loss, a
 // full disk or a failed sync, at each write and sync in turn.
 test "whatever fails, an acknowledged charge is kept and a retry doesn't charge twice" {
-  with_scheme((dock, ann) => {
+  with_scheme((_, dock, ann) => {
     replies =
       simulate(() => tasks.map_index(3, hour => report(dock, ann.id, "2027-02-10T0{hour}:00")))
 
@@ -890,7 +889,7 @@ fn try_correction(
 
 test "receipts and bills agree with a plain list of reports" (actions: Actions) {
   set_time_limit(120s)
-  with_zone("Europe/Paris", () => {
+  with_server("Europe/Paris", () => {
     city = log_in("city")
     expect city.put("/tariffs/2027-02", dearer_tariff).status() == 200
     expect city.put("/tariffs/2027-01", usual_tariff).status() == 200
@@ -915,8 +914,7 @@ test "receipts and bills agree with a plain list of reports" (actions: Actions) 
           continue
         }
         :restart => {
-          power_loss()
-          start([])
+          cut_power_and_restart()
           continue
         }
       }
@@ -984,8 +982,7 @@ test "a new password ends the old one and its tokens, for good" {
       expect [city, thief].all(client => client.post("/docks/thief/key", "").status() == 401)
       expect try_login("city", "city password").status() == 401
       expect try_login("city", "a brand new password").status() == 200
-      power_loss()
-      start([])
+      cut_power_and_restart()
     }
   })
 }
@@ -1049,8 +1046,7 @@ test "whatever fails, a password and its tokens end together, and do if that was
   with_server(() => {
     (city, thief) = (log_in("city"), log_in("city"))
     reply = simulate(() => change_password(city, "city password", "a brand new password"))
-    power_loss()
-    start([])
+    cut_power_and_restart()
 
     is_changed = try_login("city", "a brand new password").status() == 200
     if reply.end is :status(200) { expect is_changed }
@@ -1060,8 +1056,7 @@ test "whatever fails, a password and its tokens end together, and do if that was
 }
 
 test "a start with a new operator ends the old one's password and tokens, but no dock's key" {
-  with_scheme((dock, ann) => {
-    thief = log_in("city")
+  with_scheme((thief, dock, ann) => {
     start_as("town", "town password")
     expect thief.post("/docks/thief/key", "").status() == 401
     expect try_login("city", "city password").status() == 401
@@ -1251,10 +1246,8 @@ fn listed_docks(operator: TestClient) -> List<Text> {
 }
 
 test "the operator recovers from a leak, and then collects December's bills" {
-  with_server(() => {
-    expect log_in("city").put("/tariffs/2026-11", usual_tariff).status() == 200
-    (pier, market) = (new_dock("pier"), new_dock("market"))
-    (ann, bo, cy) = (new_rider("ann"), new_rider("bo"), new_rider("cy"))
+  with_scheme((_, pier, ann) => {
+    (market, bo, cy) = (new_dock("market"), new_rider("bo"), new_rider("cy"))
     for rider in [ann, bo, cy] {
       expect report(market, rider.id, "2026-11-05T10:00").int_at("charged_cents") == 300
       expect report(pier, rider.id, "2026-12-05T10:00").int_at("charged_cents") == 300
@@ -1272,10 +1265,7 @@ test "the operator recovers from a leak, and then collects December's bills" {
     city = as_user("city")
       .with_login(change_password(earlier[0], "city password", "a brand new password"))
     for is_restarted in [false, true] {
-      if is_restarted {
-        kill()
-        start([])
-      }
+      if is_restarted { kill_and_restart() }
 
       expect city.get("/docks").status() == 200
       expect earlier.all(client => client.get("/docks").status() == 401)
@@ -1370,8 +1360,7 @@ fn expect_refund(reply: Reply, status: Int, cents: Int) {
 }
 
 test "a rider sees each correction of their ride, and its refund" {
-  with_scheme((dock, ann) => {
-    city = log_in("city")
+  with_scheme((city, dock, ann) => {
     _ = report(dock, ann.id, "2027-02-10T08:00", 90m, id: "r")
     expect correct(city, "r", end_at("2027-02-10T08:40"), "Too long.").body
       == `{"ride":"r","rider":"ID","month":"2027-02","refund_cents":500}`.replace("ID", ann.id)
@@ -1396,8 +1385,7 @@ test "a rider sees each correction of their ride, and its refund" {
 
 test "a reason has 1 to 200 bytes, unless the correction is a repeat" {
   longest = "é".repeat(100)
-  with_scheme((dock, ann) => {
-    city = log_in("city")
+  with_scheme((city, dock, ann) => {
     _ = report(dock, ann.id, "2027-02-10T08:00", id: "r")
     bad_reasons: List<Text> = ["", "{longest}."]
     for reason in bad_reasons {
@@ -1419,8 +1407,7 @@ test "a reason has 1 to 200 bytes, unless the correction is a repeat" {
 }
 
 test "a correction that isn't plainly one of the two kinds is refused, whatever its ride" {
-  with_scheme((dock, ann) => {
-    city = log_in("city")
+  with_scheme((city, dock, ann) => {
     for id in ["standing", "voided"] { _ = report(dock, ann.id, "2027-02-10T08:00", id: id) }
     expect_refund(correct(city, "voided", :void), 201, 300)
     before = statement(ann, "2027-02")
@@ -1447,8 +1434,7 @@ test "a correction that isn't plainly one of the two kinds is refused, whatever 
 }
 
 test "an id or an end that no ride could have gets the usual refusal" {
-  with_scheme((dock, ann) => {
-    city = log_in("city")
+  with_scheme((city, dock, ann) => {
     _ = report(dock, ann.id, "2027-02-10T08:00", id: "r")
     for size in [0, 101, 60_000] {
       expect_refusal(correct(city, "r".repeat(size), :void), 404, "unknown_ride")
@@ -1460,7 +1446,7 @@ test "an id or an end that no ride could have gets the usual refusal" {
 }
 
 test "an old month is corrected by its own tariff" {
-  with_scheme((dock, ann) => {
+  with_scheme((_, dock, ann) => {
     for id in ["a", "b"] { _ = report(dock, ann.id, "2027-02-10T08:00", id: id) }
     expect log_in("city").put("/tariffs/2027-04", dearer_tariff).status() == 200
     move_clock(800 * day)
@@ -1469,9 +1455,8 @@ test "an old month is corrected by its own tariff" {
 }
 
 test "only the operator corrects a ride" {
-  with_scheme((dock, ann) => {
+  with_scheme((former, dock, ann) => {
     _ = report(dock, ann.id, "2027-02-10T08:00", id: "r")
-    former = log_in("city")
     start_as("town", "town password")
 
     // The others aren't told a repeat's answer either.
@@ -1487,10 +1472,10 @@ test "only the operator corrects a ride" {
 
 // Ann has two rides of 90 minutes, and a short one that starts an hour before them.
 fn with_wrong_rides(scenario: fn(TestClient, TestClient, Rider)) {
-  with_scheme((dock, ann) => {
+  with_scheme((city, dock, ann) => {
     for id in ["long", "made up"] { _ = report(dock, ann.id, "2027-02-10T08:00", 90m, id: id) }
     _ = report(dock, ann.id, "2027-02-10T07:00")
-    scenario(log_in("city"), dock, ann)
+    scenario(city, dock, ann)
   })
 }
 
@@ -1540,8 +1525,7 @@ test "whatever fails, an acknowledged correction is kept and a retry doesn't ref
   set_time_limit(120s)
   with_wrong_rides((city, dock, ann) => {
     replies = simulate(() => tasks.map_index(3, i => mend_or_ride(i, city, dock, ann)))
-    power_loss()
-    start([])
+    cut_power_and_restart()
 
     for i, reply in replies {
       retry = mend_or_ride(i, city, dock, ann)
@@ -1615,10 +1599,8 @@ fn int_column(reply: Reply, list: Str, field: Str) -> List<Int> {
 }
 
 test "the operator corrects December's wrong rides, and sees whom to pay back" {
-  with_server(() => {
-    (city, dock) = (log_in("city"), new_dock("pier"))
-    expect city.put("/tariffs/2026-11", usual_tariff).status() == 200
-    (ann, bo) = (new_rider("ann"), new_rider("bo"))
+  with_scheme((city, dock, ann) => {
+    bo = new_rider("bo")
     for i, cents in [300, 300, 200, 0] {
       expect_charge(report(dock, ann.id, "2026-12-05T{10 + 2 * i}:00", id: "a{i + 1}"), 201, cents)
     }
@@ -1664,8 +1646,7 @@ test "the operator corrects December's wrong rides, and sees whom to pay back" {
     expect_charge(report(dock, ann.id, "2026-12-05T18:00", id: "a5"), 201, 200)
     expect_december(ann, 800, 100, ["day"])
     statements = [ann, bo].map(rider => statement(rider, "2026-12").body)
-    kill()
-    start([])
+    kill_and_restart()
     expect [ann, bo].map(rider => statement(rider, "2026-12").body) == statements
     expect_refund(correct(city, "a4", :void), 200, 200)
 
@@ -1739,8 +1720,7 @@ test "rides that were charged before there were corrections can be corrected" {
     expect_charge(report(dock, ann, "2026-12-05T18:00", id: "a5"), 201, 200)
 
     // The next start reads what both builds wrote.
-    power_loss()
-    start([])
+    cut_power_and_restart()
     expect_refund(correct(town, "a4", :void), 200, 200)
     expect int_column(town.get(month), "bills", "total_cents") == [800, 300]
     expect int_column(town.get(month), "bills", "refunded_cents") == [200, 42_900]
@@ -1752,26 +1732,24 @@ test "rides that were charged before there were corrections can be corrected" {
 
 test "voiding a ride makes room for one more in a full month" {
   set_time_limit(5m)
-  with_server(() => {
-    (city, dock, flo) = (log_in("city"), new_dock("pier"), new_rider("flo"))
-    expect city.put("/tariffs/2026-11", usual_tariff).status() == 200
+  with_scheme((city, dock, ann) => {
     starts =
       List.filled_by(1000, i => "2026-11-03T{(i / 60).zero_pad(2)}:{(i % 60).zero_pad(2)}:00Z")
-    expect starts.sum(start => report(dock, flo.id, start, 1m, id: start).int_at("charged_cents"))
+    expect starts.sum(start => report(dock, ann.id, start, 1m, id: start).int_at("charged_cents"))
       == 800
 
     (last, later, latest) = (starts[999], "2026-11-20T10:00:00Z", "2026-11-21T10:00:00Z")
-    refusal = report(dock, flo.id, later)
+    refusal = report(dock, ann.id, later)
     expect_refusal(refusal, 409, "too_many_rides")
     expect advice_for(refusal).contains("Send it again")
     voided = correct(city, last, :void)
     expect_refund(voided, 201, 0)
     expect voided.text_at("month") == "2026-11"
-    expect_charge(report(dock, flo.id, later), 201, 300)
-    expect_refusal(report(dock, flo.id, latest), 409, "too_many_rides")
-    expect_charge(report(dock, flo.id, last, 1m, id: last), 200, 0)
+    expect_charge(report(dock, ann.id, later), 201, 300)
+    expect_refusal(report(dock, ann.id, latest), 409, "too_many_rides")
+    expect_charge(report(dock, ann.id, last, 1m, id: last), 200, 0)
 
-    bill = statement(flo, "2026-11")
+    bill = statement(ann, "2026-11")
     expect bill.int_at("rides.size") == 1001 and bill.int_at("total_cents") == 1100
     expect city.get("/bills/2026-11").int_at("bills.0.rides") == 1000
   })
@@ -1779,10 +1757,8 @@ test "voiding a ride makes room for one more in a full month" {
 
 // These are the riders and rides of the ticket that added `order`.
 fn with_december(scenario: fn(TestClient, TestClient, [Rider])) {
-  with_server(() => {
-    (city, dock) = (log_in("city"), new_dock("pier"))
-    expect city.put("/tariffs/2026-11", usual_tariff).status() == 200
-    riders = ["ann", "bo", "cy", "di", "ed", "flo", "gus"].map(name => new_rider(name))
+  with_scheme((city, dock, ann) => {
+    riders = [ann] + ["bo", "cy", "di", "ed", "flo", "gus"].map(name => new_rider(name))
     for hour in [10, 12, 14, 16] {
       _ = report(dock, riders[0].id, "2026-12-05T{hour}:00", id: "a{hour}")
     }
@@ -1844,8 +1820,7 @@ test "the operator lists December's totals with the highest first" {
       expect pages.map(page => rows_in(page.reply, riders))
         == december_rows.chunks(limit).map(rows => rows.join("; "))
 
-      kill()
-      start([])
+      kill_and_restart()
       expect pages.all(page => city.get(page.address).body == page.reply.body)
     }
 
@@ -1900,8 +1875,7 @@ test "the operator corrects the highest bills between pages, and sees each rider
     second = city.get("{highest}&limit=2&from={first.text_at("next")}")
     expect rows_in(second, riders) == "Ann 4 800 0; Cy 0 0 300"
     expect_refund(correct(city, "e", :void), 201, 900)
-    power_loss()
-    start([])
+    cut_power_and_restart()
 
     third = city.get("{highest}&limit=2&from={second.text_at("next")}")
     expect rows_in(third, riders) == "Di 2 600 0; Flo 0 0 300" and third.json_at("next") == "null"
@@ -1950,9 +1924,8 @@ fn ride_all_evening(date: Str, dock: TestClient, rider: Rider) -> List<Int> {
 }
 
 test "a pass is shown as valid for its length, or until its month ends" {
-  with_server(() => {
-    (city, dock, ann, bo) = (log_in("city"), new_dock("pier"), new_rider("ann"), new_rider("bo"))
-    expect city.put("/tariffs/2026-11", usual_tariff).status() == 200
+  with_scheme((city, dock, ann) => {
+    bo = new_rider("bo")
     expect ride_all_evening("2026-11-30", dock, ann) == [300, 300, 200]
     expect_charge(report(dock, ann.id, "2026-12-01T08:00"), 201, 300)
     _ = ride_all_evening("2026-11-10", dock, bo)
@@ -1990,7 +1963,7 @@ test "a pass that an earlier build saved ends with its month too" {
 
 test "a long pass ends at the city's midnight" {
   monthly = `{"name":"month","price_cents":2000,"included_minutes":60,"valid_minutes":43200},`
-  with_zone("Europe/Paris", () => {
+  with_server("Europe/Paris", () => {
     (city, dock, ann) = (log_in("city"), new_dock("pier"), new_rider("ann"))
     prices = usual_tariff.replace(`"passes":[`, `"passes":[` + monthly)
     expect city.put("/tariffs/2026-11", prices).status() == 200
@@ -2008,10 +1981,8 @@ test "a pass ends when the next month begins, even if midnight comes twice or no
     ("America/Asuncion", "2023-09", "2023-09-30", "2023-10-01T04:00:00.000Z"),
   )
 
-  with_zone(zone, () => {
-    expect log_in("city").put("/tariffs/{month}", usual_tariff).status() == 200
-    ann = new_rider("ann")
-    _ = ride_all_evening(date, new_dock("pier"), ann)
+  with_scheme(zone, month, (_, dock, ann) => {
+    _ = ride_all_evening(date, dock, ann)
     expect column(statement(ann, month), "passes", "valid_until") == [end]
   })
 }
@@ -2025,9 +1996,7 @@ fn advice_for(refusal: Reply) -> Text {
 }
 
 test "a dock whose key is replaced is told to send its reports again, and each is charged once" {
-  with_server(() => {
-    (city, dock, ann) = (log_in("city"), new_dock("pier"), new_rider("ann"))
-    expect city.put("/tariffs/2026-11", usual_tariff).status() == 200
+  with_scheme((_, dock, ann) => {
     expect_charge(report(dock, ann.id, "2026-12-05T10:00"), 201, 300)
 
     rekeyed = new_dock("pier")
@@ -2047,13 +2016,12 @@ type Obstacle = revoked_key | slow_clock | no_prices | taken_id | wrong_rider | 
 
 test "a dock that follows README.md gets a refused ride charged in the end, once" {
   obstacle = each(Obstacle.all)
-  with_scheme((pier, ann) => {
+  with_scheme((city, pier, ann) => {
     var dock = pier, id = "r", rider = ann.id, when = "2027-02-10T08:00:00Z", length = 20m
-    city = log_in("city")
     match obstacle {
       :revoked_key => _ = city.delete("/docks/pier/key")
       :slow_clock => when = "2027-03-01T09:30:00Z"
-      :no_prices => when = "2026-12-10T08:00:00Z"
+      :no_prices => when = "2026-10-10T08:00:00Z"
       :taken_id => _ = report(dock, new_rider("bo").id, when, id: id)
       :wrong_rider => rider = "nobody"
       :wrong_end => length = -1m
@@ -2066,7 +2034,7 @@ test "a dock that follows README.md gets a refused ride charged in the end, once
     match obstacle {
       :revoked_key => dock = new_dock("pier")
       :slow_clock => wait(1h)
-      :no_prices => _ = city.put("/tariffs/2026-12", usual_tariff)
+      :no_prices => _ = city.put("/tariffs/2026-10", usual_tariff)
       :taken_id => id = "another"
       :wrong_rider => rider = ann.id
       :wrong_end => length = 20m
@@ -2093,8 +2061,7 @@ test "the operator alone lists each month for which prices were set" {
     expect city.put("/tariffs/2026-12", usual_tariff).status() == 409
     for _ in 0..2 {
       expect city.get("/tariffs").body == `{"months":["1999-01","2026-11","2028-01","2029-07"]}`
-      kill()
-      start([])
+      kill_and_restart()
     }
 
     expect [new_rider("ann").client, new_dock("pier"), anonymous()].map(
@@ -2137,10 +2104,7 @@ test "whatever prices a thief sets, the operator finds them and mends those to c
           prices = if is_dearer { dearer_tariff } else { usual_tariff.replace("300", "1") }
           if thief.put("/tariffs/{month.text}", prices).status() == 200 { accepted.push(month) }
         }
-        :restart => {
-          power_loss()
-          start([])
-        }
+        :restart => cut_power_and_restart()
       }
 
       expect priced_months(city)
@@ -2164,13 +2128,10 @@ test "whatever prices a thief sets, the operator finds them and mends those to c
 }
 
 test "the first page fixes who is listed and in what order, and each row has its present figures" {
-  with_server(() => {
-    (city, dock) = (log_in("city"), new_dock("pier"))
-    expect city.put("/tariffs/2026-11", usual_tariff).status() == 200
-    var riders = List<Rider>()
-    for (name, length) in [("ann", 100m), ("bo", 90m), ("cy", 60m), ("di", 20m)] {
-      riders.push(new_rider(name))
-      _ = report(dock, riders[riders.size - 1].id, "2026-12-05T10:00", length, id: name)
+  with_scheme((city, dock, ann) => {
+    var riders = [ann] + ["bo", "cy", "di"].map(name => new_rider(name))
+    for i, (id, length) in [("ann", 100m), ("bo", 90m), ("cy", 60m), ("di", 20m)] {
+      _ = report(dock, riders[i].id, "2026-12-05T10:00", length, id: id)
     }
 
     first = city.get("{highest}&limit=1")
@@ -2185,8 +2146,7 @@ test "the first page fixes who is listed and in what order, and each row has its
     expect_charge(report(dock, riders[3].id, "2026-12-10T10:00", 3 * day), 201, 43_200)
     riders.push(new_rider("ed"))
     expect_charge(report(dock, riders[4].id, "2026-12-10T10:00"), 201, 300)
-    kill()
-    start([])
+    kill_and_restart()
     expect rows_in(city.get(rest), riders) == "Bo 1 800 900; Cy 1 600 0; Di 2 43500 0"
     expect city.get(rest).json_at("next") == "null"
     expect rows_in(city.get(highest), riders)
@@ -2196,9 +2156,7 @@ test "the first page fixes who is listed and in what order, and each row has its
 
 test "230 pages show each rider once, while eight corrections are made during each" {
   set_time_limit(5m)
-  with_server(() => {
-    (city, dock) = (log_in("city"), new_dock("pier"))
-    expect city.put("/tariffs/2026-11", usual_tariff).status() == 200
+  with_scheme((city, dock, _) => {
     riders = List.filled_by(230, i => {
       wait(5m)  // Joining has a rate limit.
       rider = new_rider("rider{i}")
@@ -2293,10 +2251,7 @@ test "whatever happens between pages, they follow the totals as the first page f
           expect correct(city, ids[Int(ride) % ids.size], fix).status() is 200 | 201 | 409
         }
         :set_clock(is_back) => move_clock(if is_back { -1h } else { 1h })
-        :restart => {
-          power_loss()
-          start([])
-        }
+        :restart => cut_power_and_restart()
       }
     }
 
@@ -2319,8 +2274,7 @@ test "bills that an earlier build saved keep the places that the first page gave
     next = town.get("{highest}&limit=1").text_at("next")
     for id in ["b", "c"] { expect correct(town, id, :void).status() == 201 }
     expect_charge(report(dock, ann, "2026-12-10T10:00", 3 * day), 201, 43_200)
-    power_loss()
-    start([])
+    cut_power_and_restart()
 
     rest = town.get("{highest}&from={next}")
     expect column(rest, "bills", "rider") == [cy, ann]
@@ -2336,8 +2290,7 @@ test "whatever fails, a `next` that was sent goes on from its first page" {
     }))
 
     // If the void was seen and then lost, this ride would take its serial.
-    power_loss()
-    start([])
+    cut_power_and_restart()
     expect_charge(report(dock, riders[3].id, "2026-12-20T10:00", 4 * day), 201, 57_600)
     if replies[1].end is not :status(200) { return }
 
@@ -2441,9 +2394,7 @@ fn set_up_customer(name: Str) -> Customer {
 
 test "each route keeps riders apart" {
   set_time_limit(5m)
-
-  // Prices are public.
-  access_test.run(with_prices, set_up_customer, [
+  access_test.run(scene => with_prices(scene), set_up_customer, [
     :shared("GET /tariffs/:month"),  // Prices are public.
     :untested("POST /rides"),        // Only docks may send it, which a scenario above tests.
   ])
@@ -2452,7 +2403,7 @@ test "each route keeps riders apart" {
 // This fails if a generated request breaks a rule in state.stet, causes a panic or gets a 500.
 test "no sequence of requests breaks a rule" (seed: request_search.Seed) {
   set_time_limit(5m)
-  request_search.run(with_prices, seed, name => {
+  request_search.run(scene => with_prices(scene), seed, name => {
     var customer = set_up_customer(name)
     dock = new_dock("other-dock-{name}")
     _ = report(dock, new_rider("other-{name}").id, "2027-02-10T01:00")
