@@ -1,78 +1,29 @@
-// These tests run the real server on a simulated network, disk and clock. Each starts on Monday
-// 2027-03-01, just after 09:00 UTC.
+// These tests run the real server on a simulated network, disk and clock.
 import json
 import tasks
 import time
 import server/access_test { Customer }
 import server/api_keys
 import server/request_search
-import server/two_worlds
 import server/scenarios {
   Reply, TestClient, anonymous, as_user, becomes_true, checkpoint, day, kill, move_clock,
   power_loss, set_disk_fault, start, wait,
 }
+import server/two_worlds
 import server/verbs { Verbs }
 import ./cover { Ride }
 import ./entries { Fix }
 import ./model
 import ./tariff { Tariff }
+import ./scenes/helpers {
+  Rider, change_password, column, correct, cut_power_and_restart, dearer_tariff, end_at,
+  expect_charge, expect_december, expect_refund, expect_refusal, highest, int_column,
+  kill_and_restart, log_in, moment, new_dock, new_rider, operator_settings, read_pages, report,
+  single_fare_in, start_as, statement, try_joining, try_login, usual_tariff, with_prices,
+  with_scheme, with_server,
+}
 
 with scenarios
-
-const operator_settings: List<Text> = ["OPERATOR_NAME=city", "OPERATOR_PASSWORD=city password"]
-
-const usual_tariff = `{"fares":[{"name":"single","price_cents":300,"included_minutes":30}],`
-  + `"passes":[{"name":"day","price_cents":800,"included_minutes":60,"valid_minutes":1440}],`
-  + `"extra_minute_cents":10}`
-
-// An empty `zone` isn't set, so the server uses UTC.
-fn with_server(zone: Str = "", scenario: fn()) {
-  scenarios.run(main, settings: operator_settings + ["TIME_ZONE={zone}"], scenario)
-}
-
-fn with_prices(zone: Str = "", priced_from: Str = "2026-11", scenario: fn()) {
-  with_server(zone, () => {
-    expect log_in("city").put("/tariffs/{priced_from}", usual_tariff).status() == 200
-    scenario()
-  })
-}
-
-// The scenario is given the operator, the dock `pier` and the rider Ann.
-fn with_scheme(
-  zone: Str = "",
-  priced_from: Str = "2026-11",
-  scenario: fn(TestClient, TestClient, Rider),
-) {
-  with_prices(zone, priced_from, () => scenario(log_in("city"), new_dock("pier"), new_rider("ann")))
-}
-
-fn kill_and_restart() {
-  kill()
-  start([])
-}
-
-fn cut_power_and_restart() {
-  power_loss()
-  start([])
-}
-
-fn try_joining(name: Str, password: Str) -> Reply {
-  anonymous().post("/join", json.object().put("name", name).put("password", password).finish())
-}
-
-fn try_login(name: Str, password: Str) -> Reply {
-  anonymous().post("/login", json.object().put("name", name).put("password", password).finish())
-}
-
-data Rider { id: Text, client: TestClient }
-
-// Unless a test changes it, an account's password is its name followed by " password".
-fn new_rider(name: Str) -> Rider {
-  joined = try_joining(name, "{name} password")
-  Rider { id: joined.text_at("id"), client: as_user(name).with_login(joined) }
-}
-
-fn log_in(name: Str) -> TestClient { as_user(name).with_login(try_login(name, "{name} password")) }
 
 test "a rider can join and log in with a form" {
   with_server(() => {
@@ -104,12 +55,6 @@ test "a tariff that makes no sense is refused" {
   with_server(() => {
     expect log_in("city").put("/tariffs/2027-03", usual_tariff.replace(good, bad)).status() == 400
   })
-}
-
-const dearer_tariff = usual_tariff.replace("300", "350")
-
-fn single_fare_in(month: Str) -> Int {
-  anonymous().get("/tariffs/{month}").int_at("fares.0.price_cents")
 }
 
 test "a tariff is in force until the next one" {
@@ -147,10 +92,6 @@ test "a month begins by the city's clocks" {
   })
 }
 
-fn new_dock(name: Str) -> TestClient {
-  as_user(name).with_login(log_in("city").post("/docks/{name}/key", ""), token_at: "key")
-}
-
 test "only the operator manages docks' keys, and a key can't set prices" {
   with_server(() => {
     // A key doesn't sign in at all on a route that isn't for docks.
@@ -161,31 +102,6 @@ test "only the operator manages docks' keys, and a key can't set prices" {
       expect client.put("/tariffs/2027-03", usual_tariff).status() == status
     }
   })
-}
-
-// Reads a time in RFC 3339, or one to the minute in UTC, such as "2026-12-05T10:00".
-fn moment(text: Str) -> Moment {
-  time.parse(text) else time.parse("{text}:00Z") else panic("that isn't a time")
-}
-
-// Unless it's given an id, a ride with the same rider and start as an earlier one is a repeat.
-fn report(
-  dock: TestClient,
-  rider: Str,
-  start: Str,
-  length: Duration = 20m,
-  id: Str? = none,
-) -> Reply {
-  body = json.object()
-    .put("id", id else "{rider}-{start}")
-    .put("rider", rider)
-    .put("started_at", moment(start))
-    .put("ended_at", moment(start) + length)
-  dock.post("/rides", body.finish())
-}
-
-fn expect_refusal(reply: Reply, status: Int, code: Str) {
-  expect reply.status() == status and reply.text_at("error") == code
 }
 
 test "each ride is charged only the increase, and each rider has their own cap" {
@@ -653,11 +569,6 @@ fn Slip.applied_to(self, next: Str, januarys: Str) -> Text {
   }
 }
 
-// Returns a field of each item in the reply's `list`.
-fn column(reply: Reply, list: Str, field: Str) -> List<Text> {
-  List.filled_by(reply.int_at("{list}.size"), i => reply.text_at("{list}.{i}.{field}"))
-}
-
 test "each page of totals goes on from the last, and any other `from` is refused" (
   steps: ListSteps,
 ) {
@@ -763,8 +674,6 @@ test "nobody else can tell whether a rider's ride has been corrected" {
   set_time_limit(120s)
   expect_only_ann_to_know_of(:correction)
 }
-
-fn statement(rider: Rider, month: Str) -> Reply { rider.client.get("/me/bills/{month}") }
 
 // With `only: []` there are no faults, and just the order of the server's tasks changes.
 test "rides and repeats that arrive together are each charged once" {
@@ -960,15 +869,6 @@ test "receipts and bills agree with a plain list of reports" (actions: Actions) 
           .sum(it => it.answer.int_at("refund_cents"))
     }
   })
-}
-
-fn change_password(client: TestClient, password: Str, new_password: Str) -> Reply {
-  body = json.object().put("password", password).put("new_password", new_password)
-  client.post("/password", body.finish())
-}
-
-fn start_as(name: Str, password: Str) {
-  start(["OPERATOR_NAME={name}", "OPERATOR_PASSWORD={password}"])
 }
 
 test "a new password ends the old one and its tokens, for good" {
@@ -1345,20 +1245,6 @@ test "the operator recovers from a leak, and then collects December's bills" {
   })
 }
 
-fn correct(client: TestClient, id: Str, fix: Fix, reason: Str = "The bike didn't lock.") -> Reply {
-  body = json.object().put("ride", id).put("reason", reason)
-  client.post("/corrections", match fix {
-    :void => body.put("void", true).finish()
-    :end_at(end) => body.put("ended_at", end).finish()
-  })
-}
-
-fn end_at(end: Str) -> Fix { :end_at(moment(end)) }
-
-fn expect_refund(reply: Reply, status: Int, cents: Int) {
-  expect reply.status() == status and reply.int_at("refund_cents") == cents
-}
-
 test "a rider sees each correction of their ride, and its refund" {
   with_scheme((city, dock, ann) => {
     _ = report(dock, ann.id, "2027-02-10T08:00", 90m, id: "r")
@@ -1584,20 +1470,6 @@ test "a thief's correction is made before the password changes, or not at all" {
   })
 }
 
-fn expect_charge(reply: Reply, status: Int, cents: Int) {
-  expect reply.status() == status and reply.int_at("charged_cents") == cents
-}
-
-fn expect_december(rider: Rider, total: Int, saved: Int, passes: [Text]) {
-  bill = statement(rider, "2026-12")
-  expect bill.int_at("total_cents") == total and bill.int_at("saved_cents") == saved
-  expect column(bill, "passes", "name") == passes
-}
-
-fn int_column(reply: Reply, list: Str, field: Str) -> List<Int> {
-  List.filled_by(reply.int_at("{list}.size"), i => reply.int_at("{list}.{i}.{field}"))
-}
-
 test "the operator corrects December's wrong rides, and sees whom to pay back" {
   with_scheme((city, dock, ann) => {
     bo = new_rider("bo")
@@ -1774,8 +1646,6 @@ fn with_december(scenario: fn(TestClient, TestClient, [Rider])) {
   })
 }
 
-const highest = "/bills/2026-12?order=highest"
-
 // Returns a page's rows as the ticket writes them: name, rides, total and refunds.
 fn rows_in(page: Reply, riders: [Rider]) -> Text {
   names = ["Ann", "Bo", "Cy", "Di", "Ed", "Flo", "Gus"]
@@ -1787,20 +1657,6 @@ fn rows_in(page: Reply, riders: [Rider]) -> Text {
   })
 
   rows.join("; ")
-}
-
-data Page { address: Text, reply: Reply }
-
-// Reads a month's totals from the `first` address, following each `next` until it's null.
-fn read_pages(city: TestClient, first: Str) -> List<Page> {
-  var pages = List<Page>(), address: Text = first
-  loop {
-    reply = city.get(address)
-    expect reply.status() == 200
-    pages.push(Page { address, reply })
-    if reply.json_at("next") == "null" { return pages }
-    address = "{first}&from={reply.text_at("next")}"
-  }
 }
 
 const december_rows: List<Text> = [
