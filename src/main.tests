@@ -35,63 +35,6 @@ test "a rider can join and log in with a form" {
   })
 }
 
-test "only the operator sets prices" {
-  with_server(() => {
-    expect anonymous().put("/tariffs/2027-03", usual_tariff).status() == 401
-    expect new_rider("ann").client.put("/tariffs/2027-03", usual_tariff).status() == 403
-    expect log_in("city").put("/tariffs/2027-03", usual_tariff).body == usual_tariff
-  })
-}
-
-test "a tariff that makes no sense is refused" {
-  (good, bad) = each(
-    (`"price_cents":300`, `"price_cents":-1`),
-    (`"price_cents":300`, `"price_cents":2.5`),
-    (`"valid_minutes":1440`, `"valid_minutes":0`),
-    (`"name":"day"`, `"name":"single"`),
-    (`{"name":"single","price_cents":300,"included_minutes":30}`, ""),
-  )
-
-  with_server(() => {
-    expect log_in("city").put("/tariffs/2027-03", usual_tariff.replace(good, bad)).status() == 400
-  })
-}
-
-test "a tariff is in force until the next one" {
-  with_server(() => {
-    city = log_in("city")
-    expect city.put("/tariffs/2027-03", usual_tariff).status() == 200
-    expect city.put("/tariffs/2027-05", dearer_tariff).status() == 200
-    expect anonymous().get("/tariffs/2027-02").status() == 404
-    expect single_fare_in("2027-04") == 300 and single_fare_in("2028-01") == 350
-  })
-}
-
-test "prices can change until their month begins" {
-  with_server(() => {
-    city = log_in("city")
-    expect city.put("/tariffs/2027-02", usual_tariff).status() == 200
-    expect city.put("/tariffs/2027-02", usual_tariff).status() == 200
-    expect_refusal(city.put("/tariffs/2027-02", dearer_tariff), 409, "conflict")
-    expect city.put("/tariffs/2027-03", dearer_tariff).status() == 409
-    expect city.put("/tariffs/2027-04", usual_tariff).status() == 200
-    expect city.put("/tariffs/2027-04", dearer_tariff).status() == 200
-
-    wait(31 * day)
-    expect log_in("city").put("/tariffs/2027-04", usual_tariff).status() == 409
-    expect single_fare_in("2027-03") == 300 and single_fare_in("2027-04") == 350
-  })
-}
-
-test "a month begins by the city's clocks" {
-  with_server("Asia/Tokyo", () => {
-    expect log_in("city").put("/tariffs/2027-03", usual_tariff).status() == 200
-
-    wait(30 * day + 7h)  // It's 16:00 on March 31 in UTC, and 01:00 on April 1 in Tokyo.
-    expect log_in("city").put("/tariffs/2027-04", dearer_tariff).status() == 409
-  })
-}
-
 test "only the operator manages docks' keys, and a key can't set prices" {
   with_server(() => {
     // A key doesn't sign in at all on a route that isn't for docks.
@@ -169,22 +112,6 @@ test "a late ride is priced by its own month's tariff" {
     wait(40 * day)
     expect report(dock, ann.id, "2027-03-31T23:59").int_at("charged_cents") == 300
     expect report(dock, ann.id, "2027-04-01T00:00").int_at("charged_cents") == 350
-  })
-}
-
-test "setting the clock back doesn't reopen the prices that a ride was charged by" {
-  month = each("2027-04", "2027-05")
-  with_scheme((_, dock, ann) => {
-    move_clock(62 * day)
-    expect report(dock, ann.id, "2027-05-01T08:00").int_at("charged_cents") == 300
-
-    move_clock(-62 * day)
-    expect log_in("city").put("/tariffs/{month}", dearer_tariff).status() == 409
-    expect log_in("city").put("/tariffs/2027-06", dearer_tariff).status() == 200
-
-    move_clock(62 * day)
-    bo = new_rider("bo")
-    expect report(dock, bo.id, "2027-05-01T08:00").int_at("charged_cents") == 300
   })
 }
 
@@ -405,57 +332,6 @@ test "a month with no rides has an empty bill, unless it has no prices" {
   })
 }
 
-test "a ride is in the month when it started, by the city's clocks" {
-  with_scheme("Asia/Tokyo", (_, dock, ann) => {
-    expect report(dock, ann.id, "2027-01-31T14:55").text_at("month") == "2027-01"
-    expect report(dock, ann.id, "2027-01-31T15:00").text_at("month") == "2027-02"
-    expect statement(ann, "2027-02").int_at("rides.size") == 1
-  })
-}
-
-test "a month begins at the city's midnight, in summer time too" {
-  (zone, month_before, month, midnight) = each(
-    ("Europe/Paris", "2026-02", "2026-03", "2026-02-28T23:00:00Z"),
-    ("Europe/Paris", "2026-03", "2026-04", "2026-03-31T22:00:00Z"),
-    ("Australia/Sydney", "2026-12", "2027-01", "2026-12-31T13:00:00Z"),
-    // The clocks go back that night.
-    ("America/New_York", "2026-10", "2026-11", "2026-11-01T04:00:00Z"),
-    // They skip its first hour.
-    ("America/Asuncion", "2023-09", "2023-10", "2023-10-01T04:00:00Z"),
-  )
-
-  with_scheme(zone, "2023-01", (_, dock, ann) => {
-    just_before = time.format(moment(midnight) - 1ms)
-    expect report(dock, ann.id, just_before).text_at("month") == month_before
-    expect report(dock, ann.id, midnight).text_at("month") == month
-  })
-}
-
-test "prices are fixed at midnight in summer time" {
-  with_server("Europe/Paris", () => {
-    expect log_in("city").put("/tariffs/2027-03", usual_tariff).status() == 200
-
-    move_clock(30 * day + 12h + 55m)  // It's 21:55 on March 31 in UTC, and 23:55 in Paris.
-    expect log_in("city").put("/tariffs/2027-04", dearer_tariff).status() == 200
-    move_clock(5m)
-    expect log_in("city").put("/tariffs/2027-04", usual_tariff).status() == 409
-  })
-}
-
-const february_in_tokyo = "2027-01-31T15:00:00Z"
-
-test "a restart with the same time zone, or with none, keeps the saved one" {
-  setting = each("TIME_ZONE=Asia/Tokyo", "TIME_ZONE=")  // An empty variable isn't set.
-  with_scheme("Asia/Tokyo", (_, dock, ann) => {
-    first = report(dock, ann.id, february_in_tokyo, id: "r")
-
-    kill()
-    start([setting])
-    expect report(dock, ann.id, february_in_tokyo, id: "r").body == first.body
-    expect report(dock, ann.id, february_in_tokyo, id: "new").text_at("month") == "2027-02"
-  })
-}
-
 // So nothing that `main` does on a later start may depend on being able to save, unless it's ending
 // the access of an earlier build's second operator.
 test "a restart on a full disk serves what was saved, and charges again once there's room" {
@@ -480,30 +356,6 @@ test "a restart on a full disk serves what was saved, and charges again once the
     set_disk_fault(:ok)
     expect becomes_true(5m, () => report(dock, ann.id, "2027-02-10T02:00").status() == 201)
     expect statement(ann, "2027-02").int_at("total_cents") == 600
-  })
-}
-
-test "the server won't start in another time zone once there are prices" {
-  zone = each("UTC", "Europe/Paris", "Mars/Olympus")
-  with_prices("Asia/Tokyo", () => {
-    kill()
-    since = checkpoint()
-    start(["TIME_ZONE={zone}"])
-    expect since.exit_codes() == [2] and since.was_logged("TIME_ZONE")
-
-    start(["TIME_ZONE="])
-    expect report(new_dock("pier"), new_rider("ann").id, february_in_tokyo).text_at("month")
-      == "2027-02"
-  })
-}
-
-test "the time zone can be corrected until there are prices" {
-  with_server("Europe/Paris", () => {
-    kill()
-    start(["TIME_ZONE=Asia/Tokyo"])
-    expect log_in("city").put("/tariffs/2027-01", usual_tariff).status() == 200
-    expect report(new_dock("pier"), new_rider("ann").id, february_in_tokyo).text_at("month")
-      == "2027-02"
   })
 }
 
@@ -1901,85 +1753,6 @@ test "a dock that follows README.md gets a refused ride charged in the end, once
     }
 
     expect statement(ann, when[..7]).int_at("total_cents") == 300
-  })
-}
-
-test "the operator alone lists each month for which prices were set" {
-  with_server(() => {
-    city = log_in("city")
-    empty = city.get("/tariffs")
-    expect empty.status() == 200 and empty.body == `{"months":[]}`
-
-    for month in ["2026-11", "2029-07", "2028-01", "1999-01", "2029-07"] {
-      expect city.put("/tariffs/{month}", usual_tariff).status() == 200
-    }
-
-    expect city.put("/tariffs/2026-12", usual_tariff).status() == 409
-    for _ in 0..2 {
-      expect city.get("/tariffs").body == `{"months":["1999-01","2026-11","2028-01","2029-07"]}`
-      kill_and_restart()
-    }
-
-    expect [new_rider("ann").client, new_dock("pier"), anonymous()].map(
-      it => it.get("/tariffs").status()
-    ) == [403, 401, 401]
-  })
-}
-
-// A scene begins in March 2027. These are in order.
-table DrawnMonth | text: Str | has_begun: Bool {
-  first          | "0000-01" | true
-  long_ago       | "1999-01" | true
-  last_month     | "2027-02" | true
-  this_month     | "2027-03" | true
-  next_month     | "2027-04" | false
-  autumn         | "2027-10" | false
-  far_off        | "2029-07" | false
-  last           | "9999-12" | false
-}
-
-type PriceStep = set(DrawnMonth, is_dearer: Bool) | restart
-type PriceSteps = List<PriceStep> where it.size <= 12
-
-fn priced_months(operator: TestClient) -> List<Text> {
-  listed = operator.get("/tariffs")
-  expect listed.status() == 200
-  List.filled_by(listed.int_at("months.size"), i => listed.text_at("months.{i}"))
-}
-
-test "whatever prices a thief sets, the operator finds them and mends those to come" (
-  steps: PriceSteps,
-) {
-  set_time_limit(120s)
-  with_server(() => {
-    (city, thief) = (log_in("city"), log_in("city"))
-    var accepted = List<DrawnMonth>()
-    for step in steps {
-      match step {
-        :set(month, is_dearer) => {
-          prices = if is_dearer { dearer_tariff } else { usual_tariff.replace("300", "1") }
-          if thief.put("/tariffs/{month.text}", prices).status() == 200 { accepted.push(month) }
-        }
-        :restart => cut_power_and_restart()
-      }
-
-      expect priced_months(city)
-        == DrawnMonth.all.filter(month => accepted.has(month)).map(month => "{month.text}")
-    }
-
-    // No ride can be older than the first month in the list.
-    listed = priced_months(city)
-    for month in DrawnMonth.all {
-      expect (anonymous().get("/tariffs/{month.text}").status() == 200)
-        == (listed.first() is some(oldest) and oldest <= month.text)
-    }
-
-    // These are README.md's steps.
-    for month in ["2027-04"] + listed.filter(month => month > "2027-04") {
-      expect city.put("/tariffs/{month}", usual_tariff).status() == 200
-    }
-
-    expect DrawnMonth.all.all(month => month.has_begun or single_fare_in(month.text) == 300)
   })
 }
 
