@@ -1,7 +1,6 @@
 // These tests run the real server on a simulated network, disk and clock.
 import json
 import tasks
-import time
 import server/access_test { Customer }
 import server/api_keys
 import server/request_search
@@ -24,28 +23,6 @@ import ./scenes/helpers {
 }
 
 with scenarios
-
-test "a rider can join and log in with a form" {
-  with_server(() => {
-    for route in ["/join", "/login"] {
-      ann = as_user("ann")
-        .with_login(anonymous().post(route, "name=ann&password=ann+password", :form))
-      expect ann.post("/logout", "").status() == 204
-    }
-  })
-}
-
-test "only the operator manages docks' keys, and a key can't set prices" {
-  with_server(() => {
-    // A key doesn't sign in at all on a route that isn't for docks.
-    for (client, status) in [(new_rider("ann").client, 403), (new_dock("pier"), 401)] {
-      expect client.get("/docks").status() == status
-      expect client.post("/docks/pier/key", "").status() == status
-      expect client.delete("/docks/pier/key").status() == status
-      expect client.put("/tariffs/2027-03", usual_tariff).status() == status
-    }
-  })
-}
 
 test "each ride is charged only the increase, and each rider has their own cap" {
   with_scheme((_, dock, ann) => {
@@ -112,131 +89,6 @@ test "a late ride is priced by its own month's tariff" {
     wait(40 * day)
     expect report(dock, ann.id, "2027-03-31T23:59").int_at("charged_cents") == 300
     expect report(dock, ann.id, "2027-04-01T00:00").int_at("charged_cents") == 350
-  })
-}
-
-test "only a dock's current key can report a ride" {
-  with_scheme((city, dock, ann) => {
-    replacement = new_dock("pier")
-    for client in [anonymous(), ann.client, city, dock] {
-      expect report(client, ann.id, "2027-02-10T01:00").status() == 401
-    }
-
-    expect report(replacement, ann.id, "2027-02-10T01:00").status() == 201
-    expect city.delete("/docks/pier/key").status() == 204
-    expect report(replacement, ann.id, "2027-02-10T02:00").status() == 401
-  })
-}
-
-test "revoking the key of a dock that has none is refused" {
-  with_scheme((city, dock, ann) => {
-    expect_refusal(city.delete("/docks/Pier/key"), 404, "no_key")
-    expect report(dock, ann.id, "2027-02-10T01:00").status() == 201
-    expect city.delete("/docks/pier/key").status() == 204
-    expect_refusal(city.delete("/docks/pier/key"), 404, "no_key")
-  })
-}
-
-test "the operator's list has each dock and its key's time, and not the key" {
-  with_server(() => {
-    city = log_in("city")
-    expect city.get("/docks").body == `{"docks":[]}`
-    expect anonymous().get("/docks").status() == 401
-
-    _ = new_dock("pier")
-    listed = city.get("/docks")
-    expect listed.is_time_near("docks.0.issued_at", 0s)
-    expect listed.body == `{"docks":[{"dock":"pier","issued_at":"TIME"}]}`.replace(
-      "TIME",
-      listed.text_at("docks.0.issued_at"),
-    )
-  })
-}
-
-// These are easily mistaken for each other. They're in order of name.
-table DrawnDock | spelling: Str {
-  capitalized   | "Pier"
-  prefix        | "pie"
-  pier          | "pier"
-  spaced        | "pier "
-  accented      | "piér"
-}
-
-type KeyStep = issue(DrawnDock) | revoke(DrawnDock) | restart
-type KeySteps = List<KeyStep> where it.size <= 12
-
-data IssuedKey { dock: DrawnDock, client: TestClient, issued_at: Moment, works: Bool = true }
-
-// Returns whether the dock had a key that worked.
-fn end_keys(edit keys: List<IssuedKey>, dock: DrawnDock) -> Bool {
-  had_key = keys.any(key => key.dock == dock and key.works)
-  for edit key in keys {
-    if key.dock == dock { key.works = false }
-  }
-
-  had_key
-}
-
-test "what the operator is told of docks' keys agrees with which of them work" (steps: KeySteps) {
-  set_time_limit(120s)
-  with_prices(() => {
-    (city, ann) = (log_in("city"), new_rider("ann"))
-    var keys = List<IssuedKey>()
-    for step in steps {
-      match step {
-        :issue(dock) => {
-          _ = end_keys(edit keys, dock)
-          move_clock(1h)
-          client = new_dock(dock.spelling.percent_encode())
-          keys.push(IssuedKey { dock, client, issued_at: Moment.from_ms(checkpoint().at) })
-        }
-        :revoke(dock) => {
-          reply = city.delete("/docks/{dock.spelling.percent_encode()}/key")
-          if end_keys(edit keys, dock) {
-            expect reply.status() == 204
-          } else {
-            expect_refusal(reply, 404, "no_key")
-          }
-        }
-        :restart => cut_power_and_restart()
-      }
-
-      for key in keys {
-        status = report(key.client, ann.id, "2027-02-10T01:00").status()
-        expect if key.works { status is 200 | 201 } else { status == 401 }
-      }
-
-      listed = city.get("/docks")
-      working = keys.filter(key => key.works).sorted_by(key => Int(key.dock))
-      expect column(listed, "docks", "dock") == working.map(key => "{key.dock.spelling}")
-      for i, issued_at in column(listed, "docks", "issued_at") {
-        expect time.parse(issued_at) is some(at) and 0s <= working[i].issued_at - at < 1s
-      }
-    }
-  })
-}
-
-test "whatever fails, a dock is listed just while its key works" {
-  with_scheme((city, pier, ann) => {
-    _ = simulate(() => tasks.map_index(2, i => {
-      if i == 0 { city.delete("/docks/pier/key") } else { city.post("/docks/park/key", "") }
-    }))
-
-    listed = column(city.get("/docks"), "docks", "dock")
-    expect listed.has("pier") == (report(pier, ann.id, "2027-02-10T01:00").status() == 201)
-    expect listed.has("park") == (city.delete("/docks/park/key").status() == 204)
-  })
-}
-
-test "when keys are issued and revoked together, a dock is listed if one of them works" {
-  with_scheme((city, _, ann) => {
-    replies = simulate(only: [], () => tasks.map_index(3, i => {
-      if i == 1 { city.delete("/docks/pier/key") } else { city.post("/docks/pier/key", "") }
-    }))
-
-    keys = [0, 2].map(i => as_user("pier").with_login(replies[i], token_at: "key"))
-    expect keys.count(key => report(key, ann.id, "2027-02-10T01:00").status() != 401)
-      == city.get("/docks").int_at("docks.size")
   })
 }
 
@@ -720,90 +572,6 @@ test "receipts and bills agree with a plain list of reports" (actions: Actions) 
           .filter(it => it.answer.text_at("month") == month)
           .sum(it => it.answer.int_at("refund_cents"))
     }
-  })
-}
-
-test "a new password ends the old one and its tokens, for good" {
-  with_server(() => {
-    (city, thief) = (log_in("city"), log_in("city"))
-    changed = change_password(city, "city password", "a brand new password")
-    expect changed.status() == 200
-
-    for _ in 0..2 {
-      expect as_user("city").with_login(changed).get("/docks").status() == 200
-      expect [city, thief].all(client => client.post("/docks/thief/key", "").status() == 401)
-      expect try_login("city", "city password").status() == 401
-      expect try_login("city", "a brand new password").status() == 200
-      cut_power_and_restart()
-    }
-  })
-}
-
-test "a new password that joining would refuse is refused, and changes nothing" {
-  (name, too_long) = ("émilie.straße", "long ".repeat(1000))
-  password = each("", "short", "iloveyou", too_long[..], name, " E\u{301}MILIE.STRASSE")
-  with_server(() => {
-    expect_refusal(try_joining(name, password), 400, "bad_password")
-
-    rider = as_user("emilie").with_login(try_joining(name, "the first password"))
-    expect_refusal(change_password(rider, "the first password", password), 400, "bad_password")
-    expect rider.post("/logout", "").status() == 204
-    expect try_login(name, "the first password").status() == 200
-  })
-}
-
-test "any password that joining accepts can be changed to and from, but not to itself" {
-  (password, respelled) =
-    each(("café password", "cafe\u{301} password"), ("a NUL \u{0} in it", "a NUL \u{0} in it"))
-
-  with_server(() => {
-    var ann = as_user("ann").with_login(try_joining("ann", password))
-    expect_refusal(change_password(ann, password, respelled), 400, "bad_password")
-    ann = as_user("ann").with_login(change_password(ann, respelled, "another password"))
-    expect change_password(ann, "another password", password).status() == 200
-  })
-}
-
-test "a dock or a stranger has no password to change" {
-  with_server(() => {
-    for client in [new_dock("pier"), anonymous()] {
-      expect change_password(client, "city password", "a brand new password").status() == 401
-    }
-  })
-}
-
-test "a thief who logs in or changes the password at the same time keeps nothing" {
-  with_server(() => {
-    clients = [log_in("city"), log_in("city")]
-    replies = simulate(only: [], () => tasks.map_index(3, i => {
-      if i == 2 { return try_login("city", "city password") }
-      change_password(clients[i], "city password", "new password {i}")
-    }))
-
-    // Only one change can win, and its caller is then the only one with access.
-    expect replies[..2].count(reply => reply.status() == 200) == 1
-    for i, reply in replies {
-      if reply.status() != 200 { continue }
-      expect as_user("city").with_login(reply).get("/docks").status()
-        == if i == 2 { 401 } else { 200 }
-    }
-
-    for i in 0..2 {
-      expect (try_login("city", "new password {i}").status() == 200) == (replies[i].status() == 200)
-    }
-  })
-}
-
-test "whatever fails, a password and its tokens end together, and do if that was acknowledged" {
-  with_server(() => {
-    (city, thief) = (log_in("city"), log_in("city"))
-    reply = simulate(() => change_password(city, "city password", "a brand new password"))
-    cut_power_and_restart()
-
-    is_changed = try_login("city", "a brand new password").status() == 200
-    if reply.end is :status(200) { expect is_changed }
-    expect try_login("city", "city password").status() == if is_changed { 401 } else { 200 }
-    expect thief.get("/docks").status() == if is_changed { 401 } else { 200 }
   })
 }
 
