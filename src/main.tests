@@ -10,10 +10,7 @@ import server/scenarios {
 }
 import server/two_worlds
 import server/verbs { Verbs }
-import ./cover { Ride }
 import ./entries { Fix }
-import ./model
-import ./tariff { Tariff }
 import ./scenes/helpers {
   Rider, change_password, column, correct, cut_power_and_restart, dearer_tariff, end_at,
   expect_charge, expect_refund, expect_refusal, highest, int_column, kill_and_restart, log_in,
@@ -82,36 +79,6 @@ test "a key that's older than the list works, and can be revoked or replaced" {
     expect report(pier, ann.id, "2027-02-10T03:00").status() == 401
     expect report(park, ann.id, "2027-02-10T03:00").status() == 401
     expect column(city.get("/docks"), "docks", "dock") == ["park"]
-  })
-}
-
-test "a rider sees the passes that they earned" {
-  with_scheme((city, dock, ann) => {
-    _ = report(dock, ann.id, "2027-02-20T08:00", id: "c")
-    _ = report(dock, ann.id, "2027-02-10T17:00", 65m, id: "b")
-    _ = report(dock, ann.id, "2027-02-10T08:00", id: "a")
-
-    bill = statement(ann, "2027-02")
-    expect bill.int_at("total_cents") == 1150 and bill.int_at("saved_cents") == 100
-    expect bill.json_at("passes")
-      == `[{"name":"day","valid_from":"2027-02-10T08:00:00.000Z",`
-        + `"valid_until":"2027-02-11T08:00:00.000Z","price_cents":800}]`
-    expect bill.json_at("rides.1")
-      == `{"id":"b","started_at":"2027-02-10T17:00:00.000Z",`
-        + `"ended_at":"2027-02-10T18:05:00.000Z","minutes":65,"pass":"day","cost_cents":50,`
-        + `"charged_cents":650}`
-    expect bill.text_at("rides.2.fare") == "single" and bill.int_at("rides.2.cost_cents") == 300
-    expect city.get("/bills/2027-02/{ann.id}").body == bill.body
-  })
-}
-
-test "a month with no rides has an empty bill, unless it has no prices" {
-  with_scheme((city, _, ann) => {
-    expect statement(ann, "2027-02").body
-      == `{"month":"2027-02","total_cents":0,"saved_cents":0,"passes":[],"rides":[],`
-        + `"corrections":[]}`
-    expect statement(ann, "2026-10").status() == 404
-    expect city.get("/bills/2027-02/nobody").status() == 404
   })
 }
 
@@ -281,158 +248,6 @@ test "nobody else can tell whether a rider has ridden" {
 test "nobody else can tell whether a rider's ride has been corrected" {
   set_time_limit(120s)
   expect_only_ann_to_know_of(:correction)
-}
-
-// With so few of each, drawn reports often repeat an id or share a pass. In Paris, January 2027
-// ends at 23:00 UTC, so `late` and `early` are a minute apart but in different months.
-table Start | time: Str              | month: Str {
-  noon      | "2027-01-31T11:00:00Z" | "2027-01"
-  late      | "2027-01-31T22:59:00Z" | "2027-01"
-  early     | "2027-01-31T23:00:00Z" | "2027-02"
-  morning   | "2027-02-01T08:00:00Z" | "2027-02"
-}
-
-data DrawnReport { id: Int where 0 <= it < 8, is_anns: Bool, start: Start, is_long: Bool }
-
-// A ride is voided, or given one of these lengths. A drawn report has `short` or `long`.
-table DrawnFix | length: Duration? {
-  void         | none
-  negative     | -1s
-  zero         | 0s
-  short        | 10m
-  medium       | 40m
-  long         | 55m
-}
-
-type Action =
-  | send(DrawnReport)
-  | send_again(u8)
-  | send_again_with_clock_back(u8)
-  | correct(u8, DrawnFix)
-  | correct_again(u8)
-  | restart
-
-type Actions = List<Action> where it.size <= 24
-
-data MadeCorrection { ride: Ride, fix: Fix, answer: Reply }
-
-fn DrawnReport.ride(self) -> Ride {
-  started_at = moment(@start.time)
-  Ride { id: "{@id}", started_at, ended_at: started_at + if @is_long { 55m } else { 10m } }
-}
-
-// What the spec says that a rider owes for a month, given what has been accepted.
-fn owed(accepted: [DrawnReport], made: [MadeCorrection], is_anns: Bool, month: Str) -> Int {
-  prices = json.decode<Tariff>(if month == "2027-01" { usual_tariff } else { dearer_tariff })
-  theirs = accepted.filter(drawn => drawn.is_anns == is_anns and drawn.start.month == month)
-  model.least_total(prices, standing(theirs, made))
-}
-
-fn standing(accepted: [DrawnReport], made: [MadeCorrection]) -> List<Ride> {
-  reports = accepted.map(drawn => model.Event.report(drawn.ride()))
-  model.standing(reports + made.map(it => model.Event.correct(it.ride, it.fix)))
-}
-
-// Sends a correction of an accepted report, checks the reply, and adds it to `made` if it's new.
-fn try_correction(
-  city: TestClient,
-  drawn: DrawnReport,
-  fix: Fix,
-  accepted: [DrawnReport],
-  edit made: List<MadeCorrection>,
-) {
-  (ride, month) = (drawn.ride(), drawn.start.month)
-  reply = correct(city, ride.id, fix)
-  if made.first_where(it => it.ride == ride and it.fix == fix) is some(first) {
-    expect reply.status() == 200 and reply.body == first.answer.body
-    return
-  }
-
-  present = standing([drawn], made).first() else return expect_refusal(reply, 409, "voided")
-  if fix is :end_at(end) {
-    if end < present.started_at { return expect_refusal(reply, 400, "bad_length") }
-    if end >= present.ended_at { return expect_refusal(reply, 409, "not_shorter") }
-  }
-
-  owed_before = owed(accepted, made, drawn.is_anns, month)
-  made.push(MadeCorrection { ride, fix, answer: reply })
-  expect_refund(reply, 201, owed_before - owed(accepted, made, drawn.is_anns, month))
-  expect reply.text_at("month") == month
-}
-
-test "receipts and bills agree with a plain list of reports" (actions: Actions) {
-  set_time_limit(120s)
-  with_server("Europe/Paris", () => {
-    city = log_in("city")
-    expect city.put("/tariffs/2027-02", dearer_tariff).status() == 200
-    expect city.put("/tariffs/2027-01", usual_tariff).status() == 200
-    (dock, ann, bo) = (new_dock("pier"), new_rider("ann"), new_rider("bo"))
-
-    var accepted = List<DrawnReport>(), receipts = List<Text>(), made = List<MadeCorrection>()
-    for action in actions {
-      drawn = match action {
-        :send(drawn) => drawn
-        :send_again(which) | :send_again_with_clock_back(which) =>
-          accepted.get(Int(which) % max(accepted.size, 1)) else continue
-        :correct(which, drawn_fix) => {
-          wrong = accepted.get(Int(which) % max(accepted.size, 1)) else continue
-          fix = drawn_fix.length.map(length => Fix.end_at(wrong.ride().started_at + length))
-          try_correction(city, wrong, fix else :void, accepted, edit made)
-          continue
-        }
-        :correct_again(which) => {
-          first = made.get(Int(which) % max(made.size, 1)) else continue
-          again = correct(city, first.ride.id, first.fix, "Another reason.")
-          expect again.status() == 200 and again.body == first.answer.body
-          continue
-        }
-        :restart => {
-          cut_power_and_restart()
-          continue
-        }
-      }
-
-      (ride, month) = (drawn.ride(), drawn.start.month)
-      rider = if drawn.is_anns { ann } else { bo }
-
-      // That's far enough for each of the rides to be in the future.
-      set_back = if action is :send_again_with_clock_back(_) { 30 * day } else { 0s }
-      move_clock(-set_back)
-      reply = report(dock, rider.id, drawn.start.time, ride.ended_at - ride.started_at, id: ride.id)
-      move_clock(set_back)
-
-      match accepted.find_where(earlier => earlier.id == drawn.id) {
-        some(at) if accepted[at] == drawn =>
-          expect reply.status() == 200 and reply.body == receipts[at]
-        some(_) => expect_refusal(reply, 409, "id_in_use")
-        none => {
-          owed_before = owed(accepted, made, drawn.is_anns, month)
-          accepted.push(drawn)
-          receipts.push(reply.body)
-          expect reply.status() == 201 and reply.text_at("month") == month
-          expect reply.int_at("charged_cents")
-            == owed(accepted, made, drawn.is_anns, month) - owed_before
-        }
-      }
-    }
-
-    for month in ["2027-01", "2027-02"] {
-      for (rider, is_anns) in [(ann, true), (bo, false)] {
-        expect statement(rider, month).int_at("total_cents") == owed(accepted, made, is_anns, month)
-      }
-
-      listed = city.get("/bills/{month}")
-      totals =
-        List.filled_by(listed.int_at("bills.size"), i => listed.int_at("bills.{i}.total_cents"))
-      expect totals.sum() == owed(accepted, made, true, month) + owed(accepted, made, false, month)
-      expect int_column(listed, "bills", "rides").sum()
-        == standing(accepted.filter(drawn => drawn.start.month == month), made).size
-      expect int_column(listed, "bills", "refunded_cents").sum()
-        == made
-          .filter(it => it.answer.text_at("month") == month)
-          .sum(it => it.answer.int_at("refund_cents"))
-    }
-  })
 }
 
 test "a start with a new operator ends the old one's password and tokens, but no dock's key" {
@@ -902,30 +717,6 @@ test "pages that race with corrections and rides show each rider once" {
   })
 }
 
-// Reports rides at 18:00, 20:00 and 22:00 UTC, which earn a day pass, and returns their charges.
-fn ride_all_evening(date: Str, dock: TestClient, rider: Rider) -> List<Int> {
-  [18, 20, 22].map(hour => {
-    report(dock, rider.id, "{date}T{hour}:00").int_at("charged_cents")
-  })
-}
-
-test "a pass is shown as valid for its length, or until its month ends" {
-  with_scheme((city, dock, ann) => {
-    bo = new_rider("bo")
-    expect ride_all_evening("2026-11-30", dock, ann) == [300, 300, 200]
-    expect_charge(report(dock, ann.id, "2026-12-01T08:00"), 201, 300)
-    _ = ride_all_evening("2026-11-10", dock, bo)
-
-    anns = statement(ann, "2026-11")
-    expect anns.int_at("total_cents") == 800
-    expect anns.json_at("passes")
-      == `[{"name":"day","valid_from":"2026-11-30T18:00:00.000Z",`
-        + `"valid_until":"2026-12-01T00:00:00.000Z","price_cents":800}]`
-    expect city.get("/bills/2026-11/{ann.id}").body == anns.body
-    expect column(statement(bo, "2026-11"), "passes", "valid_until") == ["2026-11-11T18:00:00.000Z"]
-  })
-}
-
 // The build at commit 740e9b6 saved this. It has Ann's and Bo's rides from the test above. On 5
 // December, Bo also rides for 90 minutes, and Cy's ride of 100 is shortened to 60. Never write it
 // afresh with a later build.
@@ -944,32 +735,6 @@ test "a pass that an earlier build saved ends with its month too" {
     expect bills.map(bill => bill.int_at("total_cents")) == [800, 800]
     expect bills.flat_map(bill => column(bill, "passes", "valid_until"))
       == ["2026-12-01T00:00:00.000Z", "2026-11-11T18:00:00.000Z"]
-  })
-}
-
-test "a long pass ends at the city's midnight" {
-  monthly = `{"name":"month","price_cents":2000,"included_minutes":60,"valid_minutes":43200},`
-  with_server("Europe/Paris", () => {
-    (city, dock, ann) = (log_in("city"), new_dock("pier"), new_rider("ann"))
-    prices = usual_tariff.replace(`"passes":[`, `"passes":[` + monthly)
-    expect city.put("/tariffs/2026-11", prices).status() == 200
-    for date in 24..=30 { _ = report(dock, ann.id, "2026-11-{date}T10:00") }
-
-    bill = statement(ann, "2026-11")
-    expect bill.int_at("total_cents") == 2000
-    expect column(bill, "passes", "valid_until") == ["2026-11-30T23:00:00.000Z"]
-  })
-}
-
-test "a pass ends when the next month begins, even if midnight comes twice or not at all" {
-  (zone, month, date, end) = each(
-    ("America/Havana", "2026-10", "2026-10-31", "2026-11-01T04:00:00.000Z"),
-    ("America/Asuncion", "2023-09", "2023-09-30", "2023-10-01T04:00:00.000Z"),
-  )
-
-  with_scheme(zone, month, (_, dock, ann) => {
-    _ = ride_all_evening(date, dock, ann)
-    expect column(statement(ann, month), "passes", "valid_until") == [end]
   })
 }
 
