@@ -1,9 +1,10 @@
-// These tests run the real server on a simulated network, disk and clock.
+// What one rider can learn of another. Most of these tests find each route by themselves, including
+// any that's added later.
 import server/access_test { Customer }
 import server/request_search
 import server/scenarios { anonymous, as_user }
 import server/two_worlds
-import ./scenes/helpers {
+import ./helpers {
   Rider, change_password, correct, dearer_tariff, end_at, log_in, new_dock, new_rider, report,
   statement, with_prices, with_scheme,
 }
@@ -67,7 +68,6 @@ test "nobody else can tell whether a rider's ride has been corrected" {
   expect_only_ann_to_know_of(:correction)
 }
 
-// The next two tests find each route by themselves, including any that's added later.
 fn set_up_customer(name: Str) -> Customer {
   // The password is changed and then changed back, so that a copy of the first request works.
   away = change_password(new_rider(name).client, "{name} password", "another password")
@@ -105,7 +105,7 @@ test "each route keeps riders apart" {
   set_time_limit(5m)
   access_test.run(scene => with_prices(scene), set_up_customer, [
     :shared("GET /tariffs/:month"),  // Prices are public.
-    :untested("POST /rides"),        // Only docks may send it, which a scenario above tests.
+    :untested("POST /rides"),        // Only docks may send it, which docks.tests covers.
   ])
 }
 
