@@ -2,8 +2,8 @@
 import tasks
 import server/scenarios { anonymous, as_user }
 import ./helpers {
-  change_password, cut_power_and_restart, expect_refusal, log_in, new_dock, try_joining, try_login,
-  with_server,
+  change_password, cut_power_and_restart, expect_refusal, kill_and_restart, log_in, new_dock,
+  try_joining, try_login, with_scheme, with_server,
 }
 
 with scenarios
@@ -14,6 +14,17 @@ test "a rider can join and log in with a form" {
       ann = as_user("ann")
         .with_login(anonymous().post(route, "name=ann&password=ann+password", :form))
       expect ann.post("/logout", "").status() == 204
+    }
+  })
+}
+
+test "logging out ends that token for good, and no other" {
+  with_scheme((_, _, ann) => {
+    second = log_in("ann")
+    expect ann.client.post("/logout", "").status() == 204
+    for _ in 0..2 {
+      expect [ann.client, second].map(it => it.get("/me/bills/2026-12").status()) == [401, 200]
+      kill_and_restart()
     }
   })
 }

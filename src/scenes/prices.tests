@@ -29,6 +29,26 @@ test "a tariff that makes no sense is refused" {
   })
 }
 
+fn tariff_with(fares: Int, passes: Int, fare_cents: Int) -> Text {
+  fare =
+    `{"name":"fare N","price_cents":CENTS,"included_minutes":30}`.replace("CENTS", "{fare_cents}")
+  pass = `{"name":"pass N","price_cents":800,"included_minutes":60,"valid_minutes":1440}`
+  `{"fares":[FARES],"passes":[PASSES],"extra_minute_cents":10}`
+    .replace("FARES", List.filled_by(fares, i => fare.replace("N", "{i}")).join(","))
+    .replace("PASSES", List.filled_by(passes, i => pass.replace("N", "{i}")).join(","))
+}
+
+test "a tariff has up to eight fares and eight passes, and a fare up to 100,000,000 cents" {
+  largest = tariff_with(8, 8, 100_000_000)
+  with_scheme((city, _, _) => {
+    expect city.put("/tariffs/2030-01", largest).status() == 200
+    for (fares, passes, cents) in [(9, 8, 100_000_000), (8, 9, 100_000_000), (8, 8, 100_000_001)] {
+      expect city.put("/tariffs/2030-01", tariff_with(fares, passes, cents)).status() == 400
+      expect anonymous().get("/tariffs/2030-01").body == largest
+    }
+  })
+}
+
 test "a tariff is in force until the next one" {
   with_server(() => {
     city = log_in("city")

@@ -70,6 +70,32 @@ test "a ride that can't be priced is refused, and can be reported again" {
   })
 }
 
+test "an id has 1 to 100 bytes, and a ride lasts from 0 seconds to 366 days" {
+  with_scheme(priced_from: "2025-01", (_, dock, ann) => {
+    expect_charge(report(dock, ann.id, "2026-12-05T10:00", 0s, id: "r".repeat(100)), 201, 300)
+    for size in [101, 0] {
+      expect report(dock, ann.id, "2026-12-05T10:00", 0s, id: "r".repeat(size)).status() == 400
+    }
+
+    expect_refusal(report(dock, ann.id, "2025-01-01T00:00", 366 * day + 1s), 400, "bad_length")
+    longest = report(dock, ann.id, "2025-01-01T00:00", 366 * day)
+    expect_charge(longest, 201, 5_270_400)
+    expect longest.text_at("month") == "2025-01"
+  })
+}
+
+test "a report that has several things wrong is refused for the first" {
+  with_scheme((_, dock, ann) => {
+    bo = new_rider("bo")
+    expect_charge(report(dock, ann.id, "2026-12-05T10:00", id: "r"), 201, 300)
+    expect_refusal(report(dock, "nobody", "2099-01-01T10:00", -1m), 400, "bad_length")
+    expect_refusal(report(dock, "nobody", "2099-01-01T10:00"), 422, "in_future")
+    expect_refusal(report(dock, "nobody", "2026-10-05T10:00", id: "r"), 422, "unknown_rider")
+    expect_refusal(report(dock, bo.id, "2026-10-05T10:00", id: "r"), 409, "id_in_use")
+    expect_refusal(report(dock, bo.id, "2026-10-05T10:00"), 409, "no_tariff")
+  })
+}
+
 test "a late ride is priced by its own month's tariff" {
   with_scheme((city, dock, ann) => {
     expect city.put("/tariffs/2027-04", dearer_tariff).status() == 200

@@ -1,8 +1,8 @@
 // A rider's statement for a month, and how long its passes are shown as valid.
 import server/scenarios { TestClient }
 import ./helpers {
-  Rider, column, expect_charge, log_in, new_dock, new_rider, report, statement, usual_tariff,
-  with_scheme, with_server,
+  Rider, column, expect_charge, expect_december, int_column, log_in, new_dock, new_rider, report,
+  statement, usual_tariff, with_scheme, with_server,
 }
 
 with scenarios
@@ -24,6 +24,35 @@ test "a rider sees the passes that they earned" {
         + `"charged_cents":650}`
     expect bill.text_at("rides.2.fare") == "single" and bill.int_at("rides.2.cost_cents") == 300
     expect city.get("/bills/2027-02/{ann.id}").body == bill.body
+  })
+}
+
+test "a pass that would only cost as much as the fares isn't shown until it saves something" {
+  with_scheme((_, dock, ann) => {
+    for hour in [10, 12] {
+      expect_charge(report(dock, ann.id, "2026-12-05T{hour}:00", 40m), 201, 400)
+    }
+
+    expect_december(ann, 800, 0, [])
+    expect column(statement(ann, "2026-12"), "rides", "fare") == ["single", "single"]
+
+    expect_charge(report(dock, ann.id, "2026-12-05T14:00", 1m), 201, 0)
+    expect_december(ann, 800, 300, ["day"])
+    bill = statement(ann, "2026-12")
+    expect bill.text_at("passes.0.valid_from") == "2026-12-05T10:00:00.000Z"
+    expect column(bill, "rides", "pass") == ["day", "day", "day"]
+  })
+}
+
+test "rides are listed by their starts, and those that start together as they were reported" {
+  with_scheme((_, dock, ann) => {
+    for (id, hour) in [("z", "10"), ("a", "10"), ("m", "09")] {
+      _ = report(dock, ann.id, "2026-12-05T{hour}:00", id: id)
+    }
+
+    bill = statement(ann, "2026-12")
+    expect column(bill, "rides", "id") == ["m", "z", "a"]
+    expect int_column(bill, "rides", "charged_cents") == [200, 300, 300]
   })
 }
 

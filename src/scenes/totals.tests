@@ -25,6 +25,29 @@ test "the operator lists a month's totals a page at a time" {
   })
 }
 
+test "a page has 100 rows unless it's given a limit, in either order" {
+  set_time_limit(120s)
+  with_scheme((city, dock, _) => {
+    riders = List
+      .filled_by(101, i => {
+        wait(5m)  // Joining has a rate limit.
+        rider = new_rider("rider{i}").id
+        expect_charge(report(dock, rider, "2026-12-05T10:00"), 201, 300)
+        rider
+      })
+      .sorted()
+
+    for first in ["/bills/2026-12?", highest] {
+      pages = read_pages(city, first)
+      expect pages.map(page => column(page.reply, "bills", "rider"))
+        == [riders[..100], riders[100..]]
+
+      whole = city.get("{first}&limit=1000")
+      expect column(whole, "bills", "rider") == riders and whole.json_at("next") == "null"
+    }
+  })
+}
+
 test "a `from` that's cut short, made up or from another month is refused" {
   with_scheme((city, dock, ann) => {
     for rider in [ann, new_rider("bo")] {

@@ -199,3 +199,31 @@ test "bills that an earlier build saved keep the places that the first page gave
     expect int_column(rest, "bills", "total_cents") == [0, 43_500]
   })
 }
+
+// The build at commit e99c9e4 saved this. Ann, Bo and Cy join in that order, and ride from 10:00 on
+// 5 December for 60, 100 and 20 minutes, as a, b and c. Never write it afresh with a later build.
+const data_with_serials: [(Str, [u8])] = embed "../../test/with_serials/"
+
+// That build gave these as the `next` of a first page with one row, in each order.
+const plain_next = "aSLW2G0wNjY0Nzc5ZDMwNTliZDVhZmNlMjAzZGJkYWNjNDkzNw"
+
+const highest_next = "P0_5EnsibW9udGgiOiIyMDI2LTEyIiwiYXNfb2YiOjMsInJpZGVyIjoibTA2NjQ3NzlkMzA5NTIy"
+  + "MmU0YzE1NGY3NDI4MTk5ZTQ4IiwiY2VudHMiOjEwMDB9"
+
+test "a `next` keeps its form, and goes on after an upgrade" {
+  with_saved_data(data_with_serials, town => {
+    month = "/bills/2026-12"
+    [ann, bo, cy] = column(town.get(month), "bills", "rider") else panic("three riders have bills")
+    expect town.get("{month}?limit=1").text_at("next") == plain_next
+    expect town.get("{highest}&limit=1").text_at("next") == highest_next
+    expect_refund(correct(town, "a", :void), 201, 600)
+
+    plain = town.get("{month}?from={plain_next}")
+    expect column(plain, "bills", "rider") == [bo, cy]
+    expect int_column(plain, "bills", "total_cents") == [1000, 300]
+
+    ranked = town.get("{highest}&from={highest_next}")
+    expect column(ranked, "bills", "rider") == [ann, cy]
+    expect int_column(ranked, "bills", "total_cents") == [0, 300]
+  })
+}

@@ -1,0 +1,2 @@
+
+3079533286 8332 16 2 4348
