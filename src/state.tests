@@ -6,6 +6,7 @@ import ./cover
 
 const march = YearMonth { year: 2027, month: 3 }
 const april = YearMonth { year: 2027, month: 4 }
+const dock = "key:pier"
 const now = march.first_day().start_of_day() + 12h
 
 fn flat_tariff(price_cents: tariff.Price) -> Tariff {
@@ -19,8 +20,14 @@ fn priced_state() -> State {
   state
 }
 
-fn is_allowed(before: State, role: Int, make_edit: fn(edit State)) -> Bool {
-  var after = copy before, tx = saved_state.fake_tx("someone", now, role)
+// Returns whether the rules let that caller make this edit.
+fn is_allowed(
+  before: State,
+  caller: Str = "someone",
+  role: Int = 0,
+  make_edit: fn(edit State),
+) -> Bool {
+  var after = copy before, tx = saved_state.fake_tx(caller, now, role)
   make_edit(edit after)
   saved_state.run_rules(before, after, edit tx)
   tx.broken_rule is none
@@ -28,19 +35,23 @@ fn is_allowed(before: State, role: Int, make_edit: fn(edit State)) -> Bool {
 
 test "only the operator sets prices" {
   role = each(0, operator_role)
-  expect is_allowed(priced_state(), role, state => state.tariffs.put(april, flat_tariff(1)))
+  expect is_allowed(priced_state(), role: role, state => state.tariffs.put(april, flat_tariff(1)))
     == (role == operator_role)
 }
 
 test "a month's prices never change once it has begun" {
   before = priced_state()
-  expect not is_allowed(before, operator_role, state => state.tariffs.put(march, flat_tariff(1)))
-  expect not is_allowed(before, operator_role, state => state.tariffs.remove(march))
+  expect not is_allowed(
+    before,
+    role: operator_role,
+    state => state.tariffs.put(march, flat_tariff(1)),
+  )
+  expect not is_allowed(before, role: operator_role, state => state.tariffs.remove(march))
 }
 
 test "the time zone never changes once there are prices" {
-  expect is_allowed(State {}, 0, state => state.time_zone = "Asia/Tokyo")
-  expect not is_allowed(priced_state(), 0, state => state.time_zone = "Asia/Tokyo")
+  expect is_allowed(State {}, state => state.time_zone = "Asia/Tokyo")
+  expect not is_allowed(priced_state(), state => state.time_zone = "Asia/Tokyo")
 }
 
 const anns_ride = samples.ride(0h, 10)
@@ -60,26 +71,24 @@ fn put_bill(edit state: State, rider: Str, rides: [cover.Ride]) {
   state.bills.put((march, rider), bill)
 }
 
-// Returns whether the rules let `caller` make this edit, once Ann has been charged for a ride.
-fn may_edit_bills(caller: Str, make_edit: fn(edit State)) -> Bool {
-  var before = priced_state()
-  put_bill(edit before, "ann", [anns_ride])
-  var after = copy before, tx = saved_state.fake_tx(caller, now)
-  make_edit(edit after)
-  saved_state.run_rules(before, after, edit tx)
-  tx.broken_rule is none
+fn billed_state() -> State {
+  var state = priced_state()
+  put_bill(edit state, "ann", [anns_ride])
+  state
 }
 
-test "only a dock changes a bill" {
-  caller = each("key:pier", "ann", "")
-  expect may_edit_bills(caller, state => put_bill(edit state, "ann", [anns_ride, next_ride]))
-    == (caller == "key:pier")
+test "only a dock adds a ride to a bill" {
+  caller = each(dock, "ann", "")
+  expect is_allowed(billed_state(), caller, state => put_bill(edit state, "ann", [
+    anns_ride,
+    next_ride,
+  ])) == (caller == dock)
 }
 
 test "a charge never changes once it's made" {
-  expect not may_edit_bills("key:pier", state => state.bills.remove((march, "ann")))
-  expect not may_edit_bills("key:pier", state => put_bill(edit state, "ann", [next_ride]))
-  expect not may_edit_bills("key:pier", state => put_bill(edit state, "ann", []))
+  expect not is_allowed(billed_state(), dock, state => state.bills.remove((march, "ann")))
+  expect not is_allowed(billed_state(), dock, state => put_bill(edit state, "ann", [next_ride]))
+  expect not is_allowed(billed_state(), dock, state => put_bill(edit state, "ann", []))
 }
 
 fn void_ride(edit state: State, ride: cover.Ride) {
@@ -89,23 +98,14 @@ fn void_ride(edit state: State, ride: cover.Ride) {
   state.bills.put((march, "ann"), bill.with_refund_quote(quote, state.last_serial))
 }
 
-fn billed_state() -> State {
-  var state = priced_state()
-  put_bill(edit state, "ann", [anns_ride])
-  state
-}
-
 test "only the operator corrects a ride" {
-  (caller, role) = (each("key:pier", "someone"), each(0, operator_role))
-  before = billed_state()
-  var after = copy before, tx = saved_state.fake_tx(caller, now, role)
-  void_ride(edit after, anns_ride)
-  saved_state.run_rules(before, after, edit tx)
-  expect (tx.broken_rule is none) == (caller == "someone" and role == operator_role)
+  (caller, role) = (each(dock, "someone"), each(0, operator_role))
+  expect is_allowed(billed_state(), caller, role, state => void_ride(edit state, anns_ride))
+    == (caller == "someone" and role == operator_role)
 }
 
 test "the operator can't add a ride, even along with a correction" {
-  expect not is_allowed(each(priced_state(), billed_state()), operator_role, state => {
+  expect not is_allowed(each(priced_state(), billed_state()), role: operator_role, state => {
     put_bill(edit state, "ann", [anns_ride, next_ride])
     if each(true, false) { void_ride(edit state, anns_ride) }
   })
@@ -117,11 +117,10 @@ test "a correction never changes once it's made" {
   void_ride(edit before, anns_ride)
 
   // The correction is dropped, or swapped for another.
-  var after = copy before, tx = saved_state.fake_tx("key:pier", now)
-  put_bill(edit after, "ann", [anns_ride, next_ride])
-  if each(true, false) { void_ride(edit after, next_ride) }
-  saved_state.run_rules(before, after, edit tx)
-  expect tx.broken_rule is not none
+  expect not is_allowed(before, dock, state => {
+    put_bill(edit state, "ann", [anns_ride, next_ride])
+    if each(true, false) { void_ride(edit state, next_ride) }
+  })
 }
 
 test "a new charge or refund has a new serial" {
@@ -129,22 +128,22 @@ test "a new charge or refund has a new serial" {
   is_new = 1 < serial <= last_serial
   before = billed_state()
   bill = before.bills.get((march, "ann")) else panic("she has a bill")
-  expect is_new == may_edit_bills("key:pier", state => {
+  expect is_new == is_allowed(before, dock, state => {
     state.bills.put((march, "ann"), bill.with_quote(bill.quote(next_ride), serial))
     state.billed_rides.put(next_ride.id, (march, "ann"))
     state.last_serial = last_serial
   })
 
   quote = bill.quote_refund(samples.correction(anns_ride, :void))
-  expect is_new == is_allowed(before, operator_role, state => {
+  expect is_new == is_allowed(before, role: operator_role, state => {
     state.bills.put((march, "ann"), bill.with_refund_quote(quote, serial))
     state.last_serial = last_serial
   })
 }
 
 test "a serial never changes, and is never used again" {
-  expect not may_edit_bills("key:pier", state => state.last_serial = 0)
-  expect not may_edit_bills("key:pier", state => {
+  expect not is_allowed(billed_state(), dock, state => state.last_serial = 0)
+  expect not is_allowed(billed_state(), dock, state => {
     empty = Bill(flat_tariff(300))
     state.bills.put((march, "ann"), empty.with_quote(empty.quote(anns_ride), 2))
     state.last_serial = 2
@@ -152,11 +151,11 @@ test "a serial never changes, and is never used again" {
 }
 
 test "a ride is on one bill only" {
-  expect may_edit_bills("key:pier", state => put_bill(edit state, "bo", [next_ride]))
-  expect not may_edit_bills("key:pier", state => put_bill(edit state, "bo", [anns_ride]))
-  expect not may_edit_bills("key:pier", state => state.billed_rides.remove(anns_ride.id))
+  expect is_allowed(billed_state(), dock, state => put_bill(edit state, "bo", [next_ride]))
+  expect not is_allowed(billed_state(), dock, state => put_bill(edit state, "bo", [anns_ride]))
+  expect not is_allowed(billed_state(), dock, state => state.billed_rides.remove(anns_ride.id))
 }
 
 test "the list of docks follows their keys" {
-  expect not is_allowed(State {}, operator_role, state => state.docks.put("pier", now))
+  expect not is_allowed(State {}, role: operator_role, state => state.docks.put("pier", now))
 }
