@@ -11,6 +11,8 @@ import ./bill { Bill }
 import ./entries { Serial }
 import ./tariff { Tariff }
 
+part state/calendar, state/prices, proofs/state
+
 pub const operator_role = 1
 
 pub type BillKey = (YearMonth, Text)  // a month and a rider's id
@@ -39,112 +41,8 @@ pub State is store.Tables
 
 pub const database = saved_state.Database<State>.new()
 
-// Returns the month that the city's calendar shows at `moment`.
-pub fn State.month_of(self, moment: Moment) -> YearMonth { month_in(@time_zone, moment) }
-
-fn month_in(zone_name: Str, moment: Moment) -> YearMonth {
-  city_in(zone_name).to_local(moment).date.year_month()
-}
-
-fn city_in(zone_name: Str) -> Zone {
-  tzdata.load(zone_name) else panic("the zone was found when it was set")
-}
-
-// Returns when a bill's passes end at the latest, which is the next month's first moment by the
-// city's clocks. No month follows 9999-12.
-pub fn State.month_end(self, month: YearMonth, bill: Bill) -> Moment? {
-  (city, date) = (city_in(@time_zone), (try month.plus_months(1)).first_day())
-
-  // Clocks have gone back from 00:01 to 23:01, and a pass has to cover the rides of that hour too.
-  midnight = LocalTime { date, time: TimeOfDay.from_ms_since_midnight(0) }
-  if city.to_moment(midnight) is :ambiguous(first, second)
-      and bill.standing_rides().any(ride => ride.started_at >= first) {
-    return second
-  }
-
-  city.start_of_day(date)
-}
-
-// `returns` only leaves out an unknown zone, for which `month_in` panics and nothing is charged.
-spec fn is_in_month(zone_name: Str, moment: Moment, month: YearMonth) -> Bool {
-  if month_in(zone_name, moment) returns found { found == month }
-}
-
-// The tariff that was set for `from` is the latest to have been set for `month` or before it.
-spec fn State.is_latest(self, from: YearMonth, month: YearMonth) -> Bool {
-  from <= month and @tariffs.row(from) is not none and every later: YearMonth {
-    if from < later <= month { @tariffs.row(later) is none }
-  }
-}
-
-pub spec fn State.is_in_force(self, tariff: Tariff, month: YearMonth) -> Bool {
-  any from: YearMonth { @is_latest(from, month) and @tariffs.row(from) == tariff }
-}
-
-// So all of a month's bills have the same tariff, which `bill.late_rides_cost_the_same` requires.
-pub proof fn a_month_has_one_tariff(state: State, month: YearMonth, one: Tariff, other: Tariff) {
-  require state.is_in_force(one, month), state.is_in_force(other, month)
-  claim one == other
-}
-
-pub fn State.tariff_for(self, month: YearMonth) -> Tariff? {
-  claim if result is some(tariff) { @is_in_force(tariff, month) }
-  claim if result is none {
-    every from: YearMonth {
-      if from <= month { @tariffs.row(from) is none }
-    }
-  }
-
-  from = try @tariffs.all().through(month).reversed().limit(1).keys().first()
-  prove @is_latest(from, month)
-  @tariffs.get(from)
-}
-
 // Returns an empty bill if there have been no rides, and none if the month has no prices.
 pub fn State.bill(self, key: BillKey) -> Bill? { @bills.get(key) else Bill(try @tariff_for(key.0)) }
-
-// The clock can be set back, so a charge in this month or a later one also shows that it has begun.
-fn State.has_begun(self, month: YearMonth, now: Moment) -> Bool {
-  claim every key: BillKey {
-    if month <= key.0 and @bills.row(key) is not none { result }
-  }
-
-  last_billed = @bills.all().reversed().limit(1).keys().first()
-  month <= @month_of(now) or (last_billed is some(key) and month <= key.0)
-}
-
-// Once a month has both begun and been priced, a late ride has to find the prices that it would
-// have found on time.
-fn State.has_fixed_prices(self, month: YearMonth, now: Moment) -> Bool {
-  @has_begun(month, now) and @tariff_for(month) is not none
-}
-
-// Sending a month's tariff again changes nothing, so that's allowed even once the month has begun.
-pub fn State.set_tariff(edit self, month: YearMonth, tariff: Tariff, now: Moment) {
-  claim if succeeds { @is_in_force(tariff, month) }
-  claim if (old self).is_sound() { @is_sound() }
-  claim if (old self).is_valid() { @is_valid() }
-
-  if @tariffs.get(month) == tariff { return }
-  if @has_fixed_prices(month, now) {
-    fail error.conflict("That month has begun, so its prices can't change.")
-  }
-
-  @tariffs.put(month, tariff)
-}
-
-// Each month that has begun by `now`, and had prices, still has the same ones.
-spec fn State.keeps_prices_of(self, earlier: State, now: Moment) -> Bool {
-  if month_in(earlier.time_zone, now) returns this_month {
-    every month: YearMonth {
-      every tariff: Tariff {
-        if month <= this_month and earlier.is_in_force(tariff, month) {
-          @is_in_force(tariff, month)
-        }
-      }
-    }
-  }
-}
 
 // Every bill is exact and fair by the tariff that it has.
 spec fn State.has_right_bills(self) -> Bool {
@@ -198,33 +96,15 @@ pub spec fn State.keeps_totals_of(self, earlier: State) -> Bool {
   }
 }
 
-// So that holds however many changes have been made.
-pub proof fn totals_stay_kept(first: State, second: State, third: State) {
-  require second.keeps_totals_of(first), third.keeps_totals_of(second)
-  claim third.keeps_totals_of(first)
-}
-
-pub proof fn new_state_is_valid() { claim State {}.is_valid() and State {}.is_up_to_date() }
-
 pub State is saved_state.Stored {
   keeps_members = true
 
   // This runs after every change, whichever route made it. If a rule is broken, nothing is saved.
   fn rules(before: State, after: State, edit tx: Tx) {
     // A new table won't compile until it's listed here.
-    State { time_zone, tariffs, bills, last_serial, billed_rides, docks } = after
+    State { time_zone: _, tariffs: _, bills, last_serial, billed_rides, docks } = after
 
-    by_operator = tariffs.all_changes(before.tariffs, (_, _, _) => tx.role >= operator_role)
-    tx.guard_rule("only the operator sets prices", by_operator)
-
-    prices_kept = tariffs.all_changes(before.tariffs, (month, _, _) => {
-      not before.has_fixed_prices(month, tx.now)
-    })
-
-    tx.guard_rule("a month's prices never change once it has begun", prices_kept)
-
-    zone_kept = time_zone == before.time_zone or before.tariffs.size() == 0
-    tx.guard_rule("the time zone never changes once there are prices", zone_kept)
+    guard_prices(before, after, edit tx)
 
     // Only docks have keys.
     is_dock = tx.caller_id.starts_with("key:")
