@@ -3,7 +3,7 @@ import server/store
 import ./entries { BadCorrection, Charge, Correction, Fix, Refund, Serial }
 import ./cover { HeldPass, Ride }
 import ./promise
-import ./search
+import ./quotes { cheapest_cover, Quote }
 import ./tariff { Tariff }
 
 part proofs/bill
@@ -182,44 +182,52 @@ pub fn Bill.standing_count(self) -> Int {
 pub fn Bill.standing_rides(self) -> List<Ride> {
   claim result == @standing()
 
-  @charges.filter(charge => not charge.is_void).map(charge => charge.corrected_ride())
+  standing_rides_of(@charges)
 }
 
-// Returns the passes to buy, and what the rides come to with them.
-fn cheapest_cover(tariff: Tariff, rides: [Ride]) -> (List<HeldPass>, Int) {
-  require rides.size <= max_rides
-  claim promise.is_cheapest(tariff, result.0, rides)
-  claim result.1 == promise.cover_cost(tariff, result.0, rides) and result.1 >= 0
+fn standing_rides_of(charges: [Charge]) -> List<Ride> {
+  claim result == standing_of(charges)
 
-  sorted = in_order(rides)
-  passes = search.cheapest_passes(tariff, sorted)
-  (passes, cover.total_cents(tariff, passes, sorted))
+  charges.filter(charge => not charge.is_void).map(charge => charge.corrected_ride())
 }
-
-// The order doesn't depend on when the rides were reported, so the passes that are found don't.
-fn in_order(rides: [Ride]) -> List<Ride> { rides.sorted_by(ride => (ride.started_at, ride.id[..])) }
 
 pub fn Bill.charge_for(self, id: Str) -> Charge? {
   @charges.first_where(charge => charge.ride.id == id)
 }
 
-// Returns the bill once `ride` has been charged as much as it adds to the cheapest cover. If it has
-// been charged already, that's the same bill.
-pub fn Bill.with_ride(self, ride: Ride) -> Bill {
-  claim if succeeds { result.follows(self, ride) }
-  claim if @is_right() and @reported().has(ride) { succeeds and result == self }
-  claim if not @has_id(ride.id) and @standing().size < max_rides { succeeds }
-
+// Returns the rides that would stand once `ride` was charged, or none if it has been already.
+fn Bill.rides_after(self, ride: Ride) -> List<Ride>? {
   if @charge_for(ride.id) is some(earlier) {
     if earlier.ride != ride { fail Refusal.id_in_use }
-    return self
+    return none
   }
 
   if @standing_count() >= max_rides { fail Refusal.too_many_rides }
+  @standing_rides() + [ride]
+}
 
-  (passes, total) = cheapest_cover(@tariff, @standing_rides() + [ride])
+// Does the search that `with_ride` would. A repeat needs none.
+pub fn Bill.quote_ride(self, ride: Ride) -> Quote? {
+  claim if @accepts(ride) { succeeds }
+
+  Quote(@tariff, try @rides_after(ride))
+}
+
+// Returns the bill once `ride` has been charged as much as it adds to the cheapest cover. If it has
+// been charged already, that's the same bill.
+pub fn Bill.with_ride(self, ride: Ride, serial: Serial, quote: Quote? = none) -> Bill {
+  claim if succeeds { result.follows(self, ride) }
+  claim if @is_right() and @reported().has(ride) { succeeds and result == self }
+  claim if not @has_id(ride.id) and @standing().size < max_rides { succeeds }
+  claim if succeeds { result.keeps_totals_of(self, serial) }
+  claim if succeeds and (@charges.is_empty() and @refunds.is_empty() or @is_up_to(serial)) {
+    result.is_up_to(serial)
+  }
+
+  rides = @rides_after(ride) else return self
+  (passes, total) = cheapest_cover(@tariff, rides, quote)
   cents = total - @total_cents()
-  bill = Bill { ..self, charges: @charges + [Charge { ride, cents }], passes }
+  bill = Bill { ..self, charges: @charges + [Charge { ride, cents, serial }], passes }
 
   prove bill.reported() == @reported() + [ride]
   prove bill.standing() == @standing() + [ride]
@@ -231,41 +239,14 @@ pub fn Bill.with_ride(self, ride: Ride) -> Bill {
 }
 
 // Nothing calls this. It proves that pricing a valid ride always comes to an end, with a charge.
-pub fn every_ride_can_be_charged(bill: Bill, ride: Ride) -> Bool {
+pub fn every_ride_can_be_charged(bill: Bill, ride: Ride, serial: Serial, quote: Quote?) -> Bool {
   proved require bill.is_right(), bill.accepts(ride)
   claim succeeds and result
   claim never panics except ["deep recursion"]
   claim terminates
 
   proof total_is_bounded(bill)
-  bill.with_ride(ride).charge_for(ride.id)?.ride == ride
-}
-
-// A ride that has been priced ahead of time, on the bill as it was then.
-pub type Quote { before: Bill, pub readonly ride: Ride, after: Bill }
-  claim @after.follows(@before, @ride)
-
-pub fn Bill.quote(self, ride: Ride) -> Quote {
-  claim if succeeds { result.ride == ride }
-  claim if @accepts(ride) { succeeds }
-
-  Quote { before: self, ride, after: @with_ride(ride) }
-}
-
-// This is `with_ride`, but it only has to search again if the bill has changed since the quote.
-// A new charge gets the serial.
-pub fn Bill.with_quote(self, quote: Quote, serial: Serial) -> Bill {
-  claim if succeeds { result.follows(self, quote.ride) }
-  claim if succeeds { result.keeps_totals_of(self, serial) }
-  claim if succeeds and (@charges.is_empty() and @refunds.is_empty() or @is_up_to(serial)) {
-    result.is_up_to(serial)
-  }
-
-  claim if @accepts(quote.ride) { succeeds }
-
-  var bill = if self == quote.before { quote.after } else { @with_ride(quote.ride) }
-  if bill.charges.size > @charges.size { bill.charges[@charges.size].serial = serial }
-  bill
+  bill.with_ride(ride, serial, quote).charge_for(ride.id)?.ride == ride
 }
 
 // This is the `earlier` bill with one more refund, for `correction`, which has changed its own ride
@@ -315,50 +296,48 @@ pub fn Bill.refund_for(self, ride_id: Str, fix: Fix) -> Refund? {
   @refunds.first_where(refund => refund.is_for(ride_id, fix))
 }
 
-// Returns the bill once the correction has been made, and the fall in its total refunded. If it has
-// been made already, for whatever reason, that's the same bill.
-pub fn Bill.with_correction(self, correction: Correction) -> Bill {
-  claim if succeeds { result.follows_correction(self, correction) }
-  claim if @allows(correction) { succeeds }
-
-  if @refund_for(correction.ride_id, correction.fix) is not none { return self }
+// Returns the charges as they'd be once the correction was made, or none if it has been already.
+fn Bill.charges_after(self, correction: Correction) -> List<Charge>? {
+  if @refund_for(correction.ride_id, correction.fix) is not none { return none }
 
   at = @charges.find_where(charge => charge.ride.id == correction.ride_id)
     else fail BadCorrection.unknown_ride
 
-  var bill = self
-  bill.charges[at] = @charges[at].with_fix(correction.fix)
-  (passes, total) = cheapest_cover(@tariff, bill.standing_rides())
-  bill.passes = passes
-  bill.refunds.push(Refund { correction, cents: @total_cents() - total })
-
-  prove if @is_right() { bill.corrects(self, correction) } by {
-    correction_is_right(self, bill, at, correction)
-  }
-
-  bill
+  var charges = @charges
+  charges[at] = @charges[at].with_fix(correction.fix)
+  charges
 }
 
-// A correction that has been priced ahead of time, on the bill as it was then.
-pub type RefundQuote { before: Bill, pub readonly correction: Correction, after: Bill }
-  claim @after.follows_correction(@before, @correction)
-
-pub fn Bill.quote_refund(self, correction: Correction) -> RefundQuote {
-  claim if succeeds { result.correction == correction }
+// Does the search that `with_correction` would. A repeat needs none.
+pub fn Bill.quote_correction(self, correction: Correction) -> Quote? {
   claim if @allows(correction) { succeeds }
 
-  RefundQuote { before: self, correction, after: @with_correction(correction) }
+  Quote(@tariff, standing_rides_of(try @charges_after(correction)))
 }
 
-// This is `with_correction`, but it only has to search again if the bill has changed since the
-// quote. A new refund gets the serial.
-pub fn Bill.with_refund_quote(self, quote: RefundQuote, serial: Serial) -> Bill {
-  claim if succeeds { result.follows_correction(self, quote.correction) }
+// Returns the bill once the correction has been made, and the fall in its total refunded. If it has
+// been made already, for whatever reason, that's the same bill.
+pub fn Bill.with_correction(
+  self,
+  correction: Correction,
+  serial: Serial,
+  quote: Quote? = none,
+) -> Bill {
+  claim if succeeds { result.follows_correction(self, correction) }
+  claim if @allows(correction) { succeeds }
   claim if succeeds { result.keeps_totals_of(self, serial) }
   claim if succeeds and @is_up_to(serial) { result.is_up_to(serial) }
-  claim if @allows(quote.correction) { succeeds }
 
-  var bill = if self == quote.before { quote.after } else { @with_correction(quote.correction) }
-  if bill.refunds.size > @refunds.size { bill.refunds[@refunds.size].serial = serial }
+  charges = @charges_after(correction) else return self
+  (passes, total) = cheapest_cover(@tariff, standing_rides_of(charges), quote)
+  refund = Refund { correction, cents: @total_cents() - total, serial }
+  bill = Bill { tariff: @tariff, charges, passes, refunds: @refunds + [refund] }
+
+  prove if @is_right() { bill.corrects(self, correction) } by {
+    if @charges.find_where(charge => charge.ride.id == correction.ride_id) is some(at) {
+      correction_is_right(self, bill, at, correction)
+    }
+  }
+
   bill
 }

@@ -4,9 +4,10 @@ import json { Json }
 import time { YearMonth }
 import server/http { Request, Response, Staff }
 import server/verbs { Verbs }
-import ./bill { Bill, RefundQuote }
+import ./bill { Bill }
 import ./cover { RideId }
 import ./entries { BadCorrection, Correction, Fix, Reason }
+import ./quotes { Quote }
 import ./rides
 import ./state { database, BillKey, State }
 
@@ -43,7 +44,7 @@ data Answer is Json { ride: Text, rider: Text, month: YearMonth, refund_cents: I
 
 fn correct_ride(operator: Staff<Text>, request: Request, wanted: Wanted) -> Response {
   // What's saved is what was asked for.
-  claim before save_correction(_, quote) { wanted.is_of(quote.correction) }
+  claim before save_correction(_, correction, _) { wanted.is_of(correction) }
 
   fix = wanted.fix()
   if answer_for(database.state(), wanted.ride, fix) is some(first) {
@@ -65,14 +66,14 @@ fn correct_ride(operator: Staff<Text>, request: Request, wanted: Wanted) -> Resp
 // As with a report, the month is priced before the change, so that other writers needn't wait.
 fn correct(operator: Staff<Text>, request: Request, correction: Correction) -> Response {
   (_, expected) = bill_with(database.state(), correction.ride_id) else fail refused(:unknown_ride)
-  quote = request.compute(() => expected.quote_refund(correction) catch bad { fail refused(bad) })
-  prove quote.correction == correction
+  quote =
+    request.compute(() => expected.quote_correction(correction) catch bad { fail refused(bad) })
   database.write(request, operator, (state, _) => {
     claim before http.json_of<Answer>(_, sent) {
       last save_correction returned saved and saved.1 == sent
     }
 
-    (is_new, answer) = save_correction(edit state, quote)
+    (is_new, answer) = save_correction(edit state, correction, quote)
     http.json_of(if is_new { 201 } else { 200 }, answer)
   })
 }
@@ -89,9 +90,8 @@ spec fn Answer.is_honored(self, state: State, correction: Correction) -> Bool {
 }
 
 // Returns whether the correction is new, and its answer.
-fn save_correction(edit state: State, quote: RefundQuote) -> (Bool, Answer) {
+fn save_correction(edit state: State, correction: Correction, quote: Quote?) -> (Bool, Answer) {
   spec was = old state
-  spec correction = quote.correction
   claim if was.is_sound() and succeeds { state.is_sound() }
   claim if was.is_valid() and succeeds { state.is_valid() }
   claim if was.is_up_to_date() and succeeds { state.is_up_to_date() }
@@ -117,12 +117,13 @@ fn save_correction(edit state: State, quote: RefundQuote) -> (Bool, Answer) {
       and result.1.refund_cents == earlier.owed() - bill.owed()
   }
 
-  (ride_id, fix) = (quote.correction.ride_id, quote.correction.fix)
+  (ride_id, fix) = (correction.ride_id, correction.fix)
   if answer_for(state, ride_id, fix) is some(first) { return (false, first) }
 
   (key, current) = bill_with(state, ride_id) else fail refused(:unknown_ride)
   serial = state.last_serial + 1
-  state.bills.put(key, current.with_refund_quote(quote, serial) catch bad { fail refused(bad) })
+  bill = current.with_correction(correction, serial, quote) catch bad { fail refused(bad) }
+  state.bills.put(key, bill)
   state.last_serial = serial
   (true, answer_for(state, ride_id, fix) else panic("the correction is on the bill"))
 }

@@ -2,7 +2,7 @@
 import ./cover { Ride, RideId }
 
 // An entry's place in the order that all bills' entries were saved, which a clock can't be trusted
-// to tell. It's 0 until the entry is saved, and in one that's older than serials.
+// to tell. It's only 0 in an entry that's older than serials.
 pub type Serial = Int
 
 // `cents` is what the rider was charged when `ride` was reported, and neither ever changes. The

@@ -9,9 +9,9 @@ const april = YearMonth { year: 2027, month: 4 }
 // A ride of up to 30 minutes costs 300 cents, and a longer one costs 10 cents a minute.
 fn State.add_ride(edit self, rider: Str, minutes: tariff.Minutes, month: YearMonth = march) {
   bill = @bills.get((month, rider)) else Bill(samples.city_tariff)
-  quote = bill.quote(samples.ride(bill.charges.size * 48h, minutes))
+  ride = samples.ride(bill.charges.size * 48h, minutes)
   @last_serial += 1
-  @bills.put((month, rider), bill.with_quote(quote, @last_serial))
+  @bills.put((month, rider), bill.with_ride(ride, @last_serial))
 }
 
 // Halves the first of the rider's rides that stands, or voids it.
@@ -20,9 +20,8 @@ fn State.correct(edit self, rider: Str, is_void: Bool = true) {
   ride = bill.standing_rides().first() else return
   half = (ride.ended_at - ride.started_at) / 2
   fix: Fix = if is_void or half < 1m { :void } else { :end_at(ride.started_at + half) }
-  quote = bill.quote_refund(samples.correction(ride, fix))
   @last_serial += 1
-  @bills.put((march, rider), bill.with_refund_quote(quote, @last_serial))
+  @bills.put((march, rider), bill.with_correction(samples.correction(ride, fix), @last_serial))
 }
 
 // Bo owes 600 cents, Di 500, Ann 400, and Cy and Ed 300 each.

@@ -5,8 +5,9 @@ import time { YearMonth }
 import server/http { Request, Response, SignedIn }
 import server/slots
 import server/verbs { Verbs }
-import ./bill { max_rides, Bill, Quote, Refusal }
+import ./bill { max_rides, Bill, Refusal }
 import ./cover { longest_ride, Ride, RideId }
+import ./quotes { Quote }
 import ./state { database, BillKey, State }
 import ./tariff { Tariff }
 
@@ -45,7 +46,7 @@ data Receipt is Json { id: Text, month: YearMonth, charged_cents: Int }
 
 fn report_ride(dock: SignedIn<Text>, request: Request, report: Report) -> Response {
   // What's charged is what was reported.
-  claim before save_charge(_, rider, quote) { rider == report.rider and report.is_of(quote.ride) }
+  claim before save_charge(_, rider, ride, _) { rider == report.rider and report.is_of(ride) }
 
   // A repeat gets its receipt even if the clock has been set back since.
   ride = report.ride()
@@ -72,16 +73,13 @@ pub fn in_turn(rider: Str, change_bill: fn() -> Response fails error.Error) -> R
 // inside the change. So the ride is quoted first.
 fn charge(dock: SignedIn<Text>, request: Request, rider: Text, ride: Ride) -> Response {
   (_, expected) = bill_to_charge(database.state(), rider, ride)
-  quote = request.compute(() => expected.quote(ride) catch refusal { fail refused(refusal) })
-
-  // Without this step, the claim on `report_ride` takes a long search.
-  prove quote.ride == ride
+  quote = request.compute(() => expected.quote_ride(ride) catch refusal { fail refused(refusal) })
   database.write(request, dock, (state, _) => {
     claim before http.json_of<Receipt>(_, sent) {
       last save_charge returned saved and saved.1 == sent
     }
 
-    (is_new, receipt) = save_charge(edit state, rider, quote)
+    (is_new, receipt) = save_charge(edit state, rider, ride, quote)
     http.json_of(if is_new { 201 } else { 200 }, receipt)
   })
 }
@@ -105,21 +103,21 @@ spec fn is_chargeable(state: State, month: YearMonth, rider: Text, ride: Ride) -
 }
 
 // Returns whether the ride is new, and its receipt.
-fn save_charge(edit state: State, rider: Text, quote: Quote) -> (Bool, Receipt) {
+fn save_charge(edit state: State, rider: Text, ride: Ride, quote: Quote?) -> (Bool, Receipt) {
   spec was = old state
-  claim if was.month_of(quote.ride.started_at) returns month {
-    if was.is_sound() and is_chargeable(was, month, rider, quote.ride) { succeeds }
+  claim if was.month_of(ride.started_at) returns month {
+    if was.is_sound() and is_chargeable(was, month, rider, ride) { succeeds }
   }
 
   claim if was.is_sound() and succeeds { state.is_sound() }
   claim if was.is_valid() and succeeds { state.is_valid() }
   claim if was.is_up_to_date() and succeeds { state.is_up_to_date() }
   claim if succeeds { state.keeps_totals_of(was) }
-  claim if was.is_sound() and succeeds { result.1.is_honored(state, rider, quote.ride) }
+  claim if was.is_sound() and succeeds { result.1.is_honored(state, rider, ride) }
 
   // A ride that's on one of the rider's bills is a repeat, whichever month it would be put in now.
   claim every month: YearMonth {
-    if was.is_sound() and rides_on(was, (month, rider)).has(quote.ride) {
+    if was.is_sound() and rides_on(was, (month, rider)).has(ride) {
       succeeds and not result.0 and result.1.month == month
     }
   }
@@ -128,14 +126,13 @@ fn save_charge(edit state: State, rider: Text, quote: Quote) -> (Bool, Receipt) 
   claim if succeeds and not result.0 { identical(state, was) }
   claim if was.is_sound() and succeeds and result.0 {
     key = (result.1.month, rider)
-    rides_on(state, key) == rides_on(was, key) + [quote.ride]
+    rides_on(state, key) == rides_on(was, key) + [ride]
       and state.bills.differs_only_at(was.bills, key)
   }
 
-  ride = quote.ride
   (key, current) = bill_to_charge(state, rider, ride)
   serial = state.last_serial + 1
-  bill = current.with_quote(quote, serial) catch refusal { fail refused(refusal) }
+  bill = current.with_ride(ride, serial, quote) catch refusal { fail refused(refusal) }
   is_new = not state.billed_rides.has(ride.id)
   if is_new {
     state.bills.put(key, bill)

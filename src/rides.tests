@@ -6,15 +6,15 @@ import ./samples { city_tariff }
 test "a repeat gets its receipt once new time zone data has moved it to another month" {
   started_at = time.parse("2024-03-31T18:30:00Z") else panic("that's a time")
   ride = Ride { id: "r", started_at, ended_at: started_at + 10m }
-  quote = Bill(city_tariff).quote(ride)
+  quote = Bill(city_tariff).quote_ride(ride)
 
   var state = State { time_zone: "Etc/GMT-6" }
   state.tariffs.put(YearMonth { year: 2024, month: 1 }, city_tariff)
-  (_, receipt) = save_charge(edit state, "ann", quote)
+  (_, receipt) = save_charge(edit state, "ann", ride, quote)
   expect receipt.month == YearMonth { year: 2024, month: 4 }
 
   state.time_zone = "Etc/GMT-5"
-  expect save_charge(edit state, "ann", quote) == (false, receipt)
+  expect save_charge(edit state, "ann", ride, quote) == (false, receipt)
 }
 
 // An early build let a month be repriced while the clock was set back, and its rows may remain.
@@ -23,8 +23,9 @@ test "a bill whose tariff was replaced goes on being capped by the one that it b
   state.tariffs.put(YearMonth { year: 1970, month: 1 }, city_tariff)
   var charged = List<Int>()
   for hour in 0..4 {
-    quote = Bill(city_tariff).quote(samples.ride(hour * 1h, 10))
-    charged.push(save_charge(edit state, "ann", quote).1.charged_cents)
+    ride = samples.ride(hour * 1h, 10)
+    quote = Bill(city_tariff).quote_ride(ride)
+    charged.push(save_charge(edit state, "ann", ride, quote).1.charged_cents)
     state.tariffs.put(YearMonth { year: 1970, month: 1 }, Tariff { ..city_tariff, passes: [] })
   }
 

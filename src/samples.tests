@@ -26,6 +26,9 @@ pub const city_tariff = Tariff {
   extra_minute_cents: 10,
 }
 
+// For an entry whose place among the others makes no difference to the test.
+pub const any_serial = 1
+
 pub fn at(since_start: Duration) -> Moment { Moment.epoch() + since_start }
 
 pub fn ride(start: Duration, minutes: Minutes) -> Ride {

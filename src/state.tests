@@ -64,7 +64,7 @@ fn put_bill(edit state: State, rider: Str, rides: [cover.Ride]) {
   var bill = Bill(flat_tariff(300))
   for at, ride in rides {
     state.last_serial += 1
-    bill = bill.with_quote(bill.quote(ride), stored.charges.get(at)?.serial else state.last_serial)
+    bill = bill.with_ride(ride, stored.charges.get(at)?.serial else state.last_serial)
     if not state.billed_rides.has(ride.id) { state.billed_rides.put(ride.id, (march, rider)) }
   }
 
@@ -93,9 +93,9 @@ test "a charge never changes once it's made" {
 
 fn void_ride(edit state: State, ride: cover.Ride) {
   bill = state.bills.get((march, "ann")) else panic("she has a bill")
-  quote = bill.quote_refund(samples.correction(ride, :void))
+  correction = samples.correction(ride, :void)
   state.last_serial += 1
-  state.bills.put((march, "ann"), bill.with_refund_quote(quote, state.last_serial))
+  state.bills.put((march, "ann"), bill.with_correction(correction, state.last_serial))
 }
 
 test "only the operator corrects a ride" {
@@ -129,14 +129,14 @@ test "a new charge or refund has a new serial" {
   before = billed_state()
   bill = before.bills.get((march, "ann")) else panic("she has a bill")
   expect is_new == is_allowed(before, dock, state => {
-    state.bills.put((march, "ann"), bill.with_quote(bill.quote(next_ride), serial))
+    state.bills.put((march, "ann"), bill.with_ride(next_ride, serial))
     state.billed_rides.put(next_ride.id, (march, "ann"))
     state.last_serial = last_serial
   })
 
-  quote = bill.quote_refund(samples.correction(anns_ride, :void))
+  correction = samples.correction(anns_ride, :void)
   expect is_new == is_allowed(before, role: operator_role, state => {
-    state.bills.put((march, "ann"), bill.with_refund_quote(quote, serial))
+    state.bills.put((march, "ann"), bill.with_correction(correction, serial))
     state.last_serial = last_serial
   })
 }
@@ -145,7 +145,7 @@ test "a serial never changes, and is never used again" {
   expect not is_allowed(billed_state(), dock, state => state.last_serial = 0)
   expect not is_allowed(billed_state(), dock, state => {
     empty = Bill(flat_tariff(300))
-    state.bills.put((march, "ann"), empty.with_quote(empty.quote(anns_ride), 2))
+    state.bills.put((march, "ann"), empty.with_ride(anns_ride, 2))
     state.last_serial = 2
   })
 }

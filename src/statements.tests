@@ -2,7 +2,7 @@ import random
 import time
 import tzdata
 import ./model
-import ./samples
+import ./samples { any_serial }
 import ./tariff { Tariff }
 
 fn RideLine.ride(self) -> Ride {
@@ -61,7 +61,7 @@ test "after each ride, the statement that's sent covers the rides and adds up" (
   rides = model.any_rides(edit rng).map(ride => nudged(ride, edit rng))
   var bill = Bill(tariff)
   for done, ride in rides {
-    bill = bill.with_ride(ride)
+    bill = bill.with_ride(ride, any_serial)
     statement = as_sent(bill)
     expect_to_add_up(statement, tariff)
 
@@ -82,9 +82,9 @@ test "a corrected statement lists every ride, and adds up on those that stand" (
   var bill = Bill(tariff), made = List<model.Event>()
   for event in events {
     match event {
-      :report(ride) => bill = bill.with_ride(ride)
+      :report(ride) => bill = bill.with_ride(ride, any_serial)
       :correct(ride, fix) => {
-        bill = bill.with_correction(samples.correction(ride, fix))
+        bill = bill.with_correction(samples.correction(ride, fix), any_serial)
         made.push_unique(event)
       }
     }
@@ -128,7 +128,7 @@ fn first_moment_after(state: State, month: YearMonth) -> Moment {
 fn State.charge_ann(edit self, ride: Ride) -> Int {
   key: BillKey = (@month_of(ride.started_at), "ann")
   earlier = @bill(key) else panic("the month has prices")
-  bill = earlier.with_ride(ride)
+  bill = earlier.with_ride(ride, any_serial)
   @bills.put(key, bill)
   bill.total_cents() - earlier.total_cents()
 }
