@@ -51,7 +51,7 @@ pub spec fn Bill.owed_as_of(self, serial: Serial) -> Int {
 }
 
 // The bill has a charge, and no entry that was saved after the one with that serial.
-pub spec fn Bill.is_up_to(self, serial: Serial) -> Bool {
+pub spec fn Bill.has_no_serial_after(self, serial: Serial) -> Bool {
   not @charges.is_empty()
     and (every charge in @charges { charge.serial <= serial })
     and every refund in @refunds { refund.serial <= serial }
@@ -220,8 +220,9 @@ pub fn Bill.with_ride(self, ride: Ride, serial: Serial, quote: Quote? = none) ->
   claim if @is_right() and @reported().has(ride) { succeeds and result == self }
   claim if not @has_id(ride.id) and @standing().size < max_rides { succeeds }
   claim if succeeds { result.keeps_totals_of(self, serial) }
-  claim if succeeds and (@charges.is_empty() and @refunds.is_empty() or @is_up_to(serial)) {
-    result.is_up_to(serial)
+  claim if succeeds
+      and (@charges.is_empty() and @refunds.is_empty() or @has_no_serial_after(serial)) {
+    result.has_no_serial_after(serial)
   }
 
   rides = @rides_after(ride) else return self
@@ -326,7 +327,7 @@ pub fn Bill.with_correction(
   claim if succeeds { result.follows_correction(self, correction) }
   claim if @allows(correction) { succeeds }
   claim if succeeds { result.keeps_totals_of(self, serial) }
-  claim if succeeds and @is_up_to(serial) { result.is_up_to(serial) }
+  claim if succeeds and @has_no_serial_after(serial) { result.has_no_serial_after(serial) }
 
   charges = @charges_after(correction) else return self
   (passes, total) = cheapest_cover(@tariff, standing_rides_of(charges), quote)

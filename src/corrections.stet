@@ -94,7 +94,7 @@ fn save_correction(edit state: State, correction: Correction, quote: Quote?) -> 
   spec was = old state
   claim if was.is_sound() and succeeds { state.is_sound() }
   claim if was.is_valid() and succeeds { state.is_valid() }
-  claim if was.is_up_to_date() and succeeds { state.is_up_to_date() }
+  claim if was.has_no_future_serials() and succeeds { state.has_no_future_serials() }
   claim if succeeds { state.keeps_totals_of(was) }
   claim if succeeds { result.1.is_honored(state, correction) }
 
@@ -121,10 +121,10 @@ fn save_correction(edit state: State, correction: Correction, quote: Quote?) -> 
   if answer_for(state, ride_id, fix) is some(first) { return (false, first) }
 
   (key, current) = bill_with(state, ride_id) else fail refused(:unknown_ride)
-  serial = state.last_serial + 1
-  bill = current.with_correction(correction, serial, quote) catch bad { fail refused(bad) }
-  state.bills.put(key, bill)
-  state.last_serial = serial
+  state.save_entry(key, serial => {
+    current.with_correction(correction, serial, quote) catch bad { fail refused(bad) }
+  })
+
   (true, answer_for(state, ride_id, fix) else panic("the correction is on the bill"))
 }
 

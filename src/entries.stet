@@ -1,8 +1,7 @@
 // The entries on a bill: a charge for each ride, and a refund for each correction of one.
 import ./cover { Ride, RideId }
 
-// An entry's place in the order that all bills' entries were saved, which a clock can't be trusted
-// to tell. It's only 0 in an entry that's older than serials.
+// An entry's place in the order that all bills' entries were saved (state/serials.stet).
 pub type Serial = Int
 
 // `cents` is what the rider was charged when `ride` was reported, and neither ever changes. The

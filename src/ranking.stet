@@ -74,7 +74,7 @@ spec fn is_to_come(rider: Text, bill: Bill, cursor: Cursor?) -> Bool {
 
 // Whatever has been saved since, a cursor finds the bills and totals that its first page had.
 pub proof fn later_pages_rank_as_the_first(first: State, later: State, key: BillKey) {
-  require first.is_up_to_date(), later.keeps_totals_of(first)
+  require first.has_no_future_serials(), later.keeps_totals_of(first)
   claim if first.bills.row(key) is some(was) {
     later.bills.row(key) is some(bill)
       and bill.had_begun_by(first.last_serial)

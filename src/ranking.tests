@@ -10,8 +10,7 @@ const april = YearMonth { year: 2027, month: 4 }
 fn State.add_ride(edit self, rider: Str, minutes: tariff.Minutes, month: YearMonth = march) {
   bill = @bills.get((month, rider)) else Bill(samples.city_tariff)
   ride = samples.ride(bill.charges.size * 48h, minutes)
-  @last_serial += 1
-  @bills.put((month, rider), bill.with_ride(ride, @last_serial))
+  @save_entry((month, rider), serial => bill.with_ride(ride, serial))
 }
 
 // Halves the first of the rider's rides that stands, or voids it.
@@ -20,8 +19,7 @@ fn State.correct(edit self, rider: Str, is_void: Bool = true) {
   ride = bill.standing_rides().first() else return
   half = (ride.ended_at - ride.started_at) / 2
   fix: Fix = if is_void or half < 1m { :void } else { :end_at(ride.started_at + half) }
-  @last_serial += 1
-  @bills.put((march, rider), bill.with_correction(samples.correction(ride, fix), @last_serial))
+  @save_entry((march, rider), serial => bill.with_correction(samples.correction(ride, fix), serial))
 }
 
 // Bo owes 600 cents, Di 500, Ann 400, and Cy and Ed 300 each.

@@ -111,7 +111,7 @@ fn save_charge(edit state: State, rider: Text, ride: Ride, quote: Quote?) -> (Bo
 
   claim if was.is_sound() and succeeds { state.is_sound() }
   claim if was.is_valid() and succeeds { state.is_valid() }
-  claim if was.is_up_to_date() and succeeds { state.is_up_to_date() }
+  claim if was.has_no_future_serials() and succeeds { state.has_no_future_serials() }
   claim if succeeds { state.keeps_totals_of(was) }
   claim if was.is_sound() and succeeds { result.1.is_honored(state, rider, ride) }
 
@@ -131,17 +131,21 @@ fn save_charge(edit state: State, rider: Text, ride: Ride, quote: Quote?) -> (Bo
   }
 
   (key, current) = bill_to_charge(state, rider, ride)
-  serial = state.last_serial + 1
-  bill = current.with_ride(ride, serial, quote) catch refusal { fail refused(refusal) }
-  is_new = not state.billed_rides.has(ride.id)
-  if is_new {
-    state.bills.put(key, bill)
-    state.billed_rides.insert(ride.id, key)
-    state.last_serial = serial
-  }
+  if receipt_for(state, key, ride) is some(first) { return (false, first) }
 
-  made = bill.charge_for(ride.id) else panic("the ride is on the bill")
-  (is_new, Receipt { id: ride.id, month: key.0, charged_cents: made.cents })
+  state.save_entry(key, serial => {
+    current.with_ride(ride, serial, quote) catch refusal { fail refused(refusal) }
+  })
+
+  state.billed_rides.insert(ride.id, key)
+  (true, receipt_for(state, key, ride) else panic("the ride is on the bill"))
+}
+
+// Returns none if that ride isn't on that bill.
+fn receipt_for(state: State, key: BillKey, ride: Ride) -> Receipt? {
+  made = try try state.bills.read(key, bill => bill.charge_for(ride.id))
+  if made.ride != ride { return none }
+  Receipt { id: ride.id, month: key.0, charged_cents: made.cents }
 }
 
 // A repeat stays in the month that it was charged to, even if newer time zone data would move it.

@@ -27,7 +27,7 @@ pub type State {
 
   pub bills: store.Table<BillKey, Bill> = store.Table(),
 
-  // That of the latest charge or refund, on any bill.
+  // That of the latest charge or refund, on any bill (state/serials.stet).
   pub last_serial: Serial = 0,
 
   // Which bill each ride is on, by the ride's id.
@@ -63,7 +63,7 @@ pub State is saved_state.Stored {
       proved require if before.is_valid() { after.is_valid() }
       proved require after.keeps_prices_of(before, tx.now)
       proved require after.keeps_totals_of(before)
-      proved require if before.is_up_to_date() { after.is_up_to_date() }
+      proved require if before.has_no_future_serials() { after.has_no_future_serials() }
     }
   }
 }

@@ -57,45 +57,42 @@ test "the time zone never changes once there are prices" {
 const anns_ride = samples.ride(0h, 10)
 const next_ride = samples.ride(1h, 10)
 
-// Puts a bill with just these rides in place of any that the rider has. A ride that's already in
-// its place keeps its serial.
-fn put_bill(edit state: State, rider: Str, rides: [cover.Ride]) {
-  stored = state.bills.get((march, rider)) else Bill(flat_tariff(300))
-  var bill = Bill(flat_tariff(300))
-  for at, ride in rides {
-    state.last_serial += 1
-    bill = bill.with_ride(ride, stored.charges.get(at)?.serial else state.last_serial)
-    if not state.billed_rides.has(ride.id) { state.billed_rides.put(ride.id, (march, rider)) }
-  }
-
-  state.bills.put((march, rider), bill)
+fn bill_of(state: State, rider: Str) -> Bill {
+  state.bill((march, rider)) else panic("the month has prices")
 }
 
+fn add_ride(edit state: State, rider: Str, ride: cover.Ride) {
+  bill = bill_of(state, rider)
+  state.save_entry((march, rider), serial => bill.with_ride(ride, serial))
+  if not state.billed_rides.has(ride.id) { state.billed_rides.put(ride.id, (march, rider)) }
+}
+
+fn void_ride(edit state: State, ride: cover.Ride) {
+  (bill, void) = (bill_of(state, "ann"), samples.correction(ride, :void))
+  state.save_entry((march, "ann"), serial => bill.with_correction(void, serial))
+}
+
+// Ann has been charged for a ride, with serial 1.
 fn billed_state() -> State {
   var state = priced_state()
-  put_bill(edit state, "ann", [anns_ride])
+  add_ride(edit state, "ann", anns_ride)
   state
 }
 
 test "only a dock adds a ride to a bill" {
   caller = each(dock, "ann", "")
-  expect is_allowed(billed_state(), caller, state => put_bill(edit state, "ann", [
-    anns_ride,
-    next_ride,
-  ])) == (caller == dock)
+  expect is_allowed(billed_state(), caller, state => add_ride(edit state, "ann", next_ride))
+    == (caller == dock)
 }
 
 test "a charge never changes once it's made" {
-  expect not is_allowed(billed_state(), dock, state => state.bills.remove((march, "ann")))
-  expect not is_allowed(billed_state(), dock, state => put_bill(edit state, "ann", [next_ride]))
-  expect not is_allowed(billed_state(), dock, state => put_bill(edit state, "ann", []))
-}
-
-fn void_ride(edit state: State, ride: cover.Ride) {
-  bill = state.bills.get((march, "ann")) else panic("she has a bill")
-  correction = samples.correction(ride, :void)
-  state.last_serial += 1
-  state.bills.put((march, "ann"), bill.with_correction(correction, state.last_serial))
+  (before, empty) = (billed_state(), Bill(flat_tariff(300)))
+  expect not is_allowed(before, dock, state => state.bills.remove((march, "ann")))
+  expect not is_allowed(before, dock, state => state.bills.put((march, "ann"), empty))
+  expect not is_allowed(before, dock, state => {
+    state.bills.put((march, "ann"), empty.with_ride(next_ride, 1))
+    state.billed_rides.put(next_ride.id, (march, "ann"))
+  })
 }
 
 test "only the operator corrects a ride" {
@@ -106,19 +103,20 @@ test "only the operator corrects a ride" {
 
 test "the operator can't add a ride, even along with a correction" {
   expect not is_allowed(each(priced_state(), billed_state()), role: operator_role, state => {
-    put_bill(edit state, "ann", [anns_ride, next_ride])
-    if each(true, false) { void_ride(edit state, anns_ride) }
+    add_ride(edit state, "ann", next_ride)
+    if each(true, false) { void_ride(edit state, bill_of(state, "ann").charges[0].ride) }
   })
 }
 
 test "a correction never changes once it's made" {
-  var before = priced_state()
-  put_bill(edit before, "ann", [anns_ride, next_ride])
+  var before = billed_state()
+  add_ride(edit before, "ann", next_ride)
+  uncorrected = bill_of(before, "ann")
   void_ride(edit before, anns_ride)
 
   // The correction is dropped, or swapped for another.
   expect not is_allowed(before, dock, state => {
-    put_bill(edit state, "ann", [anns_ride, next_ride])
+    state.bills.put((march, "ann"), uncorrected)
     if each(true, false) { void_ride(edit state, next_ride) }
   })
 }
@@ -127,7 +125,7 @@ test "a new charge or refund has a new serial" {
   (serial, last_serial) = (each(0..4), each(0..4))
   is_new = 1 < serial <= last_serial
   before = billed_state()
-  bill = before.bills.get((march, "ann")) else panic("she has a bill")
+  bill = bill_of(before, "ann")
   expect is_new == is_allowed(before, dock, state => {
     state.bills.put((march, "ann"), bill.with_ride(next_ride, serial))
     state.billed_rides.put(next_ride.id, (march, "ann"))
@@ -151,8 +149,8 @@ test "a serial never changes, and is never used again" {
 }
 
 test "a ride is on one bill only" {
-  expect is_allowed(billed_state(), dock, state => put_bill(edit state, "bo", [next_ride]))
-  expect not is_allowed(billed_state(), dock, state => put_bill(edit state, "bo", [anns_ride]))
+  expect is_allowed(billed_state(), dock, state => add_ride(edit state, "bo", next_ride))
+  expect not is_allowed(billed_state(), dock, state => add_ride(edit state, "bo", anns_ride))
   expect not is_allowed(billed_state(), dock, state => state.billed_rides.remove(anns_ride.id))
 }
 

@@ -1,7 +1,9 @@
 // What follows from the claims about the stored data. Nothing calls this code.
 part of state
 
-pub proof fn new_state_is_valid() { claim State {}.is_valid() and State {}.is_up_to_date() }
+pub proof fn new_state_is_valid() {
+  claim State {}.is_valid() and State {}.has_no_future_serials()
+}
 
 // So all of a month's bills have the same tariff, which `bill.late_rides_cost_the_same` requires.
 pub proof fn a_month_has_one_tariff(state: State, month: YearMonth, one: Tariff, other: Tariff) {

@@ -1,10 +1,25 @@
-// The serials of charges and refunds.
+// How a charge or a refund gets its serial, and why.
+//
+// The later pages of `order=highest` go by the totals that its first page found. Nothing is saved
+// for a reader, so each bill has to tell what its total was then, and a clock that can be set back
+// is no guide to that. So the entries on all bills are numbered from 1, in the order that they're
+// saved. The first page notes `last_serial`, and `Bill.total_as_of` leaves out any later entries.
+//
+// An entry that was saved before there were serials reads as 0, so it comes before every page.
 part of state
 
-// As of the latest serial, each bill is there, with its present total.
-pub spec fn State.is_up_to_date(self) -> Bool {
+// Stores the bill that `add_entry` returns, whose one new entry has to have the serial that it's
+// given. Every charge and refund is saved this way.
+pub inline fn State.save_entry<E>(edit self, key: BillKey, add_entry: fn(Serial) -> Bill fails E) {
+  serial = @last_serial + 1
+  @bills.put(key, add_entry(serial))
+  @last_serial = serial
+}
+
+// No entry is numbered past `last_serial`, so as of that, each bill has its present total.
+pub spec fn State.has_no_future_serials(self) -> Bool {
   every key: BillKey {
-    if @bills.row(key) is some(bill) { bill.is_up_to(@last_serial) }
+    if @bills.row(key) is some(bill) { bill.has_no_serial_after(@last_serial) }
   }
 }
 
