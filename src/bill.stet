@@ -1,6 +1,6 @@
 // One rider's charges and refunds for one month.
 import server/store
-import ./entries { BadCorrection, Charge, Correction, Fix, Refund, Serial }
+import ./entries { BadCorrection, BadRide, Charge, Correction, Fix, Refund, Serial }
 import ./cover { HeldPass, Ride }
 import ./promise
 import ./quotes { cheapest_cover, Quote }
@@ -21,8 +21,6 @@ pub type Bill {
 
 pub Bill is store.Row
 pub Bill is Equal
-
-pub type Refusal = id_in_use | too_many_rides
 
 pub spec fn Bill.reported(self) -> [Ride] { @charges.map(charge => charge.ride) }
 
@@ -120,20 +118,6 @@ pub spec fn Bill.is_right(self) -> Bool {
     and @standing().size <= max_rides
 }
 
-// This bill has `ride`, and is otherwise the `earlier` one. It's right if that was.
-pub spec fn Bill.follows(self, earlier: Bill, ride: Ride) -> Bool {
-  @tariff == earlier.tariff
-    and earlier.charges.is_prefix_of(@charges)
-    and @refunds == earlier.refunds
-    and (@reported() == earlier.reported() + [ride] or (self == earlier and @reported().has(ride)))
-    and (@is_right() or not earlier.is_right())
-}
-
-// The ride is a repeat, or it's new and there's room for it.
-pub spec fn Bill.accepts(self, ride: Ride) -> Bool {
-  (@is_right() and @reported().has(ride)) or (not @has_id(ride.id) and @standing().size < max_rides)
-}
-
 // Bills on which the same rides stand come to the same total, however those were reported and
 // corrected.
 pub proof fn late_rides_cost_the_same(on_time: Bill, late: Bill) {
@@ -191,6 +175,20 @@ fn standing_rides_of(charges: [Charge]) -> List<Ride> {
   charges.filter(charge => not charge.is_void).map(charge => charge.corrected_ride())
 }
 
+// This bill has `ride`, and is otherwise the `earlier` one. It's right if that was.
+pub spec fn Bill.follows_ride(self, earlier: Bill, ride: Ride) -> Bool {
+  @tariff == earlier.tariff
+    and earlier.charges.is_prefix_of(@charges)
+    and @refunds == earlier.refunds
+    and (@reported() == earlier.reported() + [ride] or (self == earlier and @reported().has(ride)))
+    and (@is_right() or not earlier.is_right())
+}
+
+// The ride is a repeat, or it's new and there's room for it.
+pub spec fn Bill.accepts_ride(self, ride: Ride) -> Bool {
+  (@is_right() and @reported().has(ride)) or (not @has_id(ride.id) and @standing().size < max_rides)
+}
+
 pub fn Bill.charge_for(self, id: Str) -> Charge? {
   @charges.first_where(charge => charge.ride.id == id)
 }
@@ -198,17 +196,17 @@ pub fn Bill.charge_for(self, id: Str) -> Charge? {
 // Returns the rides that would stand once `ride` was charged, or none if it has been already.
 fn Bill.rides_after(self, ride: Ride) -> List<Ride>? {
   if @charge_for(ride.id) is some(earlier) {
-    if earlier.ride != ride { fail Refusal.id_in_use }
+    if earlier.ride != ride { fail BadRide.id_in_use }
     return none
   }
 
-  if @standing_count() >= max_rides { fail Refusal.too_many_rides }
+  if @standing_count() >= max_rides { fail BadRide.too_many_rides }
   @standing_rides() + [ride]
 }
 
 // Does the search that `with_ride` would. A repeat needs none.
 pub fn Bill.quote_ride(self, ride: Ride) -> Quote? {
-  claim if @accepts(ride) { succeeds }
+  claim if @accepts_ride(ride) { succeeds }
 
   Quote(@tariff, try @rides_after(ride))
 }
@@ -216,7 +214,7 @@ pub fn Bill.quote_ride(self, ride: Ride) -> Quote? {
 // Returns the bill once `ride` has been charged as much as it adds to the cheapest cover. If it has
 // been charged already, that's the same bill.
 pub fn Bill.with_ride(self, ride: Ride, serial: Serial, quote: Quote? = none) -> Bill {
-  claim if succeeds { result.follows(self, ride) }
+  claim if succeeds { result.follows_ride(self, ride) }
   claim if @is_right() and @reported().has(ride) { succeeds and result == self }
   claim if not @has_id(ride.id) and @standing().size < max_rides { succeeds }
   claim if succeeds { result.keeps_totals_of(self, serial) }
@@ -241,7 +239,7 @@ pub fn Bill.with_ride(self, ride: Ride, serial: Serial, quote: Quote? = none) ->
 
 // Nothing calls this. It proves that pricing a valid ride always comes to an end, with a charge.
 pub fn every_ride_can_be_charged(bill: Bill, ride: Ride, serial: Serial, quote: Quote?) -> Bool {
-  proved require bill.is_right(), bill.accepts(ride)
+  proved require bill.is_right(), bill.accepts_ride(ride)
   claim succeeds and result
   claim never panics except ["deep recursion"]
   claim terminates
@@ -287,9 +285,10 @@ pub spec fn Bill.follows_correction(self, earlier: Bill, correction: Correction)
     }
 }
 
-pub spec fn Bill.allows(self, correction: Correction) -> Bool {
+// The correction's ride is on the bill, and can be given its fix.
+pub spec fn Bill.accepts_correction(self, correction: Correction) -> Bool {
   @is_right() and any charge in @charges {
-    charge.ride.id == correction.ride_id and charge.allows(correction.fix)
+    charge.ride.id == correction.ride_id and charge.accepts_fix(correction.fix)
   }
 }
 
@@ -311,7 +310,7 @@ fn Bill.charges_after(self, correction: Correction) -> List<Charge>? {
 
 // Does the search that `with_correction` would. A repeat needs none.
 pub fn Bill.quote_correction(self, correction: Correction) -> Quote? {
-  claim if @allows(correction) { succeeds }
+  claim if @accepts_correction(correction) { succeeds }
 
   Quote(@tariff, standing_rides_of(try @charges_after(correction)))
 }
@@ -325,7 +324,7 @@ pub fn Bill.with_correction(
   quote: Quote? = none,
 ) -> Bill {
   claim if succeeds { result.follows_correction(self, correction) }
-  claim if @allows(correction) { succeeds }
+  claim if @accepts_correction(correction) { succeeds }
   claim if succeeds { result.keeps_totals_of(self, serial) }
   claim if succeeds and @has_no_serial_after(serial) { result.has_no_serial_after(serial) }
 

@@ -22,6 +22,7 @@ pub data Correction { ride_id: RideId, fix: Fix, reason: Reason, made_at: Moment
 // `cents` is how far the bill's total fell when the correction was made.
 pub data Refund { correction: Correction, cents: Int, serial: Serial = 0 }
 
+pub type BadRide = id_in_use | too_many_rides
 pub type BadCorrection = unknown_ride | voided | bad_length | not_shorter
 
 pub fn Charge.corrected_ride(self) -> Ride {
@@ -32,7 +33,7 @@ pub fn Charge.corrected_ride(self) -> Ride {
 }
 
 // The ride stands, and the fix voids it or gives it an earlier end that isn't before its start.
-pub spec fn Charge.allows(self, fix: Fix) -> Bool {
+pub spec fn Charge.accepts_fix(self, fix: Fix) -> Bool {
   not @is_void and match fix {
     :void => true
     :end_at(end) => @ride.started_at <= end < (@corrected_end else @ride.ended_at)
@@ -54,14 +55,14 @@ pub spec fn Charge.keeps(self, earlier: Charge) -> Bool {
 
 // This is the `earlier` charge with that fix, and no other change.
 pub spec fn Charge.is_fixed_from(self, earlier: Charge, fix: Fix) -> Bool {
-  earlier.allows(fix) and @keeps(earlier) and match fix {
+  earlier.accepts_fix(fix) and @keeps(earlier) and match fix {
     :void => @is_void and @corrected_end == earlier.corrected_end
     :end_at(end) => not @is_void and @corrected_end == end
   }
 }
 
 pub fn Charge.with_fix(self, fix: Fix) -> Charge {
-  claim succeeds == @allows(fix)
+  claim succeeds == @accepts_fix(fix)
   claim if succeeds { result.is_fixed_from(self, fix) }
 
   if @is_void { fail BadCorrection.voided }

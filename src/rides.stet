@@ -1,12 +1,13 @@
-// The route by which docks report finished rides.
+// The route by which docks report finished rides, in the steps that billing.stet lists.
 import error
 import json { Json }
 import time { YearMonth }
 import server/http { Request, Response, SignedIn }
-import server/slots
 import server/verbs { Verbs }
-import ./bill { max_rides, Bill, Refusal }
+import ./bill { max_rides, Bill }
+import ./billing
 import ./cover { longest_ride, Ride, RideId }
+import ./entries { BadRide }
 import ./quotes { Quote }
 import ./state { database, BillKey, State }
 import ./tariff { Tariff }
@@ -21,13 +22,13 @@ pub fn add_routes(edit router: http.Router<Text>) {
   })
 }
 
-data Report is Json { id: RideId, rider: Text, started_at: Moment, ended_at: Moment }
+data RideRequest is Json { id: RideId, rider: Text, started_at: Moment, ended_at: Moment }
 
-spec fn Report.is_of(self, ride: Ride) -> Bool {
+spec fn RideRequest.is_of(self, ride: Ride) -> Bool {
   ride.id == @id and ride.started_at == @started_at and ride.ended_at == @ended_at
 }
 
-fn Report.ride(self) -> Ride {
+fn RideRequest.ride(self) -> Ride {
   claim if succeeds { @is_of(result) }
 
   if not 0s <= @ended_at - @started_at <= longest_ride {
@@ -42,50 +43,41 @@ fn is_in_future(ride: Ride, now: Moment) -> Bool {
   ride.started_at > now or ride.ended_at > now + clock_tolerance
 }
 
-data Receipt is Json { id: Text, month: YearMonth, charged_cents: Int }
+data ChargeReceipt is Json { id: Text, month: YearMonth, charged_cents: Int }
 
-fn report_ride(dock: SignedIn<Text>, request: Request, report: Report) -> Response {
+fn report_ride(dock: SignedIn<Text>, request: Request, asked: RideRequest) -> Response {
   // What's charged is what was reported.
-  claim before save_charge(_, rider, ride, _) { rider == report.rider and report.is_of(ride) }
+  claim before save_charge(_, rider, ride, _) { rider == asked.rider and asked.is_of(ride) }
 
   // A repeat gets its receipt even if the clock has been set back since.
-  ride = report.ride()
+  ride = asked.ride()
   if is_in_future(ride, Clock.now()) and not database.state().billed_rides.has(ride.id) {
     fail error.new(422, "that ride is in the future", code: "in_future")
   }
 
-  if database.members().get(report.rider) is none {
+  if database.members().get(asked.rider) is none {
     fail error.new(422, "there is no such rider", code: "unknown_rider")
   }
 
-  rider = report.rider
-  in_turn(rider, () => charge(dock, request, rider, ride))
+  rider = asked.rider
+  billing.in_turn(rider, () => charge(dock, request, rider, ride))
 }
 
-// A rider's reports and corrections take turns, so that one isn't priced on a bill that another is
-// changing.
-pub fn in_turn(rider: Str, change_bill: fn() -> Response fails error.Error) -> Response {
-  slots.run_when_free("rider {rider}", () => 1, 20s, change_bill)
-    else fail error.unavailable("the rider's other rides are still being priced", code: "busy")
-}
-
-// A busy month takes a while to price, and all other writers would have to wait if that were done
-// inside the change. So the ride is quoted first.
 fn charge(dock: SignedIn<Text>, request: Request, rider: Text, ride: Ride) -> Response {
   (_, expected) = bill_to_charge(database.state(), rider, ride)
-  quote = request.compute(() => expected.quote_ride(ride) catch refusal { fail refused(refusal) })
+  quote = request.compute(() => expected.quote_ride(ride) catch bad { fail refused(bad) })
   database.write(request, dock, (state, _) => {
-    claim before http.json_of<Receipt>(_, sent) {
+    claim before http.json_of<ChargeReceipt>(_, sent) {
       last save_charge returned saved and saved.1 == sent
     }
 
     (is_new, receipt) = save_charge(edit state, rider, ride, quote)
-    http.json_of(if is_new { 201 } else { 200 }, receipt)
+    billing.answer(is_new, receipt)
   })
 }
 
 // The ride is on the rider's stored bill for the receipt's month, for the receipt's amount.
-spec fn Receipt.is_honored(self, state: State, rider: Str, ride: Ride) -> Bool {
+spec fn ChargeReceipt.is_honored(self, state: State, rider: Str, ride: Ride) -> Bool {
   @id == ride.id
     and state.bills.row((@month, rider)) is some(bill)
     and any charge in bill.charges { charge.ride == ride and charge.cents == @charged_cents }
@@ -103,7 +95,7 @@ spec fn is_chargeable(state: State, month: YearMonth, rider: Text, ride: Ride) -
 }
 
 // Returns whether the ride is new, and its receipt.
-fn save_charge(edit state: State, rider: Text, ride: Ride, quote: Quote?) -> (Bool, Receipt) {
+fn save_charge(edit state: State, rider: Text, ride: Ride, quote: Quote?) -> (Bool, ChargeReceipt) {
   spec was = old state
   claim if was.month_of(ride.started_at) returns month {
     if was.is_sound() and is_chargeable(was, month, rider, ride) { succeeds }
@@ -134,7 +126,7 @@ fn save_charge(edit state: State, rider: Text, ride: Ride, quote: Quote?) -> (Bo
   if receipt_for(state, key, ride) is some(first) { return (false, first) }
 
   state.save_entry(key, serial => {
-    current.with_ride(ride, serial, quote) catch refusal { fail refused(refusal) }
+    current.with_ride(ride, serial, quote) catch bad { fail refused(bad) }
   })
 
   state.billed_rides.insert(ride.id, key)
@@ -142,10 +134,10 @@ fn save_charge(edit state: State, rider: Text, ride: Ride, quote: Quote?) -> (Bo
 }
 
 // Returns none if that ride isn't on that bill.
-fn receipt_for(state: State, key: BillKey, ride: Ride) -> Receipt? {
+fn receipt_for(state: State, key: BillKey, ride: Ride) -> ChargeReceipt? {
   made = try try state.bills.read(key, bill => bill.charge_for(ride.id))
   if made.ride != ride { return none }
-  Receipt { id: ride.id, month: key.0, charged_cents: made.cents }
+  ChargeReceipt { id: ride.id, month: key.0, charged_cents: made.cents }
 }
 
 // A repeat stays in the month that it was charged to, even if newer time zone data would move it.
@@ -156,8 +148,8 @@ fn bill_to_charge(state: State, rider: Str, ride: Ride) -> (BillKey, Bill) {
   (key, bill)
 }
 
-fn refused(refusal: Refusal) -> error.Error {
-  match refusal {
+fn refused(bad: BadRide) -> error.Error {
+  match bad {
     :id_in_use => error.conflict("a different ride has that id", code: "id_in_use")
     :too_many_rides => error.conflict("the rider's month is full", code: "too_many_rides")
   }
