@@ -20,6 +20,7 @@ import ./prices
 import ./rides
 import ./state { database, operator_role }
 import ./statements
+import ./totals
 
 fn add_routes(edit router: http.Router<Text>) {
   accounts.add_routes(edit router)
@@ -28,6 +29,7 @@ fn add_routes(edit router: http.Router<Text>) {
   prices.add_routes(edit router)
   rides.add_routes(edit router)
   statements.add_routes(edit router)
+  totals.add_routes(edit router)
   router.health("/healthz", () => true)
 }
 

@@ -1,22 +1,19 @@
-// The routes that show bills. A rider sees their own, and the operator sees everyone's.
+// A statement shows one rider's bill for one month. They see their own, and the operator anyone's.
 import error
 import json { Json }
 import time { YearMonth }
 import server/http { Request, SignedIn, Staff }
-import server/store
 import server/verbs { Verbs }
 import ./bill { cost_by_charges, standing_cost, Bill }
 import ./entries { Charge, Refund }
 import ./cover { HeldPass, Ride }
 import ./promise
-import ./ranking { Total }
 import ./state { database, BillKey, State }
 
 part proofs/privacy
 
 pub fn add_routes(edit router: http.Router<Text>) {
   router.read("GET /me/bills/:month", show_own_bill)
-  router.read("GET /bills/:month", list_bills)
   router.read("GET /bills/:month/:rider", show_any_bill)
 }
 
@@ -254,61 +251,4 @@ fn show_own_bill(caller: SignedIn<Text>, request: Request, month: YearMonth) -> 
 fn show_any_bill(_: Staff<Text>, request: Request, month: YearMonth, rider: Str) -> Statement {
   _ = error.found(database.members().get(rider))
   show_bill(request, month, rider)
-}
-
-type Order = highest
-data Sorting is http.Query { order: Order? }
-
-type PageSize = Int where 1 <= it <= 1000
-data Wanted is http.Query { from: Text = "", limit: PageSize = 100 }
-
-data Totals { bills: List<Total>, next: Text? }
-Totals is Json { writes_null = true }
-
-// The order is read first, so that a bad one is `bad_order` whatever else is in the query.
-fn list_bills(
-  _: Staff<Text>,
-  request: Request,
-  month: YearMonth,
-  sorting: http.Later<Sorting>,
-  paging: http.Later<Wanted>,
-) -> Totals {
-  order = sorting.read().order catch _ {
-    fail error.bad_request("`order` can only be `highest`", code: "bad_order")
-  }
-
-  wanted = paging.read()
-  database.read(request, state => {
-    found = match order {
-      none => page_by_rider(state, month, wanted)
-      some(:highest) => ranking.page(state, month, wanted.from, wanted.limit)
-    }
-
-    page = found else fail error.bad_request(
-      "`from` isn't the `next` of one of this month's pages",
-      code: "bad_from",
-    )
-
-    Totals { bills: page.items, next: page.next }
-  })
-}
-
-// Returns none unless `from` is empty, or the `next` of one of these pages.
-fn page_by_rider(state: State, month: YearMonth, wanted: Wanted) -> store.Page<Total>? {
-  page = state.bills.all()
-    .under(month)
-    .page(wanted.from, wanted.limit, ((_, rider), bill) => { some(Total(rider, bill)) })
-
-  is_real = wanted.from == "" or cursor_that_leads_to(state, month, page.items) == wanted.from
-  if is_real { page } else { none }
-}
-
-// Returns the `next` of a page that ends just before these totals, if there can be one. The store
-// takes any text as a cursor, and starts again if it can't read it, so this is how to know a real
-// one. The bill that a real one follows is still there, since no bill is ever removed.
-fn cursor_that_leads_to(state: State, month: YearMonth, totals: [Total]) -> Text? {
-  first = try totals.first()
-  earlier = state.bills.all().under(month).before((month, first.rider))
-  previous = try earlier.reversed().limit(1).keys().first()
-  state.bills.all().under(month).from(previous).page("", 1, (key, _) => some(key)).next
 }

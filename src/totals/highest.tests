@@ -1,7 +1,7 @@
 import random
-import ./entries { Fix }
-import ./samples
-import ./tariff
+import ../entries { Fix }
+import ../samples
+import ../tariff
 
 const march = YearMonth { year: 2027, month: 3 }
 const april = YearMonth { year: 2027, month: 4 }
@@ -34,7 +34,7 @@ fn five_riders() -> State {
 
 // Returns the page's riders, and its `next` or "".
 fn turn(state: State, from: Str, limit: Int) -> (Text, Text) {
-  found = page(state, march, from, limit) else panic("the cursor was refused")
+  found = page_by_total(state, march, from, limit) else panic("the cursor was refused")
   (found.items.map(total => total.rider).join(" "), found.next else "")
 }
 
@@ -78,20 +78,20 @@ test "a cursor is refused by a backup from before its first page, and by other r
   for rider in ["ann", "bo", "cy", "di", "ed", "flo"] { other.add_ride(rider, 10) }
 
   (_, next) = turn(state, "", 1)
-  expect page(each(backup, other), march, next, 5) is none
+  expect page_by_total(each(backup, other), march, next, 5) is none
 }
 
 test "a cursor is refused if any letter is lost, changed or added, or in another month" {
   var state = five_riders()
   for rider in ["ann", "bo"] { state.add_ride(rider, 10, april) }
   (_, next) = turn(state, "", 1)
-  expect page(state, april, next, 1) is none
-  for at in 1..next.size { expect page(state, march, next[..at], 1) is none }
+  expect page_by_total(state, april, next, 1) is none
+  for at in 1..next.size { expect page_by_total(state, march, next[..at], 1) is none }
   for letter in ["A", "B", "Q", "z", "0", "-", "_", "=", " "] {
-    expect page(state, march, "{next}{letter}", 1) is none
+    expect page_by_total(state, march, "{next}{letter}", 1) is none
     for at in 0..next.size {
       mistyped = "{next[..at]}{letter}{next[at + 1..]}"
-      expect (page(state, march, mistyped, 1) is none) == (mistyped != next)
+      expect (page_by_total(state, march, mistyped, 1) is none) == (mistyped != next)
     }
   }
 }
@@ -110,7 +110,7 @@ test "pages show each rider of the first page's time once, in that order" (seed:
       else => {
         if from == "" { to_come = highest_first(state) }
         limit = 1 + rng.below(3)
-        found = page(state, march, from, limit) else panic("the cursor was refused")
+        found = page_by_total(state, march, from, limit) else panic("the cursor was refused")
         expect found.items == to_come.first_items(limit).map(due => {
           Total(due, state.bills.get((march, due)) else panic("the rider has a bill"))
         })

@@ -2,26 +2,8 @@
 //
 // The first page fixes who is listed, and in what order. Nothing is saved for that. A cursor has
 // the serial that was the latest when the first page was read, and each bill knows its total as of
-// then.
-import codec
-import crc
-import json { Json }
-import time { YearMonth }
-import server/store
-import ./bill { Bill }
-import ./entries { Serial }
-import ./state { BillKey, State }
-
-pub data Total { rider: Text, rides: Int, total_cents: Int, refunded_cents: Int }
-
-pub fn Total.new(rider: Str, bill: Bill) -> Total {
-  Total {
-    rider,
-    rides: bill.standing_count(),
-    total_cents: bill.total_cents(),
-    refunded_cents: bill.refunded_cents(),
-  }
-}
+// then (../state/serials.stet).
+part of totals
 
 // The row is that of a bill in the month, and has its total.
 spec fn Total.is_in(self, state: State, month: YearMonth) -> Bool {
@@ -191,7 +173,7 @@ fn turn_page(state: State, month: YearMonth, cursor: Cursor?, limit: Int) -> Tur
 }
 
 // Returns none unless `from` is empty, or the `next` of one of these pages.
-pub fn page(state: State, month: YearMonth, from: Str, limit: Int) -> store.Page<Total>? {
+fn page_by_total(state: State, month: YearMonth, from: Str, limit: Int) -> store.Page<Total>? {
   require limit >= 1
 
   // Each page has the month's own totals, and the first has them in order.
