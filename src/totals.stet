@@ -12,7 +12,7 @@ import ./bill { Bill }
 import ./entries { Serial }
 import ./state { database, BillKey, State }
 
-part totals/by_rider, totals/highest
+part totals/by_rider, totals/highest, proofs/totals
 
 pub fn add_routes(edit router: http.Router<Text>) { router.read("GET /bills/:month", list_totals) }
 

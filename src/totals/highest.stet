@@ -5,7 +5,7 @@
 // then (../state/serials.stet).
 part of totals
 
-// The row is that of a bill in the month, and has its total.
+// It's that of a bill in the month, as the bill is now.
 spec fn Total.is_in(self, state: State, month: YearMonth) -> Bool {
   state.bills.row((month, @rider)) is some(bill) and @total_cents == bill.owed()
 }
@@ -54,40 +54,29 @@ spec fn is_to_come(rider: Text, bill: Bill, cursor: Cursor?) -> Bool {
   }
 }
 
-// Whatever has been saved since, a cursor finds the bills and totals that its first page had.
-pub proof fn later_pages_rank_as_the_first(first: State, later: State, key: BillKey) {
-  require first.has_no_future_serials(), later.keeps_totals_of(first)
-  claim if first.bills.row(key) is some(was) {
-    later.bills.row(key) is some(bill)
-      and bill.had_begun_by(first.last_serial)
-      and bill.owed_as_of(first.last_serial) == was.owed()
-  } else {
-    if later.bills.row(key) is some(bill) { not bill.had_begun_by(first.last_serial) }
-  }
-}
+// `total` has the rider's present figures, and `first_cents` is their total as of the first page.
+data RankedTotal { total: Total, first_cents: Int }
 
-// `total` has the rider's present figures, and `cents` is the total that they're ranked by.
-data Row { total: Total, cents: Int }
-
-spec fn Row.is_due(self, state: State, month: YearMonth, cursor: Cursor?) -> Bool {
+spec fn RankedTotal.is_due(self, state: State, month: YearMonth, cursor: Cursor?) -> Bool {
   state.bills.row((month, @total.rider)) is some(bill)
     and is_to_come(@total.rider, bill, cursor)
-    and @cents == ranked_cents(bill, cursor)
+    and @first_cents == ranked_cents(bill, cursor)
     and @total.total_cents == bill.owed()
 }
 
-spec fn Row.outranks(self, rider: Text, cents: Int) -> Bool {
-  outranks(@total.rider, @cents, rider, cents)
+spec fn RankedTotal.outranks(self, rider: Text, cents: Int) -> Bool {
+  outranks(@total.rider, @first_cents, rider, cents)
 }
 
-fn row_after(cursor: Cursor?, rider: Text, bill: Bill) -> Row? {
-  last = cursor else return Row { total: Total(rider, bill), cents: bill.total_cents() }
+fn row_after(cursor: Cursor?, rider: Text, bill: Bill) -> RankedTotal? {
+  last = cursor
+    else return RankedTotal { total: Total(rider, bill), first_cents: bill.total_cents() }
   cents = try bill.total_as_of(last.as_of)
   if cents > last.cents or (cents == last.cents and rider <= last.rider) { return none }
-  Row { total: Total(rider, bill), cents }
+  RankedTotal { total: Total(rider, bill), first_cents: cents }
 }
 
-fn rows_after(state: State, month: YearMonth, cursor: Cursor?) -> List<Row> {
+fn rows_after(state: State, month: YearMonth, cursor: Cursor?) -> List<RankedTotal> {
   claim every row in result { row.is_due(state, month, cursor) }
   claim every rider: Text {
     if state.bills.row((month, rider)) is some(bill) and is_to_come(rider, bill, cursor) {
@@ -109,7 +98,7 @@ fn rows_after(state: State, month: YearMonth, cursor: Cursor?) -> List<Row> {
     every earlier in 0..i { keys[earlier].1 != key.1 }
   }
 
-  var rows = List<Row>()
+  var rows = List<RankedTotal>()
   for done, key in keys {
     invariant every row in rows { row.is_due(state, month, cursor) }
     invariant every row in rows {
@@ -134,15 +123,17 @@ fn rows_after(state: State, month: YearMonth, cursor: Cursor?) -> List<Row> {
   rows
 }
 
-data Turn { rows: List<Row>, next: Cursor? }
+// A page before its cursor is turned into text.
+data RankedPage { rows: List<RankedTotal>, next: Cursor? }
 
-fn turn_page(state: State, month: YearMonth, cursor: Cursor?, limit: Int) -> Turn {
+fn ranked_page(state: State, month: YearMonth, cursor: Cursor?, limit: Int) -> RankedPage {
   require limit >= 1
 
   // The page has only riders who are still to come, in the first page's order.
   claim result.rows.size <= limit and every i, row in result.rows {
-    row.is_due(state, month, cursor)
-      and every earlier in 0..i { result.rows[earlier].outranks(row.total.rider, row.cents) }
+    row.is_due(state, month, cursor) and every earlier in 0..i {
+      result.rows[earlier].outranks(row.total.rider, row.first_cents)
+    }
   }
 
   // Any other rider who's still to come is left for a later page, and is outranked by this one's.
@@ -160,16 +151,16 @@ fn turn_page(state: State, month: YearMonth, cursor: Cursor?, limit: Int) -> Tur
       and next.month == month
       and next.as_of == (cursor?.as_of else state.last_serial)
       and next.rider == result.rows[limit - 1].total.rider
-      and next.cents == result.rows[limit - 1].cents
+      and next.cents == result.rows[limit - 1].first_cents
   }
 
   var rows = rows_after(state, month, cursor)
-  rows.sort_by(row => (-row.cents, row.total.rider[..]))
-  if rows.size <= limit { return Turn { rows, next: none } }
+  rows.sort_by(row => (-row.first_cents, row.total.rider[..]))
+  if rows.size <= limit { return RankedPage { rows, next: none } }
 
   (last, as_of) = (rows[limit - 1], cursor?.as_of else state.last_serial)
-  next = Cursor { month, as_of, rider: last.total.rider, cents: last.cents }
-  Turn { rows: rows[..limit], next }
+  next = Cursor { month, as_of, rider: last.total.rider, cents: last.first_cents }
+  RankedPage { rows: rows[..limit], next }
 }
 
 // Returns none unless `from` is empty, or the `next` of one of these pages.
@@ -204,6 +195,6 @@ fn page_by_total(state: State, month: YearMonth, from: Str, limit: Int) -> store
   cursor = if from == "" { none } else { some(try Cursor.parse(from)) }
   if cursor is some(given) and not given.is_for(state, month) { return none }
 
-  turned = turn_page(state, month, cursor, limit)
-  store.Page { items: turned.rows.map(row => row.total), next: turned.next?.as_next() }
+  ranked = ranked_page(state, month, cursor, limit)
+  store.Page { items: ranked.rows.map(row => row.total), next: ranked.next?.as_next() }
 }

@@ -33,7 +33,7 @@ fn five_riders() -> State {
 }
 
 // Returns the page's riders, and its `next` or "".
-fn turn(state: State, from: Str, limit: Int) -> (Text, Text) {
+fn read_page(state: State, from: Str, limit: Int) -> (Text, Text) {
   found = page_by_total(state, march, from, limit) else panic("the cursor was refused")
   (found.items.map(total => total.rider).join(" "), found.next else "")
 }
@@ -41,27 +41,27 @@ fn turn(state: State, from: Str, limit: Int) -> (Text, Text) {
 test "the highest totals of just that month come first, and equal ones go by id" {
   var state = five_riders()
   state.add_ride("flo", 500, april)
-  expect turn(state, "", 5) == ("bo di ann cy ed", "")
-  expect turn(state, turn(state, "", 4).1, 4) == ("ed", "")
-  expect turn(State {}, "", 1) == ("", "")
+  expect read_page(state, "", 5) == ("bo di ann cy ed", "")
+  expect read_page(state, read_page(state, "", 4).1, 4) == ("ed", "")
+  expect read_page(State {}, "", 1) == ("", "")
 }
 
 test "a corrected rider isn't shown again, and one who's still to come keeps their place" {
   var state = five_riders()
-  (_, second) = turn(state, "", 1)
+  (_, second) = read_page(state, "", 1)
   state.correct("bo")
   state.correct("di")
-  (riders, third) = turn(state, second, 2)
+  (riders, third) = read_page(state, second, 2)
   expect riders == "di ann"
 
   state.correct("ann")
-  expect turn(state, third, 5) == ("cy ed", "")
+  expect read_page(state, third, 5) == ("cy ed", "")
 }
 
 test "a cursor doesn't grow, whoever is corrected" {
   var state = five_riders(), from = "", sizes = List<Int>()
   for rider in ["bo", "di", "ann", "cy"] {
-    (shown, next) = turn(state, from, 1)
+    (shown, next) = read_page(state, from, 1)
     expect shown == rider
     sizes.push(Cursor { ..Cursor.parse(next) else panic("it's sound"), rider: "" }.as_next().size)
     for corrected in [rider, "ed"] { state.correct(corrected, is_void: false) }
@@ -77,14 +77,14 @@ test "a cursor is refused by a backup from before its first page, and by other r
   state.add_ride("flo", 10)
   for rider in ["ann", "bo", "cy", "di", "ed", "flo"] { other.add_ride(rider, 10) }
 
-  (_, next) = turn(state, "", 1)
+  (_, next) = read_page(state, "", 1)
   expect page_by_total(each(backup, other), march, next, 5) is none
 }
 
 test "a cursor is refused if any letter is lost, changed or added, or in another month" {
   var state = five_riders()
   for rider in ["ann", "bo"] { state.add_ride(rider, 10, april) }
-  (_, next) = turn(state, "", 1)
+  (_, next) = read_page(state, "", 1)
   expect page_by_total(state, april, next, 1) is none
   for at in 1..next.size { expect page_by_total(state, march, next[..at], 1) is none }
   for letter in ["A", "B", "Q", "z", "0", "-", "_", "=", " "] {
