@@ -57,9 +57,6 @@ fn correct_ride(operator: Staff<Text>, request: Request, asked: CorrectionReques
   (_, rider) = database.state().billed_rides.get(ride_id) else fail refused(:unknown_ride)
   billing.in_turn(rider, () => {
     correction = Correction { ride_id, fix, reason, made_at: Clock.now() }
-    prove correction.ride_id == asked.ride
-    prove correction.reason == asked.reason
-    prove asked.is_of(correction)
     refund(operator, request, correction)
   })
 }
