@@ -68,7 +68,7 @@ These are the ones that neither SPEC.md nor README.md gives.
 ### Corrections
 - A correction prices its month afresh by the bill's own tariff, however old that is.
 - A correction repeats an earlier one if it voids the same ride, or gives it the same end. It gets the
-  first answer even after later corrections, and even if its reason is empty, too long or left out. The
+  first receipt even after later corrections, and even if its reason is empty, too long or left out. The
   first reason stays.
 - One with a null, an unknown field or a value of the wrong type gets 400, even as a repeat. Any other
   that isn't a repeat is refused, and nothing is saved, by the first of these that applies: its reason

@@ -1,52 +1,178 @@
 # Best Price Ride Capping
 
-An HTTP service that charges pay-as-you-go bike riders what the cheapest mix of passes and single
-fares would have cost them in hindsight. Docks report finished rides. After each one, the service
-finds the cheapest way to cover that rider's month, and charges only the increase. That holds for up
-to 1,000 rides in a rider's month, not counting voided ones. Any more are refused, so which of them are
-charged then depends on the order of the reports. The operator can void or shorten a wrong ride, and
-the rider is refunded the difference.
+This is an HTTP service for a city's bike scheme. It charges pay-as-you-go riders what the cheapest mix of
+passes and single fares would have cost them in hindsight, so they never have to guess whether a pass will
+pay off. The operator sets the prices, and docks report finished rides. After each ride, the service finds
+the cheapest way to cover that rider's month, and charges only the increase.
 
-A pass can start at any moment, and passes can overlap: if a day pass includes more minutes per ride
-than a week pass, a rider may earn both. One pass covers a rider's rides even when they overlap, however
-many bikes they have out at once. A pass ends with its month, so a weekend that straddles two months can
-cost two passes. Its `valid_until` is the end of its length, or the next month's first moment by the
-city's clocks if that's earlier. [NOTES.md](NOTES.md) has the finer rules.
+## Charging a day's rides
 
-## Running it
+Build the server and start it. The two settings create the operator's account.
 
-    stet build
-    OPERATOR_NAME=city OPERATOR_PASSWORD='a long password' TIME_ZONE=Europe/Paris tmp/main
+```sh
+stet build
+OPERATOR_NAME=city OPERATOR_PASSWORD='a long password' tmp/main
+```
 
-It listens on `HOST` and `PORT` (127.0.0.1:8080), and saves its data in the folder `DATA` (data/).
-All of the data is also held in memory, at about 200 bytes a ride, and new rides get 507 once it fills
-three quarters of `STET_MEMORY` (the machine's memory). `TIME_ZONE` (UTC) says when a month begins. Set
-it before the first tariff, since it can't change after that. It's saved, so later starts needn't set it.
-Until there's an account, a start without `OPERATOR_NAME` and `OPERATOR_PASSWORD` fails before it listens.
-Later starts need neither. `OPERATOR_PASSWORD` is only the account's first password, so setting another
-changes nothing.
+In another shell, with curl and Python 3, the operator sets the prices and gives a dock its key, and Ann
+joins. A single fare costs 300 cents, and a day pass costs 800.
 
-In another shell, the operator sets prices and gives a dock its key, and a rider joins:
+```sh
+api=127.0.0.1:8080
+call() { curl -s -w '\n' "$@"; }
+field() { python3 -c "import json, sys; print(json.load(sys.stdin)['$1'])"; }
 
-    api=127.0.0.1:8080
-    field() { python3 -c "import json, sys; print(json.load(sys.stdin)['$1'])"; }
+city=$(call $api/login --json '{"name": "city", "password": "a long password"}' | field token)
+call -X PUT $api/tariffs/2026-12 --oauth2-bearer $city --json '{
+  "fares": [{"name": "single", "price_cents": 300, "included_minutes": 30}],
+  "passes": [{"name": "day", "price_cents": 800, "included_minutes": 60, "valid_minutes": 1440}],
+  "extra_minute_cents": 10}' > /dev/null
+dock=$(call -X POST $api/docks/pier/key --oauth2-bearer $city | field key)
+ann=$(call $api/join --json '{"name": "ann", "password": "another long password"}')
+```
 
-    city=$(curl -s $api/login --json '{"name": "city", "password": "a long password"}' | field token)
-    curl -X PUT $api/tariffs/2026-12 --oauth2-bearer $city --json '{
-      "fares": [{"name": "single", "price_cents": 300, "included_minutes": 30}],
-      "passes": [{"name": "day", "price_cents": 800, "included_minutes": 60, "valid_minutes": 1440}],
-      "extra_minute_cents": 10}'
-    dock=$(curl -s -X POST $api/docks/pier/key --oauth2-bearer $city | field key)
-    ann=$(curl -s $api/join --json '{"name": "ann", "password": "another long password"}')
+The dock reports four of her rides. She's charged until they add up to a day pass, and then no more.
 
-Her four rides are charged 300, 300, 200 and 0 cents, and her bill shows a day pass:
+```sh
+for hour in 10 12 14 16; do
+  call $api/rides --oauth2-bearer $dock --json '{"id": "pier-'$hour'",
+    "rider": "'$(echo "$ann" | field id)'",
+    "started_at": "2026-12-05T'$hour':00:00Z", "ended_at": "2026-12-05T'$hour':20:00Z"}'
+done
+```
+```text
+{"id":"pier-10","month":"2026-12","charged_cents":300}
+{"id":"pier-12","month":"2026-12","charged_cents":300}
+{"id":"pier-14","month":"2026-12","charged_cents":200}
+{"id":"pier-16","month":"2026-12","charged_cents":0}
+```
 
-    for hour in 10 12 14 16; do
-      curl $api/rides --oauth2-bearer $dock --json '{"id": "pier-'$hour'",
-        "rider": "'$(echo $ann | field id)'",
-        "started_at": "2026-12-05T'$hour':00:00Z", "ended_at": "2026-12-05T'$hour':20:00Z"}'
-    done
-    curl $api/me/bills/2026-12 --oauth2-bearer $(echo $ann | field token)
+Her statement shows her total, what she saved on single fares, and the pass that she earned. It also lists
+her `rides` and any `corrections`.
+
+```sh
+statement=$(call $api/me/bills/2026-12 --oauth2-bearer $(echo "$ann" | field token))
+for name in total_cents saved_cents passes; do echo "$statement" | field $name; done
+```
+```text
+800
+400
+[{'name': 'day', 'valid_from': '2026-12-05T10:00:00.000Z', 'valid_until': '2026-12-06T10:00:00.000Z', 'price_cents': 800}]
+```
+
+## Correcting a ride
+
+The operator can void a wrong ride. The month is then priced afresh on the rides that *stand*, which are
+those that aren't voided, and the rider is refunded the difference. Without Ann's first ride, the other
+three still earn the day pass. Without her last one too, they don't.
+
+```sh
+for ride in pier-10 pier-16; do
+  call $api/corrections --oauth2-bearer $city \
+    --json '{"ride": "'$ride'", "void": true, "reason": "This ride was not yours."}' | field refund_cents
+done
+```
+```text
+0
+200
+```
+
+To shorten a ride that ran on too long, send its real end in place of `void`, as in
+`"ended_at": "2026-12-05T12:10:00Z"`. It can be shortened again, or voided, later. The rider sees each
+reason and refund. Sending a correction again is safe, so do that after no reply or a 5xx. **A correction
+can't be undone.** To charge a voided ride after all, have a dock report it under a new id.
+
+## Finding the highest bills
+
+Before collecting a month, the operator can list its ten highest bills. Each total already allows for its
+refunds.
+
+```sh
+call "$api/bills/2026-12?order=highest&limit=10" --oauth2-bearer $city
+```
+```text
+{"bills":[{"rider":"…","rides":2,"total_cents":600,"refunded_cents":200}],"next":null}
+```
+
+For the next ten, send that page's `next` as `from`, with the same `order`. **The first page fixes who is
+listed, and in what order,** so you can correct bills as you go, and a `next` doesn't expire. Each row has
+its rider's present figures, so the totals on later pages may be out of order. A rider whose first ride of
+the month is charged meanwhile is left out, until you read a new first page.
+
+## What's proved, and what's only tested
+
+The numbers are those of the rules in [NOTES.md](NOTES.md), and [src/promise.stet](src/promise.stet)
+defines "cheapest". `stet prove --thorough` checks the proofs, and `stet test --thorough --scripts` runs
+the tests.
+
+**These are proved:**
+- Whichever routes are called, a stored bill's charges less its refunds are the least that any mix of its
+  month's passes and fares would cost for its rides that stand. So the same rides come to the same
+  total, however they were reported and corrected. Once a month has prices and has begun by the server's
+  clock, they never change. [1, 2]
+- No ride's id is charged twice. No charge is negative or more than a single fare, and none changes. [3, 4]
+- Saving a new report charges it to the right rider, for the amount on its receipt, if the month has
+  prices, the id is free and the bill has room. Saving a repeat changes nothing. [1, 3]
+- Saving a valid correction voids or shortens its own ride and no other. The total falls by the refund on
+  its receipt, which is never negative. It's refunded once, and no later change undoes it. [5]
+- A statement shows the stored bill. Each ride that stands is on a fare or a pass that's valid for it, and
+  the passes and rides add up to the total. A pass ends after its length, or at the month's end if that's
+  earlier. [6, 7]
+- A rider's own statement is theirs, and doesn't depend on anyone else's bill. [11]
+- With `order=highest`, the first page has the month's highest totals, in order. From where a page ended,
+  the next has just the riders who come next, by the totals that the first page found. [8, 9]
+
+**These are checked on every change,** which isn't saved if it breaks one. Only a dock adds a ride, and
+only the operator corrects one or sets prices [11]. A dock's entry in the list only changes to match its
+key [14]. The compiler checks that reading the totals saves nothing [10].
+
+**These are only tested:**
+- A valid request gets past the route's own checks and those on every change, any other gets the right
+  refusal, and the reply that's sent has the right status and JSON. That includes a repeated correction,
+  which usually skips saving.
+- A moment is put in the right month, a month's end is found, and a ride is covered for as long as its
+  pass is shown as valid. [7]
+- The plain list of totals is right, and so are `rides` and `refunded_cents` in either order. The route
+  sends the page that was ranked, and a `next` leads back to where its page ended. [8, 9]
+- No reply tells a rider or a stranger about another's rides, and only the operator reads the totals. How
+  long a reply takes isn't compared. [10, 11]
+- The server has an operator before it listens, replaced passwords and tokens can do nothing, and the list
+  of docks has just the keys that work. [12, 13, 14]
+- Charges and corrections outlast races, crashes, a failing disk and upgrades. [3, 5]
+
+The proofs assume that the server's libraries work, including the store and sign-in, and say nothing of
+running out of time, memory or stack. Only pricing a ride is proved never to crash. They start from an empty
+store, and assume that the built-in time zone data stays the same (see [Upgrading](#upgrading)).
+
+## Settings
+
+| Setting | What it does |
+|-|-|
+| `HOST`, `PORT` | The server listens there, or on 127.0.0.1:8080 |
+| `DATA` | It saves its data in that folder, or in data/ |
+| `TIME_ZONE` | A name such as `Europe/Paris` says when a month begins, in place of UTC. It's saved, so later starts needn't set it. Once there's a tariff, the server won't start with another |
+| `OPERATOR_NAME`, `OPERATOR_PASSWORD` | The first start fails without them, and later ones need neither. The password is only the account's first, so setting another changes nothing |
+| `STET_MEMORY` | The server may use that much memory, or all of the machine's |
+
+## Routes
+
+| Route | Who | What it does |
+|-|-|-|
+| `POST /join`, `/login`, `/logout` | Anyone | Accounts. Joining returns the rider's `id`, which docks use |
+| `POST /password` | Rider or operator | Takes `password` and `new_password`, ends all of the account's tokens, and returns a new one |
+| `GET /tariffs` | Operator | Each month for which prices were set, past or future, oldest first, as `{"months": ["2026-11", …]}` |
+| `GET /tariffs/:month` | Anyone | The prices in force that month |
+| `PUT /tariffs/:month` | Operator | Sets the prices from that month on |
+| `GET /docks` | Operator | Each dock that has a working key, and when that was issued |
+| `POST`, `DELETE /docks/:dock/key` | Operator | Issues a dock's key, which ends any earlier one, or revokes it. Revoking gets 404 `no_key` if there's none |
+| `POST /rides` | Dock | Charges a ride: 201, or 200 with the same receipt for a repeat |
+| `POST /corrections` | Operator | Voids or shortens a ride: 201, or 200 with the same receipt for a repeat |
+| `GET /me/bills/:month` | Rider | Their total, savings, passes, rides and corrections |
+| `GET /bills/:month/:rider` | Operator | The same, for any rider |
+| `GET /bills/:month?order=&from=&limit=` | Operator | Each rider's total, refunds and number of rides that stand, by id or with `order=highest` by total. Another order gets 400 `bad_order`. Pass a page's `next` as `from`, with the same `order`. Any other gets 400 `bad_from` |
+| `GET /healthz` | Anyone | Whether the server is ready |
+
+A refusal looks like `{"error": "id_in_use", "message": "…"}`.
 
 ## What a dock has to do
 
@@ -68,79 +194,6 @@ each time that it's reported, so start it with the dock's name.
 | Any other | Keep it, and tell the operator. Send it again once the cause is mended |
 
 A report that's waiting for one of these shouldn't hold up the others, since their order changes no total.
-
-## Finding the highest bills
-
-Before collecting a month, the operator gets its ten highest bills:
-
-    curl "$api/bills/2026-12?order=highest&limit=10" --oauth2-bearer $city
-
-For the next ten, send that page's `next` as `from`, with the same `order`. **The first page fixes who is
-listed, and in what order.** So you can correct bills as you go, and each rider who had a bill when you read
-it is shown exactly once. A `next` doesn't expire. That has two limits, until you read a new first page:
-
-- Later pages go by the totals as they were, while each row has its rider's present figures. So the totals
-  on them may be out of order, and a bill that has become the highest stays where it was.
-- A rider whose first ride of the month is charged after the first page is left out.
-
-Each of these pages reads the whole month, which takes about 0.2 seconds for 100,000 riders with a
-million rides.
-
-## Correcting a ride
-
-The operator voids Ann's first ride, for a refund of 0, since the other three still earn the day pass.
-Voiding her last one then refunds 200 cents, though it was charged 0:
-
-    for ride in pier-10 pier-16; do
-      curl $api/corrections --oauth2-bearer $city \
-        --json '{"ride": "'$ride'", "void": true, "reason": "This ride was not yours."}'
-    done
-
-A ride that ran on too long is given its real end. It can be shortened again, or voided, later:
-
-    curl $api/corrections --oauth2-bearer $city --json '{"ride": "pier-12",
-      "ended_at": "2026-12-05T12:10:00Z", "reason": "The bike did not lock."}'
-
-The answer looks like `{"ride": "pier-16", "rider": "…", "month": "2026-12", "refund_cents": 200}`. The
-month is priced afresh on the rides that *stand*, which are those not voided, with their corrected ends.
-Her bill still lists every ride and its charge, and its `corrections` show her each reason and refund.
-The month's totals have each rider's `refunded_cents`, which `total_cents` already allows for.
-
-Sending a correction again is safe, so do that after no reply or a 5xx. **A correction can't be undone.**
-To charge a voided ride after all, or to another rider, have a dock report it under a new id.
-
-Rides that an earlier build charged can be corrected too. Earlier builds refuse this one's data, so back
-up `DATA` before you upgrade if you may want to go back.
-
-## Limits
-
-- A tariff has 1 to 8 fares and up to 8 passes, and a price is at most 100,000,000 cents.
-- A ride lasts from 0 seconds to 366 days, and its id has 1 to 100 bytes.
-- A rider's month holds 1,000 rides that stand. There's no limit on voided rides or corrections.
-- A charge or a refund is an entry on a bill, which is kept for good. No money moves here.
-
-## Routes
-
-| Route | Who | What it does |
-|-|-|-|
-| `POST /join`, `/login`, `/logout` | Anyone | Accounts. Joining returns the rider's `id`, which docks use |
-| `POST /password` | Rider or operator | Takes `password` and `new_password`, ends all of the account's tokens, and returns a new one |
-| `GET /tariffs` | Operator | Each month for which prices were set, past or future, oldest first, as `{"months": ["2026-11", …]}` |
-| `GET /tariffs/:month` | Anyone | The prices in force that month |
-| `PUT /tariffs/:month` | Operator | Sets the prices from that month on |
-| `GET /docks` | Operator | Each dock that has a working key, and when that was issued |
-| `POST`, `DELETE /docks/:dock/key` | Operator | Issues or revokes a dock's key. Revoking gets 404 `no_key` if there's none |
-| `POST /rides` | Dock | Charges a ride: 201, or 200 with the same receipt for a repeat |
-| `POST /corrections` | Operator | Voids or shortens a ride: 201, or 200 with the same answer for a repeat |
-| `GET /me/bills/:month` | Rider | Their total, savings, passes, rides and corrections |
-| `GET /bills/:month/:rider` | Operator | The same, for any rider |
-| `GET /bills/:month?order=&from=&limit=` | Operator | Each rider's total, refunds and number of rides that stand, by id or with `order=highest` by total. Another order gets 400 `bad_order`. Pass a page's `next` as `from`, with the same `order`. Any other gets 400 `bad_from` |
-| `GET /healthz` | Anyone | Whether the server is ready |
-
-A refusal looks like `{"error": "id_in_use", "message": "…"}`.
-
-**Keys that were issued before `GET /docks` was added can't be listed.** They still work, and can be
-revoked by the dock's name. To get such a dock listed, issue it a new key.
 
 ## After a leak
 
@@ -180,119 +233,33 @@ revoked by the dock's name. To get such a dock listed, issue it a new key.
    which is its `reported_ended_at` unless you'd corrected that. The thief's `reason` stays on the bill,
    so tell the rider to ignore it.
 
-## What's proved, and what isn't
+## Limits
 
-[src/promise.stet](src/promise.stet) defines "cheapest". It takes each month alone, so a pass never
-covers a ride in the next one. The numbers in brackets are the rules in [NOTES.md](NOTES.md).
+- A pass can start at any moment, and passes can overlap. One pass covers a rider's rides even when they
+  overlap, however many bikes they have out at once.
+- A pass ends with its month, by the city's clocks, so a weekend that straddles two months can cost two.
+- A rider's month holds 1,000 rides that stand, and any number of voided ones and corrections. More rides
+  are refused, so which of them are charged then depends on the order of the reports.
+- A ride lasts from 0 seconds to 366 days, and its id has 1 to 100 bytes.
+- A tariff has 1 to 8 fares and up to 8 passes, and a price is at most 100,000,000 cents.
+- A charge or a refund is an entry on a bill. No money moves here.
+- Bills are kept for good, and all of them are also held in memory, at about 200 bytes a ride. New rides
+  get 507 once the data fills three quarters of `STET_MEMORY`.
+- In a full month with the tariff that's hardest to search, a report or a correction takes about half a
+  second, and other riders' reports don't wait for it. `PROGRAM=tmp/main slow/hardest_month.py`
+  measures that, in about two minutes.
+- A page of totals has 100 rows, or up to 1,000 with `limit`. With `order=highest`, each reads the whole
+  month, which takes about 0.2 seconds for 100,000 riders with a million rides.
 
-**Proved of the stored data,** whichever routes are called:
-- A bill's charges less its refunds are what its rides that stand cost with its passes, and no other
-  choice of passes, starting at any times, would cost less. [1]
-- A bill is priced by the tariff that's in force in its month, and each ride on it started in that
-  month. No change alters the prices of a month that has some, and has begun by the server's clock. [1, 2]
-- Two bills with the same tariff, on which the same rides stand, have the same total, whatever reports
-  and corrections led to them. [2]
-- No ride's id is charged twice, on one bill or on two. [3]
-- No charge is negative or more than a single fare for the ride as it was reported, and none is ever
-  changed. [4]
-- No refund is negative, no two are for the same correction, and none is ever changed or removed. Each
-  correction stays in effect, and no ride is void or shortened without one. [5]
+## Upgrading
 
-**Proved of a report:**
-- Saving it puts the ride on the reported rider's bill, for the month and amount on the receipt. No
-  other ride is added to any bill. [1, 3]
-- If the ride is already on one of the rider's bills, saving it again alters nothing, and the receipt
-  has the first charge. That's so whichever month the ride would be put in today. [3]
-- The search always ends and finds the cheapest passes, so a new ride is priced and added if its month
-  has prices, its id is free and its bill has room. [1]
+This build opens any earlier build's data, and the rides in it can be corrected. An earlier build may
+refuse this one's data, so back up `DATA` first if you may want to go back.
 
-**Proved of a correction:**
-- Saving it voids or shortens the ride as asked, and alters no other ride or bill. The bill's total
-  never rises, and falls by just the refund in the answer. [1, 5]
-- If it has already been made, saving it again alters nothing, and the answer has the first refund. [5]
-- Saving accepts a new one if its ride stands, and is voided or given an earlier end that isn't before
-  its start. It refuses any other.
-
-**Proved of a statement:**
-- It shows just the stored bill's month, passes, rides and corrections. One for a rider who has no bill
-  shows nothing to pay. [6]
-- Each ride that stands names a fare, or one of those passes that's valid for it, and what it costs on
-  that. A voided one names neither, and costs 0. [6]
-- A pass's `valid_until` is its start plus its full length, or the month's end if that's earlier. Finding
-  the month's end is only tested, and so is that the pass's rides start before it. [6, 7]
-- Its total is its charges less its refunds, and also the sum of its passes and its rides' costs. Its
-  savings are what single fares for the rides that stand would have cost beyond that, and are never
-  negative. [6]
-- Any statement that `GET /me/bills/:month` returns is the signed-in rider's, and doesn't depend on
-  anyone else's bill. [11]
-
-**Proved of the ranking that `order=highest` uses:**
-- Each row names a rider who has a bill that month, with that bill's present total. [9]
-- The first page has the month's highest totals, from the highest down, and equal ones go by id. It leaves
-  bills out only if it's full, and it then has a `next`. [9]
-- Whatever is saved after a first page, by any route, the stored data still tells who had a bill then, and
-  what its total was. [9]
-- From the place where a page ended, the next has just the riders who come next by those totals, in order.
-  If any are left, it gives its own last row as the place to go on from. That a `next` is accepted, and
-  leads back to that place, is only tested. [8, 9]
-
-**Where the proofs stop:**
-- They assume that the server's libraries work, including the store and sign-in. They say nothing of
-  running out of time, memory or stack.
-- They don't promise that a request gets its answer. Only pricing a new ride is proved not to crash. For
-  the rest, such as a correction, a statement or a ranking, that's only tested.
-- They start from an empty store, and nothing checks older rows. Before prices were tied to charges,
-  a clock that was set back could have left a bill with a tariff that was then replaced.
-- Which month a moment is in is only tested, in summer time too. It comes from the time zone data
-  that's built into the program, so a build with newer data could move a ride near midnight to another
-  month. The ride then stays on the bill that it was charged to.
-- Once a tariff has been replaced or a ride moved like that, it's no longer proved that bills have their
-  month's tariff and rides. It's still proved that each is exact by its own tariff, and that no id is
-  charged twice.
-- The proofs end at a receipt's or a statement's fields. That those are what's sent, as JSON, is only
-  tested, and so are a receipt's status and a ride's `minutes`. The same goes for a correction's answer.
-
-**Checked on every change,** and tested: only the operator sets prices, only the operator corrects a
-ride, only a dock adds one, and the time zone stays as it is once there are prices. [11] A dock's entry
-in the list is only added, altered or removed to match its key. [14] Each new charge or refund is numbered
-after all of the earlier ones. [9]
-
-**Checked by the compiler:** the route that lists the totals saves nothing. [10]
-
-**Only tested:**
-- That a valid report or correction passes the route's own checks and those on every change, and which
-  refusal the others get. That the only receipt sent is the one from saving, and that a repeated
-  correction, which usually skips saving, gets its first answer. Drawn reports, corrections, repeats, a
-  clock that's set back and power failures are compared with a plain list.
-- That a ride is free for as long as a pass is shown as valid, with drawn rides at a month's end in drawn
-  time zones. [7]
-- That a ride is charged once if its dock does as the table above says, for each refusal that it names by
-  its code.
-- That `GET /tariffs` has just the months for which prices were set, with drawn prices and restarts, and
-  that only the operator can read it.
-- That a rider with no rides gets an empty statement, or is refused if the month has no prices.
-- That the operator's plain list of totals is right, that `order=highest` sends the ranking's page, and
-  that the `rides` and `refunded_cents` in either are right.
-- That only the operator can read the totals, in either order, or another rider's bill. No route's reply
-  tells another rider or a stranger that someone has ridden or had a ride corrected, though how long it
-  takes isn't compared. [10, 11]
-- That a replaced password or operator, and their tokens, can do nothing. Drawn password changes, joins
-  and restarts are compared with a plain list, and crashes, disk failures and races are simulated. [13]
-- That the server never listens before it has an operator, with drawn settings for its first starts. [12]
-- That the list of docks has just those whose keys work, as drawn keys are issued and revoked, and
-  through crashes and races. The compiler only lets src/docks.stet issue or revoke one. [14]
-- That each page of totals goes on from the last, and that any other `from` is refused, with drawn
-  rides, voids, restarts and damaged cursors. [8]
-- That following the `next`s with `order=highest` shows each rider of the first page's time once. Drawn
-  rides, corrections, restarts and changes of the clock are compared with a plain list. Races, crashes,
-  damaged cursors and bills that an earlier build saved are tried too. [8, 9]
-- That charges and corrections outlast races, crashes and disk failures. [5]
-- That rides from before there were corrections can be corrected, on data that an earlier build saved.
-- That a restart keeps the time zone, and that one on a full disk still serves bills.
-- That the passes shown don't depend on the order of the reports, and that two of a kind don't overlap.
-
-The search is also tested against a model that tries every way of paying, for up to 30 rides and eight
-kinds of pass. test/busiest_month.stet sends the built server a month of 1,000 rides, and corrects some.
-slow/hardest_month.py does that with the tariff that's hardest to search, where the last rides and the
-corrections take about half a second each, and the rides don't hold up other riders. It takes two
-minutes, so run it by hand, with `PROGRAM=tmp/main`.
+- Keys that were issued before `GET /docks` was added can't be listed. They still work, and can be revoked
+  by the dock's name. To get such a dock listed, issue it a new key.
+- If an earlier build left several operators, start with the `OPERATOR_NAME` of the one to keep.
+- Nothing checks old bills against the proofs. An early build let a month's prices be replaced while the
+  clock was set back, and newer time zone data can move a ride near midnight to another month. The ride
+  then stays on its bill, and the bill keeps its tariff. It's still proved that each bill stays exact by
+  its own tariff, and that no id is charged twice.
